@@ -1,0 +1,46 @@
+import ./samples { Recipe }
+
+test "a rink is drawn with boards, lettered columns and numbered rows" {
+  expect draw(parse("@..^\n.*A.\n")) == """
+         a b c d
+       +---------+
+     1 | @ . . ^ |
+     2 | . * A . |
+       +---------+
+
+    """
+}
+
+test "squares are named as the drawing labels them" {
+  expect square_name(Square { row: 0, column: 2 }) == "c1"
+  expect square_name(Square { row: 15, column: 15 }) == "p16"
+}
+
+test "a drawing reads back as the same rink, even with words around it" (recipe: Recipe) {
+  rink = recipe.rink()
+  expect parse(draw(rink)) == rink
+  expect parse("Par 3\n\n{draw(rink)}{legend}\n") == rink
+}
+
+test "spaces, blank lines and CR LF are ignored" {
+  expect parse("\r\n @ . \r\n\r\n\t* A\r\n") == parse("@.\n*A")
+}
+
+test "a bad drawing is refused" {
+  expect parse(each("", " \n", "| |")) fails :no_rows
+  expect parse("@*" + ".".repeat(15)) fails :too_large
+  expect parse("@\n*\n" + ".\n".repeat(15)) fails :too_large
+  expect parse("@*.\n..") fails :ragged
+  expect parse("@*\n.é") fails :unknown_symbol
+  expect parse("@*ABCDEFGH") fails :unknown_symbol
+  expect parse(each("@.", "@**")) fails :not_one_goal
+  expect parse(each("A*", "@@*")) fails :not_one_marked
+  expect parse(each("@*B", "@*AA", "@*AAC", "@*AC")) fails :wrong_letters
+}
+
+test "a damaged drawing is read or refused, without a panic" (recipe: Recipe, at: u16, byte: u8) {
+  var bytes = draw(recipe.rink()).into_bytes()
+  index = Int(at) % bytes.size
+  bytes[index] = byte
+  _ = parse(bytes.utf8_lossy()) catch _ { return }
+}
