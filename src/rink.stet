@@ -64,6 +64,7 @@ pub fn Rink.slide(self, pucks: [Square], from: Square, direction: Direction) -> 
   var at = from
   loop {
     invariant is_clear_run(self, pucks, from, direction, at)
+    decreases max_side - at.row * direction.row_step - at.column * direction.column_step
 
     ahead = @ice_ahead(at, direction) else return at
     if pucks.has(ahead) { return at }

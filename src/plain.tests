@@ -1,0 +1,52 @@
+// A slow and obvious solver, written from the spec. It calls none of the program's code: it doesn't
+// pack or sort the pucks, has no tables, and tries every slide.
+import ./rink { Rink, Square }
+
+type Spot = (Int, Int)
+
+const steps = [(-1, 0), (1, 0), (0, -1), (0, 1)]
+
+// Returns the fewest slides that score when only the first `movers` pucks may move, or none if
+// `most` aren't enough.
+pub fn fewest_slides(rink: Rink, movers: Int, most: Int) -> Int? {
+  cones = Set.of(rink.cones.map(cone => spot_of(cone)))
+  start = rink.pucks.map(puck => spot_of(puck))
+  var seen = Set.of([start]), frontier: List<List<Spot>> = [start], slides = 0
+  while slides < most and not frontier.is_empty() {
+    slides += 1
+    var next = List<List<Spot>>()
+    for pucks in frontier {
+      for mover in 0..movers {
+        for step in steps {
+          after = pushed(rink, cones, pucks, mover, step)
+          if after[0] == spot_of(rink.goal) { return slides }
+          if not seen.has(after) {
+            seen.add(after)
+            next.push(after)
+          }
+        }
+      }
+    }
+
+    frontier = next
+  }
+
+  none
+}
+
+fn pushed(
+  rink: Rink,
+  cones: Set<Spot>,
+  take pucks: List<Spot>,
+  mover: Int,
+  step: Spot,
+) -> List<Spot> {
+  loop {
+    ahead = (pucks[mover].0 + step.0, pucks[mover].1 + step.1)
+    is_ice = 0 <= ahead.0 < rink.height and 0 <= ahead.1 < rink.width and not cones.has(ahead)
+    if not is_ice or pucks.has(ahead) { return pucks }
+    pucks[mover] = ahead
+  }
+}
+
+fn spot_of(square: Square) -> Spot { (square.row, square.column) }

@@ -1,0 +1,59 @@
+// Decides whether the marked puck can score by itself.
+import ./rink { Direction, Rink, Slide, Square, marked, played, scores }
+
+// Visits every square where the marked puck can stop while its teammates stand still.
+pub fn needs_teammates(rink: Rink) -> Bool {
+  // However long a game is, it doesn't score if only the marked puck moves.
+  claim every slides: [Slide] {
+    if result and is_solo(slides) { not scores(rink, slides) }
+  }
+
+  var stops: List<Square> = [rink.pucks[marked]], done = 0
+  while done < stops.size {
+    invariant 0 <= done <= stops.size and stops.has(rink.pucks[marked])
+    invariant every i in 0..done {
+      stops[i] != rink.goal and leads_only_to(rink, stops[i], stops)
+    }
+
+    from = stops[done]
+    if from == rink.goal { return false }
+    stops.push_unique(solo_slide(rink, from, :up))
+    stops.push_unique(solo_slide(rink, from, :down))
+    stops.push_unique(solo_slide(rink, from, :left))
+    stops.push_unique(solo_slide(rink, from, :right))
+    done += 1
+  }
+
+  prove every slides: [Slide] {
+    if is_solo(slides) { stops.has(played(rink, slides)[marked]) }
+  } by {
+    stays_among(rink, stops, slides)
+  }
+
+  true
+}
+
+fn solo_slide(rink: Rink, from: Square, direction: Direction) -> Square {
+  var pucks = copy rink.pucks
+  pucks[marked] = from
+  rink.slide(pucks, from, direction)
+}
+
+pub spec fn is_solo(slides: [Slide]) -> Bool {
+  every slide in slides { slide.puck == marked }
+}
+
+spec fn leads_only_to(rink: Rink, from: Square, stops: [Square]) -> Bool {
+  every direction: Direction { stops.has(solo_slide(rink, from, direction)) }
+}
+
+// A puck that starts among stops which lead only to one another never leaves them.
+proof fn stays_among(rink: Rink, stops: [Square], slides: [Slide]) {
+  require stops.has(rink.pucks[marked])
+  require every stop in stops { leads_only_to(rink, stop, stops) }
+  require is_solo(slides)
+  claim stops.has(played(rink, slides)[marked])
+  claim played(rink, slides)[1..] == rink.pucks[1..]
+
+  if slides.size > 0 { stays_among(rink, stops, slides[..slides.size - 1]) }
+}
