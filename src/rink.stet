@@ -22,6 +22,13 @@ pub table Direction | row_step: Int | column_step: Int {
   right             | 0             | 1
 }
 
+pub table Direction.opposite(self) -> Direction {
+  :up    => :down
+  :down  => :up
+  :left  => :right
+  :right => :left
+}
+
 pub data Slide { puck: Puck, direction: Direction }
 
 // `pucks` has the squares where they start.
