@@ -1,0 +1,78 @@
+// The positions that a search has reached, in order, each with the one that it came from.
+import ./position { Position }
+
+// Two pucks never share a cell, so this is no position.
+const empty = u64.max_value()
+const initial_slots = 1024
+
+// `parent` is an index into the visited positions.
+pub data Step { position: Position, parent: u32 }
+
+// `slots` is a hash set of the positions, with open addressing. Its size is a power of two, and at
+// least half of it is empty.
+pub type Visited {
+  pub readonly positions: List<Position>,
+  parents: List<u32>,
+  slots: List<Position>,
+}
+
+pub fn Visited.new(start: Position) -> Visited {
+  var visited = Visited { positions: [], parents: [], slots: List.filled(initial_slots, empty) }
+  visited.add_all([Step { position: start, parent: 0 }])
+  visited
+}
+
+// Adds the positions that are new.
+pub simd fn Visited.add_all(edit self, steps: [Step]) {
+  var size = @positions.size
+  while 2 * (size + steps.size) > @slots.size { @grow() }
+  for step in steps { @slots.prefetch(home_slot(@slots, step.position)) }
+
+  // Whether a position is new can't be predicted, so each is written, and kept by counting it.
+  @positions.grow_by(steps.size, empty)
+  @parents.grow_by(steps.size, 0)
+  for step in steps {
+    slot = find_slot(@slots, step.position)
+    @positions[size] = step.position
+    @parents[size] = step.parent
+    size += Int(@slots[slot] == empty)
+    @slots[slot] = step.position
+  }
+
+  @positions.truncate(size)
+  @parents.truncate(size)
+}
+
+// Returns the positions from the start to the one at this index.
+pub fn Visited.path_to(self, index: Size) -> List<Position> {
+  var path: List<Position> = [@positions[index]], at = index
+  while at != 0 {
+    at = @parents[at]
+    path.push(@positions[at])
+  }
+
+  path.reverse()
+  path
+}
+
+fn Visited.grow(edit self) {
+  @slots = List.filled(4 * @slots.size, empty)
+  for position in @positions { @slots[find_slot(@slots, position)] = position }
+}
+
+// Returns the slot that holds the position, or else the empty one where it belongs.
+inline fn find_slot(slots: [Position], position: Position) -> Int {
+  var slot = home_slot(slots, position)
+
+  // This is 0 if either matches, so the loop has one branch, which is seldom taken.
+  while min(slots[slot] ^ position, slots[slot] ^ empty) != 0 {
+    slot = (slot + 1) & (slots.size - 1)
+  }
+
+  slot
+}
+
+// The top bits of a product with 2^64 over the golden ratio depend on every puck.
+inline fn home_slot(slots: [Position], position: Position) -> Int {
+  Int((position *% 0x9e37_79b9_7f4a_7c15).mul_high(u64(slots.size)))
+}
