@@ -1,0 +1,70 @@
+import ./drawing { parse }
+import ./plain
+import ./samples { Recipe }
+
+const no_limits = Limits { max_par: Int.max_value(), max_positions: 4_000_000_000 }
+
+fn par_of(rink: Rink, limits: Limits) -> Int? {
+  :solved(slides) = solve(rink, limits) else return none
+  expect rink.is_solved_by(slides)
+  slides.size
+}
+
+fn expect_plain_par(rink: Rink, max_par: Int) {
+  expect par_of(rink, Limits { ..no_limits, max_par })
+    == plain.fewest_slides(rink, rink.pucks.size, max_par)
+}
+
+test "a teammate is parked as a backstop" {
+  expect solve(parse("@.*.\n....\n...A"), no_limits)
+    == :solved([Slide { puck: 1, direction: :up }, Slide { puck: marked, direction: :right }])
+}
+
+test "teammates keep their letters, though the search sorts them" {
+  expect solve(parse("@.*.\nB^^.\n^^^A"), no_limits)
+    == :solved([Slide { puck: 1, direction: :up }, Slide { puck: marked, direction: :right }])
+}
+
+test "a lone puck in the first cell is a position like any other" {
+  expect par_of(parse("@..\n..*"), no_limits) == 2
+}
+
+test "a goal that can only be passed over is unsolvable" {
+  expect solve(parse(each("@.*.", "@.*..A", "@A*")), no_limits) == :unsolvable
+}
+
+test "a search says which limit stopped it" {
+  rink = parse("@....\n.....\n..*..\n.....\nA.B.C")
+  par = plain.fewest_slides(rink, 4, 20) else panic("it can be solved")
+  expect par_of(rink, Limits { ..no_limits, max_par: par }) == par
+  expect solve(rink, Limits { ..no_limits, max_par: par - 1 }) == :over_par
+  expect solve(rink, Limits { ..no_limits, max_positions: 5 }) is :too_large(at_least)
+    and 1 <= at_least <= par
+}
+
+test "short solutions match the plain solver's, on any rink" (recipe: Recipe) {
+  expect_plain_par(recipe.rink(), 3)
+}
+
+type SmallSide = Int where 2 <= it <= 5
+type FewPucks = Int where 1 <= it <= 3
+
+test "on a small rink, it finds par or that there's none, with no limit" (
+  width: SmallSide,
+  height: SmallSide,
+  pucks: FewPucks,
+  seed: u32,
+) {
+  rink = Recipe { width, height, pucks, cone_percent: 20, seed }.rink()
+  expect_plain_par(rink, Int.max_value())
+  expect solve(rink, no_limits) is :solved(_) | :unsolvable
+}
+
+test "long solutions match the plain solver's, with each number of pucks" {
+  (width, height, pucks) =
+    each((16, 16, 2), (8, 6, 3), (5, 4, 4), (4, 4, 5), (4, 3, 6), (3, 4, 7), (5, 2, 8))
+  expect_plain_par(
+    Recipe { width, height, pucks, cone_percent: 12, seed: u32(each(0..6)) }.rink(),
+    12,
+  )
+}
