@@ -46,12 +46,15 @@ fn are_apart_on_ice(width: Side, height: Side, squares: [Square]) -> Bool {
   true
 }
 
+pub fn Rink.is_at_boards(self, from: Square, direction: Direction) -> Bool {
+  not (0 <= from.row + direction.row_step < @height
+    and 0 <= from.column + direction.column_step < @width)
+}
+
 // Returns the next square in that direction, or none if the boards or a cone are there.
 pub fn Rink.ice_ahead(self, from: Square, direction: Direction) -> Square? {
-  row = from.row + direction.row_step
-  column = from.column + direction.column_step
-  if not (0 <= row < @height and 0 <= column < @width) { return none }
-  ahead = Square { row, column }
+  if @is_at_boards(from, direction) { return none }
+  ahead = Square { row: from.row + direction.row_step, column: from.column + direction.column_step }
   if @cones.has(ahead) { none } else { ahead }
 }
 

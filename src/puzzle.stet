@@ -1,0 +1,48 @@
+// A rink with an answer that has been checked against the rules. Only a Puzzle can be printed.
+import ./rink { Direction, Puck, Rink, Slide, Square, scores }
+import ./teamwork { is_solo }
+
+pub type Puzzle {
+  pub readonly rink: Rink,
+  pub readonly answer: List<Slide>,
+  pub readonly needs_teammates: Bool,
+}
+  claim scores(@rink, @answer)
+  claim every slides: [Slide] {
+    if @needs_teammates and is_solo(slides) { not scores(@rink, slides) }
+  }
+
+// The answer comes from the search, so a wrong one is a bug.
+pub fn Puzzle.new(take rink: Rink, take answer: List<Slide>) -> Puzzle {
+  if not rink.is_solved_by(answer) { panic("the search's answer doesn't score") }
+  Puzzle { needs_teammates: teamwork.needs_teammates(rink), rink, answer }
+}
+
+pub fn Puzzle.par(self) -> Int { @answer.size }
+
+// What stopped a slide. A puck is parked if it has moved to where it is, and standing if it hasn't.
+pub type Backstop = boards | cone | standing(Puck, Square) | parked(Puck, Square)
+
+// One slide of the answer, as a spectator would tell it.
+pub data Play { puck: Puck, direction: Direction, to: Square, backstop: Backstop }
+
+pub fn Puzzle.plays(self) -> List<Play> {
+  var pucks = copy @rink.pucks, plays = List<Play>()
+  for slide in @answer {
+    to = @rink.slide(pucks, pucks[slide.puck], slide.direction)
+    pucks[slide.puck] = to
+    backstop: Backstop = if @rink.ice_ahead(to, slide.direction) is some(ahead) {
+      other = pucks.find(ahead) else panic("a puck stopped with nothing ahead")
+      has_moved = plays.any(play => play.puck == other)
+      if has_moved { :parked(other, ahead) } else { :standing(other, ahead) }
+    } else if @rink.is_at_boards(to, slide.direction) {
+      :boards
+    } else {
+      :cone
+    }
+
+    plays.push(Play { puck: slide.puck, direction: slide.direction, to, backstop })
+  }
+
+  plays
+}
