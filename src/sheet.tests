@@ -1,0 +1,78 @@
+import ./drawing { parse }
+import ./plain
+import ./rink { Direction, Rink }
+import ./samples { Recipe }
+import ./search { Limits }
+
+fn solved(rink: Rink) -> Puzzle? {
+  :solved(answer) = search.solve(rink, Limits { max_par: 8, max_positions: 2000 }) else return none
+  Puzzle(rink, answer)
+}
+
+fn hints_for(picture: Str) -> List<Text> {
+  puzzle = solved(parse(picture)) else panic("it can be solved")
+  hints(puzzle.plays(), puzzle.rink.pucks.size)
+}
+
+test "the hints go from who moves to the first slide" {
+  expect hints_for("@.*.\nB^^.\n^^^A") == [
+    "@ slides once and A once. B stays put.",
+    "@ scores by sliding right, against A.",
+    "Bank off A on d1.",
+    "Begin by sliding A up.",
+  ]
+}
+
+test "a teammate that only gets out of the way isn't called a backstop" {
+  expect hints_for("@A*^BC\n^.^^^^") == [
+    "@ slides once and A once. B and C stay put.",
+    "@ scores by sliding right, against a cone.",
+    "Begin by sliding A down.",
+  ]
+}
+
+test "a puzzle of one slide has no opening to hint at" {
+  expect hints_for("@*") == ["@ slides once.", "@ scores by sliding right, against the boards."]
+}
+
+// Plays the printed answer on the printed drawing, as a reader would.
+test "the sheet's par, hints and answer are all true of its drawing" (recipe: Recipe) {
+  text = sheet("Title", solved(recipe.rink()) else return)
+  start = parse(text)
+  var pucks = copy start.pucks, counts = [0; 8], banks = List<Text>(), slides = List<Text>()
+  var ending = ""
+  for line in text.cut_text("fold here: answer").1?.lines() else [] {
+    [_, name, way, "to", square, "against", ..] = line.words().list() else continue
+    puck = "@ABCDEFG".find(name[0]) else panic("no such puck")
+    direction = Direction.from_name(way) else panic("no such direction")
+    to = start.slide(pucks, pucks[puck], direction)
+    expect to != pucks[puck] and square == "{square_name(to)},"
+    pucks[puck] = to
+
+    ahead = (to.row + direction.row_step, to.column + direction.column_step)
+    var obstacle = "the boards"
+    if start.cones.any(cone => (cone.row, cone.column) == ahead) { obstacle = "a cone" }
+    for other, spot in pucks {
+      if (spot.row, spot.column) != ahead { continue }
+      obstacle = puck_name(other)
+      if counts[other] > 0 { banks.push_unique("{obstacle} on {square_name(spot)}") }
+    }
+
+    expect line.ends_with("against {obstacle}")
+    counts[puck] += 1
+    slides.push("{name} {way}")
+    ending = "@ scores by sliding {way}, against {obstacle}."
+  }
+
+  expect pucks[marked] == start.goal
+  expect text.contains("Par is {slides.size} slide") and text.contains(ending)
+  expect text.contains("Begin by sliding {slides[0]}.") == (slides.size > 1)
+  expect text.contains("Bank off") == not banks.is_empty()
+  expect banks.is_empty() or text.contains("Bank off {banks.join(", then ")}.")
+  expect text.contains("@ slides {times(counts[marked])}")
+  for puck in 1..pucks.size {
+    expect counts[puck] == 0 or text.contains(" {puck_name(puck)} {times(counts[puck])}")
+  }
+
+  expect text.contains("You need your teammates") == (plain.fewest_slides(start, 1, 256) is none)
+}
