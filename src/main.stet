@@ -1,3 +1,4 @@
+// bank set [options]
 // bank solve [FILE]
 //
 // The command line, input and output. Everything else is pure.
@@ -5,8 +6,12 @@ import cli
 import io
 import ./drawing
 import ./puzzle { Puzzle }
+import ./rink { Side }
 import ./search { Limits, PositionLimit }
+import ./setter { Harvest, Layout, Order, TeammateCount, Verdict }
 import ./sheet { sheet }
+
+const title = "BANK IT OFF A TEAMMATE"
 
 const no_puzzle: u8 = 1
 const bad_input: u8 = 2
@@ -15,21 +20,85 @@ const output_lost: u8 = 4
 
 // Sets ice-rink puzzles, in which pucks slide until they're blocked.
 type Command =
+  | set(SetOptions)  // solve random rinks, and print the best that need teammates
   // find par for a rink that's drawn in FILE or on standard input
   | solve(file: cli.File?, SolveOptions)
+
+type Positive = Int where it >= 1
+
+data SetOptions {
+  seed: u64?,              // repeat an earlier run (a fresh seed by default)
+  rinks: Positive = 5000,  // how many random rinks to try
+  count: Positive = 3,     // print at most this many puzzles
+  width: Side = 10,
+  height: Side = 7,
+  cones: Size = 8,
+  teammates: TeammateCount = 3,
+  min_par: Positive = 5,
+  max_par: Positive = 10,
+  max_positions: PositionLimit = 4_000_000,  // give up on a rink after this many
+}
+  where min_par <= max_par, "--min-par is above --max-par",
+    cones + teammates + 2 <= width * height, "the cones, pucks and goal don't fit on the rink"
 
 data SolveOptions {
   max_positions: PositionLimit = 30_000_000,  // give up after this many, at about 40 bytes each
 }
 
 Command is cli.Cli
+SetOptions is cli.Cli
 SolveOptions is cli.Cli
 
 fn main() -> u8 {
   command = cli.read<Command>("bank") catch e { return cli.report(e) }
   match command {
+    :set(options) => set(options)
     :solve(file, options) => solve(file, options)
   }
+}
+
+fn set(options: SetOptions) -> u8 {
+  order = Order {
+    layout: Layout {
+      width: options.width,
+      height: options.height,
+      cones: options.cones,
+      teammates: options.teammates,
+    },
+    seed: options.seed else u64(Random.below(1_000_000_000)),
+    rinks: options.rinks,
+    count: options.count,
+    min_par: options.min_par,
+    limits: Limits { max_par: options.max_par, max_positions: options.max_positions },
+  }
+
+  harvest = setter.set(order)
+  io.print_error(summary(order, harvest))
+  if harvest.finds.is_empty() {
+    return io.report(
+      no_puzzle,
+      "bank: no rink was suitable; try more rinks, or a wider range of par",
+    )
+  }
+
+  sheets = harvest.finds.map(find => {
+    sheet("{title} (seed {order.seed}, rink {find.number})", find.puzzle)
+  })
+
+  print(sheets.join("\n{"=".repeat(72)}\n\n"))
+}
+
+fn summary(order: Order, harvest: Harvest) -> Text {
+  total = order.rinks.with_commas()
+  var text = "Seed {order.seed}, {total} {if order.rinks == 1 { "rink" } else { "rinks" }}:"
+  for verdict in Verdict.all {
+    rinks = harvest.count(verdict)
+    if rinks > 0 {
+      text.add("\n  {rinks.with_commas().pad_start(total.size)} {verdict.label}")
+    }
+  }
+
+  text
 }
 
 fn solve(file: cli.File?, options: SolveOptions) -> u8 {
@@ -43,7 +112,7 @@ fn solve(file: cli.File?, options: SolveOptions) -> u8 {
 
   limits = Limits { max_par: Int.max_value(), max_positions: options.max_positions }
   match search.solve(rink, limits) {
-    :solved(answer) => print(sheet("BANK IT OFF A TEAMMATE", Puzzle(rink, answer)))
+    :solved(answer) => print(sheet(title, Puzzle(rink, answer)))
     :unsolvable => io.report(no_puzzle, "bank: this rink has no solution")
     :too_large(at_least) => io.report(
       gave_up,

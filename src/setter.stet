@@ -16,15 +16,15 @@ pub data Layout { width: Side, height: Side, cones: Size, teammates: TeammateCou
   where cones + teammates + 2 <= width * height
 
 // `count` is how many puzzles to keep.
-pub data Order { layout: Layout, seed: u64, rinks: Size, count: Size, min_par: Int, limits: Limits }
+pub data Order { layout: Layout, seed: u64, rinks: Int, count: Int, min_par: Int, limits: Limits }
 
 // What became of a rink.
 pub table Verdict | label: Str {
-  suitable        | "need teammates, with par in range"
-  solo            | "can be solved by @ alone"
-  under_par       | "are too easy"
-  over_par        | "are too hard, or have no solution"
-  too_large       | "were given up at --max-positions"
+  suitable        | "suitable: teammates needed, and par in range"
+  solo            | "solvable by @ alone"
+  under_par       | "too easy"
+  over_par        | "too hard, or unsolvable"
+  too_large       | "given up at --max-positions"
 }
 
 // `number` counts the seed's rinks from 1.
@@ -43,7 +43,7 @@ pub fn set(order: Order) -> Harvest {
     (edit part, index) => {
       verdict = judge(order, index + 1, edit part.finds)
       part.tally[Int(verdict)] += 1
-      if part.finds.size > 2 * order.count { keep_best(edit part.finds, order.count) }
+      if part.finds.size / 2 > order.count { keep_best(edit part.finds, order.count) }
     },
     (edit total, take part) => {
       for index, rinks in part.tally { total.tally[index] += rinks }
@@ -83,7 +83,7 @@ fn teammates_banked(puzzle: Puzzle) -> Int {
 
 // The best puzzles put the most teammates to work in the fewest slides. A small layout may deal the
 // same rink twice, and then only the first is kept.
-fn keep_best(edit finds: List<Find>, count: Size) {
+fn keep_best(edit finds: List<Find>, count: Int) {
   finds.sort_by(find => (-find.teammates_banked, find.puzzle.par(), find.number))
   var rinks = Set<Rink>()
   finds.retain(find => rinks.size < count and rinks.add(find.puzzle.rink))
