@@ -123,11 +123,14 @@ simd fn expand<puck_count>(
       count += Int((to != marked_cell) & (tables.distances.bound(after, puck_count) == wanted))
     }
 
+    by_teammate = tables.distances.with_teammate[marked_cell]
     for slot in 1..puck_count {
       from = cell_at(position, slot)
+
+      // Only a teammate that the bound is counting on can change it.
+      if rise != 1 and by_teammate[from] != bound { continue }
       lifted = lift_teammate(position, slot)
       without = tables.distances.bound(lifted, puck_count - 1)
-      by_teammate = tables.distances.with_teammate[marked_cell]
       for to in tables.rays.landings(from, pucks) {
         steps[count] = Step { position: drop_teammate(lifted, puck_count, to), parent }
         count += Int((to != from) & (min(without, by_teammate[to]) == wanted))

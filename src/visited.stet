@@ -4,6 +4,7 @@ import ./position { Position }
 // Two pucks never share a cell, so this is no position.
 const empty = u64.max_value()
 const initial_slots = 1024
+const large_slots = 1 << 20
 
 // `parent` is an index into the visited positions.
 pub data Step { position: Position, parent: u32 }
@@ -55,8 +56,12 @@ pub fn Visited.path_to(self, index: Size) -> List<Position> {
   path
 }
 
+// A small table grows in long strides, to save rehashing, and a large one in short ones, to save
+// memory.
 fn Visited.grow(edit self) {
-  @slots = List.filled(4 * @slots.size, empty)
+  size = @slots.size * if @slots.size < large_slots { 4 } else { 2 }
+  @slots = []  // Free the old table first. The list of positions has all that it held.
+  @slots = List.filled(size, empty)
   for position in @positions { @slots[find_slot(@slots, position)] = position }
 }
 
