@@ -46,3 +46,10 @@ test "one slide changes the bound by at most one, and it's 1 before a slide that
     }
   }
 }
+
+test "a very long way is counted short, and never taken for hopeless" {
+  rink = parse("@.^^\n^..^\n^^.*")
+  distances = relaxed_distances(Rays.new(rink), [cell_of(rink.pucks[marked])], farthest - 2)
+  expect distances[0x01] == farthest - 1 and distances[cell_of(rink.goal)] == farthest
+  expect 2 * Int(farthest) < hopeless
+}
