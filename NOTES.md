@@ -2,6 +2,7 @@
 
 ## Open questions about the spec
 - **When does teamwork matter?** We take it to mean that the marked puck can't score alone, in any number of slides. A rink where teammates only shorten the solution isn't printed. Bouncing off a teammate that never moved counts as playing alone.
+- **Should every rink that needs teamwork be printed?** About half of all random rinks qualify, and the rink wants one a week, so `set` prints the best three. A large `--count` prints them all.
 - **How large is a rink?** The spec gives no size, but asks for a position to fit in a word. With a byte for each puck, that allows 16 by 16 squares and 8 pucks.
 
 ## Rules that must always hold
@@ -15,3 +16,9 @@
 ## Other rules
 - Every slide counts as one, whichever puck makes it.
 - The goal is empty at the start. Any puck may cross it, and a teammate may stop in it.
+- `set` ranks puzzles by how many teammates the answer parks and then banks off, then by lower par, then by which rink was dealt first. A rink that's dealt twice is printed once, and tallied twice.
+- `set` prints fewer than `--count` puzzles if fewer are suitable, and still succeeds.
+- A rink whose search reaches `--max-positions` is tallied and never printed. Each core may hold that many positions at once.
+- A puzzle may have several answers that make par. The hints describe the one that's printed.
+- The hints say, in order: how often each puck moves, how the last slide ends, where the parked backstops are, and the first slide. The third is left out if nothing is parked, and the fourth if par is 1.
+- In a drawing, spaces and blank lines are ignored, and if any line has a `|`, only what's between the bars is read. Teammates are lettered from A with no gaps.
