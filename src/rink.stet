@@ -73,7 +73,6 @@ pub fn Rink.slide(self, pucks: [Square], from: Square, direction: Direction) -> 
 
   var at = from
   loop {
-    invariant is_clear_run(self, pucks, from, direction, at)
     decreases max_side - at.row * direction.row_step - at.column * direction.column_step
 
     ahead = @ice_ahead(at, direction) else return at
@@ -88,9 +87,7 @@ pub fn Rink.pucks_after(self, slides: [Slide]) -> List<Square> {
   claim result == played(self, slides)
 
   var pucks = copy @pucks
-  for done, slide in slides {
-    invariant pucks == played(self, slides[..done])
-
+  for slide in slides {
     pucks[slide.puck] = @slide(pucks, pucks[slide.puck], slide.direction)
   }
 

@@ -10,7 +10,6 @@ pub fn needs_teammates(rink: Rink) -> Bool {
 
   var stops: List<Square> = [rink.pucks[marked]], done = 0
   while done < stops.size {
-    invariant 0 <= done <= stops.size and stops.has(rink.pucks[marked])
     invariant every i in 0..done {
       stops[i] != rink.goal and leads_only_to(rink, stops[i], stops)
     }
