@@ -1,4 +1,5 @@
 import ./drawing { parse }
+import ./layered
 import ./plain
 import ./samples { Recipe }
 
@@ -67,4 +68,23 @@ test "long solutions match the plain solver's, with each number of pucks" {
     Recipe { width, height, pucks, cone_percent: 12, seed: u32(each(0..6)) }.rink(),
     12,
   )
+}
+
+fn expect_layered_outcome(rink: Rink, limits: Limits) {
+  expect solve(rink, limits) == layered.solve(rink, limits)
+}
+
+test "it gives the plain search's answer, and gives up just when that does, on any rink" (
+  recipe: Recipe,
+  positions: u8,
+  max_par: u8,
+) {
+  expect_layered_outcome(recipe.rink(), Limits { max_par, max_positions: Int(positions) + 1 })
+}
+
+test "so it does in searches of many batches, with each number of pucks" {
+  (width, height, pucks) =
+    each((16, 16, 2), (16, 16, 3), (10, 7, 4), (7, 12, 5), (12, 9, 6), (5, 16, 7), (6, 5, 8))
+  rink = Recipe { width, height, pucks, cone_percent: 11, seed: u32(each(0..6)) }.rink()
+  expect_layered_outcome(rink, Limits { max_par: 14, max_positions: 1500 })
 }
