@@ -7,6 +7,7 @@
 //
 // The search relies on two things: the bound is never too high, and one slide changes it by at most
 // one. The second holds because a relaxed slide can always be undone.
+import ./lanes { ByCell }
 import ./position { Cell, Position, cell_at, cell_count, cell_of }
 import ./rays { Rays }
 import ./rink { Direction, Rink, marked, max_pucks, max_side }
@@ -18,43 +19,71 @@ pub const hopeless: u8 = 255
 // A lower number is still a lower bound.
 const farthest: u8 = 127
 
-pub type ByCell = [u8; cell_count]
+// One puck's relaxed distances, for each direction of the last slide.
+//
+// `codes` has all four in a byte, as Gray codes of two bits: the first bits in the
+// low half, and the second ones above them. A slide changes a distance by at most one, so it
+// flips at most one of the two, and which one says whether it came closer.
+pub type Role { pub readonly by_finish: [ByCell; 4], pub readonly codes: ByCell }
 
-// Both are indexed by the marked puck's cell. `alone` is for finishing against the boards or a
-// cone, and `with_teammate` for finishing against the teammate that's on each cell.
-pub type Distances { pub readonly alone: ByCell, pub readonly with_teammate: List<ByCell> }
+// `run_up` is for the marked puck, and counts the slide that scores. `parking` is for a teammate,
+// and is 0 everywhere if the boards or a cone are the backstop, as `unaided` then is too.
+pub type Distances {
+  pub readonly run_up: Role,
+  pub readonly parking: Role,
+  pub readonly unaided: [u8; 4],
+}
 
 pub simd fn Distances.new(rink: Rink, rays: Rays) -> Distances {
   goal = cell_of(rink.goal)
-  var alone = [hopeless; cell_count]
-  var with_teammate = List.filled(rink.height * max_side, alone)
-  for finish in Direction.all {
-    run_up = relaxed_distances(rays, cells_crossed(rays, goal, finish.opposite()), 1)
+  var run_up = [[u8(0); cell_count]; 4], parking = copy run_up, unaided = [u8(0); 4]
+  for index, finish in Direction.all {
+    run_up[index] = relaxed_distances(rays, cells_crossed(rays, goal, finish.opposite()), 1)
     if rink.ice_ahead(rink.goal, finish) is some(backstop) {
-      parking = relaxed_distances(rays, [cell_of(backstop)], 0)
-      for cell, edit by_teammate in with_teammate {
-        slides = run_up[cell]
-        if slides == hopeless { continue }
-        for other in 0..cell_count {
-          by_teammate[other] = min(by_teammate[other], parking[other].saturating_add(slides))
-        }
-      }
-    } else {
-      for cell in 0..cell_count { alone[cell] = min(alone[cell], run_up[cell]) }
+      parking[index] = relaxed_distances(rays, [cell_of(backstop)], 0)
+      unaided[index] = hopeless
     }
   }
 
-  Distances { alone, with_teammate }
+  Distances { run_up: Role.new(run_up), parking: Role.new(parking), unaided }
+}
+
+inline fn Role.new(by_finish: [ByCell; 4]) -> Role {
+  var codes = [u8(0); cell_count]
+  for finish in 0..4 {
+    for cell in 0..cell_count {
+      slides = by_finish[finish][cell] & 3
+      gray = slides ^ (slides >> 1)
+      codes[cell] |= (if gray & 1 == 0 { 0 } else { u8(0x01) << finish })
+        | (if gray & 2 == 0 { 0 } else { u8(0x10) << finish })
+    }
+  }
+
+  Role { by_finish, codes }
+}
+
+// Returns the bits of a code that flip when a slide comes closer. The rest flip when it goes away.
+pub inline fn closer_bits(code: u8) -> u8 { code ^ code.rotate_left(4) ^ 0xf0 }
+
+// Returns both of a code's bits for one direction of the last slide.
+pub inline fn finish_bits(finish: Int) -> u8 {
+  require 0 <= finish < 4
+
+  u8(0x11) << finish
 }
 
 // The marked puck mustn't be in the goal already.
-pub inline fn Distances.bound(self, position: Position, puck_count: Int) -> u8 {
+pub fn Distances.bound(self, position: Position, puck_count: Int) -> u8 {
   require 1 <= puck_count <= max_pucks
 
-  cell = cell_at(position, marked)
-  var least = @alone[cell]
-  for slot in 1..puck_count {
-    least = min(least, @with_teammate[cell][cell_at(position, slot)])
+  var least = hopeless
+  for finish in 0..4 {
+    var parking = @unaided[finish]
+    for slot in 1..puck_count {
+      parking = min(parking, @parking.by_finish[finish][cell_at(position, slot)])
+    }
+
+    least = min(least, @run_up.by_finish[finish][cell_at(position, marked)].saturating_add(parking))
   }
 
   least

@@ -31,25 +31,3 @@ pub fn pack(pucks: [Square]) -> Position {
 }
 
 pub inline fn cell_at(position: Position, slot: Puck) -> Cell { u8.wrap(position >> (8 * slot)) }
-
-pub inline fn move_marked(position: Position, to: Cell) -> Position {
-  (position & ~u64(0xff)) | u64(to)
-}
-
-// Takes a teammate out, and moves those above it down a byte.
-pub inline fn lift_teammate(position: Position, slot: Puck) -> Position {
-  below = bytes_below(slot)
-  (position & below) | ((position >> 8) & ~below)
-}
-
-// Puts a lifted teammate back, in its sorted place, with no branch. `puck_count` includes it.
-pub inline fn drop_teammate(lifted: Position, puck_count: Int, cell: Cell) -> Position {
-  require 2 <= puck_count <= max_pucks
-
-  var slot = 1
-  for other in 1..puck_count - 1 { slot += Int(cell_at(lifted, other) < cell) }
-  below = bytes_below(slot)
-  (lifted & below) | (u64(cell) << (8 * slot)) | ((lifted & ~below) <<% 8)
-}
-
-inline fn bytes_below(slot: Puck) -> u64 { (u64(1) << (8 * slot)) - 1 }

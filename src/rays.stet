@@ -1,108 +1,107 @@
 // Slides in constant time, by a table of stopping points and ray masks.
 //
-// For each cell and direction, the table has where a puck would stop on an otherwise empty rink,
-// and a mask of the cells that it would cross. The nearest puck in that mask is one bit scan away.
-import ./position { Cell, Position, cell_at, cell_count, cell_of, column_of, row_of }
-import ./rink { Direction, Rink, Square, max_pucks, max_side }
+// For each cell and direction, the table has where a puck would stop on an otherwise empty rink.
+// The pucks in its row or column are bits in a mask, and the nearest of those that its ray covers
+// is one bit scan away.
+import ./lanes { ByCell, Bytes, Masks, bytes, look_up, masks }
+import ./position { Cell, cell_count, cell_of }
+import ./rink { Direction, Rink, Side, max_side }
 
-const up = Int(Direction.up)
-const down = Int(Direction.down)
-const left = Int(Direction.left)
-const right = Int(Direction.right)
-
-// `mask` has a bit for each column that's crossed, or each row if the ray goes up or down.
-type Ray { mask: u16, stop: Cell }
-
-pub type Rays { by_cell: [[Ray; 4]; cell_count] }
-
-// The pucks in each row, with a bit for each column, and the other way round.
-pub type Occupancy { rows: [u16; max_side], columns: [u16; max_side] }
+// A stretch of ice runs between two obstacles. For each cell, these have the places where its
+// stretch begins and ends, in the low and high four bits. A place along a row is a column, and a
+// place along a column is a row.
+pub type Rays { height: Side, along_row: ByCell, along_column: ByCell }
 
 pub fn Rays.new(rink: Rink) -> Rays {
-  var is_ice = [false; cell_count]
-  for row in 0..rink.height {
-    is_ice[row * max_side..row * max_side + rink.width].fill(true)
+  var rows = [u32(1) << rink.width; max_side], columns = [u32(1) << rink.height; max_side]
+  for cone in rink.cones {
+    rows[cone.row] |= u32(1) << cone.column
+    columns[cone.column] |= u32(1) << cone.row
   }
 
-  for cone in rink.cones { is_ice[cell_of(cone)] = false }
-
-  var rays = Rays { by_cell: [[Ray { mask: 0, stop: 0 }; 4]; cell_count] }
+  var rays = Rays { height: rink.height, along_row: [0; cell_count], along_column: [0; cell_count] }
   for row in 0..rink.height {
-    rays.trace_line(is_ice, row * max_side, 1, rink.width, left, right)
-  }
-
-  for column in 0..rink.width {
-    rays.trace_line(is_ice, column, max_side, rink.height, up, down)
+    for column in 0..rink.width {
+      rays.along_row[row * max_side + column] = stretch_around(column, rows[row])
+      rays.along_column[row * max_side + column] = stretch_around(row, columns[column])
+    }
   }
 
   rays
 }
 
-// Fills in both directions along one row or column. Each ray is its neighbor's, one cell longer.
-inline fn Rays.trace_line(
-  edit self,
-  is_ice: [Bool; cell_count],
-  first: Int,
-  stride: Int,
-  length: Int,
-  backward: Int,
-  forward: Int,
-) {
-  for place in 0..length {
-    cell = first + place * stride
-    @by_cell[cell][backward] = if place > 0 and is_ice[cell - stride] {
-      @by_cell[cell - stride][backward].crossing(place - 1)
-    } else {
-      Ray { mask: 0, stop: u8(cell) }
-    }
-  }
-
-  for place in reverse 0..length {
-    cell = first + place * stride
-    @by_cell[cell][forward] = if place < length - 1 and is_ice[cell + stride] {
-      @by_cell[cell + stride][forward].crossing(place + 1)
-    } else {
-      Ray { mask: 0, stop: u8(cell) }
-    }
-  }
+inline fn stretch_around(place: Int, obstacles: u32) -> u8 {
+  first = (obstacles & ((u32(1) << place) - 1)).bit_width()
+  last = place + (obstacles >> (place + 1)).trailing_zeros()
+  u8(first | (last << 4))
 }
-
-inline fn Ray.crossing(self, place: Int) -> Ray { Ray { ..self, mask: @mask | (u16(1) << place) } }
 
 // Returns where a puck would stop if it had the rink to itself.
 pub inline fn Rays.stop(self, from: Cell, direction: Direction) -> Cell {
-  @by_cell[from][Int(direction)].stop
+  match direction {
+    :up => (@along_column[from] <<% 4) | (from & 15)
+    :down => (@along_column[from] & 0xf0) | (from & 15)
+    :left => (from & 0xf0) | (@along_row[from] & 15)
+    :right => (from & 0xf0) | (@along_row[from] >> 4)
+  }
 }
 
-// Returns where a puck stops in each direction, in the order of `Direction.all`.
-pub inline fn Rays.landings(self, from: Cell, pucks: Occupancy) -> [Cell; 4] {
-  rays = @by_cell[from]
-  row = row_of(from)
-  column = column_of(from)
+// Where one puck is, in each position of a batch. Its row and column are given as bits too.
+pub type Spots { pub readonly cells: Bytes, row_bits: Masks, column_bits: Masks }
 
-  // With no puck in the way, each scan gives a cell at or past the boards, so the table's stop
-  // wins.
-  top = u32(rays[up].mask & pucks.columns[column]).bit_width()
-  bottom = u32(rays[down].mask & pucks.columns[column]).trailing_zeros() - 1
-  leftmost = u32(rays[left].mask & pucks.rows[row]).bit_width()
-  rightmost = u32(rays[right].mask & pucks.rows[row]).trailing_zeros() - 1
+pub inline fn Spots.of(cells: Bytes) -> Spots {
+  Spots {
+    cells,
+    row_bits: masks(lane => u16(1) << (cells[lane] >> 4)),
+    column_bits: masks(lane => u16(1) << (cells[lane] & 15)),
+  }
+}
+
+// Returns where the puck in this slot stops in each direction, in the order of `Direction.all`.
+pub inline fn Rays.landings<puck_count>(self, pucks: [Spots; puck_count], slot: Int) -> [Bytes; 4] {
+  require 0 <= slot < puck_count
+
+  puck = pucks[slot]
+  var in_row = masks(_ => 0), in_column = masks(_ => 0)
+  for index in 0..puck_count {
+    if index == slot { continue }
+    other = pucks[index]
+    in_row = masks(lane => {
+      if other.row_bits[lane] == puck.row_bits[lane] {
+        in_row[lane] | other.column_bits[lane]
+      } else {
+        in_row[lane]
+      }
+    })
+
+    in_column = masks(lane => {
+      if other.column_bits[lane] == puck.column_bits[lane] {
+        in_column[lane] | other.row_bits[lane]
+      } else {
+        in_column[lane]
+      }
+    })
+  }
+
+  cells = puck.cells
+  (top, bottom) = stops(look_up(@along_column, cells, @height), puck.row_bits, in_column)
+  (leftmost, rightmost) = stops(look_up(@along_row, cells, @height), puck.column_bits, in_row)
   [
-    u8(max(Int(rays[up].stop), top * max_side + column)),
-    u8(min(Int(rays[down].stop), bottom * max_side + column)),
-    u8(max(Int(rays[left].stop), row * max_side + leftmost)),
-    u8(min(Int(rays[right].stop), row * max_side + rightmost)),
+    bytes(lane => (top[lane] <<% 4) | (cells[lane] & 15)),
+    bytes(lane => (bottom[lane] <<% 4) | (cells[lane] & 15)),
+    bytes(lane => (cells[lane] & 0xf0) | leftmost[lane]),
+    bytes(lane => (cells[lane] & 0xf0) | rightmost[lane]),
   ]
 }
 
-pub inline fn Occupancy.of(position: Position, puck_count: Int) -> Occupancy {
-  require 1 <= puck_count <= max_pucks
-
-  var pucks = Occupancy { rows: [0; max_side], columns: [0; max_side] }
-  for slot in 0..puck_count {
-    cell = cell_at(position, slot)
-    pucks.rows[row_of(cell)] |= u16(1) << column_of(cell)
-    pucks.columns[column_of(cell)] |= u16(1) << row_of(cell)
-  }
-
-  pucks
+// Returns the first and last places that a puck can reach along one line. With no puck in the way,
+// each scan gives a place at or past the boards, so the table's stop wins.
+inline fn stops(stretches: Bytes, own: Masks, others: Masks) -> (Bytes, Bytes) {
+  back_ray = masks(lane => own[lane] -% 1)
+  behind = bytes(lane => u8((others[lane] & back_ray[lane]).bit_width()))
+  ahead = bytes(lane => u8((others[lane] & ~back_ray[lane]).trailing_zeros()))
+  (
+    bytes(lane => max(stretches[lane] & 15, behind[lane])),
+    bytes(lane => min(stretches[lane] >> 4, ahead[lane] -% 1)),
+  )
 }

@@ -1,26 +1,35 @@
 import ./drawing { parse }
-import ./position { pack }
 import ./samples { Recipe }
 
-fn expect_same_slides(rink: Rink) {
+fn expect_same_slides<puck_count>(rink: Rink) {
   rays = Rays.new(rink)
-  pucks = Occupancy.of(pack(rink.pucks), rink.pucks.size)
-  for from in rink.pucks {
+  var pucks = [Spots.of(bytes(_ => 0)); puck_count]
+  for slot, from in rink.pucks { pucks[slot] = Spots.of(bytes(_ => cell_of(from))) }
+  for slot, from in rink.pucks {
     for direction in Direction.all {
       expect rays.stop(cell_of(from), direction) == cell_of(rink.slide([], from, direction))
-      expect rays.landings(cell_of(from), pucks)[Int(direction)]
-        == cell_of(rink.slide(rink.pucks, from, direction))
+      to = cell_of(rink.slide(rink.pucks, from, direction))
+      expect rays.landings(pucks, slot)[Int(direction)] == bytes(_ => to)
     }
   }
 }
 
 test "the tables slide every puck as the rules do" (recipe: Recipe) {
-  expect_same_slides(recipe.rink())
+  match recipe.pucks {
+    1 => expect_same_slides<1>(recipe.rink())
+    2 => expect_same_slides<2>(recipe.rink())
+    3 => expect_same_slides<3>(recipe.rink())
+    4 => expect_same_slides<4>(recipe.rink())
+    5 => expect_same_slides<5>(recipe.rink())
+    6 => expect_same_slides<6>(recipe.rink())
+    7 => expect_same_slides<7>(recipe.rink())
+    else => expect_same_slides<8>(recipe.rink())
+  }
 }
 
 test "pucks in the corners of the largest rink use both ends of the masks" {
   middle = "................\n".repeat(12)
-  expect_same_slides(
+  expect_same_slides<8>(
     parse("@..............A\n.D......*.......\n{middle}..............EF\nB.............GC")
   )
 }

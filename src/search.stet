@@ -7,17 +7,12 @@
 // which keeps the far larger layers beyond par out of memory.
 //
 // The bound is never too high, so the first layer that has a scoring slide is par.
-import ./distances { Distances, hopeless }
-import ./position {
-  Cell, Position, cell_at, cell_of, drop_teammate, lift_teammate, move_marked, pack, square_of,
-}
-import ./rays { Occupancy, Rays }
-import ./rink { Direction, Rink, Slide, Square, marked, max_pucks }
-import ./visited { Step, Visited }
-
-// Positions are expanded this many at a time, so that their hash slots can be fetched together.
-const batch_size = 32
-const most_steps = batch_size * max_pucks * 4
+import ./distances { hopeless }
+import ./lanes { lane_count }
+import ./position { Position, cell_at, pack, square_of }
+import ./rink { Direction, Rink, Slide, Square, marked }
+import ./steps { Steps, Tables }
+import ./visited { Visited }
 
 // Visited positions are numbered by a u32, and a search may overshoot its limit by one batch.
 pub type PositionLimit = Int where 1 <= it <= 4_000_000_000
@@ -30,8 +25,6 @@ pub type Outcome =
   | over_par  // There's no solution within `max_par`, and may be none at all.
   // It reached `max_positions`. Any solution takes at least this many slides.
   | too_large(at_least: Int)
-
-type Tables { goal: Cell, rays: Rays, distances: Distances }
 
 pub fn solve(rink: Rink, limits: Limits) -> Outcome {
   tested claim if result is :solved(slides) {
@@ -52,13 +45,12 @@ pub fn solve(rink: Rink, limits: Limits) -> Outcome {
 }
 
 fn search<puck_count>(rink: Rink, limits: Limits) -> Outcome {
-  rays = Rays.new(rink)
-  tables = Tables { goal: cell_of(rink.goal), distances: Distances.new(rink, rays), rays }
+  tables = Tables.new(rink)
   start = pack(rink.pucks)
   bound = tables.distances.bound(start, puck_count)
   if bound == hopeless { return :unsolvable }
 
-  var visited = Visited.new(start), steps = [Step { position: 0, parent: 0 }; most_steps]
+  var visited = Visited.new(start), steps = Steps.new()
 
   // These are indexes into the visited positions: where the last two layers and this one begin, and
   // the first position whose slides of rise 0 haven't been tried.
@@ -77,10 +69,11 @@ fn search<puck_count>(rink: Rink, limits: Limits) -> Outcome {
         next_batch(edit unrisen, layer, 1)
       }
 
-      match expand<puck_count>(tables, visited.positions[first..end], first, rise, edit steps) {
-        :steps(count) => visited.add_all(steps[..count])
-        :scores_from(index) => return :solved(slides_along(rink, visited.path_to(index)))
+      if steps.expand<puck_count>(tables, visited.positions[first..end], rise) is some(lane) {
+        return :solved(slides_along(rink, visited.path_to(first + lane)))
       }
+
+      visited.add_all(steps.positions(), step => u32(first + steps.source_of(step)))
     }
 
     (two_back, one_back, layer) = (one_back, layer, visited.positions.size)
@@ -92,53 +85,8 @@ fn search<puck_count>(rink: Rink, limits: Limits) -> Outcome {
 
 inline fn next_batch(edit cursor: Int, end: Int, rise: u8) -> (Int, Int, u8) {
   first = cursor
-  cursor = min(first + batch_size, end)
+  cursor = min(first + lane_count, end)
   (first, cursor, rise)
-}
-
-type Expansion = steps(count: Size) | scores_from(index: Size)
-
-// Writes the slides that have this rise to `steps`. `first` is the index of the batch's first
-// position.
-simd fn expand<puck_count>(
-  tables: Tables,
-  batch: [Position],
-  first: Size,
-  rise: u8,
-  edit steps: [Step; most_steps],
-) -> Expansion {
-  // Which slides are wanted can't be predicted, so each is written, and kept by counting it.
-  var count = 0
-  for offset, position in batch {
-    parent = u32(first + offset)
-    pucks = Occupancy.of(position, puck_count)
-    bound = tables.distances.bound(position, puck_count)
-    wanted = bound - 1 + rise
-
-    marked_cell = cell_at(position, marked)
-    for to in tables.rays.landings(marked_cell, pucks) {
-      if to == tables.goal { return :scores_from(first + offset) }
-      after = move_marked(position, to)
-      steps[count] = Step { position: after, parent }
-      count += Int((to != marked_cell) & (tables.distances.bound(after, puck_count) == wanted))
-    }
-
-    by_teammate = tables.distances.with_teammate[marked_cell]
-    for slot in 1..puck_count {
-      from = cell_at(position, slot)
-
-      // Only a teammate that the bound is counting on can change it.
-      if rise != 1 and by_teammate[from] != bound { continue }
-      lifted = lift_teammate(position, slot)
-      without = tables.distances.bound(lifted, puck_count - 1)
-      for to in tables.rays.landings(from, pucks) {
-        steps[count] = Step { position: drop_teammate(lifted, puck_count, to), parent }
-        count += Int((to != from) & (min(without, by_teammate[to]) == wanted))
-      }
-    }
-  }
-
-  :steps(count)
 }
 
 // Packing forgets which teammate is which, so this follows the lettered pucks along the path, and

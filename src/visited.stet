@@ -6,9 +6,6 @@ const empty = u64.max_value()
 const initial_slots = 1024
 const large_slots = 1 << 20
 
-// `parent` is an index into the visited positions.
-pub data Step { position: Position, parent: u32 }
-
 // `slots` is a hash set of the positions, with open addressing. Its size is a power of two, and at
 // least half of it is empty.
 pub type Visited {
@@ -19,25 +16,25 @@ pub type Visited {
 
 pub fn Visited.new(start: Position) -> Visited {
   var visited = Visited { positions: [], parents: [], slots: List.filled(initial_slots, empty) }
-  visited.add_all([Step { position: start, parent: 0 }])
+  visited.add_all([start], _ => 0)
   visited
 }
 
 // Adds the positions that are new.
-pub simd fn Visited.add_all(edit self, steps: [Step]) {
+pub simd fn Visited.add_all(edit self, steps: [Position], parent_of: fn(Int) -> u32) {
   var size = @positions.size
   while 2 * (size + steps.size) > @slots.size { @grow() }
-  for step in steps { @slots.prefetch(home_slot(@slots, step.position)) }
+  for step in steps { @slots.prefetch(home_slot(@slots, step)) }
 
   // Whether a position is new can't be predicted, so each is written, and kept by counting it.
   @positions.grow_by(steps.size, empty)
   @parents.grow_by(steps.size, 0)
-  for step in steps {
-    slot = find_slot(@slots, step.position)
-    @positions[size] = step.position
-    @parents[size] = step.parent
+  for index, step in steps {
+    slot = find_slot(@slots, step)
+    @positions[size] = step
+    @parents[size] = parent_of(index)
     size += Int(@slots[slot] == empty)
-    @slots[slot] = step.position
+    @slots[slot] = step
   }
 
   @positions.truncate(size)
