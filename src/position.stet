@@ -11,6 +11,22 @@ pub const cell_count = max_side * max_side
 
 pub type Position = u64
 
+// What a position is stored in. Up to four pucks fit in a u32, which halves a search's memory.
+pub trait Word: Plain + Equal {
+  of(position: Position) -> Self
+  position(self) -> Position
+}
+
+u32 is Word {
+  fn of(position: Position) -> u32 { u32(position) }
+  fn position(self) -> Position { self }
+}
+
+u64 is Word {
+  fn of(position: Position) -> u64 { position }
+  fn position(self) -> Position { self }
+}
+
 pub fn cell_of(square: Square) -> Cell { u8(square.row * max_side + square.column) }
 
 pub inline fn row_of(cell: Cell) -> Int { Int(cell >> 4) }

@@ -8,8 +8,8 @@
 //
 // The bound is never too high, so the first layer that has a scoring slide is par.
 import ./distances { hopeless }
-import ./lanes { lane_count }
-import ./position { Position, cell_at, pack, square_of }
+import ./lanes { Lane, lane_count }
+import ./position { Position, Word, cell_at, pack, square_of }
 import ./rink { Direction, Rink, Slide, Square, marked }
 import ./steps { Steps, Tables }
 import ./visited { Visited }
@@ -26,61 +26,105 @@ pub type Outcome =
   // It reached `max_positions`. Any solution takes at least this many slides.
   | too_large(at_least: Int)
 
+// Some positions that were expanded together, and how many had been visited afterward.
+type Batch { first: u32, size: u8, rise: u8, reached: u32 }
+
+// A word of type W has room for `most_pucks`. `batches` stands in for a link from each position to
+// the one that it came from, which is found again by expanding its batch once more.
+type Search<W, most_pucks> {
+  visited: Visited<W, 64 / most_pucks>,
+  steps: Steps<W>,
+  batches: List<Batch>,
+}
+
 pub fn solve(rink: Rink, limits: Limits) -> Outcome {
   tested claim if result is :solved(slides) {
     rink.is_solved_by(slides) and slides.size <= limits.max_par
   }
 
-  // Each number of pucks gets its own code, with the loops over them unrolled.
-  match rink.pucks.size {
-    1 => search<1>(rink, limits)
-    2 => search<2>(rink, limits)
-    3 => search<3>(rink, limits)
-    4 => search<4>(rink, limits)
-    5 => search<5>(rink, limits)
-    6 => search<6>(rink, limits)
-    7 => search<7>(rink, limits)
-    else => search<8>(rink, limits)
+  if rink.pucks.size <= 4 {
+    var narrow = Search<u32, 4>.new()
+    narrow.run(rink, limits)
+  } else {
+    var wide = Search<u64, 8>.new()
+    wide.run(rink, limits)
   }
 }
 
-fn search<puck_count>(rink: Rink, limits: Limits) -> Outcome {
+fn Search.new<W: Word, most_pucks>() -> Search<W, most_pucks> {
+  Search { visited: Visited.new(), steps: Steps.new(), batches: [] }
+}
+
+fn Search.run<W: Word, most_pucks>(edit self, rink: Rink, limits: Limits) -> Outcome {
   tables = Tables.new(rink)
   start = pack(rink.pucks)
-  bound = tables.distances.bound(start, puck_count)
+  bound = tables.distances.bound(start, rink.pucks.size)
   if bound == hopeless { return :unsolvable }
-
-  var visited = Visited.new(start), steps = Steps.new()
+  @visited.add_all([W.of(start)])
 
   // These are indexes into the visited positions: where the last two layers and this one begin, and
   // the first position whose slides of rise 0 haven't been tried.
   var two_back = 0, one_back = 0, layer = 0, unfollowed = 0
   for estimate in Int(bound)..=limits.max_par {
     var unrisen = two_back
-    while unfollowed < visited.positions.size or unrisen < layer {
-      if visited.positions.size > limits.max_positions { return :too_large(estimate) }
+    while unfollowed < @visited.size or unrisen < layer {
+      if @visited.size > limits.max_positions { return :too_large(estimate) }
 
       // Slides of rise 0 go first, since only they can score.
-      (first, end, rise) = if unfollowed < visited.positions.size {
-        next_batch(edit unfollowed, visited.positions.size, 0)
+      (first, end, rise) = if unfollowed < @visited.size {
+        next_batch(edit unfollowed, @visited.size, 0)
       } else if unrisen < one_back {
         next_batch(edit unrisen, one_back, 2)
       } else {
         next_batch(edit unrisen, layer, 1)
       }
 
-      if steps.expand<puck_count>(tables, visited.positions[first..end], rise) is some(lane) {
-        return :solved(slides_along(rink, visited.path_to(first + lane)))
+      if @expand(tables, first, end, rise) is some(lane) {
+        return :solved(slides_along(rink, @path_to(tables, first + lane)))
       }
 
-      visited.add_all(steps.positions(), step => u32(first + steps.source_of(step)))
+      @visited.add_all(@steps.positions())
+      reached = u32(@visited.size)
+      @batches.push(Batch { first: u32(first), size: u8(end - first), rise, reached })
     }
 
-    (two_back, one_back, layer) = (one_back, layer, visited.positions.size)
+    (two_back, one_back, layer) = (one_back, layer, @visited.size)
     if two_back == layer { return :unsolvable }
   }
 
   :over_par
+}
+
+// Each number of pucks gets its own code, with the loops over them unrolled.
+inline fn Search.expand<W: Word, most_pucks>(
+  edit self,
+  tables: Tables,
+  first: Size,
+  end: Size,
+  rise: u8,
+) -> Lane? {
+  batch = @visited.positions()[first..end]
+  match most_pucks - tables.puck_count {
+    0 => @steps.expand<most_pucks>(tables, batch, rise)
+    1 => @steps.expand<most_pucks - 1>(tables, batch, rise)
+    2 => @steps.expand<most_pucks - 2>(tables, batch, rise)
+    else => @steps.expand<most_pucks - 3>(tables, batch, rise)
+  }
+}
+
+// Returns the positions from the start to the one at this index.
+fn Search.path_to<W: Word, most_pucks>(edit self, tables: Tables, index: Size) -> List<Position> {
+  var at = index, path: List<Position> = [@visited.positions()[index].position()]
+  while at != 0 {
+    batch = @batches[@batches.partition_point(batch => batch.reached <= at)]
+    _ = @expand(tables, batch.first, Int(batch.first) + batch.size, batch.rise)
+    step = @steps.positions().find(@visited.positions()[at]) else panic("its batch reached it")
+    at = batch.first + @steps.source_of(step)
+    path.push(@visited.positions()[at].position())
+  }
+
+  path.reverse()
+  path
 }
 
 inline fn next_batch(edit cursor: Int, end: Int, rise: u8) -> (Int, Int, u8) {

@@ -3,20 +3,27 @@ import masks { bitmask_x32 }
 import cpu/simd512
 import ./distances { Distances, Role, closer_bits, finish_bits, hopeless }
 import ./lanes { Bytes, Lane, bytes, lane_count, look_up }
-import ./position { Cell, Position, cell_of }
+import ./position { Cell, Position, Word, cell_of }
 import ./rays { Rays, Spots }
 import ./rink { Rink, marked, max_pucks }
 
 // Lists are written a whole vector at a time, so they have a vector to spare.
 const capacity = lane_count * max_pucks * 4 + lane_count
 
-pub type Tables { goal: Cell, height: Int, rays: Rays, pub readonly distances: Distances }
+pub type Tables {
+  goal: Cell,
+  height: Int,
+  pub readonly puck_count: Int,
+  rays: Rays,
+  pub readonly distances: Distances,
+}
 
 pub fn Tables.new(rink: Rink) -> Tables {
   rays = Rays.new(rink)
   Tables {
     goal: cell_of(rink.goal),
     height: rink.height,
+    puck_count: rink.pucks.size,
     distances: Distances.new(rink, rays),
     rays,
   }
@@ -27,44 +34,44 @@ pub fn Tables.new(rink: Rink) -> Tables {
 // A slide is known by its place in `landings`, so its number has the lane in the low five bits,
 // the direction in the next two, and the slot above them. `wanted` has a bit for each slide that
 // has the rise, with two slots to a byte.
-pub type Steps {
+pub type Steps<W> {
   landings: [[u8; 4 * lane_count]; max_pucks],
   wanted: [Bytes; max_pucks / 2],
   slides: [u16; capacity],
-  results: [Position; capacity],
+  results: [W; capacity],
   count: Size,
 }
 
-pub fn Steps.new() -> Steps {
+pub fn Steps.new<W: Word>() -> Steps<W> {
   Steps {
     landings: [[0; 4 * lane_count]; max_pucks],
     wanted: [[0; lane_count]; max_pucks / 2],
     slides: [0; capacity],
-    results: [0; capacity],
+    results: [W.of(0); capacity],
     count: 0,
   }
 }
 
-pub inline fn Steps.positions(self) -> [Position] { @results[..@count] }
+pub inline fn Steps.positions(self) -> [W] { @results[..@count] }
 
 // Returns the lane of the position that this step was made from.
 pub inline fn Steps.source_of(self, step: Int) -> Lane { Int(@slides[step] & 31) }
 
 // If a slide scores, this stops short, and returns the lane of the first position that has one.
-pub simd fn Steps.expand<puck_count>(
+pub simd fn Steps.expand<W: Word, puck_count>(
   edit self,
   tables: Tables,
-  batch: [Position],
+  batch: [W],
   rise: u8,
 ) -> Lane? {
   require 1 <= batch.size <= lane_count
 
   simd512.enable()
 
-  var padded = [u64(0); lane_count], cells = [[u8(0); lane_count]; puck_count]
+  var padded = [W.of(0); lane_count], cells = [[u8(0); lane_count]; puck_count]
   padded[..batch.size].copy_from(batch)
   for slot in 0..puck_count {
-    cells[slot] = bytes(lane => u8.wrap(padded[lane] >> (8 * slot)))
+    cells[slot] = bytes(lane => u8.wrap(padded[lane].position() >> (8 * slot)))
   }
 
   in_batch = u32.max_value() >> (lane_count - batch.size)
@@ -77,7 +84,7 @@ pub simd fn Steps.expand<puck_count>(
 }
 
 // Fills in `landings` and `wanted`, and returns a mask of the lanes where a slide scores.
-inline fn Steps.choose<puck_count>(
+inline fn Steps.choose<W, puck_count>(
   edit self,
   tables: Tables,
   cells: [Bytes; puck_count],
@@ -224,7 +231,7 @@ fn number_slides() -> [[u16; 8]; 256] {
 }
 
 // Lists the wanted slides. How many a position has can't be predicted, so eight are always written.
-inline fn Steps.list<puck_count>(edit self, in_batch: u32) {
+inline fn Steps.list<W, puck_count>(edit self, in_batch: u32) {
   var any = bytes(_ => 0), count = 0
   for pair in 0..(puck_count + 1) / 2 { any = bytes(lane => any[lane] | @wanted[pair][lane]) }
   var lanes = in_batch & bitmask_x32(lane => any[lane] != 0)
@@ -245,7 +252,7 @@ inline fn Steps.list<puck_count>(edit self, in_batch: u32) {
 }
 
 // Makes the listed slides, with one in each lane.
-inline fn Steps.play<puck_count>(edit self, cells: [Bytes; puck_count]) {
+inline fn Steps.play<W: Word, puck_count>(edit self, cells: [Bytes; puck_count]) {
   for first in 0..@count by lane_count {
     slides = @slides[first..first + lane_count]
     places = bytes(lane => u8.wrap(slides[lane]))
@@ -265,7 +272,7 @@ inline fn Steps.play<puck_count>(edit self, cells: [Bytes; puck_count]) {
     for lane in 0..lane_count {
       var position: Position = 0
       for slot in 0..puck_count { position |= u64(after[slot][lane]) << (8 * slot) }
-      results[lane] = position
+      results[lane] = W.of(position)
     }
   }
 }

@@ -40,7 +40,7 @@ fn expect_plain_steps<puck_count>(rink: Rink, size: Int, seed: u32) {
     games.push(rng.choice(playable) else pucks)
   }
 
-  var steps = Steps.new()
+  var steps = Steps<u64>.new()
   for rise in 0..3 {
     expect steps.expand<puck_count>(tables, games[..size].map(pucks => pack(pucks)), u8(rise))
       == scorer

@@ -1,80 +1,99 @@
-// The positions that a search has reached, in order, each with the one that it came from.
-import ./position { Position }
+// The positions that a search has reached, in order.
+import hint
+import cpu/simd512
+import ./position { Word }
 
-// Two pucks never share a cell, so this is no position.
-const empty = u64.max_value()
-const initial_slots = 1024
-const large_slots = 1 << 20
+const initial_buckets = 256
+const large_buckets = 1 << 15
 
-// `slots` is a hash set of the positions, with open addressing. Its size is a power of two, and at
-// least half of it is empty.
-pub type Visited {
-  pub readonly positions: List<Position>,
-  parents: List<u32>,
-  slots: List<Position>,
+// `buckets` is a hash set of the positions. Each bucket is a cache line that's compared at once,
+// and a full one spills into the next. Only the first `counts[b]` words of bucket b mean anything.
+pub type Visited<W, bucket_size> {
+  words: List<W>,
+  pub readonly size: Size,
+  buckets: List<[W; bucket_size]>,
+  counts: List<u8>,
 }
 
-pub fn Visited.new(start: Position) -> Visited {
-  var visited = Visited { positions: [], parents: [], slots: List.filled(initial_slots, empty) }
-  visited.add_all([start], _ => 0)
-  visited
+pub fn Visited.new<W: Word, bucket_size>() -> Visited<W, bucket_size> {
+  Visited {
+    words: [],
+    size: 0,
+    buckets: List.filled(initial_buckets, [W.of(0); bucket_size]),
+    counts: List.filled(initial_buckets, u8(0)),
+  }
 }
+
+pub inline fn Visited.positions<W: Word, bucket_size>(self) -> [W] { @words[..@size] }
 
 // Adds the positions that are new.
-pub simd fn Visited.add_all(edit self, steps: [Position], parent_of: fn(Int) -> u32) {
-  var size = @positions.size
-  while 2 * (size + steps.size) > @slots.size { @grow() }
-  for step in steps { @slots.prefetch(home_slot(@slots, step)) }
-
-  // Whether a position is new can't be predicted, so each is written, and kept by counting it.
-  @positions.grow_by(steps.size, empty)
-  @parents.grow_by(steps.size, 0)
-  for index, step in steps {
-    slot = find_slot(@slots, step)
-    @positions[size] = step
-    @parents[size] = parent_of(index)
-    size += Int(@slots[slot] == empty)
-    @slots[slot] = step
-  }
-
-  @positions.truncate(size)
-  @parents.truncate(size)
+pub simd fn Visited.add_all<W: Word, bucket_size>(edit self, steps: [W]) {
+  simd512.enable()
+  most = @size + steps.size
+  if most > @words.size { @words.grow_to(most + 256, W.of(0)) }
+  while 8 * most > 5 * bucket_size * @buckets.size { @grow() }
+  @size += add_new(edit @buckets, edit @counts, steps, edit @words[@size..most])
 }
 
-// Returns the positions from the start to the one at this index.
-pub fn Visited.path_to(self, index: Size) -> List<Position> {
-  var path: List<Position> = [@positions[index]], at = index
-  while at != 0 {
-    at = @parents[at]
-    path.push(@positions[at])
+inline fn add_new<W: Word, bucket_size>(
+  edit buckets: [[W; bucket_size]],
+  edit counts: [u8],
+  steps: [W],
+  edit added: [W],
+) -> Size {
+  require counts.size == buckets.size, added.size == steps.size
+
+  for step in steps { buckets.prefetch(home_of(step, buckets.size)) }
+
+  var size = 0
+  for step in steps {
+    var at = home_of(step, buckets.size), count = Int(counts[at])
+    var is_new = not has(buckets[at], count, step)
+    while count >= bucket_size {
+      hint.cold_path()
+      at = if at + 1 == buckets.size { 0 } else { at + 1 }
+      count = Int(counts[at])
+      is_new = is_new and not has(buckets[at], count, step)
+    }
+
+    buckets[at][count] = step
+    counts[at] = u8(count + Int(is_new))
+    added[size] = step
+    size += Int(is_new)
   }
 
-  path.reverse()
-  path
+  size
+}
+
+inline fn has<W: Word, bucket_size>(bucket: [W; bucket_size], count: Int, word: W) -> Bool {
+  var matches: u32 = 0
+  for index in 0..bucket_size {
+    matches |= if bucket[index] == word { u32(1) << index } else { 0 }
+  }
+
+  matches.trailing_zeros() < count
 }
 
 // A small table grows in long strides, to save rehashing, and a large one in short ones, to save
 // memory.
-fn Visited.grow(edit self) {
-  size = @slots.size * if @slots.size < large_slots { 4 } else { 2 }
-  @slots = []  // Free the old table first. The list of positions has all that it held.
-  @slots = List.filled(size, empty)
-  for position in @positions { @slots[find_slot(@slots, position)] = position }
-}
+fn Visited.grow<W: Word, bucket_size>(edit self) {
+  hint.no_inline()
+  size = @buckets.size * if @buckets.size < large_buckets { 4 } else { 2 }
+  @buckets = []  // Free the old table first. The list of positions has all that it held.
+  @buckets = List.filled(size, [W.of(0); bucket_size])
+  @counts = List.filled(size, u8(0))
+  for word in @words[..@size] {
+    var at = home_of(word, size)
+    while @counts[at] >= bucket_size {
+      at = if at + 1 == size { 0 } else { at + 1 }
+    }
 
-// Returns the slot that holds the position, or else the empty one where it belongs.
-inline fn find_slot(slots: [Position], position: Position) -> Int {
-  var slot = home_slot(slots, position)
-
-  // This is 0 if either matches, so the loop has one branch, which is seldom taken.
-  while min(slots[slot] ^ position, slots[slot] ^ empty) != 0 {
-    slot = (slot + 1) & (slots.size - 1)
+    @buckets[at][@counts[at]] = word
+    @counts[at] += 1
   }
-
-  slot
 }
 
 // The top bits of a product with 2^64 over the golden ratio depend on every puck.
-inline fn home_slot(slots: [Position], position: Position) -> Int {
-  Int((position *% 0x9e37_79b9_7f4a_7c15).mul_high(u64(slots.size)))
+inline fn home_of<W: Word>(word: W, bucket_count: Int) -> Int {
+  Int((word.position() *% 0x9e37_79b9_7f4a_7c15).mul_high(u64(bucket_count)))
 }
