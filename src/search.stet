@@ -26,6 +26,9 @@ pub type Outcome =
   // It reached `max_positions`. Any solution takes at least this many slides.
   | too_large(at_least: Int)
 
+// An outcome, before the answer has been worked out.
+pub type Finding = par(Int) | unsolvable | over_par | too_large(at_least: Int)
+
 // Some positions that were expanded together, and how many had been visited afterward.
 type Batch { first: u32, size: u8, rise: u8, reached: u32 }
 
@@ -35,27 +38,45 @@ type Search<W, most_pucks> {
   visited: Visited<W, 64 / most_pucks>,
   steps: Steps<W>,
   batches: List<Batch>,
+  scorer: Size?,  // This is the position that the last search found a scoring slide from.
 }
+
+// Keeps its memory from one rink to the next.
+pub type Searcher { narrow: Search<u32, 4>, wide: Search<u64, 8> }
+
+pub fn Searcher.new() -> Searcher { Searcher { narrow: Search.new(), wide: Search.new() } }
 
 pub fn solve(rink: Rink, limits: Limits) -> Outcome {
   tested claim if result is :solved(slides) {
     rink.is_solved_by(slides) and slides.size <= limits.max_par
   }
 
-  if rink.pucks.size <= 4 {
-    var narrow = Search<u32, 4>.new()
-    narrow.run(rink, limits)
-  } else {
-    var wide = Search<u64, 8>.new()
-    wide.run(rink, limits)
+  var searcher = Searcher.new()
+  match searcher.find_par(rink, limits) {
+    :par(_) => :solved(searcher.answer(rink))
+    :unsolvable => :unsolvable
+    :over_par => :over_par
+    :too_large(at_least) => :too_large(at_least)
   }
 }
 
-fn Search.new<W: Word, most_pucks>() -> Search<W, most_pucks> {
-  Search { visited: Visited.new(), steps: Steps.new(), batches: [] }
+pub fn Searcher.find_par(edit self, rink: Rink, limits: Limits) -> Finding {
+  if rink.pucks.size <= 4 { @narrow.run(rink, limits) } else { @wide.run(rink, limits) }
 }
 
-fn Search.run<W: Word, most_pucks>(edit self, rink: Rink, limits: Limits) -> Outcome {
+// The last search has to have found this rink's par.
+pub fn Searcher.answer(edit self, rink: Rink) -> List<Slide> {
+  slides_along(rink, if rink.pucks.size <= 4 { @narrow.path(rink) } else { @wide.path(rink) })
+}
+
+fn Search.new<W: Word, most_pucks>() -> Search<W, most_pucks> {
+  Search { visited: Visited.new(), steps: Steps.new(), batches: [], scorer: none }
+}
+
+fn Search.run<W: Word, most_pucks>(edit self, rink: Rink, limits: Limits) -> Finding {
+  @visited.clear()
+  @batches.clear()
+  @scorer = none
   tables = Tables.new(rink)
   start = pack(rink.pucks)
   bound = tables.distances.bound(start, rink.pucks.size)
@@ -80,7 +101,8 @@ fn Search.run<W: Word, most_pucks>(edit self, rink: Rink, limits: Limits) -> Out
       }
 
       if @expand(tables, first, end, rise) is some(lane) {
-        return :solved(slides_along(rink, @path_to(tables, first + lane)))
+        @scorer = first + lane
+        return :par(estimate)
       }
 
       @visited.add_all(@steps.positions())
@@ -112,9 +134,11 @@ inline fn Search.expand<W: Word, most_pucks>(
   }
 }
 
-// Returns the positions from the start to the one at this index.
-fn Search.path_to<W: Word, most_pucks>(edit self, tables: Tables, index: Size) -> List<Position> {
-  var at = index, path: List<Position> = [@visited.positions()[index].position()]
+// Returns the positions from the start to the one that scores.
+fn Search.path<W: Word, most_pucks>(edit self, rink: Rink) -> List<Position> {
+  tables = Tables.new(rink)
+  var at = @scorer else panic("the last search found par")
+  var path: List<Position> = [@visited.positions()[at].position()]
   while at != 0 {
     batch = @batches[@batches.partition_point(batch => batch.reached <= at)]
     _ = @expand(tables, batch.first, Int(batch.first) + batch.size, batch.rise)

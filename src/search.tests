@@ -88,3 +88,22 @@ test "so it does in searches of many batches, with each number of pucks" {
   rink = Recipe { width, height, pucks, cone_percent: 11, seed: u32(each(0..6)) }.rink()
   expect_layered_outcome(rink, Limits { max_par: 14, max_positions: 1500 })
 }
+
+test "a searcher that's used again remembers nothing of the last rink" {
+  limits = Limits { max_par: 9, max_positions: 3000 }
+  var searcher = Searcher.new(), solved = 0
+  for seed in 0..40 {
+    rink =
+      Recipe { width: 6, height: 6, pucks: 3 + seed % 3, cone_percent: 10, seed: u32(seed) }.rink()
+    finding = searcher.find_par(rink, limits)
+    var fresh = Searcher.new()
+    expect finding == fresh.find_par(rink, limits)
+    if finding is :par(par) {
+      answer = searcher.answer(rink)
+      expect answer.size == par and answer == fresh.answer(rink)
+      solved += 1
+    }
+  }
+
+  expect solved > 20
+}

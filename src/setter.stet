@@ -1,13 +1,16 @@
 // Deals random rinks, solves them on all cores, and keeps the best of those that need teammates.
+import cores
 import parallel
 import random
 import ./puzzle { Puzzle }
 import ./rink { Rink, Side, Square, marked, max_pucks, max_side }
-import ./search { Limits }
+import ./search { Limits, Searcher }
 import ./teamwork
 
-// Search times vary a lot, so the rinks are split into many more parts than there are cores.
-const part_count = 256
+// Search times vary a lot, so a job is a small share of the rinks that are left. Each is told what
+// it has to beat, so that's kept up to date by a limit on their size.
+const jobs_ahead = 256
+const largest_job = 512
 
 pub type TeammateCount = Int where 1 <= it < max_pucks
 
@@ -35,40 +38,78 @@ pub type Harvest { tally: [Int; 5], pub readonly finds: List<Find> }
 
 pub fn Harvest.count(self, verdict: Verdict) -> Int { @tally[Int(verdict)] }
 
+// A lower rank is better: it puts more teammates to work, in fewer slides, or was dealt first.
+type Rank = (Int, Int, Int)
+
+fn Find.rank(self) -> Rank { (-@teammates_banked, @puzzle.par(), @number) }
+
+// `bar` is the rank that a puzzle has to beat to be among the best, once there are enough of them.
+type Agenda { dealt: Int, harvest: Harvest, bar: Rank?, idle: List<Box<Searcher>> }
+
+// Judges the rinks whose numbers are above `after`, up to `last`.
+type Job { after: Int, last: Int, bar: Rank?, searcher: Box<Searcher>, harvest: Harvest }
+
+// The jobs may finish in any order. That only changes how soon a puzzle is known not to be among
+// the best, and never which ones are.
 pub fn set(order: Order) -> Harvest {
-  var harvest = parallel.fold(
-    order.rinks,
-    part_count,
-    Harvest { tally: [0; 5], finds: [] },
-    (edit part, index) => {
-      verdict = judge(order, index + 1, edit part.finds)
-      part.tally[Int(verdict)] += 1
-      if part.finds.size / 2 > order.count { keep_best(edit part.finds, order.count) }
+  var agenda = parallel.work_through(
+    Agenda { dealt: 0, harvest: Harvest.new(), bar: none, idle: [] },
+    at_once: cores.count(),
+    next: (edit agenda) => agenda.next_job(order),
+    run: (take job) => {
+      for index in job.after..job.last { job.harvest.tally[Int(job.judge(order, index + 1))] += 1 }
+      job
     },
-    (edit total, take part) => {
-      for index, rinks in part.tally { total.tally[index] += rinks }
-      total.finds.append(take part.finds)
-    },
+    finish: (edit agenda, take job) => agenda.finish(order, job),
   )
 
-  keep_best(edit harvest.finds, order.count)
-  harvest
+  keep_best(edit agenda.harvest.finds, order.count)
+  agenda.harvest
 }
 
-// Adds the rink to `finds` if it's suitable.
-fn judge(order: Order, number: Int, edit finds: List<Find>) -> Verdict {
+fn Harvest.new() -> Harvest { Harvest { tally: [0; 5], finds: [] } }
+
+fn Agenda.next_job(edit self, order: Order) -> Job? {
+  if @dealt >= order.rinks { return none }
+  after = @dealt
+  @dealt += min((order.rinks - after).ceil_div(jobs_ahead), largest_job)
+  searcher = @idle.pop() else Box.of(Searcher.new())
+  Job { after, last: @dealt, bar: @bar, searcher, harvest: Harvest.new() }
+}
+
+fn Agenda.finish(edit self, order: Order, take job: Job) {
+  for index, rinks in job.harvest.tally { @harvest.tally[index] += rinks }
+  @harvest.finds.append(take job.harvest.finds)
+  @idle.push(take job.searcher)
+  if @harvest.finds.size / 2 >= order.count {
+    keep_best(edit @harvest.finds, order.count)
+    if @harvest.finds.size == order.count { @bar = @harvest.finds.last()?.rank() }
+  }
+}
+
+// Adds the rink to the job's finds if it's suitable, and may be among the best.
+fn Job.judge(edit self, order: Order, number: Int) -> Verdict {
   rink = deal(order.layout, order.seed, number)
   if not teamwork.needs_teammates(rink) { return :solo }
-  match search.solve(rink, order.limits) {
-    :solved(answer) if answer.size < order.min_par => :under_par
-    :solved(answer) => {
-      puzzle = Puzzle(rink, answer)
-      finds.push(Find { number, teammates_banked: teammates_banked(puzzle), puzzle })
+  match @searcher.find_par(rink, order.limits) {
+    :par(par) if par < order.min_par => :under_par
+    :par(par) => {
+      if @beats_bar((-order.layout.teammates, par, number)) {
+        puzzle = Puzzle(rink, @searcher.answer(rink))
+        find = Find { number, teammates_banked: teammates_banked(puzzle), puzzle }
+        if @beats_bar(find.rank()) { @harvest.finds.push(find) }
+      }
+
       :suitable
     }
     :unsolvable | :over_par => :over_par
     :too_large(_) => :too_large
   }
+}
+
+fn Job.beats_bar(self, rank: Rank) -> Bool {
+  bar = @bar else return true
+  rank < bar
 }
 
 // Counts the teammates that the answer parks and then banks a puck off.
@@ -81,10 +122,9 @@ fn teammates_banked(puzzle: Puzzle) -> Int {
   banked.count_ones()
 }
 
-// The best puzzles put the most teammates to work in the fewest slides. A small layout may deal the
-// same rink twice, and then only the first is kept.
+// A small layout may deal the same rink twice, and then only the first is kept.
 fn keep_best(edit finds: List<Find>, count: Int) {
-  finds.sort_by(find => (-find.teammates_banked, find.puzzle.par(), find.number))
+  finds.sort_by(find => find.rank())
   var rinks = Set<Rink>()
   finds.retain(find => rinks.size < count and rinks.add(find.puzzle.rink))
 }

@@ -41,6 +41,17 @@ test "asking for fewer puzzles gives the best of the same list" {
   expect all[0].teammates_banked == 2 and all[all.size - 1].teammates_banked < 2
 }
 
+test "the bar turns away no puzzle that's among the best, even where rinks are dealt twice" {
+  layout = each(small_order(1, 1, 1).layout, Layout { width: 3, height: 3, cones: 0, teammates: 2 })
+  order = Order { ..small_order(3, 1500, 1500), layout, min_par: 2 }
+  all = set(order)
+  for count in [2, 25] {
+    best = set(Order { ..order, count })
+    expect best.tally == all.tally
+    expect best.finds.map(find => find.number) == all.finds[..count].map(find => find.number)
+  }
+}
+
 test "a rink that's given up on is counted, and never printed" {
   harvest = set(Order { ..small_order(1, 50, 50), limits: Limits { max_par: 6, max_positions: 1 } })
   expect harvest.count(:too_large) > 0 and harvest.finds.is_empty()

@@ -7,7 +7,8 @@ const initial_buckets = 256
 const large_buckets = 1 << 15
 
 // `buckets` is a hash set of the positions. Each bucket is a cache line that's compared at once,
-// and a full one spills into the next. Only the first `counts[b]` words of bucket b mean anything.
+// and a full one spills into the next. Only the first `counts[b]` words of bucket b mean anything,
+// and only the buckets that have a count, so emptying the set takes no time.
 pub type Visited<W, bucket_size> {
   words: List<W>,
   pub readonly size: Size,
@@ -26,13 +27,19 @@ pub fn Visited.new<W: Word, bucket_size>() -> Visited<W, bucket_size> {
 
 pub inline fn Visited.positions<W: Word, bucket_size>(self) -> [W] { @words[..@size] }
 
+pub fn Visited.clear<W: Word, bucket_size>(edit self) {
+  @size = 0
+  @counts.truncate(initial_buckets)
+  @counts.fill(0)
+}
+
 // Adds the positions that are new.
 pub simd fn Visited.add_all<W: Word, bucket_size>(edit self, steps: [W]) {
   simd512.enable()
   most = @size + steps.size
   if most > @words.size { @words.grow_to(most + 256, W.of(0)) }
-  while 8 * most > 5 * bucket_size * @buckets.size { @grow() }
-  @size += add_new(edit @buckets, edit @counts, steps, edit @words[@size..most])
+  while 8 * most > 5 * bucket_size * @counts.size { @grow() }
+  @size += add_new(edit @buckets[..@counts.size], edit @counts, steps, edit @words[@size..most])
 }
 
 inline fn add_new<W: Word, bucket_size>(
@@ -78,10 +85,14 @@ inline fn has<W: Word, bucket_size>(bucket: [W; bucket_size], count: Int, word: 
 // memory.
 fn Visited.grow<W: Word, bucket_size>(edit self) {
   hint.no_inline()
-  size = @buckets.size * if @buckets.size < large_buckets { 4 } else { 2 }
-  @buckets = []  // Free the old table first. The list of positions has all that it held.
-  @buckets = List.filled(size, [W.of(0); bucket_size])
-  @counts = List.filled(size, u8(0))
+  size = @counts.size * if @counts.size < large_buckets { 4 } else { 2 }
+  if size > @buckets.size {
+    @buckets = []  // Free the old table first. The list of positions has all that it held.
+    @buckets = List.filled(size, [W.of(0); bucket_size])
+  }
+
+  @counts.clear()
+  @counts.grow_to(size, 0)
   for word in @words[..@size] {
     var at = home_of(word, size)
     while @counts[at] >= bucket_size {

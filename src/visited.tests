@@ -23,3 +23,13 @@ test "a full bucket spills into the next, and the last into the first" {
   visited.add_all(crowd + crowd)
   expect crowd.size > 3 * 8 and visited.positions() == crowd
 }
+
+test "a cleared set has none of its old positions, though their words are still in its buckets" {
+  positions = List.filled_by(20 * initial_buckets, i => u32(i))
+  var visited = Visited<u32, 16>.new()
+  for _ in 0..3 {
+    for batch in positions.chunks(100) { visited.add_all(batch) }
+    expect visited.positions() == positions
+    visited.clear()
+  }
+}
