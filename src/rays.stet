@@ -4,21 +4,50 @@
 // The pucks in its row or column are bits in a mask, and the nearest of those that its ray covers
 // is one bit scan away.
 import ./lanes { ByCell, Bytes, Masks, bytes, look_up, masks }
-import ./position { Cell, cell_count, cell_of }
-import ./rink { Direction, Rink, Side, max_side }
+import ./position { Cell, cell_count, column_of, row_of }
+import ./rink { Direction, Rink, Side, Square, max_side }
 
 // A stretch of ice runs between two obstacles. For each cell, these have the places where its
 // stretch begins and ends, in the low and high four bits. A place along a row is a column, and a
 // place along a column is a row.
 pub type Rays { height: Side, along_row: ByCell, along_column: ByCell }
 
-pub fn Rays.new(rink: Rink) -> Rays {
-  var rows = [u32(1) << rink.width; max_side], columns = [u32(1) << rink.height; max_side]
-  for cone in rink.cones {
-    rows[cone.row] |= u32(1) << cone.column
-    columns[cone.column] |= u32(1) << cone.row
+// The obstacles in each row, with a bit for each column, and the other way round. The boards at the
+// far end of each line are among them.
+pub type Obstacles { rows: [u32; max_side], columns: [u32; max_side] }
+
+// Begins with the boards and the cones.
+pub fn Obstacles.new(rink: Rink) -> Obstacles {
+  var obstacles = Obstacles {
+    rows: [u32(1) << rink.width; max_side],
+    columns: [u32(1) << rink.height; max_side],
   }
 
+  obstacles.add_all(rink.cones)
+  obstacles
+}
+
+pub fn Obstacles.add_all(edit self, squares: [Square]) {
+  for square in squares {
+    @rows[square.row] |= u32(1) << square.column
+    @columns[square.column] |= u32(1) << square.row
+  }
+}
+
+// Returns where a puck stops in each direction, in the order of `Direction.all`.
+pub inline fn Obstacles.landings(self, from: Cell) -> [Cell; 4] {
+  along_row = stretch_around(column_of(from), @rows[row_of(from)])
+  along_column = stretch_around(row_of(from), @columns[column_of(from)])
+  [
+    (along_column <<% 4) | (from & 15),
+    (along_column & 0xf0) | (from & 15),
+    (from & 0xf0) | (along_row & 15),
+    (from & 0xf0) | (along_row >> 4),
+  ]
+}
+
+pub fn Rays.new(rink: Rink) -> Rays {
+  Obstacles { rows, columns } = Obstacles.new(rink)
   var rays = Rays { height: rink.height, along_row: [0; cell_count], along_column: [0; cell_count] }
   for row in 0..rink.height {
     for column in 0..rink.width {

@@ -1,8 +1,11 @@
 import ./drawing { parse }
+import ./position { cell_of }
 import ./samples { Recipe }
 
 fn expect_same_slides<puck_count>(rink: Rink) {
   rays = Rays.new(rink)
+  var obstacles = Obstacles.new(rink)
+  obstacles.add_all(rink.pucks)
   var pucks = [Spots.of(bytes(_ => 0)); puck_count]
   for slot, from in rink.pucks { pucks[slot] = Spots.of(bytes(_ => cell_of(from))) }
   for slot, from in rink.pucks {
@@ -10,6 +13,7 @@ fn expect_same_slides<puck_count>(rink: Rink) {
       expect rays.stop(cell_of(from), direction) == cell_of(rink.slide([], from, direction))
       to = cell_of(rink.slide(rink.pucks, from, direction))
       expect rays.landings(pucks, slot)[Int(direction)] == bytes(_ => to)
+      expect obstacles.landings(cell_of(from))[Int(direction)] == to
     }
   }
 }

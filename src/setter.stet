@@ -2,8 +2,9 @@
 import cores
 import parallel
 import random
+import ./position { Cell, cell_of, square_of }
 import ./puzzle { Puzzle }
-import ./rink { Rink, Side, Square, marked, max_pucks, max_side }
+import ./rink { Rink, Side, Square, marked, max_pucks }
 import ./search { Limits, Searcher }
 import ./teamwork
 
@@ -90,7 +91,7 @@ fn Agenda.finish(edit self, order: Order, take job: Job) {
 // Adds the rink to the job's finds if it's suitable, and may be among the best.
 fn Job.judge(edit self, order: Order, number: Int) -> Verdict {
   rink = deal(order.layout, order.seed, number)
-  if not teamwork.needs_teammates(rink) { return :solo }
+  if teamwork.can_score_alone(rink) { return :solo }
   match @searcher.find_par(rink, order.limits) {
     :par(par) if par < order.min_par => :under_par
     :par(par) => {
@@ -131,22 +132,41 @@ fn keep_best(edit finds: List<Find>, count: Int) {
 
 // Each rink has its own stream of random numbers, so it's the same whichever core deals it.
 fn deal(layout: Layout, seed: u64, number: Int) -> Rink {
-  var rng = random.stream(seed, number), is_taken = [[false; max_side]; max_side]
-  var squares = List<Square>()
-  while squares.size < layout.cones + layout.teammates + 2 {
-    square = Square { row: rng.below(layout.height), column: rng.below(layout.width) }
-    if not replace(edit is_taken[square.row][square.column], true) { squares.push(square) }
-  }
+  var deck = Deck { layout, rng: random.stream(seed, number), taken: [0; 4] }
+  goal = square_of(deck.draw())
+  var pucks = List<Square>(), cones = List<Square>()
+  pucks.reserve(layout.teammates + 1)
+  pucks.push(square_of(deck.draw()))
+  deck.draw_sorted(layout.teammates, edit pucks)
+  deck.draw_sorted(layout.cones, edit cones)
+  Rink { width: layout.width, height: layout.height, cones, goal, pucks }
+}
 
-  // The teammates are lettered in reading order, and rinks that look the same are equal.
-  first_cone = layout.teammates + 2
-  squares[2..first_cone].sort_by(square => (square.row, square.column))
-  squares[first_cone..].sort_by(square => (square.row, square.column))
-  Rink {
-    width: layout.width,
-    height: layout.height,
-    cones: copy squares[first_cone..],
-    goal: squares[0],
-    pucks: copy squares[1..first_cone],
+// `taken` has a bit for each cell that has been drawn.
+type Deck { layout: Layout, rng: random.Rng, taken: [u64; 4] }
+
+inline fn Deck.draw(edit self) -> Cell {
+  loop {
+    cell = cell_of(Square { row: @rng.below(@layout.height), column: @rng.below(@layout.width) })
+    bit = u64(1) << (cell % 64)
+    if @taken[cell / 64] & bit == 0 {
+      @taken[cell / 64] |= bit
+      return cell
+    }
+  }
+}
+
+// Adds the squares in reading order, so the teammates are lettered that way, and rinks that look
+// the same are equal.
+fn Deck.draw_sorted(edit self, count: Size, edit squares: List<Square>) {
+  before = @taken
+  for _ in 0..count { _ = @draw() }
+  squares.reserve(count)
+  for word in 0..4 {
+    var drawn = @taken[word] & ~before[word]
+    while drawn != 0 {
+      squares.push(square_of(u8(64 * word + drawn.trailing_zeros())))
+      drawn &= drawn - 1
+    }
   }
 }

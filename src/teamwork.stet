@@ -1,4 +1,6 @@
 // Decides whether the marked puck can score by itself.
+import ./position { cell_count, cell_of }
+import ./rays { Obstacles }
 import ./rink { Direction, Rink, Slide, Square, marked, played, scores }
 
 // Visits every square where the marked puck can stop while its teammates stand still.
@@ -30,6 +32,28 @@ pub fn needs_teammates(rink: Rink) -> Bool {
   }
 
   true
+}
+
+// A much faster way to ask, for sorting through rinks. What a sheet says comes from the one above.
+pub simd fn can_score_alone(rink: Rink) -> Bool {
+  tested claim result == not needs_teammates(rink)
+
+  var obstacles = Obstacles.new(rink)
+  obstacles.add_all(rink.pucks[1..])
+  start = cell_of(rink.pucks[marked])
+  var stops = [start; cell_count + 1], is_reached = [false; cell_count], count = 1, done = 0
+  is_reached[start] = true
+  while done < count {
+    // Whether a stop is new can't be predicted, so each is written, and kept by counting it.
+    for stop in obstacles.landings(stops[done]) {
+      stops[count] = stop
+      count += Int(not replace(edit is_reached[stop], true))
+    }
+
+    done += 1
+  }
+
+  is_reached[cell_of(rink.goal)]
 }
 
 fn solo_slide(rink: Rink, from: Square, direction: Direction) -> Square {
