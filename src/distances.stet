@@ -7,10 +7,11 @@
 //
 // The search relies on two things: the bound is never too high, and one slide changes it by at most
 // one. The second holds because a relaxed slide can always be undone.
+import cpu/simd512
 import ./lanes { ByCell }
-import ./position { Cell, Position, cell_at, cell_count, cell_of }
+import ./position { Cell, Position, cell_at, cell_count, cell_of, column_of }
 import ./rays { Rays }
-import ./rink { Direction, Rink, marked, max_pucks, max_side }
+import ./rink { Coordinate, Direction, Rink, marked, max_pucks, max_side }
 
 // Not even the relaxed game can be won.
 pub const hopeless: u8 = 255
@@ -35,12 +36,17 @@ pub type Distances {
 }
 
 pub simd fn Distances.new(rink: Rink, rays: Rays) -> Distances {
+  simd512.enable()
+
+  ice = ice_of(rink)
   goal = cell_of(rink.goal)
   var run_up = [[u8(0); cell_count]; 4], parking = copy run_up, unaided = [u8(0); 4]
   for index, finish in Direction.all {
-    run_up[index] = relaxed_distances(rays, cells_crossed(rays, goal, finish.opposite()), 1)
-    if rink.ice_ahead(rink.goal, finish) is some(backstop) {
-      parking[index] = relaxed_distances(rays, [cell_of(backstop)], 0)
+    far_end = rays.stop(goal, finish.opposite())
+    run_up[index] = relaxed_distances(ice, run_between(goal, far_end), 1)
+    if rays.stop(goal, finish) != goal {
+      backstop = u8(Int(goal) + finish.row_step * max_side + finish.column_step)
+      parking[index] = relaxed_distances(ice, run_between(goal, backstop), 0)
       unaided[index] = hopeless
     }
   }
@@ -89,44 +95,99 @@ pub fn Distances.bound(self, position: Position, puck_count: Int) -> u8 {
   least
 }
 
-fn cells_crossed(rays: Rays, from: Cell, direction: Direction) -> List<Cell> {
-  var cells = List<Cell>(), cell = from
-  while cell != rays.stop(from, direction) {
-    cell = u8(Int(cell) + stride_of(direction))
-    cells.push(cell)
+// A set of cells, with a mask of columns for each row.
+type Cells = [u16; max_side]
+
+inline fn cells(row_mask: fn(Coordinate) -> u16) -> Cells {
+  var rows: Cells = [0; max_side]
+  for row in 0..max_side { rows[row] = row_mask(row) }
+  rows
+}
+
+inline fn ice_of(rink: Rink) -> Cells {
+  var ice: Cells = [0; max_side]
+  ice[..rink.height].fill(u16.max_value() >> (max_side - rink.width))
+  for cone in rink.cones { ice[cone.row] &= ~(u16(1) << cone.column) }
+  ice
+}
+
+// Returns the cells from one to another in the same row or column, leaving out the first.
+inline fn run_between(from: Cell, to: Cell) -> Cells {
+  (first, last) = (min(from, to), max(from, to))
+  columns = u16((u32(2) << column_of(last)) - (u32(1) << column_of(first)))
+  (top, bottom, from_row) = (u16(first >> 4), u16(last >> 4), u16(from >> 4))
+  others = columns & ~(u16(1) << column_of(from))
+  cells(row => {
+    if u16(row) == from_row { others } else if top <= u16(row) <= bottom { columns } else { 0 }
+  })
+}
+
+// Counts the relaxed slides from each cell to the nearest target, beginning at `base`. Each round
+// adds one to the count of every cell that hasn't been reached.
+inline fn relaxed_distances(ice: Cells, targets: Cells, base: u8) -> ByCell {
+  var distances = [base; cell_count], reached = targets
+  loop {
+    next = spread(ice, reached)
+    is_last = next == reached
+    count_unreached(edit distances, reached, if is_last { hopeless } else { 1 })
+    if is_last { break }
+    reached = next
   }
 
-  cells
-}
-
-inline fn stride_of(direction: Direction) -> Int {
-  direction.row_step * max_side + direction.column_step
-}
-
-// Counts the relaxed slides from each cell to the nearest target, breadth first, beginning at
-// `base`.
-fn relaxed_distances(rays: Rays, targets: [Cell], base: u8) -> ByCell {
-  var distances = [hopeless; cell_count], queue = [u8(0); cell_count + 1], queued = targets.size
-  queue[..queued].copy_from(targets)
-  for target in targets { distances[target] = base }
-
-  // A stretch of ice is swept only once. It's known by its top or left end.
-  var is_swept = [[false; cell_count]; 2], done = 0
-  while done < queued {
-    from = queue[done]
-    done += 1
-    next = min(distances[from] + 1, farthest)
-    for axis, direction in [Direction.down, Direction.right] {
-      end = rays.stop(from, direction.opposite())
-      if is_swept[axis][end] { continue }
-      is_swept[axis][end] = true
-      for cell in Int(end)..=Int(rays.stop(from, direction)) by stride_of(direction) {
-        queue[queued] = u8(cell)
-        queued += Int(distances[cell] == hopeless)
-        distances[cell] = min(distances[cell], next)
-      }
-    }
+  for edit slides in distances {
+    slides = if slides == hopeless { hopeless } else { min(slides, farthest) }
   }
 
   distances
+}
+
+inline fn count_unreached(edit distances: ByCell, reached: Cells, slides: u8) {
+  var halves = [u8(0); 2 * max_side]
+  for row in 0..max_side {
+    halves[2 * row] = u8.wrap(reached[row])
+    halves[2 * row + 1] = u8(reached[row] >> 8)
+  }
+
+  for quarter in 0..4 {
+    for index in 0..64 {
+      cell = 64 * quarter + index
+      is_reached = halves[cell / 8] & (u8(1) << (index % 8)) != 0
+      distances[cell] = if is_reached {
+        distances[cell]
+      } else {
+        distances[cell].saturating_add(slides)
+      }
+    }
+  }
+}
+
+// Adds the cells that are one relaxed slide away. Each pass doubles how far the slides have gone,
+// and `open` has the cells that have that much ice behind them.
+inline fn spread(ice: Cells, from: Cells) -> Cells {
+  var reached = from
+  for direction in 0..4 {
+    var crossed = from, open = ice
+    for pass in 0..4 {
+      moved = shifted(crossed, direction, 1 << pass)
+      behind = shifted(open, direction, 1 << pass)
+      crossed = cells(row => crossed[row] | (moved[row] & open[row]))
+      open = cells(row => open[row] & behind[row])
+    }
+
+    reached = cells(row => reached[row] | crossed[row])
+  }
+
+  reached
+}
+
+// `direction` is a place in `Direction.all`.
+inline fn shifted(rows: Cells, direction: Int, by: Int) -> Cells {
+  require 0 < by < max_side
+
+  match direction {
+    0 => cells(row => if row + by < max_side { rows[(row + by) % max_side] } else { 0 })
+    1 => cells(row => if row >= by { rows[(row + max_side - by) % max_side] } else { 0 })
+    2 => cells(row => rows[row] >> by)
+    else => cells(row => rows[row] <<% by)
+  }
 }

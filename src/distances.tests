@@ -1,4 +1,5 @@
 import ./drawing { parse }
+import ./layered
 import ./plain
 import ./position { pack }
 import ./samples { Recipe }
@@ -27,6 +28,11 @@ test "the bound is never above the true number of slides" (recipe: Recipe) {
   if plain.fewest_slides(rink, rink.pucks.size, 3) is some(par) { expect bound_of(rink) <= par }
 }
 
+test "the bound is the plain search's" (recipe: Recipe) {
+  rink = recipe.rink()
+  expect bound_of(rink) == layered.bound_of(rink, rink.pucks)
+}
+
 test "one slide changes the bound by at most one, and it's 1 before a slide that scores" (
   recipe: Recipe,
 ) {
@@ -49,7 +55,8 @@ test "one slide changes the bound by at most one, and it's 1 before a slide that
 
 test "a very long way is counted short, and never taken for hopeless" {
   rink = parse("@.^^\n^..^\n^^.*")
-  distances = relaxed_distances(Rays.new(rink), [cell_of(rink.pucks[marked])], farthest - 2)
+  start = cells(row => if row == 0 { 1 } else { 0 })
+  distances = relaxed_distances(ice_of(rink), start, farthest - 2)
   expect distances[0x01] == farthest - 1 and distances[cell_of(rink.goal)] == farthest
   expect 2 * Int(farthest) < hopeless
 }
