@@ -1,7 +1,10 @@
-// The search works on a batch of positions at once, with one in each lane of a vector.
+// The search works on a batch of positions at once, in the lanes of vectors. A vector is about one
+// pair of slots: its lower half has the even slot's puck in each position, and its upper half has
+// the next slot's.
 import ./position { cell_count }
 
-pub const lane_count = 32
+pub const batch_size = 32
+pub const lane_count = 2 * batch_size
 
 pub type Lane = Int where 0 <= it < lane_count
 pub type Bytes = [u8; lane_count]
@@ -21,23 +24,23 @@ pub inline fn masks(value: fn(Lane) -> u16) -> Masks {
   row
 }
 
-// Reads the table by shuffles, which reach 64 bytes each. A rink of four rows needs only one.
-pub inline fn look_up(by_cell: ByCell, cells: Bytes, height: Int) -> Bytes {
-  var found = look_up_quarter(by_cell, 0, cells)
-  for quarter in 1..4 {
-    if height > 4 * quarter {
-      later = look_up_quarter(by_cell, quarter, cells)
-      found = bytes(lane => if cells[lane] >= u8(64 * quarter) { later[lane] } else { found[lane] })
-    }
-  }
+// Returns the lane that has the same position, in the other half.
+pub inline fn partner(lane: Lane) -> Lane { lane ^ batch_size }
 
-  found
+pub inline fn joined(lower: Bytes, upper: Bytes) -> Bytes {
+  bytes(lane => if lane < batch_size { lower[lane] } else { upper[lane] })
 }
 
-inline fn look_up_quarter(by_cell: ByCell, quarter: Int, cells: Bytes) -> Bytes {
-  require 0 <= quarter < 4
-
-  var items = [u8(0); 64]
-  for index in 0..64 { items[index] = by_cell[64 * quarter + index] }
-  bytes(lane => items[cells[lane] & 63])
+// Reads the table by shuffles, which reach 64 bytes each.
+pub inline fn look_up(by_cell: ByCell, cells: Bytes) -> Bytes {
+  first = bytes(index => by_cell[index])
+  second = bytes(index => by_cell[64 + index])
+  third = bytes(index => by_cell[128 + index])
+  fourth = bytes(index => by_cell[192 + index])
+  bytes(lane => {
+    (cell, index) = (cells[lane], cells[lane] & 63)
+    low = if cell & 64 == 0 { first[index] } else { second[index] }
+    high = if cell & 64 == 0 { third[index] } else { fourth[index] }
+    if cell < 128 { low } else { high }
+  })
 }

@@ -3,14 +3,14 @@
 // For each cell and direction, the table has where a puck would stop on an otherwise empty rink.
 // The pucks in its row or column are bits in a mask, and the nearest of those that its ray covers
 // is one bit scan away.
-import ./lanes { ByCell, Bytes, Masks, bytes, look_up, masks }
+import ./lanes { ByCell, Bytes, Masks, batch_size, bytes, look_up, masks, partner }
 import ./position { Cell, cell_count, column_of, row_of }
-import ./rink { Direction, Rink, Side, Square, max_side }
+import ./rink { Direction, Rink, Square, max_side }
 
 // A stretch of ice runs between two obstacles. For each cell, these have the places where its
 // stretch begins and ends, in the low and high four bits. A place along a row is a column, and a
 // place along a column is a row.
-pub type Rays { height: Side, along_row: ByCell, along_column: ByCell }
+pub type Rays { along_row: ByCell, along_column: ByCell }
 
 // The obstacles in each row, with a bit for each column, and the other way round. The boards at the
 // far end of each line are among them.
@@ -48,7 +48,7 @@ pub inline fn Obstacles.landings(self, from: Cell) -> [Cell; 4] {
 
 pub fn Rays.new(rink: Rink) -> Rays {
   Obstacles { rows, columns } = Obstacles.new(rink)
-  var rays = Rays { height: rink.height, along_row: [0; cell_count], along_column: [0; cell_count] }
+  var rays = Rays { along_row: [0; cell_count], along_column: [0; cell_count] }
   for row in 0..rink.height {
     for column in 0..rink.width {
       rays.along_row[row * max_side + column] = stretch_around(column, rows[row])
@@ -75,52 +75,56 @@ pub inline fn Rays.stop(self, from: Cell, direction: Direction) -> Cell {
   }
 }
 
-// Where one puck is, in each position of a batch. Its row and column are given as bits too.
-pub type Spots { pub readonly cells: Bytes, row_bits: Masks, column_bits: Masks }
+// Where a pair of pucks are, in each position of a batch. Their rows and columns are given as bits
+// too, and an empty slot has none.
+pub type Spots { cells: Bytes, row_bits: Masks, column_bits: Masks }
 
-pub inline fn Spots.of(cells: Bytes) -> Spots {
+pub inline fn Spots.of(cells: Bytes, has_upper: Bool) -> Spots {
+  present = masks(lane => if has_upper or lane < batch_size { 1 } else { 0 })
   Spots {
     cells,
-    row_bits: masks(lane => u16(1) << (cells[lane] >> 4)),
-    column_bits: masks(lane => u16(1) << (cells[lane] & 15)),
+    row_bits: masks(lane => present[lane] << (cells[lane] >> 4)),
+    column_bits: masks(lane => present[lane] << (cells[lane] & 15)),
   }
 }
 
-// Returns where the puck in this slot stops in each direction, in the order of `Direction.all`.
-pub inline fn Rays.landings<puck_count>(self, pucks: [Spots; puck_count], slot: Int) -> [Bytes; 4] {
-  require 0 <= slot < puck_count
+// Returns where this pair's pucks stop in each direction, in the order of `Direction.all`.
+pub inline fn Rays.landings<pair_count>(self, pairs: [Spots; pair_count], pair: Int) -> [Bytes; 4] {
+  require 0 <= pair < pair_count
 
-  puck = pucks[slot]
+  own = pairs[pair]
   var in_row = masks(_ => 0), in_column = masks(_ => 0)
-  for index in 0..puck_count {
-    if index == slot { continue }
-    other = pucks[index]
-    in_row = masks(lane => {
-      if other.row_bits[lane] == puck.row_bits[lane] {
-        in_row[lane] | other.column_bits[lane]
-      } else {
-        in_row[lane]
-      }
-    })
+  for index in 0..pair_count {
+    (rows, columns) = (pairs[index].row_bits, pairs[index].column_bits)
+    if index != pair {
+      add_on_line(edit in_row, own.row_bits, rows, columns)
+      add_on_line(edit in_column, own.column_bits, columns, rows)
+    }
 
-    in_column = masks(lane => {
-      if other.column_bits[lane] == puck.column_bits[lane] {
-        in_column[lane] | other.row_bits[lane]
-      } else {
-        in_column[lane]
-      }
-    })
+    partner_rows = masks(lane => rows[partner(lane)])
+    partner_columns = masks(lane => columns[partner(lane)])
+    add_on_line(edit in_row, own.row_bits, partner_rows, partner_columns)
+    add_on_line(edit in_column, own.column_bits, partner_columns, partner_rows)
   }
 
-  cells = puck.cells
-  (top, bottom) = stops(look_up(@along_column, cells, @height), puck.row_bits, in_column)
-  (leftmost, rightmost) = stops(look_up(@along_row, cells, @height), puck.column_bits, in_row)
+  cells = own.cells
+  (top, bottom) = stops(look_up(@along_column, cells), own.row_bits, in_column)
+  (leftmost, rightmost) = stops(look_up(@along_row, cells), own.column_bits, in_row)
   [
     bytes(lane => (top[lane] <<% 4) | (cells[lane] & 15)),
     bytes(lane => (bottom[lane] <<% 4) | (cells[lane] & 15)),
     bytes(lane => (cells[lane] & 0xf0) | leftmost[lane]),
     bytes(lane => (cells[lane] & 0xf0) | rightmost[lane]),
   ]
+}
+
+// Adds the other puck's place to the mask, if it's on the same line.
+inline fn add_on_line(edit others: Masks, own_line: Masks, line: Masks, place: Masks) {
+  others = masks(lane => if line[lane] == own_line[lane] {
+    others[lane] | place[lane]
+  } else {
+    others[lane]
+  })
 }
 
 // Returns the first and last places that a puck can reach along one line. With no puck in the way,

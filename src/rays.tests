@@ -6,13 +6,19 @@ fn expect_same_slides<puck_count>(rink: Rink) {
   rays = Rays.new(rink)
   var obstacles = Obstacles.new(rink)
   obstacles.add_all(rink.pucks)
-  var pucks = [Spots.of(bytes(_ => 0)); puck_count]
-  for slot, from in rink.pucks { pucks[slot] = Spots.of(bytes(_ => cell_of(from))) }
+  var pairs = [Spots.of(bytes(_ => 0), true); (puck_count + 1) / 2]
+  for pair, edit spots in pairs {
+    cells =
+      bytes(lane => rink.pucks.get(2 * pair + lane / batch_size).map(puck => cell_of(puck)) else 0)
+    spots = Spots.of(cells, 2 * pair + 1 < puck_count)
+  }
+
   for slot, from in rink.pucks {
     for direction in Direction.all {
       expect rays.stop(cell_of(from), direction) == cell_of(rink.slide([], from, direction))
       to = cell_of(rink.slide(rink.pucks, from, direction))
-      expect rays.landings(pucks, slot)[Int(direction)] == bytes(_ => to)
+      landings = rays.landings(pairs, slot / 2)[Int(direction)]
+      expect landings[slot % 2 * batch_size..][..batch_size].all(landing => landing == to)
       expect obstacles.landings(cell_of(from))[Int(direction)] == to
     }
   }

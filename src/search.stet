@@ -8,7 +8,7 @@
 //
 // The bound is never too high, so the first layer that has a scoring slide is par.
 import ./distances { hopeless }
-import ./lanes { Lane, lane_count }
+import ./lanes { batch_size }
 import ./position { Position, Word, cell_at, pack, square_of }
 import ./rink { Direction, Rink, Slide, Square, marked }
 import ./steps { Steps, Tables }
@@ -100,8 +100,8 @@ fn Search.run<W: Word, most_pucks>(edit self, rink: Rink, limits: Limits) -> Fin
         next_batch(edit unrisen, layer, 1)
       }
 
-      if @expand(tables, first, end, rise) is some(lane) {
-        @scorer = first + lane
+      if @expand(tables, first, end, rise) is some(place) {
+        @scorer = first + place
         return :par(estimate)
       }
 
@@ -124,13 +124,13 @@ inline fn Search.expand<W: Word, most_pucks>(
   first: Size,
   end: Size,
   rise: u8,
-) -> Lane? {
-  batch = @visited.positions()[first..end]
+) -> Int? {
+  batch = @visited.batch_at(first)
   match most_pucks - tables.puck_count {
-    0 => @steps.expand<most_pucks>(tables, batch, rise)
-    1 => @steps.expand<most_pucks - 1>(tables, batch, rise)
-    2 => @steps.expand<most_pucks - 2>(tables, batch, rise)
-    else => @steps.expand<most_pucks - 3>(tables, batch, rise)
+    0 => @steps.expand<most_pucks>(tables, batch, end - first, rise)
+    1 => @steps.expand<most_pucks - 1>(tables, batch, end - first, rise)
+    2 => @steps.expand<most_pucks - 2>(tables, batch, end - first, rise)
+    else => @steps.expand<most_pucks - 3>(tables, batch, end - first, rise)
   }
 }
 
@@ -153,7 +153,7 @@ fn Search.path<W: Word, most_pucks>(edit self, rink: Rink) -> List<Position> {
 
 inline fn next_batch(edit cursor: Int, end: Int, rise: u8) -> (Int, Int, u8) {
   first = cursor
-  cursor = min(first + lane_count, end)
+  cursor = min(first + batch_size, end)
   (first, cursor, rise)
 }
 

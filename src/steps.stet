@@ -1,18 +1,18 @@
 // Expands a batch of positions: finds the slides that have a given rise, and where they lead.
-import masks { bitmask_x32 }
+import masks { bitmask_x64 }
 import cpu/simd512
-import ./distances { Distances, Role, closer_bits, finish_bits, hopeless }
-import ./lanes { Bytes, Lane, bytes, lane_count, look_up }
-import ./position { Cell, Position, Word, cell_of }
+import ./distances { Distances, closer_bits, finish_bits, hopeless }
+import ./lanes { ByCell, Bytes, Lane, batch_size, bytes, joined, lane_count, look_up, partner }
+import ./position { Cell, Position, Word, cell_count, cell_of }
 import ./rays { Rays, Spots }
-import ./rink { Rink, marked, max_pucks }
+import ./rink { Rink, max_pucks }
 
 // Lists are written a whole vector at a time, so they have a vector to spare.
-const capacity = lane_count * max_pucks * 4 + lane_count
+const capacity = batch_size * max_pucks * 4 + lane_count
+const most_pairs = max_pucks / 2
 
 pub type Tables {
   goal: Cell,
-  height: Int,
   pub readonly puck_count: Int,
   rays: Rays,
   pub readonly distances: Distances,
@@ -22,7 +22,6 @@ pub fn Tables.new(rink: Rink) -> Tables {
   rays = Rays.new(rink)
   Tables {
     goal: cell_of(rink.goal),
-    height: rink.height,
     puck_count: rink.pucks.size,
     distances: Distances.new(rink, rays),
     rays,
@@ -31,12 +30,12 @@ pub fn Tables.new(rink: Rink) -> Tables {
 
 // The slides of the last batch, by position, then by slot, and then by direction.
 //
-// A slide is known by its place in `landings`, so its number has the lane in the low five bits,
-// the direction in the next two, and the slot above them. `wanted` has a bit for each slide that
-// has the rise, with two slots to a byte.
+// A slide is known by its place in `landings`, so its number has the lane in the low six bits, the
+// direction in the next two, and the pair above them. `wanted` has a byte for each pair in each
+// position, with a bit for each of its slides that has the rise.
 pub type Steps<W> {
-  landings: [[u8; 4 * lane_count]; max_pucks],
-  wanted: [Bytes; max_pucks / 2],
+  landings: [ByCell; most_pairs],
+  wanted: [Bytes; most_pairs],
   slides: [u16; capacity],
   results: [W; capacity],
   count: Size,
@@ -44,8 +43,8 @@ pub type Steps<W> {
 
 pub fn Steps.new<W: Word>() -> Steps<W> {
   Steps {
-    landings: [[0; 4 * lane_count]; max_pucks],
-    wanted: [[0; lane_count]; max_pucks / 2],
+    landings: [[0; cell_count]; most_pairs],
+    wanted: [[0; lane_count]; most_pairs],
     slides: [0; capacity],
     results: [W.of(0); capacity],
     count: 0,
@@ -54,107 +53,100 @@ pub fn Steps.new<W: Word>() -> Steps<W> {
 
 pub inline fn Steps.positions(self) -> [W] { @results[..@count] }
 
-// Returns the lane of the position that this step was made from.
-pub inline fn Steps.source_of(self, step: Int) -> Lane { Int(@slides[step] & 31) }
+// Returns the place in the batch of the position that this step was made from.
+pub inline fn Steps.source_of(self, step: Int) -> Int { Int(@slides[step]) % batch_size }
 
-// If a slide scores, this stops short, and returns the lane of the first position that has one.
+// Expands the first `size` positions, and ignores the rest. If a slide scores, this stops short,
+// and returns the place of the first position that has one.
 pub simd fn Steps.expand<W: Word, puck_count>(
   edit self,
   tables: Tables,
   batch: [W],
+  size: Int,
   rise: u8,
-) -> Lane? {
-  require 1 <= batch.size <= lane_count
+) -> Int? {
+  require batch.size == batch_size, 1 <= size <= batch_size
 
   simd512.enable()
 
-  var padded = [W.of(0); lane_count], cells = [[u8(0); lane_count]; puck_count]
-  padded[..batch.size].copy_from(batch)
+  var pairs = [[u8(0); lane_count]; (puck_count + 1) / 2]
   for slot in 0..puck_count {
-    cells[slot] = bytes(lane => u8.wrap(padded[lane].position() >> (8 * slot)))
+    for place in 0..batch_size {
+      pairs[slot / 2][slot % 2 * batch_size + place] =
+        u8.wrap(batch[place].position() >> (8 * slot))
+    }
   }
 
-  in_batch = u32.max_value() >> (lane_count - batch.size)
-
-  scoring = in_batch & @choose(tables, cells, rise)
+  in_batch = (u64(1) << size) - 1
+  scoring = in_batch & @choose<puck_count>(tables, pairs, rise)
   if scoring != 0 { return scoring.trailing_zeros() }
-  @list<puck_count>(in_batch)
-  @play(cells)
+  @list<(puck_count + 1) / 2>(in_batch)
+  @play<puck_count>(pairs)
   none
 }
 
-// Fills in `landings` and `wanted`, and returns a mask of the lanes where a slide scores.
+// Fills in `landings` and `wanted`, and returns a mask of the positions where a slide scores.
 inline fn Steps.choose<W, puck_count>(
   edit self,
   tables: Tables,
-  cells: [Bytes; puck_count],
+  pairs: [Bytes; (puck_count + 1) / 2],
   rise: u8,
-) -> u32 {
-  (totals, bound) = totals_of(tables, cells)
+) -> u64 {
+  (totals, bound) = totals_of<puck_count>(tables.distances, pairs)
 
-  // A slide can lower the bound only by way of a finish that it's counting on that puck for.
-  var counted_on = [[u8(0); lane_count]; puck_count], teammates_counted_on = bytes(_ => 0)
-  var pucks = [Spots.of(cells[marked]); puck_count]
-  for slot in 0..puck_count {
-    pucks[slot] = Spots.of(cells[slot])
-    counted_on[slot] = finishes_at(totals[slot], bound)
-    if slot != marked {
-      teammates_counted_on =
-        bytes(lane => teammates_counted_on[lane] +% min(counted_on[slot][lane], 1))
-    }
+  // A slide can change the bound only by way of a finish that it's counting on that puck for.
+  var counted_on = copy pairs, spots = [Spots.of(pairs[0], true); (puck_count + 1) / 2]
+  var pucks_counted_on = bytes(_ => 0)
+  for pair in 0..(puck_count + 1) / 2 {
+    spots[pair] = Spots.of(pairs[pair], 2 * pair + 1 < puck_count)
+    counted_on[pair] = finishes_at(totals[pair], bound)
+    pucks_counted_on = bytes(lane => pucks_counted_on[lane] + min(counted_on[pair][lane], 1))
   }
 
-  var scoring: u32 = 0
-  for slot in 0..puck_count {
-    from = cells[slot]
-    landings = tables.rays.landings(pucks, slot)
-    role = role_of(tables, slot)
-    code = look_up(role.codes, from, tables.height)
-    closer = bytes(lane => closer_bits(code[lane]))
-    lowering = bytes(lane => counted_on[slot][lane] & closer[lane])
-
+  var scoring: u64 = 0
+  for pair in 0..(puck_count + 1) / 2 {
+    from = pairs[pair]
+    landings = tables.rays.landings(spots, pair)
+    code = codes_at(tables.distances, pair, from)
     var flips = copy landings
-    var wanted = if slot % 2 == 0 { bytes(_ => 0) } else { @wanted[slot / 2] }
     for direction in 0..4 {
       to = landings[direction]
-      for lane in 0..lane_count { @landings[slot][direction * lane_count + lane] = to[lane] }
-      if slot == marked { scoring |= bitmask_x32(lane => to[lane] == tables.goal) }
-      after = look_up(role.codes, to, tables.height)
+      for lane in 0..lane_count { @landings[pair][direction * lane_count + lane] = to[lane] }
+      if pair == 0 { scoring |= bitmask_x64(lane => to[lane] == tables.goal) }
+      after = codes_at(tables.distances, pair, to)
       flips[direction] = bytes(lane => code[lane] ^ after[lane])
     }
 
+    closer = bytes(lane => closer_bits(code[lane]))
+    lowering = bytes(lane => counted_on[pair][lane] & closer[lane])
+    has_upper = 2 * pair + 1 < puck_count
     if rise == 0 {
-      for direction in 0..4 {
-        wanted =
-          with_bit(wanted, slot, direction, lane => flips[direction][lane] & lowering[lane] != 0)
-      }
-    } else {
-      // It raises the bound if it goes away from every finish that's counted on, brings no other
-      // down to the bound, and leaves no teammate to stand in for it.
-      raising = bytes(lane => counted_on[slot][lane] & ~closer[lane])
-      nearly = finishes_at(totals[slot], bytes(lane => bound[lane].saturating_add(1)))
-      watched = bytes(lane => raising[lane] | (nearly[lane] & closer[lane]))
-      needed = bytes(lane => {
-        is_alone = (slot == marked) | ((teammates_counted_on[lane] == 1) & (raising[lane] != 0))
-        if is_alone { raising[lane] } else { impossible }
-      })
-
-      for direction in 0..4 {
-        flipped = flips[direction]
-        if rise == 2 {
-          wanted =
-            with_bit(wanted, slot, direction, lane => flipped[lane] & watched[lane] == needed[lane])
-        } else {
-          wanted = with_bit(wanted, slot, direction, lane => {
-            (landings[direction][lane] != from[lane])
-              & (flipped[lane] & lowering[lane] == 0)
-              & (flipped[lane] & watched[lane] != needed[lane])
-          })
-        }
-      }
+      @want(pair, has_upper, (way, lane) => flips[way][lane] & lowering[lane] != 0)
+      continue
     }
 
-    @wanted[slot / 2] = wanted
+    // A slide raises the bound if it goes away from every finish that's counted on, and brings no
+    // other down to the bound. The marked puck is always counted on, and a teammate has to be the
+    // only other one, or that would stand in for it.
+    raising = bytes(lane => counted_on[pair][lane] & ~closer[lane])
+    nearly = finishes_at(totals[pair], bytes(lane => bound[lane].saturating_add(1)))
+    watched = bytes(lane => raising[lane] | (nearly[lane] & closer[lane]))
+    needed_of_teammate = bytes(lane => {
+      is_only =
+        (pucks_counted_on[lane] +% pucks_counted_on[partner(lane)] == 2) & (raising[lane] != 0)
+      if is_only { raising[lane] } else { impossible }
+    })
+
+    needed = if pair == 0 { joined(raising, needed_of_teammate) } else { needed_of_teammate }
+    if rise == 2 {
+      @want(pair, has_upper, (way, lane) => flips[way][lane] & watched[lane] == needed[lane])
+    } else {
+      @want(pair, has_upper, (way, lane) => {
+        (landings[way][lane] != from[lane])
+          & (flips[way][lane] & lowering[lane] == 0)
+          & (flips[way][lane] & watched[lane] != needed[lane])
+      })
+    }
   }
 
   scoring
@@ -163,28 +155,41 @@ inline fn Steps.choose<W, puck_count>(
 // No slide flips both of a finish's bits.
 const impossible: u8 = 0xff
 
-inline fn role_of(tables: Tables, slot: Int) -> read Role {
-  if slot == marked { tables.distances.run_up } else { tables.distances.parking }
+inline fn codes_at(distances: Distances, pair: Int, cells: Bytes) -> Bytes {
+  of_teammates = look_up(distances.parking.codes, cells)
+  if pair == 0 {
+    joined(look_up(distances.run_up.codes, cells), of_teammates)
+  } else {
+    of_teammates
+  }
 }
 
-// Returns the slides that each finish needs if it uses the puck in each slot, and the least of all.
+// Returns the slides that each finish needs if it uses each puck, and the least of them all.
 inline fn totals_of<puck_count>(
-  tables: Tables,
-  cells: [Bytes; puck_count],
-) -> ([[Bytes; 4]; puck_count], Bytes) {
-  var totals = [[[u8(0); lane_count]; 4]; puck_count], bound = bytes(_ => hopeless)
+  distances: Distances,
+  pairs: [Bytes; (puck_count + 1) / 2],
+) -> ([[Bytes; 4]; (puck_count + 1) / 2], Bytes) {
+  var totals = [[[u8(0); lane_count]; 4]; (puck_count + 1) / 2], bound = bytes(_ => hopeless)
+  marked_cells = bytes(lane => pairs[0][lane % batch_size])
   for finish in 0..4 {
-    run_up = look_up(tables.distances.run_up.by_finish[finish], cells[marked], tables.height)
-    var best = bytes(lane => run_up[lane].saturating_add(tables.distances.unaided[finish]))
-    for slot in 1..puck_count {
-      parking = look_up(tables.distances.parking.by_finish[finish], cells[slot], tables.height)
+    run_up = look_up(distances.run_up.by_finish[finish], marked_cells)
+    var best = bytes(_ => hopeless)
+    for pair in 0..(puck_count + 1) / 2 {
+      var parking = look_up(distances.parking.by_finish[finish], pairs[pair])
+      if pair == 0 {
+        parking = joined(bytes(_ => distances.unaided[finish]), parking)
+      }
+
+      if 2 * pair + 1 == puck_count { parking = joined(parking, bytes(_ => hopeless)) }
       total = bytes(lane => run_up[lane].saturating_add(parking[lane]))
-      totals[slot][finish] = total
+      totals[pair][finish] = total
       best = bytes(lane => min(best[lane], total[lane]))
     }
 
-    totals[marked][finish] = best
-    bound = bytes(lane => min(bound[lane], best[lane]))
+    // The marked puck takes part in a finish whichever teammate does.
+    least = bytes(lane => min(best[lane], best[partner(lane)]))
+    totals[0][finish] = joined(least, totals[0][finish])
+    bound = bytes(lane => min(bound[lane], least[lane]))
   }
 
   (totals, bound)
@@ -194,26 +199,32 @@ inline fn totals_of<puck_count>(
 inline fn finishes_at(totals: [Bytes; 4], slides: Bytes) -> Bytes {
   var found = bytes(_ => 0)
   for finish in 0..4 {
-    found = bytes(lane => {
-      if totals[finish][lane] == slides[lane] {
-        found[lane] | finish_bits(finish)
-      } else {
-        found[lane]
-      }
+    with_finish = bytes(lane => found[lane] | finish_bits(finish))
+    found = bytes(lane => if totals[finish][lane] == slides[lane] {
+      with_finish[lane]
+    } else {
+      found[lane]
     })
   }
 
   found
 }
 
-inline fn with_bit(wanted: Bytes, slot: Int, direction: Int, is_wanted: fn(Lane) -> Bool) -> Bytes {
-  require slot >= 0, 0 <= direction < 4
+inline fn Steps.want<W>(edit self, pair: Int, has_upper: Bool, is_wanted: fn(Int, Lane) -> Bool) {
+  var bits = bytes(_ => 0)
+  for way in 0..4 {
+    bit = joined(
+      bytes(_ => u8(0x01) << way),
+      bytes(_ => if has_upper { u8(0x10) << way } else { 0 }),
+    )
+    bits = bytes(lane => if is_wanted(way, lane) { bits[lane] | bit[lane] } else { bits[lane] })
+  }
 
-  bit = u8(1) << (slot % 2 * 4 + direction)
-  bytes(lane => if is_wanted(lane) { wanted[lane] | bit } else { wanted[lane] })
+  @wanted[pair] = bytes(lane => bits[lane] | bits[partner(lane)])
 }
 
-// For each byte of `wanted`, the numbers of its slides, if it's the first byte of the first lane.
+// For each byte of `wanted`, the numbers of its slides, if it's the first pair of the first
+// position.
 const slide_numbers = number_slides()
 
 fn number_slides() -> [[u16; 8]; 256] {
@@ -222,7 +233,7 @@ fn number_slides() -> [[u16; 8]; 256] {
     var count = 0
     for bit in 0..8 {
       if (wanted >> bit) & 1 == 0 { continue }
-      numbers[wanted][count] = u16(bit * lane_count)
+      numbers[wanted][count] = u16(bit % 4 * lane_count + bit / 4 * batch_size)
       count += 1
     }
   }
@@ -230,20 +241,19 @@ fn number_slides() -> [[u16; 8]; 256] {
   numbers
 }
 
-// Lists the wanted slides. How many a position has can't be predicted, so eight are always written.
-inline fn Steps.list<W, puck_count>(edit self, in_batch: u32) {
+// Lists the wanted slides. How many a pair has can't be predicted, so eight are always written.
+inline fn Steps.list<W, pair_count>(edit self, in_batch: u64) {
   var any = bytes(_ => 0), count = 0
-  for pair in 0..(puck_count + 1) / 2 { any = bytes(lane => any[lane] | @wanted[pair][lane]) }
-  var lanes = in_batch & bitmask_x32(lane => any[lane] != 0)
-  while lanes != 0 {
-    lane = lanes.trailing_zeros()
-    lanes &= lanes - 1
-    for pair in 0..(puck_count + 1) / 2 {
-      wanted = @wanted[pair][lane]
+  for pair in 0..pair_count { any = bytes(lane => any[lane] | @wanted[pair][lane]) }
+  var places = in_batch & bitmask_x64(lane => any[lane] != 0)
+  while places != 0 {
+    place = places.trailing_zeros()
+    places &= places - 1
+    for pair in 0..pair_count {
+      wanted = @wanted[pair][place]
       numbers = slide_numbers[wanted]
-      first = u16(pair * 8 * lane_count + lane)
       edit slides = @slides[count..count + 8]
-      for index in 0..8 { slides[index] = numbers[index] | first }
+      for index in 0..8 { slides[index] = numbers[index] | u16(pair << 8) | u16(place) }
       count += wanted.count_ones()
     }
   }
@@ -251,16 +261,18 @@ inline fn Steps.list<W, puck_count>(edit self, in_batch: u32) {
   @count = count
 }
 
-// Makes the listed slides, with one in each lane.
-inline fn Steps.play<W: Word, puck_count>(edit self, cells: [Bytes; puck_count]) {
+// Makes the listed slides. Here each lane has a slide, and each vector has one slot.
+inline fn Steps.play<W: Word, puck_count>(edit self, pairs: [Bytes; (puck_count + 1) / 2]) {
   for first in 0..@count by lane_count {
     slides = @slides[first..first + lane_count]
-    places = bytes(lane => u8.wrap(slides[lane]))
-    movers = bytes(lane => u8.wrap(slides[lane] >> 7))
-    var after = cells
+    in_pair = bytes(lane => u8.wrap(slides[lane]))
+    pair_of = bytes(lane => u8(slides[lane] >> 8))
+    movers = bytes(lane => pair_of[lane] +% pair_of[lane] +% min(in_pair[lane] & batch_size, 1))
+    var after = [[u8(0); lane_count]; puck_count]
     for slot in 0..puck_count {
-      from = bytes(lane => cells[slot][places[lane] & 31])
-      to = bytes(lane => @landings[slot][places[lane] & 127])
+      sources = bytes(lane => (in_pair[lane] % batch_size) | u8(slot % 2 * batch_size))
+      from = bytes(lane => pairs[slot / 2][sources[lane] % lane_count])
+      to = look_up(@landings[slot / 2], in_pair)
       after[slot] = bytes(lane => if movers[lane] == u8(slot) { to[lane] } else { from[lane] })
     }
 

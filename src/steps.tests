@@ -1,7 +1,9 @@
 import random
 import ./position { pack }
-import ./rink { Direction, Square }
+import ./rink { Direction, Square, marked }
 import ./samples { Recipe }
+
+type Place = Int where 0 <= it < batch_size
 
 // Returns the pucks after each slide that moves one, by slot and then by direction.
 fn plain_moves(rink: Rink, pucks: [Square]) -> List<List<Square>> {
@@ -24,26 +26,28 @@ fn expect_plain_steps<puck_count>(rink: Rink, size: Int, seed: u32) {
   bound = pucks_bound(tables, rink.pucks)
   if bound == hopeless { return }
 
-  var games: List<List<Square>> = [rink.pucks], rng = random.new(seed), scorer: Lane? = none
-  var expected = [List<(Lane, Position)>(), [], []]
-  for lane in 0..size {
-    pucks = games[lane]
+  var games: List<List<Square>> = [rink.pucks], rng = random.new(seed), scorer: Int? = none
+  var expected = [List<(Int, Position)>(), [], []]
+  for place in 0..size {
+    pucks = games[place]
     moves = plain_moves(rink, pucks)
     playable = moves.filter(after => after[marked] != rink.goal)
-    if playable.size < moves.size and scorer is none { scorer = lane }
+    if playable.size < moves.size and scorer is none { scorer = place }
     for after in playable {
       expected[pucks_bound(tables, after) + 1 - pucks_bound(tables, pucks)].push(
-        (lane, pack(after))
+        (place, pack(after))
       )
     }
 
     games.push(rng.choice(playable) else pucks)
   }
 
+  // What's past the end of a batch may be anything.
+  batch =
+    List.filled_by(batch_size, place => if place < size { pack(games[place]) } else { rng.next() })
   var steps = Steps<u64>.new()
   for rise in 0..3 {
-    expect steps.expand<puck_count>(tables, games[..size].map(pucks => pack(pucks)), u8(rise))
-      == scorer
+    expect steps.expand<puck_count>(tables, batch, size, u8(rise)) == scorer
     if scorer is not none { continue }
     found = List.filled_by(
       steps.positions().size,
@@ -59,7 +63,7 @@ fn pucks_bound(tables: Tables, pucks: [Square]) -> Int {
 
 test "a batch has just the slides of each rise, in order, or else its first that scores" (
   recipe: Recipe,
-  last: Lane,
+  last: Place,
 ) {
   rink = recipe.rink()
   match recipe.pucks {
@@ -77,5 +81,5 @@ test "a batch has just the slides of each rise, in order, or else its first that
 test "so does a full batch on an open rink, where the pucks often meet" {
   seed = u32(each(0..12))
   rink = Recipe { width: 7, height: 14, pucks: 6, cone_percent: 6, seed }.rink()
-  expect_plain_steps<6>(rink, lane_count, seed)
+  expect_plain_steps<6>(rink, batch_size, seed)
 }

@@ -1,6 +1,7 @@
 // The positions that a search has reached, in order.
 import hint
 import cpu/simd512
+import ./lanes { batch_size }
 import ./position { Word }
 
 const initial_buckets = 256
@@ -27,6 +28,11 @@ pub fn Visited.new<W: Word, bucket_size>() -> Visited<W, bucket_size> {
 
 pub inline fn Visited.positions<W: Word, bucket_size>(self) -> [W] { @words[..@size] }
 
+// Returns a whole batch of words, of which any past the last position mean nothing.
+pub inline fn Visited.batch_at<W: Word, bucket_size>(self, first: Size) -> [W] {
+  @words[first..first + batch_size]
+}
+
 pub fn Visited.clear<W: Word, bucket_size>(edit self) {
   @size = 0
   @counts.truncate(initial_buckets)
@@ -37,7 +43,7 @@ pub fn Visited.clear<W: Word, bucket_size>(edit self) {
 pub simd fn Visited.add_all<W: Word, bucket_size>(edit self, steps: [W]) {
   simd512.enable()
   most = @size + steps.size
-  if most > @words.size { @words.grow_to(most + 256, W.of(0)) }
+  if most + batch_size > @words.size { @words.grow_to(most + 8 * batch_size, W.of(0)) }
   while 8 * most > 5 * bucket_size * @counts.size { @grow() }
   @size += add_new(edit @buckets[..@counts.size], edit @counts, steps, edit @words[@size..most])
 }
