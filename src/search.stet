@@ -10,6 +10,7 @@
 import ./distances { hopeless }
 import ./lanes { batch_size }
 import ./position { Position, Word, cell_at, pack, square_of }
+import ./repeats
 import ./rink { Direction, Rink, Slide, Square, marked }
 import ./steps { Steps, Tables }
 import ./visited { Visited }
@@ -81,7 +82,7 @@ fn Search.run<W: Word, most_pucks>(edit self, rink: Rink, limits: Limits) -> Fin
   start = pack(rink.pucks)
   bound = tables.distances.bound(start, rink.pucks.size)
   if bound == hopeless { return :unsolvable }
-  @visited.add_all([W.of(start)])
+  @visited.add_all([W.of(start)], [repeats.unknown])
 
   // These are indexes into the visited positions: where the last two layers and this one begin, and
   // the first position whose slides of rise 0 haven't been tried.
@@ -105,7 +106,7 @@ fn Search.run<W: Word, most_pucks>(edit self, rink: Rink, limits: Limits) -> Fin
         return :par(estimate)
       }
 
-      @visited.add_all(@steps.positions())
+      @visited.add_all(@steps.positions(), @steps.last_slides())
       reached = u32(@visited.size)
       @batches.push(Batch { first: u32(first), size: u8(end - first), rise, reached })
     }
@@ -125,12 +126,12 @@ inline fn Search.expand<W: Word, most_pucks>(
   end: Size,
   rise: u8,
 ) -> Int? {
-  batch = @visited.batch_at(first)
+  (batch, last_slides) = @visited.batch_at(first)
   match most_pucks - tables.puck_count {
-    0 => @steps.expand<most_pucks>(tables, batch, end - first, rise)
-    1 => @steps.expand<most_pucks - 1>(tables, batch, end - first, rise)
-    2 => @steps.expand<most_pucks - 2>(tables, batch, end - first, rise)
-    else => @steps.expand<most_pucks - 3>(tables, batch, end - first, rise)
+    0 => @steps.expand<most_pucks>(tables, batch, last_slides, end - first, rise)
+    1 => @steps.expand<most_pucks - 1>(tables, batch, last_slides, end - first, rise)
+    2 => @steps.expand<most_pucks - 2>(tables, batch, last_slides, end - first, rise)
+    else => @steps.expand<most_pucks - 3>(tables, batch, last_slides, end - first, rise)
   }
 }
 

@@ -5,6 +5,7 @@ import ./distances { Distances, closer_bits, finish_bits, hopeless }
 import ./lanes { ByCell, Bytes, Lane, batch_size, bytes, joined, lane_count, look_up, partner }
 import ./position { Cell, Position, Word, cell_count, cell_of }
 import ./rays { Rays, Spots }
+import ./repeats { LastSlide }
 import ./rink { Rink, max_pucks }
 
 // Lists are written a whole vector at a time, so they have a vector to spare.
@@ -36,8 +37,9 @@ pub fn Tables.new(rink: Rink) -> Tables {
 pub type Steps<W> {
   landings: [ByCell; most_pairs],
   wanted: [Bytes; most_pairs],
-  slides: [u16; capacity],
+  numbers: [u16; capacity],
   results: [W; capacity],
+  slides: [LastSlide; capacity],
   count: Size,
 }
 
@@ -45,16 +47,20 @@ pub fn Steps.new<W: Word>() -> Steps<W> {
   Steps {
     landings: [[0; cell_count]; most_pairs],
     wanted: [[0; lane_count]; most_pairs],
-    slides: [0; capacity],
+    numbers: [0; capacity],
     results: [W.of(0); capacity],
+    slides: [0; capacity],
     count: 0,
   }
 }
 
 pub inline fn Steps.positions(self) -> [W] { @results[..@count] }
 
+// Each is to be given back when its position is expanded.
+pub inline fn Steps.last_slides(self) -> [LastSlide] { @slides[..@count] }
+
 // Returns the place in the batch of the position that this step was made from.
-pub inline fn Steps.source_of(self, step: Int) -> Int { Int(@slides[step]) % batch_size }
+pub inline fn Steps.source_of(self, step: Int) -> Int { Int(@numbers[step]) % batch_size }
 
 // Expands the first `size` positions, and ignores the rest. If a slide scores, this stops short,
 // and returns the place of the first position that has one.
@@ -62,10 +68,11 @@ pub simd fn Steps.expand<W: Word, puck_count>(
   edit self,
   tables: Tables,
   batch: [W],
+  last_slides: [LastSlide],
   size: Int,
   rise: u8,
 ) -> Int? {
-  require batch.size == batch_size, 1 <= size <= batch_size
+  require batch.size == batch_size, last_slides.size == batch_size, 1 <= size <= batch_size
 
   simd512.enable()
 
@@ -78,10 +85,10 @@ pub simd fn Steps.expand<W: Word, puck_count>(
   }
 
   in_batch = (u64(1) << size) - 1
-  scoring = in_batch & @choose<puck_count>(tables, pairs, rise)
+  scoring = in_batch & @choose<puck_count>(tables, pairs, last_slides, rise)
   if scoring != 0 { return scoring.trailing_zeros() }
   @list<(puck_count + 1) / 2>(in_batch)
-  @play<puck_count>(pairs)
+  @play<puck_count>(pairs, rise)
   none
 }
 
@@ -90,6 +97,7 @@ inline fn Steps.choose<W, puck_count>(
   edit self,
   tables: Tables,
   pairs: [Bytes; (puck_count + 1) / 2],
+  last_slides: [LastSlide],
   rise: u8,
 ) -> u64 {
   (totals, bound) = totals_of<puck_count>(tables.distances, pairs)
@@ -141,8 +149,11 @@ inline fn Steps.choose<W, puck_count>(
     if rise == 2 {
       @want(pair, has_upper, (way, lane) => flips[way][lane] & watched[lane] == needed[lane])
     } else {
+      marked_cells = bytes(lane => pairs[0][lane % batch_size])
+      novel = repeats.novelty(last_slides, marked_cells, pair == 0, from, landings)
       @want(pair, has_upper, (way, lane) => {
         (landings[way][lane] != from[lane])
+          & (novel[way][lane] != 0)
           & (flips[way][lane] & lowering[lane] == 0)
           & (flips[way][lane] & watched[lane] != needed[lane])
       })
@@ -251,9 +262,12 @@ inline fn Steps.list<W, pair_count>(edit self, in_batch: u64) {
     places &= places - 1
     for pair in 0..pair_count {
       wanted = @wanted[pair][place]
-      numbers = slide_numbers[wanted]
-      edit slides = @slides[count..count + 8]
-      for index in 0..8 { slides[index] = numbers[index] | u16(pair << 8) | u16(place) }
+      in_pair = slide_numbers[wanted]
+      edit numbers = @numbers[count..count + 8]
+      for index in 0..8 {
+        numbers[index] = in_pair[index] | u16(pair << 8) | u16(place)
+      }
+
       count += wanted.count_ones()
     }
   }
@@ -262,18 +276,33 @@ inline fn Steps.list<W, pair_count>(edit self, in_batch: u64) {
 }
 
 // Makes the listed slides. Here each lane has a slide, and each vector has one slot.
-inline fn Steps.play<W: Word, puck_count>(edit self, pairs: [Bytes; (puck_count + 1) / 2]) {
+inline fn Steps.play<W: Word, puck_count>(
+  edit self,
+  pairs: [Bytes; (puck_count + 1) / 2],
+  rise: u8,
+) {
   for first in 0..@count by lane_count {
-    slides = @slides[first..first + lane_count]
-    in_pair = bytes(lane => u8.wrap(slides[lane]))
-    pair_of = bytes(lane => u8(slides[lane] >> 8))
+    numbers = @numbers[first..first + lane_count]
+    in_pair = bytes(lane => u8.wrap(numbers[lane]))
+    pair_of = bytes(lane => u8(numbers[lane] >> 8))
     movers = bytes(lane => pair_of[lane] +% pair_of[lane] +% min(in_pair[lane] & batch_size, 1))
-    var after = [[u8(0); lane_count]; puck_count]
+    var after = [[u8(0); lane_count]; puck_count], left = bytes(_ => 0), reached = bytes(_ => 0)
     for slot in 0..puck_count {
       sources = bytes(lane => (in_pair[lane] % batch_size) | u8(slot % 2 * batch_size))
       from = bytes(lane => pairs[slot / 2][sources[lane] % lane_count])
       to = look_up(@landings[slot / 2], in_pair)
       after[slot] = bytes(lane => if movers[lane] == u8(slot) { to[lane] } else { from[lane] })
+      left = bytes(lane => if movers[lane] == u8(slot) { from[lane] } else { left[lane] })
+      reached = bytes(lane => if movers[lane] == u8(slot) { to[lane] } else { reached[lane] })
+    }
+
+    edit last_slides = @slides[first..first + lane_count]
+    if rise == 1 {
+      for lane in 0..lane_count {
+        last_slides[lane] = repeats.last_slide(left[lane], reached[lane])
+      }
+    } else {
+      for lane in 0..lane_count { last_slides[lane] = repeats.unknown }
     }
 
     // Only one teammate can be out of order, so a pass in each direction sorts them.

@@ -1,10 +1,12 @@
-// The positions that a search has reached, in order.
+// The positions that a search has reached, in order, each with the slide that first reached it.
 import hint
 import cpu/simd512
 import ./lanes { batch_size }
 import ./position { Word }
+import ./repeats { LastSlide }
 
 const initial_buckets = 256
+const cached_buckets = 4096  // A table this small needs no prefetching.
 const large_buckets = 1 << 15
 
 // `buckets` is a hash set of the positions. Each bucket is a cache line that's compared at once,
@@ -12,6 +14,7 @@ const large_buckets = 1 << 15
 // and only the buckets that have a count, so emptying the set takes no time.
 pub type Visited<W, bucket_size> {
   words: List<W>,
+  last_slides: List<LastSlide>,
   pub readonly size: Size,
   buckets: List<[W; bucket_size]>,
   counts: List<u8>,
@@ -20,6 +23,7 @@ pub type Visited<W, bucket_size> {
 pub fn Visited.new<W: Word, bucket_size>() -> Visited<W, bucket_size> {
   Visited {
     words: [],
+    last_slides: [],
     size: 0,
     buckets: List.filled(initial_buckets, [W.of(0); bucket_size]),
     counts: List.filled(initial_buckets, u8(0)),
@@ -29,8 +33,8 @@ pub fn Visited.new<W: Word, bucket_size>() -> Visited<W, bucket_size> {
 pub inline fn Visited.positions<W: Word, bucket_size>(self) -> [W] { @words[..@size] }
 
 // Returns a whole batch of words, of which any past the last position mean nothing.
-pub inline fn Visited.batch_at<W: Word, bucket_size>(self, first: Size) -> [W] {
-  @words[first..first + batch_size]
+pub inline fn Visited.batch_at<W: Word, bucket_size>(self, first: Size) -> ([W], [LastSlide]) {
+  (@words[first..first + batch_size], @last_slides[first..first + batch_size])
 }
 
 pub fn Visited.clear<W: Word, bucket_size>(edit self) {
@@ -40,42 +44,57 @@ pub fn Visited.clear<W: Word, bucket_size>(edit self) {
 }
 
 // Adds the positions that are new.
-pub simd fn Visited.add_all<W: Word, bucket_size>(edit self, steps: [W]) {
+pub simd fn Visited.add_all<W: Word, bucket_size>(edit self, steps: [W], slides: [LastSlide]) {
+  require slides.size == steps.size
+
   simd512.enable()
   most = @size + steps.size
-  if most + batch_size > @words.size { @words.grow_to(most + 8 * batch_size, W.of(0)) }
-  while 8 * most > 5 * bucket_size * @counts.size { @grow() }
-  @size += add_new(edit @buckets[..@counts.size], edit @counts, steps, edit @words[@size..most])
-}
-
-inline fn add_new<W: Word, bucket_size>(
-  edit buckets: [[W; bucket_size]],
-  edit counts: [u8],
-  steps: [W],
-  edit added: [W],
-) -> Size {
-  require counts.size == buckets.size, added.size == steps.size
-
-  for step in steps { buckets.prefetch(home_of(step, buckets.size)) }
-
-  var size = 0
-  for step in steps {
-    var at = home_of(step, buckets.size), count = Int(counts[at])
-    var is_new = not has(buckets[at], count, step)
-    while count >= bucket_size {
-      hint.cold_path()
-      at = if at + 1 == buckets.size { 0 } else { at + 1 }
-      count = Int(counts[at])
-      is_new = is_new and not has(buckets[at], count, step)
-    }
-
-    buckets[at][count] = step
-    counts[at] = u8(count + Int(is_new))
-    added[size] = step
-    size += Int(is_new)
+  if most + batch_size > @words.size {
+    @words.grow_to(most + 8 * batch_size, W.of(0))
+    @last_slides.grow_to(most + 8 * batch_size, 0)
   }
 
-  size
+  while 8 * most > 5 * bucket_size * @counts.size { @grow() }
+
+  edit buckets = @buckets[..@counts.size]
+  edit counts = @counts[..]
+  if counts.size > cached_buckets {
+    for step in steps { buckets.prefetch(home_of(step, counts.size)) }
+  }
+
+  edit added = @words[@size..most]
+  edit added_slides = @last_slides[@size..most]
+  var size = 0
+  for index, step in steps {
+    added[size] = step
+    added_slides[size] = slides[index]
+    size += Int(insert(edit buckets, edit counts, step))
+  }
+
+  @size += size
+}
+
+// Returns whether the word is new. That can't be predicted, so it's written either way, and kept by
+// counting it.
+inline fn insert<W: Word, bucket_size>(
+  edit buckets: [[W; bucket_size]],
+  edit counts: [u8],
+  word: W,
+) -> Bool {
+  require counts.size == buckets.size
+
+  var at = home_of(word, buckets.size), count = Int(counts[at])
+  var is_new = not has(buckets[at], count, word)
+  while count >= bucket_size {
+    hint.cold_path()
+    at = if at + 1 == buckets.size { 0 } else { at + 1 }
+    count = Int(counts[at])
+    is_new = is_new and not has(buckets[at], count, word)
+  }
+
+  buckets[at][count] = word
+  counts[at] = u8(count + Int(is_new))
+  is_new
 }
 
 inline fn has<W: Word, bucket_size>(bucket: [W; bucket_size], count: Int, word: W) -> Bool {
@@ -89,7 +108,7 @@ inline fn has<W: Word, bucket_size>(bucket: [W; bucket_size], count: Int, word: 
 
 // A small table grows in long strides, to save rehashing, and a large one in short ones, to save
 // memory.
-fn Visited.grow<W: Word, bucket_size>(edit self) {
+simd fn Visited.grow<W: Word, bucket_size>(edit self) {
   hint.no_inline()
   size = @counts.size * if @counts.size < large_buckets { 4 } else { 2 }
   if size > @buckets.size {
@@ -99,14 +118,18 @@ fn Visited.grow<W: Word, bucket_size>(edit self) {
 
   @counts.clear()
   @counts.grow_to(size, 0)
-  for word in @words[..@size] {
-    var at = home_of(word, size)
-    while @counts[at] >= bucket_size {
+  edit buckets = @buckets[..size]
+  edit counts = @counts[..size]
+  words = @words[..@size + batch_size]
+  for index in 0..@size {
+    buckets.prefetch(home_of(words[index + batch_size], size))
+    var at = home_of(words[index], size)
+    while counts[at] >= bucket_size {
       at = if at + 1 == size { 0 } else { at + 1 }
     }
 
-    @buckets[at][@counts[at]] = word
-    @counts[at] += 1
+    buckets[at][counts[at]] = words[index]
+    counts[at] += 1
   }
 }
 
