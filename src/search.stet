@@ -12,7 +12,7 @@ import ./lanes { batch_size }
 import ./position { Position, Word, cell_at, pack, square_of }
 import ./repeats
 import ./rink { Direction, Rink, Slide, Square, marked }
-import ./steps { Steps, Tables }
+import ./steps { Steps, Tables, most_steps }
 import ./visited { Visited }
 
 // Visited positions are numbered by a u32, and a search may overshoot its limit by one batch.
@@ -39,6 +39,7 @@ type Search<W, most_pucks> {
   visited: Visited<W, 64 / most_pucks>,
   steps: Steps<W>,
   batches: List<Batch>,
+  large_search: Size = 100_000,  // Only a test changes this.
   scorer: Size?,  // This is the position that the last search found a scoring slide from.
 }
 
@@ -62,7 +63,7 @@ pub fn solve(rink: Rink, limits: Limits) -> Outcome {
 }
 
 pub fn Searcher.find_par(edit self, rink: Rink, limits: Limits) -> Finding {
-  if rink.pucks.size <= 4 { @narrow.run(rink, limits) } else { @wide.run(rink, limits) }
+  if rink.pucks.size <= 4 { @narrow.find_par(rink, limits) } else { @wide.find_par(rink, limits) }
 }
 
 // The last search has to have found this rink's par.
@@ -74,7 +75,21 @@ fn Search.new<W: Word, most_pucks>() -> Search<W, most_pucks> {
   Search { visited: Visited.new(), steps: Steps.new(), batches: [], scorer: none }
 }
 
-fn Search.run<W: Word, most_pucks>(edit self, rink: Rink, limits: Limits) -> Finding {
+fn Search.find_par<W: Word, most_pucks>(edit self, rink: Rink, limits: Limits) -> Finding {
+  if @run(rink, limits, @large_search) is some(finding) { return finding }
+  @run(rink, limits, Int.max_value()) else panic("nothing was forgotten")
+}
+
+// No layer is built on the one at `max_par`. So a search that's larger than `forgets_above` by then
+// forgets the layer as it goes, whenever all that it has reached is followed up. It may then meet a
+// position twice, which can't change the first answer, but makes its count too high. This returns
+// none if it comes so near the limit that only the true count will do.
+fn Search.run<W: Word, most_pucks>(
+  edit self,
+  rink: Rink,
+  limits: Limits,
+  forgets_above: Int,
+) -> Finding? {
   @visited.clear()
   @batches.clear()
   @scorer = none
@@ -86,10 +101,22 @@ fn Search.run<W: Word, most_pucks>(edit self, rink: Rink, limits: Limits) -> Fin
 
   // These are indexes into the visited positions: where the last two layers and this one begin, and
   // the first position whose slides of rise 0 haven't been tried.
-  var two_back = 0, one_back = 0, layer = 0, unfollowed = 0
+  var two_back = 0, one_back = 0, layer = 0, unfollowed = 0, forgotten = 0
   for estimate in Int(bound)..=limits.max_par {
+    if estimate == limits.max_par and layer > forgets_above { @visited.set_mark() }
+    earlier_batches = @batches.size
     var unrisen = two_back
     while unfollowed < @visited.size or unrisen < layer {
+      if unfollowed == @visited.size and @visited.rewind_if_full() {
+        forgotten += replace(edit unfollowed, layer) - layer
+        @batches.truncate(earlier_batches)
+      }
+
+      // The repeats move the edges of the batches, so the true count may be up to a batch ahead.
+      if forgotten > 0 and forgotten + @visited.size + most_steps > limits.max_positions {
+        return none
+      }
+
       if @visited.size > limits.max_positions { return :too_large(estimate) }
 
       // Slides of rise 0 go first, since only they can score.
@@ -112,7 +139,7 @@ fn Search.run<W: Word, most_pucks>(edit self, rink: Rink, limits: Limits) -> Fin
     }
 
     (two_back, one_back, layer) = (one_back, layer, @visited.size)
-    if two_back == layer { return :unsolvable }
+    if two_back == layer and forgotten == 0 { return :unsolvable }
   }
 
   :over_par

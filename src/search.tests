@@ -107,3 +107,28 @@ test "a searcher that's used again remembers nothing of the last rink" {
 
   expect solved > 20
 }
+
+// Returns what it finds, its answer, and how many positions it holds at the end.
+fn wide_search(rink: Rink, limits: Limits, large_search: Size) -> (Finding, List<Position>, Size) {
+  var search = Search<u64, 8> { ..Search<u64, 8>.new(), large_search }
+  finding = search.find_par(rink, limits)
+  (finding, if finding is :par(_) { search.path(rink) } else { [] }, search.visited.size)
+}
+
+test "forgetting the last layer changes neither the answer nor when the search gives up" {
+  var findings = Set<Finding>()
+  for seed in 0..24 {
+    rink = Recipe { width: 14, height: 12, pucks: 6, cone_percent: 8, seed: u32(seed) }.rink()
+    limits = Limits { ..no_limits, max_par: 8 }
+    (finding, path, size) = wide_search(rink, limits, 1_000_000)
+    (quick_finding, quick_path, held) = wide_search(rink, limits, 0)
+    expect (quick_finding, quick_path) == (finding, path)
+    if held == size { continue }
+
+    findings.add(finding)
+    expect wide_search(rink, Limits { ..limits, max_positions: size }, 0).0 == finding
+    expect wide_search(rink, Limits { ..limits, max_positions: size - 1 }, 0).0 == :too_large(8)
+  }
+
+  expect findings == Set.of([Finding.par(8), :over_par])
+}

@@ -8,8 +8,10 @@ import ./rays { Rays, Spots }
 import ./repeats { LastSlide }
 import ./rink { Rink, max_pucks }
 
+pub const most_steps = batch_size * max_pucks * 4
+
 // Lists are written a whole vector at a time, so they have a vector to spare.
-const capacity = batch_size * max_pucks * 4 + lane_count
+const capacity = most_steps + lane_count
 const most_pairs = max_pucks / 2
 
 pub type Tables {

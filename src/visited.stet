@@ -18,7 +18,10 @@ pub type Visited<W, bucket_size> {
   pub readonly size: Size,
   buckets: List<[W; bucket_size]>,
   counts: List<u8>,
+  mark: Mark?,
 }
+
+type Mark { size: Size, counts: List<u8> }
 
 pub fn Visited.new<W: Word, bucket_size>() -> Visited<W, bucket_size> {
   Visited {
@@ -27,6 +30,7 @@ pub fn Visited.new<W: Word, bucket_size>() -> Visited<W, bucket_size> {
     size: 0,
     buckets: List.filled(initial_buckets, [W.of(0); bucket_size]),
     counts: List.filled(initial_buckets, u8(0)),
+    mark: none,
   }
 }
 
@@ -38,9 +42,27 @@ pub inline fn Visited.batch_at<W: Word, bucket_size>(self, first: Size) -> ([W],
 }
 
 pub fn Visited.clear<W: Word, bucket_size>(edit self) {
+  @mark = none
   @size = 0
   @counts.truncate(initial_buckets)
   @counts.fill(0)
+}
+
+// Sets a point that `rewind_if_full` goes back to, and leaves room to work beyond it. The mark is
+// lost if the table grows.
+pub fn Visited.set_mark<W: Word, bucket_size>(edit self) {
+  if 2 * @size > bucket_size * @counts.size { @grow() }
+  @mark = Mark { size: @size, counts: @counts }
+}
+
+// Forgets what has been added since the mark, if the table would soon have to grow otherwise. It
+// returns whether it did.
+pub fn Visited.rewind_if_full<W: Word, bucket_size>(edit self) -> Bool {
+  mark = @mark else return false
+  if 5 * @size < 3 * bucket_size * @counts.size { return false }
+  @size = mark.size
+  @counts.copy_from(mark.counts)
+  true
 }
 
 // Adds the positions that are new.
@@ -84,14 +106,14 @@ inline fn insert<W: Word, bucket_size>(
   require counts.size == buckets.size
 
   var at = home_of(word, buckets.size), count = Int(counts[at])
-  var is_new = not has(buckets[at], count, word)
   while count >= bucket_size {
     hint.cold_path()
+    if has(buckets[at], count, word) { return false }
     at = if at + 1 == buckets.size { 0 } else { at + 1 }
     count = Int(counts[at])
-    is_new = is_new and not has(buckets[at], count, word)
   }
 
+  is_new = not has(buckets[at], count, word)
   buckets[at][count] = word
   counts[at] = u8(count + Int(is_new))
   is_new
@@ -111,11 +133,9 @@ inline fn has<W: Word, bucket_size>(bucket: [W; bucket_size], count: Int, word: 
 simd fn Visited.grow<W: Word, bucket_size>(edit self) {
   hint.no_inline()
   size = @counts.size * if @counts.size < large_buckets { 4 } else { 2 }
-  if size > @buckets.size {
-    @buckets = []  // Free the old table first. The list of positions has all that it held.
-    @buckets = List.filled(size, [W.of(0); bucket_size])
-  }
-
+  @buckets.reserve_exact(max(size - @buckets.size, 0))
+  @buckets.grow_to(size, [W.of(0); bucket_size])
+  @mark = none
   @counts.clear()
   @counts.grow_to(size, 0)
   edit buckets = @buckets[..size]

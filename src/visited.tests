@@ -43,3 +43,17 @@ test "a cleared set has none of its old positions, though their words are still 
     visited.clear()
   }
 }
+
+test "a full set goes back to its mark, and then has just what it had there" {
+  positions = List.filled_by(5 * initial_buckets - 10, i => u64(i * i))
+  var visited = Visited<u64, 8>.new()
+  visited.add(positions[..500])
+  expect not visited.rewind_if_full()
+  visited.set_mark()
+  for _ in 0..2 {
+    expect not visited.rewind_if_full()
+    for batch in positions.chunks(10) { visited.add(batch) }
+    expect visited.positions() == positions
+    expect visited.rewind_if_full() and visited.positions() == positions[..500]
+  }
+}
