@@ -31,8 +31,9 @@ pub inline fn joined(lower: Bytes, upper: Bytes) -> Bytes {
   bytes(lane => if lane < batch_size { lower[lane] } else { upper[lane] })
 }
 
-// Reads the table by shuffles, which reach 64 bytes each.
-pub inline fn look_up(by_cell: ByCell, cells: Bytes) -> Bytes {
+// Reads the table by shuffles, which reach four rows each. The cells have to be in the first
+// `rows`.
+pub inline fn look_up(by_cell: ByCell, cells: Bytes, rows: Int) -> Bytes {
   first = bytes(index => by_cell[index])
   second = bytes(index => by_cell[64 + index])
   third = bytes(index => by_cell[128 + index])
@@ -41,6 +42,6 @@ pub inline fn look_up(by_cell: ByCell, cells: Bytes) -> Bytes {
     (cell, index) = (cells[lane], cells[lane] & 63)
     low = if cell & 64 == 0 { first[index] } else { second[index] }
     high = if cell & 64 == 0 { third[index] } else { fourth[index] }
-    if cell < 128 { low } else { high }
+    if rows <= 8 or cell < 128 { low } else { high }
   })
 }

@@ -89,27 +89,32 @@ pub inline fn Spots.of(cells: Bytes, has_upper: Bool) -> Spots {
 }
 
 // Returns where this pair's pucks stop in each direction, in the order of `Direction.all`.
-pub inline fn Rays.landings<pair_count>(self, pairs: [Spots; pair_count], pair: Int) -> [Bytes; 4] {
+pub inline fn Rays.landings<pair_count>(
+  self,
+  pairs: [Spots; pair_count],
+  pair: Int,
+  rows: Int,
+) -> [Bytes; 4] {
   require 0 <= pair < pair_count
 
   own = pairs[pair]
   var in_row = masks(_ => 0), in_column = masks(_ => 0)
   for index in 0..pair_count {
-    (rows, columns) = (pairs[index].row_bits, pairs[index].column_bits)
+    (row_bits, column_bits) = (pairs[index].row_bits, pairs[index].column_bits)
     if index != pair {
-      add_on_line(edit in_row, own.row_bits, rows, columns)
-      add_on_line(edit in_column, own.column_bits, columns, rows)
+      add_on_line(edit in_row, own.row_bits, row_bits, column_bits)
+      add_on_line(edit in_column, own.column_bits, column_bits, row_bits)
     }
 
-    partner_rows = masks(lane => rows[partner(lane)])
-    partner_columns = masks(lane => columns[partner(lane)])
+    partner_rows = masks(lane => row_bits[partner(lane)])
+    partner_columns = masks(lane => column_bits[partner(lane)])
     add_on_line(edit in_row, own.row_bits, partner_rows, partner_columns)
     add_on_line(edit in_column, own.column_bits, partner_columns, partner_rows)
   }
 
   cells = own.cells
-  (top, bottom) = stops(look_up(@along_column, cells), own.row_bits, in_column)
-  (leftmost, rightmost) = stops(look_up(@along_row, cells), own.column_bits, in_row)
+  (top, bottom) = stops(look_up(@along_column, cells, rows), own.row_bits, in_column)
+  (leftmost, rightmost) = stops(look_up(@along_row, cells, rows), own.column_bits, in_row)
   [
     bytes(lane => (top[lane] <<% 4) | (cells[lane] & 15)),
     bytes(lane => (bottom[lane] <<% 4) | (cells[lane] & 15)),
@@ -130,8 +135,10 @@ inline fn add_on_line(edit others: Masks, own_line: Masks, line: Masks, place: M
 // Returns the first and last places that a puck can reach along one line. With no puck in the way,
 // each scan gives a place at or past the boards, so the table's stop wins.
 inline fn stops(stretches: Bytes, own: Masks, others: Masks) -> (Bytes, Bytes) {
+  // Vectors scan upward far more quickly than downward, so the back ray is turned round.
   back_ray = masks(lane => own[lane] -% 1)
-  behind = bytes(lane => u8((others[lane] & back_ray[lane]).bit_width()))
+  behind =
+    bytes(lane => max_side - u8((others[lane] & back_ray[lane]).reverse_bits().trailing_zeros()))
   ahead = bytes(lane => u8((others[lane] & ~back_ray[lane]).trailing_zeros()))
   (
     bytes(lane => max(stretches[lane] & 15, behind[lane])),

@@ -11,7 +11,7 @@ import ./distances { hopeless }
 import ./lanes { batch_size }
 import ./position { Position, Word, cell_at, pack, square_of }
 import ./repeats
-import ./rink { Direction, Rink, Slide, Square, marked }
+import ./rink { Direction, Rink, Slide, Square, marked, max_side }
 import ./steps { Steps, Tables, most_steps }
 import ./visited { Visited }
 
@@ -153,12 +153,27 @@ inline fn Search.expand<W: Word, most_pucks>(
   end: Size,
   rise: u8,
 ) -> Int? {
-  (batch, last_slides) = @visited.batch_at(first)
   match most_pucks - tables.puck_count {
-    0 => @steps.expand<most_pucks>(tables, batch, last_slides, end - first, rise)
-    1 => @steps.expand<most_pucks - 1>(tables, batch, last_slides, end - first, rise)
-    2 => @steps.expand<most_pucks - 2>(tables, batch, last_slides, end - first, rise)
-    else => @steps.expand<most_pucks - 3>(tables, batch, last_slides, end - first, rise)
+    0 => @expand_pucks<most_pucks>(tables, first, end, rise)
+    1 => @expand_pucks<most_pucks - 1>(tables, first, end, rise)
+    2 => @expand_pucks<most_pucks - 2>(tables, first, end, rise)
+    else => @expand_pucks<most_pucks - 3>(tables, first, end, rise)
+  }
+}
+
+// So does a short rink, whose tables take half as many shuffles to read.
+inline fn Search.expand_pucks<W: Word, most_pucks, puck_count>(
+  edit self,
+  tables: Tables,
+  first: Size,
+  end: Size,
+  rise: u8,
+) -> Int? {
+  (batch, last_slides) = @visited.batch_at(first)
+  if tables.height <= 8 {
+    @steps.expand<puck_count, 8>(tables, batch, last_slides, end - first, rise)
+  } else {
+    @steps.expand<puck_count, max_side>(tables, batch, last_slides, end - first, rise)
   }
 }
 

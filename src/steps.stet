@@ -6,7 +6,7 @@ import ./lanes { ByCell, Bytes, Lane, batch_size, bytes, joined, lane_count, loo
 import ./position { Cell, Position, Word, cell_count, cell_of }
 import ./rays { Rays, Spots }
 import ./repeats { LastSlide }
-import ./rink { Rink, max_pucks }
+import ./rink { Rink, max_pucks, max_side }
 
 pub const most_steps = batch_size * max_pucks * 4
 
@@ -16,6 +16,7 @@ const most_pairs = max_pucks / 2
 
 pub type Tables {
   goal: Cell,
+  pub readonly height: Int,
   pub readonly puck_count: Int,
   rays: Rays,
   pub readonly distances: Distances,
@@ -25,6 +26,7 @@ pub fn Tables.new(rink: Rink) -> Tables {
   rays = Rays.new(rink)
   Tables {
     goal: cell_of(rink.goal),
+    height: rink.height,
     puck_count: rink.pucks.size,
     distances: Distances.new(rink, rays),
     rays,
@@ -66,7 +68,7 @@ pub inline fn Steps.source_of(self, step: Int) -> Int { Int(@numbers[step]) % ba
 
 // Expands the first `size` positions, and ignores the rest. If a slide scores, this stops short,
 // and returns the place of the first position that has one.
-pub simd fn Steps.expand<W: Word, puck_count>(
+pub simd fn Steps.expand<W: Word, puck_count, rows>(
   edit self,
   tables: Tables,
   batch: [W],
@@ -87,7 +89,7 @@ pub simd fn Steps.expand<W: Word, puck_count>(
   }
 
   in_batch = (u64(1) << size) - 1
-  scoring = in_batch & @choose<puck_count>(tables, pairs, last_slides, rise)
+  scoring = in_batch & @choose<puck_count, rows>(tables, pairs, last_slides, rise)
   if scoring != 0 { return scoring.trailing_zeros() }
   @list<(puck_count + 1) / 2>(in_batch)
   @play<puck_count>(pairs, rise)
@@ -95,14 +97,14 @@ pub simd fn Steps.expand<W: Word, puck_count>(
 }
 
 // Fills in `landings` and `wanted`, and returns a mask of the positions where a slide scores.
-inline fn Steps.choose<W, puck_count>(
+inline fn Steps.choose<W, puck_count, rows>(
   edit self,
   tables: Tables,
   pairs: [Bytes; (puck_count + 1) / 2],
   last_slides: [LastSlide],
   rise: u8,
 ) -> u64 {
-  (totals, bound) = totals_of<puck_count>(tables.distances, pairs)
+  (totals, bound) = totals_of<puck_count, rows>(tables.distances, pairs)
 
   // A slide can change the bound only by way of a finish that it's counting on that puck for.
   var counted_on = copy pairs, spots = [Spots.of(pairs[0], true); (puck_count + 1) / 2]
@@ -116,14 +118,14 @@ inline fn Steps.choose<W, puck_count>(
   var scoring: u64 = 0
   for pair in 0..(puck_count + 1) / 2 {
     from = pairs[pair]
-    landings = tables.rays.landings(spots, pair)
-    code = codes_at(tables.distances, pair, from)
+    landings = tables.rays.landings(spots, pair, rows)
+    code = codes_at<rows>(tables.distances, pair, from)
     var flips = copy landings
     for direction in 0..4 {
       to = landings[direction]
       for lane in 0..lane_count { @landings[pair][direction * lane_count + lane] = to[lane] }
       if pair == 0 { scoring |= bitmask_x64(lane => to[lane] == tables.goal) }
-      after = codes_at(tables.distances, pair, to)
+      after = codes_at<rows>(tables.distances, pair, to)
       flips[direction] = bytes(lane => code[lane] ^ after[lane])
     }
 
@@ -168,27 +170,27 @@ inline fn Steps.choose<W, puck_count>(
 // No slide flips both of a finish's bits.
 const impossible: u8 = 0xff
 
-inline fn codes_at(distances: Distances, pair: Int, cells: Bytes) -> Bytes {
-  of_teammates = look_up(distances.parking.codes, cells)
+inline fn codes_at<rows>(distances: Distances, pair: Int, cells: Bytes) -> Bytes {
+  of_teammates = look_up(distances.parking.codes, cells, rows)
   if pair == 0 {
-    joined(look_up(distances.run_up.codes, cells), of_teammates)
+    joined(look_up(distances.run_up.codes, cells, rows), of_teammates)
   } else {
     of_teammates
   }
 }
 
 // Returns the slides that each finish needs if it uses each puck, and the least of them all.
-inline fn totals_of<puck_count>(
+inline fn totals_of<puck_count, rows>(
   distances: Distances,
   pairs: [Bytes; (puck_count + 1) / 2],
 ) -> ([[Bytes; 4]; (puck_count + 1) / 2], Bytes) {
   var totals = [[[u8(0); lane_count]; 4]; (puck_count + 1) / 2], bound = bytes(_ => hopeless)
   marked_cells = bytes(lane => pairs[0][lane % batch_size])
   for finish in 0..4 {
-    run_up = look_up(distances.run_up.by_finish[finish], marked_cells)
+    run_up = look_up(distances.run_up.by_finish[finish], marked_cells, rows)
     var best = bytes(_ => hopeless)
     for pair in 0..(puck_count + 1) / 2 {
-      var parking = look_up(distances.parking.by_finish[finish], pairs[pair])
+      var parking = look_up(distances.parking.by_finish[finish], pairs[pair], rows)
       if pair == 0 {
         parking = joined(bytes(_ => distances.unaided[finish]), parking)
       }
@@ -292,7 +294,7 @@ inline fn Steps.play<W: Word, puck_count>(
     for slot in 0..puck_count {
       sources = bytes(lane => (in_pair[lane] % batch_size) | u8(slot % 2 * batch_size))
       from = bytes(lane => pairs[slot / 2][sources[lane] % lane_count])
-      to = look_up(@landings[slot / 2], in_pair)
+      to = look_up(@landings[slot / 2], in_pair, max_side)
       after[slot] = bytes(lane => if movers[lane] == u8(slot) { to[lane] } else { from[lane] })
       left = bytes(lane => if movers[lane] == u8(slot) { from[lane] } else { left[lane] })
       reached = bytes(lane => if movers[lane] == u8(slot) { to[lane] } else { reached[lane] })

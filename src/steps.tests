@@ -47,8 +47,14 @@ fn expect_plain_steps<puck_count>(rink: Rink, size: Int, seed: u32) {
     List.filled_by(batch_size, place => if place < size { pack(games[place]) } else { rng.next() })
   var steps = Steps<u64>.new()
   for rise in 0..3 {
-    expect steps.expand<puck_count>(tables, batch, [repeats.unknown; batch_size], size, u8(rise))
-      == scorer
+    unknown = [repeats.unknown; batch_size]
+    expect scorer
+      == if rink.height <= 8 {
+        steps.expand<puck_count, 8>(tables, batch, unknown, size, u8(rise))
+      } else {
+        steps.expand<puck_count, max_side>(tables, batch, unknown, size, u8(rise))
+      }
+
     if scorer is not none { continue }
     found = List.filled_by(
       steps.positions().size,
