@@ -22,9 +22,9 @@ const farthest: u8 = 127
 
 // One puck's relaxed distances, for each direction of the last slide.
 //
-// `codes` has all four in a byte, as Gray codes of two bits: the first bits in the
-// low half, and the second ones above them. A slide changes a distance by at most one, so it
-// flips at most one of the two, and which one says whether it came closer.
+// `codes` has all four in a byte, as Gray codes of two bits: the first bits in the low half, and
+// the second ones above them. A slide changes a distance by at most one, so it flips at most one of
+// the two, and which one says whether it came closer.
 pub type Role { pub readonly by_finish: [ByCell; 4], pub readonly codes: ByCell }
 
 // `run_up` is for the marked puck, and counts the slide that scores. `parking` is for a teammate,

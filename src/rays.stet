@@ -135,8 +135,10 @@ inline fn add_on_line(edit others: Masks, own_line: Masks, line: Masks, place: M
 // Returns the first and last places that a puck can reach along one line. With no puck in the way,
 // each scan gives a place at or past the boards, so the table's stop wins.
 inline fn stops(stretches: Bytes, own: Masks, others: Masks) -> (Bytes, Bytes) {
-  // Vectors scan upward far more quickly than downward, so the back ray is turned round.
+  // The subtractions wrap only in lanes that have no real puck, whose results aren't used.
   back_ray = masks(lane => own[lane] -% 1)
+
+  // Vectors scan upward far more quickly than downward, so the back ray is turned round.
   behind =
     bytes(lane => max_side - u8((others[lane] & back_ray[lane]).reverse_bits().trailing_zeros()))
   ahead = bytes(lane => u8((others[lane] & ~back_ray[lane]).trailing_zeros()))

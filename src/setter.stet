@@ -8,8 +8,8 @@ import ./rink { Rink, Side, Square, marked, max_pucks }
 import ./search { Limits, Searcher }
 import ./teamwork
 
-// Search times vary a lot, so a job is a small share of the rinks that are left. Each is told what
-// it has to beat, so that's kept up to date by a limit on their size.
+// Search times vary a lot, so a job is a small share of the rinks that are left. It's also kept
+// short, since it learns the rank to beat only as it starts.
 const jobs_ahead = 256
 const largest_job = 512
 

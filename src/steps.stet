@@ -145,7 +145,7 @@ inline fn Steps.choose<W, puck_count, rows>(
     watched = bytes(lane => raising[lane] | (nearly[lane] & closer[lane]))
     needed_of_teammate = bytes(lane => {
       is_only =
-        (pucks_counted_on[lane] +% pucks_counted_on[partner(lane)] == 2) & (raising[lane] != 0)
+        (pucks_counted_on[lane] + pucks_counted_on[partner(lane)] == 2) & (raising[lane] != 0)
       if is_only { raising[lane] } else { impossible }
     })
 
@@ -289,7 +289,7 @@ inline fn Steps.play<W: Word, puck_count>(
     numbers = @numbers[first..first + lane_count]
     in_pair = bytes(lane => u8.wrap(numbers[lane]))
     pair_of = bytes(lane => u8(numbers[lane] >> 8))
-    movers = bytes(lane => pair_of[lane] +% pair_of[lane] +% min(in_pair[lane] & batch_size, 1))
+    movers = bytes(lane => (pair_of[lane] << 1) | min(in_pair[lane] & batch_size, 1))
     var after = [[u8(0); lane_count]; puck_count], left = bytes(_ => 0), reached = bytes(_ => 0)
     for slot in 0..puck_count {
       sources = bytes(lane => (in_pair[lane] % batch_size) | u8(slot % 2 * batch_size))

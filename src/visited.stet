@@ -1,5 +1,4 @@
 // The positions that a search has reached, in order, each with the slide that first reached it.
-import hint
 import cpu/simd512
 import ./lanes { batch_size }
 import ./position { Word }
@@ -107,7 +106,6 @@ inline fn insert<W: Word, bucket_size>(
 
   var at = home_of(word, buckets.size), count = Int(counts[at])
   while count >= bucket_size {
-    hint.cold_path()
     if has(buckets[at], count, word) { return false }
     at = if at + 1 == buckets.size { 0 } else { at + 1 }
     count = Int(counts[at])
@@ -131,7 +129,6 @@ inline fn has<W: Word, bucket_size>(bucket: [W; bucket_size], count: Int, word: 
 // A small table grows in long strides, to save rehashing, and a large one in short ones, to save
 // memory.
 simd fn Visited.grow<W: Word, bucket_size>(edit self) {
-  hint.no_inline()
   size = @counts.size * if @counts.size < large_buckets { 4 } else { 2 }
   @buckets.reserve_exact(max(size - @buckets.size, 0))
   @buckets.grow_to(size, [W.of(0); bucket_size])
