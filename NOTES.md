@@ -4,6 +4,7 @@
 - **When does teamwork matter?** We take it to mean that the marked puck can't score alone, in any number of slides. A rink where teammates only shorten the solution isn't printed. Bouncing off a teammate that never moved counts as playing alone.
 - **Should every rink that needs teamwork be printed?** About half of all random rinks qualify, and the rink wants one a week, so `set` prints the best three. A large `--count` prints them all.
 - **How large is a rink?** The spec gives no size, but asks for a position to fit in a word. With a byte for each puck, that allows 16 by 16 squares and 8 pucks.
+- **Must a seed give up on the same rinks in every release?** We take it that it must, since the tally is printed. That ties the search to its present bound and order. In a trial, sharper bounds left 2 to 20 times fewer positions, at more cost for each, but they would settle rinks that are now tallied as given up, and could print another answer of the same par.
 
 ## Rules that must always hold
 1. A puck slides straight, passes through nothing, and never stops without the boards, a cone or a puck just ahead.

@@ -36,13 +36,22 @@ standard input, with a bare grid or one printed sheet. A rink has at most 16 by 
 | 4 | The output couldn't be written |
 
 ## How it searches
-A position is one 64-bit word, with the teammates sorted (src/position.stet). A slide is a table
-lookup and a bit scan of a ray mask (src/rays.stet). A* search (src/search.stet) is guided by a
-table of distances in a relaxed game (src/distances.stet).
+A position is one word, with the teammates sorted (src/position.stet). A slide is a table lookup
+and a bit scan of a ray mask (src/rays.stet). A* search (src/search.stet) is guided by a table of
+distances in a relaxed game (src/distances.stet). It expands 32 positions at once in the lanes of
+vectors (src/steps.stet), drops slides that can only repeat a position (src/repeats.stet), and looks
+up the rest in a hash set of cache lines (src/visited.stet).
 
-On four cores, the default 5,000 rinks take 0.15 s, and a million take 28 s. At 16 by 16 with 25
-cones and `--max-par 14`, 5,000 take 11 s. `solve` gives up after about 20 s and 900 MB, unless you
-raise its limit.
+These are for `set --count 52` on four cores with AVX-512. With only AVX2 it takes about 2.7 times
+as long.
+
+| Rinks | Kind | Time | Memory |
+|-|-|-|-|
+| 300,000 | the default | 1.6 s | 9 MB |
+| 15,000 | 12 by 9, 12 cones, 5 teammates, `--max-par 12` | 2.6 s | 150 to 230 MB |
+| 3,000 | 16 by 16, 25 cones, `--max-par 14` | 1.9 s | 50 to 75 MB |
+
+`solve` gives up after about 10 s and 850 MB, unless you raise its limit.
 
 ## What's proved, and what isn't
 **Proved**, of the plain rules in src/rink.stet:
@@ -50,7 +59,8 @@ raise its limit.
 - The check of an answer accepts it exactly when the marked puck is in the goal after the last
   slide, so passing over the goal doesn't score.
 - When a puzzle is marked as needing teammates, no game in which only the marked puck moves scores,
-  however long it is. That no such puzzle is missed is only tested.
+  however long it is. `set` sorts through its rinks with a faster check, which is only tested, so
+  it's only tested that none is missed, and that every puzzle it prints is marked that way.
 
 **Checked on every run:** each answer is replayed by those rules before it can be printed, and the
 program stops if it doesn't score.
@@ -58,5 +68,7 @@ program stops if it doesn't score.
 **Only tested:**
 - That nothing beats par, and that a rink said to have no solution has none. The search is compared
   with a plain solver (src/plain.tests), and the ray masks with the proved rules.
+- Which answer is printed, and just when a search gives up. Those are compared with a plain version
+  of the same search (src/layered.tests), and whole runs with the first release (test/seasons.sh).
 - That the sheet's drawing, words, hints and answer are true of the puzzle.
 - The choice and order of puzzles, and that a seed repeats them.

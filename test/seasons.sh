@@ -32,3 +32,7 @@ expect_sum 952886385 --count 52 --rinks 300 --width 16 --height 16 --cones 25 --
   --max-par 14
 expect_sum 3841083213 --count 52 --rinks 5000 --width 3 --height 3 --cones 1 --teammates 2 \
   --min-par 1
+
+# Searches that forget their last layer, and come near the limit, give up on the same rinks.
+expect_sum 464951770 --count 52 --rinks 2500 --width 12 --height 9 --cones 12 --teammates 5 \
+  --max-par 11 --max-positions 500000
