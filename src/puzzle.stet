@@ -1,6 +1,6 @@
 // A rink with an answer that has been checked against the rules. Only a Puzzle can be printed.
 import ./rink { Direction, Puck, Rink, Slide, Square, scores }
-import ./teamwork { is_solo }
+import ./teamwork { has_solo_solution }
 
 pub type Puzzle {
   pub readonly rink: Rink,
@@ -8,12 +8,12 @@ pub type Puzzle {
   pub readonly needs_teammates: Bool,
 }
   claim scores(@rink, @answer)
-  claim every slides: [Slide] {
-    if @needs_teammates and is_solo(slides) { not scores(@rink, slides) }
-  }
+  claim @needs_teammates == not has_solo_solution(@rink)
 
 // The answer comes from the search, so a wrong one is a bug.
 pub fn Puzzle.new(take rink: Rink, take answer: List<Slide>) -> Puzzle {
+  claim result.rink == old rink and result.answer == old answer
+
   if not rink.is_solved_by(answer) { panic("the search's answer doesn't score") }
   Puzzle { needs_teammates: teamwork.needs_teammates(rink), rink, answer }
 }

@@ -1,23 +1,32 @@
 // Decides whether the marked puck can score by itself.
+part proofs/teamwork
+
 import ./position { cell_count, cell_of }
 import ./rays { Obstacles }
 import ./rink { Direction, Rink, Slide, Square, marked, played, scores }
 
 // Visits every square where the marked puck can stop while its teammates stand still.
 pub fn needs_teammates(rink: Rink) -> Bool {
-  // However long a game is, it doesn't score if only the marked puck moves.
-  claim every slides: [Slide] {
-    if result and is_solo(slides) { not scores(rink, slides) }
-  }
+  // It says yes exactly when no game, however long, scores with only the marked puck moving.
+  claim result == not has_solo_solution(rink)
 
   var stops: List<Square> = [rink.pucks[marked]], done = 0
+  prove is_solo_route(rink, [], stops[0])
   while done < stops.size {
     invariant every i in 0..done {
       stops[i] != rink.goal and leads_only_to(rink, stops[i], stops)
     }
 
+    invariant every i, stop in stops { is_within(rink, stop, i) }
+
     from = stops[done]
     if from == rink.goal { return false }
+    prove every direction: Direction {
+      is_within(rink, solo_slide(rink, from, direction), done + 1)
+    } by {
+      one_slide_on(rink, from, done, direction)
+    }
+
     stops.push_unique(solo_slide(rink, from, :up))
     stops.push_unique(solo_slide(rink, from, :down))
     stops.push_unique(solo_slide(rink, from, :left))
@@ -66,17 +75,6 @@ pub spec fn is_solo(slides: [Slide]) -> Bool {
   every slide in slides { slide.puck == marked }
 }
 
-spec fn leads_only_to(rink: Rink, from: Square, stops: [Square]) -> Bool {
-  every direction: Direction { stops.has(solo_slide(rink, from, direction)) }
-}
-
-// A puck that starts among stops which lead only to one another never leaves them.
-proof fn stays_among(rink: Rink, stops: [Square], slides: [Slide]) {
-  require stops.has(rink.pucks[marked])
-  require every stop in stops { leads_only_to(rink, stop, stops) }
-  require is_solo(slides)
-  claim stops.has(played(rink, slides)[marked])
-  claim played(rink, slides)[1..] == rink.pucks[1..]
-
-  if slides.size > 0 { stays_among(rink, stops, slides[..slides.size - 1]) }
+pub spec fn has_solo_solution(rink: Rink) -> Bool {
+  any slides: [Slide] { is_solo(slides) and scores(rink, slides) }
 }
