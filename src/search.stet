@@ -55,7 +55,7 @@ pub fn solve(rink: Rink, limits: Limits) -> Outcome {
 
   var searcher = Searcher.new()
   match searcher.find_par(rink, limits) {
-    :par(_) => :solved(searcher.answer(rink))
+    :par(par) => :solved(searcher.answer(rink, par))
     :unsolvable => :unsolvable
     :over_par => :over_par
     :too_large(at_least) => :too_large(at_least)
@@ -66,9 +66,15 @@ pub fn Searcher.find_par(edit self, rink: Rink, limits: Limits) -> Finding {
   if rink.pucks.size <= 4 { @narrow.find_par(rink, limits) } else { @wide.find_par(rink, limits) }
 }
 
-// The last search has to have found this rink's par.
-pub fn Searcher.answer(edit self, rink: Rink) -> List<Slide> {
-  slides_along(rink, if rink.pucks.size <= 4 { @narrow.path(rink) } else { @wide.path(rink) })
+// The last search has to have found this par for this rink. Retracing its steps isn't proved, so
+// the answer is checked on every call.
+pub fn Searcher.answer(edit self, rink: Rink, par: Int) -> List<Slide> {
+  claim result.size == par and rink.is_solved_by(result)
+
+  path = if rink.pucks.size <= 4 { @narrow.path(rink) } else { @wide.path(rink) }
+  slides = slides_along(rink, path)
+  if slides.size != par or not rink.is_solved_by(slides) { panic("the answer doesn't make par") }
+  slides
 }
 
 fn Search.new<W: Word, most_pucks>() -> Search<W, most_pucks> {

@@ -1,3 +1,5 @@
+import sim
+import tasks
 import ./drawing { parse }
 import ./layered
 import ./plain
@@ -99,13 +101,23 @@ test "a searcher that's used again remembers nothing of the last rink" {
     var fresh = Searcher.new()
     expect finding == fresh.find_par(rink, limits)
     if finding is :par(par) {
-      answer = searcher.answer(rink)
-      expect answer.size == par and answer == fresh.answer(rink)
+      answer = searcher.answer(rink, par)
+      expect answer.size == par and answer == fresh.answer(rink, par)
       solved += 1
     }
   }
 
   expect solved > 20
+}
+
+test "an answer of another length than par, or to another rink, is never given out" {
+  (picture, par) = each(("@.*.\n....\n...A", 1), ("@.*.\n....\n...A", 3), ("@.*.\n...^\n...A", 2))
+  sim.allow_panics(1)
+  expect tasks.isolated(() => {
+    var searcher = Searcher.new()
+    _ = searcher.find_par(parse("@.*.\n....\n...A"), no_limits)
+    searcher.answer(parse(picture), par).size
+  }) fails _
 }
 
 // Returns what it finds, its answer, and how many positions it holds at the end.

@@ -96,7 +96,7 @@ fn Job.judge(edit self, order: Order, number: Int) -> Verdict {
     :par(par) if par < order.min_par => :under_par
     :par(par) => {
       if @beats_bar((-order.layout.teammates, par, number)) {
-        puzzle = Puzzle(rink, @searcher.answer(rink))
+        puzzle = Puzzle(rink, @searcher.answer(rink, par))
         find = Find { number, teammates_banked: teammates_banked(puzzle), puzzle }
         if @beats_bar(find.rank()) { @harvest.finds.push(find) }
       }
