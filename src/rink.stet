@@ -36,8 +36,16 @@ pub data Rink { width: Side, height: Side, cones: List<Square>, goal: Square, pu
   where 1 <= pucks.size <= max_pucks, are_apart_on_ice(width, height, cones + pucks + [goal])
 
 fn are_apart_on_ice(width: Side, height: Side, squares: [Square]) -> Bool {
+  claim if result {
+    every i, square in squares {
+      square.row < height and square.column < width and every j in 0..i { squares[j] != square }
+    }
+  }
+
   var is_taken = [[false; max_side]; max_side]
-  for square in squares {
+  for done, square in squares {
+    invariant every i in 0..done { is_taken[squares[i].row][squares[i].column] }
+
     if square.row >= height or square.column >= width { return false }
     if is_taken[square.row][square.column] { return false }
     is_taken[square.row][square.column] = true

@@ -1,0 +1,116 @@
+part of board
+
+pub proof fn same_boards(a: Board, b: Board) {
+  require a.marked == b.marked, every cell: Cell { a.has_teammate(cell) == b.has_teammate(cell) }
+  claim a == b
+
+  prove every i in 0..cell_count { a.teammates[i] == b.teammates[i] } by {
+    prove a.has_teammate(u8(i)) == b.has_teammate(u8(i))
+  }
+}
+
+pub proof fn only_landing(rink: Rink, board: Board, from: Cell, direction: Direction, to: Cell) {
+  require board.lands_at(rink, from, direction, to)
+  claim board.landing(rink, from, direction) == to by {
+    other = board.landing(rink, from, direction)
+    prove if is_ahead(to, direction, other) {
+      next_cell(to, direction) != to
+        and is_crossed(from, direction, other, next_cell(to, direction))
+    } by {
+      cases direction
+    }
+
+    prove if is_ahead(other, direction, to) {
+      next_cell(other, direction) != other
+        and is_crossed(from, direction, to, next_cell(other, direction))
+    } by {
+      cases direction
+    }
+
+    cases direction
+  }
+}
+
+// A puck that moves stops on a free cell.
+pub proof fn lands_on_free(rink: Rink, board: Board, from: Cell, direction: Direction) {
+  spec to = board.landing(rink, from, direction)
+  claim to == from or board.is_free(rink, to)
+
+  prove not is_ahead(to, direction, to)
+}
+
+pub proof fn stays_legal(rink: Rink, board: Board, from: Cell, direction: Direction) {
+  require board.is_legal(rink), board.has(from)
+  claim board.slid(rink, from, direction).is_legal(rink)
+
+  lands_on_free(rink, board, from, direction)
+}
+
+pub proof fn placed_is_legal(rink: Rink, cells: [Cell]) {
+  require are_placed(rink, cells)
+  claim board_of(cells).is_legal(rink)
+}
+
+pub proof fn moves_one_slot(rink: Rink, cells: [Cell], slot: Int, direction: Direction) {
+  require are_placed(rink, cells), 0 <= slot < cells.size
+
+  spec after = cells.with_item_at(slot, board_of(cells).landing(rink, cells[slot], direction))
+  claim are_placed(rink, after)
+  claim board_of(after) == board_of(cells).slid(rink, cells[slot], direction)
+
+  lands_on_free(rink, board_of(cells), cells[slot], direction)
+  same_boards(board_of(after), board_of(cells).slid(rink, cells[slot], direction))
+}
+
+pub proof fn has_just_the_pucks(pucks: [Square], cell: Cell) {
+  require pucks.size >= 1
+  claim board_of(cells_of(pucks)).has(cell) == pucks.has(square_of(cell))
+}
+
+// A puck stops where the rules say.
+pub proof fn lands_by_the_rules(rink: Rink, pucks: [Square], from: Square, direction: Direction) {
+  require pucks.size >= 1
+  claim board_of(cells_of(pucks)).landing(rink, cell_of(from), direction)
+    == cell_of(rink.slide(pucks, from, direction))
+
+  board = board_of(cells_of(pucks))
+  to = cell_of(rink.slide(pucks, from, direction))
+  prove every cell: Cell { board.has(cell) == pucks.has(square_of(cell)) } by {
+    has_just_the_pucks(pucks, cell)
+  }
+
+  prove board.lands_at(rink, cell_of(from), direction, to) by { cases direction }
+  only_landing(rink, board, cell_of(from), direction, to)
+}
+
+pub proof fn starts_placed(rink: Rink) {
+  claim are_placed(rink, cells_of(rink.pucks))
+  claim is_ice(rink, cell_of(rink.goal)) and rink.pucks[marked] != rink.goal
+}
+
+// Each slide of a game is a slide on the board, unless it names a puck that isn't there.
+pub proof fn follows_the_game(rink: Rink, slides: [Slide]) {
+  claim are_placed(rink, cells_of(played(rink, slides)))
+  claim if slides.last() is some(last) {
+    earlier = slides[..slides.size - 1]
+    board_after(rink, slides)
+      == if last.puck < rink.pucks.size {
+        board_after(rink, earlier)
+          .slid(rink, cells_of(played(rink, earlier))[last.puck], last.direction)
+      } else {
+        board_after(rink, earlier)
+      }
+  }
+
+  starts_placed(rink)
+  if slides.last() is some(last) {
+    follows_the_game(rink, slides[..slides.size - 1])
+    before = played(rink, slides[..slides.size - 1])
+    if last.puck < rink.pucks.size {
+      lands_by_the_rules(rink, before, before[last.puck], last.direction)
+      moves_one_slot(rink, cells_of(before), last.puck, last.direction)
+      prove cells_of(played(rink, slides)) == cells_of(before)
+        .with_item_at(last.puck, cell_of(rink.slide(before, before[last.puck], last.direction)))
+    }
+  }
+}
