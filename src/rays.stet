@@ -3,8 +3,13 @@
 // For each cell and direction, the table has where a puck would stop on an otherwise empty rink.
 // The pucks in its row or column are bits in a mask, and the nearest of those that its ray covers
 // is one bit scan away.
+part proofs/rays
+
+import ./board {
+  Board, board_of, cells_of, has_just_the_pucks, is_ice, lands_by_the_rules, only_landing,
+}
 import ./lanes { ByCell, Bytes, Masks, batch_size, bytes, look_up, masks, partner }
-import ./position { Cell, cell_count, column_of, row_of }
+import ./position { Cell, cell_count, cell_of, column_of, row_of, square_of }
 import ./rink { Direction, Rink, Square, max_side }
 
 // A stretch of ice runs between two obstacles. For each cell, these have the places where its
@@ -18,6 +23,8 @@ pub type Obstacles { rows: [u32; max_side], columns: [u32; max_side] }
 
 // Begins with the boards and the cones.
 pub fn Obstacles.new(rink: Rink) -> Obstacles {
+  claim result.are_just(rink, [])
+
   var obstacles = Obstacles {
     rows: [u32(1) << rink.width; max_side],
     columns: [u32(1) << rink.height; max_side],
@@ -28,14 +35,39 @@ pub fn Obstacles.new(rink: Rink) -> Obstacles {
 }
 
 pub fn Obstacles.add_all(edit self, squares: [Square]) {
-  for square in squares {
+  claim @are_with(old self, squares)
+
+  spec before = self
+  for done, square in squares {
+    invariant @are_with(before, squares[..done])
+
     @rows[square.row] |= u32(1) << square.column
     @columns[square.column] |= u32(1) << square.row
   }
 }
 
+// Whether these are the boards, the cones and the pucks, and nothing else.
+pub spec fn Obstacles.are_just(self, rink: Rink, pucks: [Square]) -> Bool {
+  every square: Square {
+    is_taken = rink.cones.has(square) or pucks.has(square)
+    has_bit(@rows[square.row], square.column) == (is_taken or square.column == rink.width)
+      and has_bit(@columns[square.column], square.row) == (is_taken or square.row == rink.height)
+  }
+}
+
+pub spec fn Obstacles.are_with(self, before: Obstacles, squares: [Square]) -> Bool {
+  every square: Square {
+    has_bit(@rows[square.row], square.column)
+        == (has_bit(before.rows[square.row], square.column) or squares.has(square))
+      and has_bit(@columns[square.column], square.row)
+        == (has_bit(before.columns[square.column], square.row) or squares.has(square))
+  }
+}
+
 // Returns where a puck stops in each direction, in the order of `Direction.all`.
 pub inline fn Obstacles.landings(self, from: Cell) -> [Cell; 4] {
+  claim @stop_at(from, result)
+
   along_row = stretch_around(column_of(from), @rows[row_of(from)])
   along_column = stretch_around(row_of(from), @columns[column_of(from)])
   [
@@ -60,6 +92,9 @@ pub fn Rays.new(rink: Rink) -> Rays {
 }
 
 inline fn stretch_around(place: Int, obstacles: u32) -> u8 {
+  proved require 0 <= place < max_side
+  claim is_stretch(place, obstacles, result & 15, result >> 4)
+
   first = (obstacles & ((u32(1) << place) - 1)).bit_width()
   last = place + (obstacles >> (place + 1)).trailing_zeros()
   u8(first | (last << 4))

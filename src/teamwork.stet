@@ -1,8 +1,9 @@
 // Decides whether the marked puck can score by itself.
 part proofs/teamwork
 
-import ./position { cell_count, cell_of }
-import ./rays { Obstacles }
+import ./board { is_ice, starts_placed }
+import ./position { Cell, cell_count, cell_of, square_of }
+import ./rays { Obstacles, slides_by_the_rules }
 import ./rink { Direction, Rink, Slide, Square, marked, played, scores }
 
 // Visits every square where the marked puck can stop while its teammates stand still.
@@ -43,18 +44,35 @@ pub fn needs_teammates(rink: Rink) -> Bool {
   true
 }
 
-// A much faster way to ask, for sorting through rinks. What a sheet says comes from the one above.
+// A much faster way to ask, for sorting through rinks.
 pub simd fn can_score_alone(rink: Rink) -> Bool {
-  tested claim result == not needs_teammates(rink)
+  claim result == has_solo_solution(rink)
 
   var obstacles = Obstacles.new(rink)
   obstacles.add_all(rink.pucks[1..])
+  prove obstacles.are_just(rink, rink.pucks[1..])
   start = cell_of(rink.pucks[marked])
   var stops = [start; cell_count + 1], is_reached = [false; cell_count], count = 1, done = 0
   is_reached[start] = true
+  proof starts_placed(rink)
+  prove is_solo_route(rink, [], square_of(start))
   while done < count {
+    invariant 0 <= done <= count <= stops.size and is_reached[start]
+    invariant are_solo_stops(rink, stops[..count], is_reached)
+    invariant every i in 0..done { leads_among(rink, stops[i], is_reached) }
+
+    from = stops[done]
+    landings = obstacles.landings(from)
+    proof lands_alone(obstacles, rink, from, landings, done)
+
     // Whether a stop is new can't be predicted, so each is written, and kept by counting it.
-    for stop in obstacles.landings(stops[done]) {
+    for way, stop in landings {
+      invariant done < count <= stops.size and is_reached[start]
+      invariant are_solo_stops(rink, stops[..count], is_reached)
+      invariant every i in 0..done { leads_among(rink, stops[i], is_reached) }
+      invariant stops[done] == from
+      invariant every earlier in 0..way { is_reached[landings[earlier]] }
+
       stops[count] = stop
       count += Int(not replace(edit is_reached[stop], true))
     }
@@ -62,6 +80,7 @@ pub simd fn can_score_alone(rink: Rink) -> Bool {
     done += 1
   }
 
+  proof settles_solo_game(rink, stops[..count], is_reached)
   is_reached[cell_of(rink.goal)]
 }
 

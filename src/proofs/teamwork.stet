@@ -49,3 +49,54 @@ proof fn stays_among(rink: Rink, stops: [Square], slides: [Slide]) {
     teammates_stand_still(rink, slides[..slides.size - 1])
   }
 }
+
+// Whether `is_reached` marks just these stops, and the marked puck can get to each by itself.
+spec fn are_solo_stops(rink: Rink, stops: [Cell], is_reached: [Bool; cell_count]) -> Bool {
+  (every cell: Cell { is_reached[cell] == stops.has(cell) })
+    and every i, stop in stops { is_ice(rink, stop) and is_within(rink, square_of(stop), i) }
+}
+
+spec fn leads_among(rink: Rink, from: Cell, is_reached: [Bool; cell_count]) -> Bool {
+  every direction: Direction {
+    is_reached[cell_of(solo_slide(rink, square_of(from), direction))]
+  }
+}
+
+proof fn lands_alone(obstacles: Obstacles, rink: Rink, from: Cell, landings: [Cell; 4], most: Int) {
+  require obstacles.are_just(rink, rink.pucks[1..]),
+    is_ice(rink, from),
+    obstacles.stop_at(from, landings)
+  require is_within(rink, square_of(from), most), most < 1 << 48
+  claim every direction: Direction {
+    landings[Int(direction)] == cell_of(solo_slide(rink, square_of(from), direction))
+  } by {
+    slides_by_the_rules(
+      obstacles,
+      rink,
+      rink.pucks.with_item_at(marked, square_of(from)),
+      landings,
+      direction,
+    )
+  }
+
+  claim every way in 0..4 {
+    is_ice(rink, landings[way]) and is_within(rink, square_of(landings[way]), most + 1)
+  } by {
+    prove Int(Direction.all[way]) == way
+    one_slide_on(rink, square_of(from), most, Direction.all[way])
+  }
+}
+
+proof fn settles_solo_game(rink: Rink, stops: [Cell], is_reached: [Bool; cell_count]) {
+  require are_solo_stops(rink, stops, is_reached), is_reached[cell_of(rink.pucks[marked])]
+  require every stop in stops { leads_among(rink, stop, is_reached) }
+  claim is_reached[cell_of(rink.goal)] == has_solo_solution(rink)
+
+  squares = stops.map(stop => square_of(stop))
+  prove every square: Square { squares.has(square) == stops.has(cell_of(square)) }
+  prove every slides: [Slide] {
+    if is_solo(slides) { squares.has(played(rink, slides)[marked]) }
+  } by {
+    stays_among(rink, squares, slides)
+  }
+}
