@@ -6,7 +6,7 @@ import ./position { Cell, cell_of, square_of }
 import ./puzzle { Puzzle }
 import ./rink { Rink, Side, Square, marked, max_pucks }
 import ./search { Limits, Searcher }
-import ./teamwork
+import ./teamwork { has_solo_solution }
 
 // Search times vary a lot, so a job is a small share of the rinks that are left. It's also kept
 // short, since it learns the rank to beat only as it starts.
@@ -32,7 +32,9 @@ pub table Verdict | label: Str {
 }
 
 // `number` counts the seed's rinks from 1.
-pub data Find { number: Int, puzzle: Puzzle, teammates_banked: Int }
+pub type Find { pub readonly number: Int, pub readonly puzzle: Puzzle, teammates_banked: Int }
+  // Every puzzle that `set` prints needs teammates, and is marked that way.
+  claim not has_solo_solution(@puzzle.rink) and @puzzle.needs_teammates
 
 // `tally` counts the rinks by their verdicts, and `finds` has the best first.
 pub type Harvest { tally: [Int; 5], pub readonly finds: List<Find> }
@@ -90,6 +92,8 @@ fn Agenda.finish(edit self, order: Order, take job: Job) {
 
 // Adds the rink to the job's finds if it's suitable, and may be among the best.
 fn Job.judge(edit self, order: Order, number: Int) -> Verdict {
+  claim (result == :solo) == has_solo_solution(deal(order.layout, order.seed, number))
+
   rink = deal(order.layout, order.seed, number)
   if teamwork.can_score_alone(rink) { return :solo }
   match @searcher.find_par(rink, order.limits) {
