@@ -30,6 +30,14 @@ pub spec fn board_of(cells: [Cell]) -> Board {
   }
 }
 
+pub spec fn alone(cell: Cell) -> Board {
+  opaque
+
+  claim result.marked == cell and every other: Cell { not result.has_teammate(other) }
+
+  board_of([cell])
+}
+
 pub spec fn Board.moved(self, from: Cell, to: Cell) -> Board {
   opaque
 

@@ -17,7 +17,7 @@ fn expect_same_slides<puck_count>(rink: Rink) {
     for direction in Direction.all {
       expect rays.stop(cell_of(from), direction) == cell_of(rink.slide([], from, direction))
       to = cell_of(rink.slide(rink.pucks, from, direction))
-      landings = rays.landings(pairs, slot / 2, rink.height)[Int(direction)]
+      landings = rays.landings<puck_count>(pairs, slot / 2, rink.height)[Int(direction)]
       expect landings[slot % 2 * batch_size..][..batch_size].all(landing => landing == to)
       expect obstacles.landings(cell_of(from))[Int(direction)] == to
     }

@@ -18,11 +18,15 @@ pub type Tables {
   goal: Cell,
   pub readonly height: Int,
   pub readonly puck_count: Int,
-  rays: Rays,
+  pub readonly rays: Rays,
   pub readonly distances: Distances,
 }
+  claim @goal == cell_of(@rays.rink.goal) and @height == @rays.rink.height
+  claim @puck_count == @rays.rink.pucks.size
 
 pub fn Tables.new(rink: Rink) -> Tables {
+  claim result.rays.rink == rink
+
   rays = Rays.new(rink)
   Tables {
     goal: cell_of(rink.goal),
@@ -77,6 +81,7 @@ pub simd fn Steps.expand<W: Word, puck_count, rows>(
   rise: u8,
 ) -> Int? {
   require batch.size == batch_size, last_slides.size == batch_size, 1 <= size <= batch_size
+  proved require tables.height <= rows
 
   simd512.enable()
 
@@ -104,12 +109,16 @@ inline fn Steps.choose<W, puck_count, rows>(
   last_slides: [LastSlide],
   rise: u8,
 ) -> u64 {
+  proved require tables.height <= rows
+
   (totals, bound) = totals_of<puck_count, rows>(tables.distances, pairs)
 
   // A slide can change the bound only by way of a finish that it's counting on that puck for.
   var counted_on = copy pairs, spots = [Spots.of(pairs[0], true); (puck_count + 1) / 2]
   var pucks_counted_on = bytes(_ => 0)
   for pair in 0..(puck_count + 1) / 2 {
+    invariant every done in 0..pair { spots[done].are_of(pairs[done], 2 * done + 1 < puck_count) }
+
     spots[pair] = Spots.of(pairs[pair], 2 * pair + 1 < puck_count)
     counted_on[pair] = finishes_at(totals[pair], bound)
     pucks_counted_on = bytes(lane => pucks_counted_on[lane] + min(counted_on[pair][lane], 1))
@@ -118,7 +127,7 @@ inline fn Steps.choose<W, puck_count, rows>(
   var scoring: u64 = 0
   for pair in 0..(puck_count + 1) / 2 {
     from = pairs[pair]
-    landings = tables.rays.landings(spots, pair, rows)
+    landings = tables.rays.landings<puck_count>(spots, pair, rows)
     code = codes_at<rows>(tables.distances, pair, from)
     var flips = copy landings
     for direction in 0..4 {
