@@ -141,3 +141,17 @@ pub spec fn are_placed(rink: Rink, cells: [Cell]) -> Bool {
 pub spec fn board_after(rink: Rink, slides: [Slide]) -> Board {
   board_of(cells_of(played(rink, slides)))
 }
+
+pub spec fn is_between(from: Cell, to: Cell, cell: Cell) -> Bool {
+  min(row_of(from), row_of(to)) <= row_of(cell) <= max(row_of(from), row_of(to))
+    and min(column_of(from), column_of(to))
+      <= column_of(cell)
+      <= max(column_of(from), column_of(to))
+}
+
+// Whether a straight run of ice joins two cells, so that a relaxed slide can go either way.
+pub spec fn are_in_sight(rink: Rink, from: Cell, to: Cell) -> Bool {
+  (row_of(from) == row_of(to) or column_of(from) == column_of(to)) and every cell: Cell {
+    if is_between(from, to, cell) { is_ice(rink, cell) }
+  }
+}

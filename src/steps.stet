@@ -22,7 +22,7 @@ pub type Tables {
   pub readonly distances: Distances,
 }
   claim @goal == cell_of(@rays.rink.goal) and @height == @rays.rink.height
-  claim @puck_count == @rays.rink.pucks.size
+  claim @puck_count == @rays.rink.pucks.size and @distances.rink == @rays.rink
 
 pub fn Tables.new(rink: Rink) -> Tables {
   claim result.rays.rink == rink

@@ -114,3 +114,16 @@ pub proof fn follows_the_game(rink: Rink, slides: [Slide]) {
     }
   }
 }
+
+pub proof fn lands_in_sight(rink: Rink, board: Board, from: Cell, direction: Direction) {
+  require is_ice(rink, from)
+
+  spec to = board.landing(rink, from, direction)
+  claim are_in_sight(rink, from, to)
+
+  prove every cell: Cell {
+    if is_between(from, to, cell) { cell == from or is_crossed(from, direction, to, cell) }
+  } by {
+    cases direction
+  }
+}
