@@ -7,14 +7,15 @@
 //
 // The search relies on two things: the bound is never too high, and one slide changes it by at most
 // one. The second holds because a relaxed slide can always be undone.
-part proofs/distances
+part proofs/bound, proofs/distances
 
 import cpu/simd512
 import ./board {
-  alone, are_in_sight, is_ahead, is_between, is_crossed, is_ice, next_cell, starts_placed,
+  Board, alone, are_in_sight, board_of, is_ahead, is_between, is_crossed, is_ice, lands_in_sight,
+  lands_on_free, next_cell, starts_placed,
 }
 import ./lanes { ByCell }
-import ./position { Cell, Position, cell_at, cell_count, cell_of, column_of, row_of }
+import ./position { Cell, Position, cell_at, cell_count, cell_of, cells_in, column_of, row_of }
 import ./rays { Rays }
 import ./rink { Coordinate, Direction, Rink, marked, max_pucks, max_side }
 
@@ -128,18 +129,36 @@ pub inline fn finish_bits(finish: Int) -> u8 {
 // The marked puck mustn't be in the goal already.
 pub fn Distances.bound(self, position: Position, puck_count: Int) -> u8 {
   require 1 <= puck_count <= max_pucks
+  spec cells = cells_in(position, puck_count)
+  claim result == @bound_of(board_of(cells))
 
   var least = hopeless
   for finish in 0..4 {
+    invariant every done in 0..finish { least <= @total(board_of(cells), done) }
+    invariant least == hopeless or any done in 0..finish { least == @total(board_of(cells), done) }
+
     var parking = @unaided[finish]
     for slot in 1..puck_count {
+      invariant @is_least_parking(cells[..slot], finish, parking)
+
       parking = min(parking, @parking.by_finish[finish][cell_at(position, slot)])
     }
 
+    proof parks_the_nearest(self, cells, finish, parking)
     least = min(least, @run_up.by_finish[finish][cell_at(position, marked)].saturating_add(parking))
   }
 
   least
+}
+
+// The same bound, for proofs.
+pub spec fn Distances.bound_of(self, board: Board) -> u8 {
+  opaque
+
+  claim every finish in 0..4 { result <= @total(board, finish) }
+  claim any finish in 0..4 { result == @total(board, finish) }
+
+  min(min(@total(board, 0), @total(board, 1)), min(@total(board, 2), @total(board, 3)))
 }
 
 // A set of cells, with a mask of columns for each row.

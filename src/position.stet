@@ -47,3 +47,14 @@ pub fn pack(pucks: [Square]) -> Position {
 }
 
 pub inline fn cell_at(position: Position, slot: Puck) -> Cell { u8.wrap(position >> (8 * slot)) }
+
+// The cells that a position holds, by slot.
+pub spec fn cells_in(position: Position, puck_count: Int) -> [Cell] {
+  opaque
+
+  require 0 <= puck_count <= max_pucks
+  claim result.size == puck_count
+  claim every slot in 0..puck_count { result[slot] == cell_at(position, slot) }
+
+  range_list(0, puck_count).map(slot => cell_at(position, slot))
+}
