@@ -5,8 +5,12 @@
 // - It takes the same puck back along the same line. One slide from Q would have done as much.
 // - Its puck comes before the last one's in Q, and neither slide touches the other's line. Then
 //   they can be played in either order, and the search has already played them in the other.
-import ./lanes { Bytes, batch_size, bytes }
-import ./position { Cell }
+part proofs/repeats
+
+import ./board { Board, is_ahead, is_crossed, lands_on_free, next_cell, only_landing, same_boards }
+import ./lanes { Bytes, batch_size, bytes, lane_count }
+import ./position { Cell, cell_count, column_of, row_of }
+import ./rink { Direction, Rink }
 
 // The cells that a slide went from and to, in the low and high bytes.
 pub type LastSlide = u16
@@ -14,7 +18,15 @@ pub type LastSlide = u16
 // For a position that was reached in any other way.
 pub const unknown: LastSlide = 0
 
-pub inline fn last_slide(from: Cell, to: Cell) -> LastSlide { u16(from) | (u16(to) << 8) }
+pub inline fn last_slide(from: Cell, to: Cell) -> LastSlide {
+  claim start_of(result) == from and end_of(result) == to
+
+  u16(from) | (u16(to) << 8)
+}
+
+pub spec fn start_of(slide: LastSlide) -> Cell { u8.wrap(slide) }
+
+pub spec fn end_of(slide: LastSlide) -> Cell { u8(slide >> 8) }
 
 const row_part: u8 = 0xf0
 const column_part: u8 = 0x0f
@@ -28,6 +40,18 @@ pub inline fn novelty(
   landings: [Bytes; 4],
 ) -> [Bytes; 4] {
   require last_slides.size == batch_size
+  claim every way in 0..4 {
+    every lane in 0..lane_count {
+      (result[way][lane] == 0) == is_repeat(
+        last_slides[lane % batch_size],
+        marked_cells[lane],
+        has_marked and lane < batch_size,
+        cells[lane],
+        way,
+        landings[way][lane],
+      )
+    }
+  }
 
   from = bytes(lane => u8.wrap(last_slides[lane % batch_size]))
   to = bytes(lane => u8(last_slides[lane % batch_size] >> 8))
@@ -40,6 +64,19 @@ pub inline fn novelty(
 
   var novel = copy landings
   for way in 0..4 {
+    invariant every done in 0..way {
+      every lane in 0..lane_count {
+        (novel[done][lane] == 0) == is_repeat(
+          last_slides[lane % batch_size],
+          marked_cells[lane],
+          has_marked and lane < batch_size,
+          cells[lane],
+          done,
+          landings[done][lane],
+        )
+      }
+    }
+
     own_line = if way < 2 { column_part } else { row_part }
     novel[way] = bytes(lane => {
       is_on_line = (landings[way][lane] ^ from[lane]) & line_part[lane] == 0
@@ -49,6 +86,22 @@ pub inline fn novelty(
         & ((cells[lane] ^ to[lane]) & own_line != 0)
       if (is_on_line & goes_back) | ((not is_on_line) & commutes) { 0 } else { 1 }
     })
+
+    prove every lane in 0..lane_count {
+      (novel[way][lane] == 0) == is_repeat(
+        last_slides[lane % batch_size],
+        marked_cells[lane],
+        has_marked and lane < batch_size,
+        cells[lane],
+        way,
+        landings[way][lane],
+      )
+    } by {
+      compares_lines(from[lane], to[lane])
+      compares_lines(cells[lane], from[lane])
+      compares_lines(cells[lane], to[lane])
+      compares_lines(landings[way][lane], from[lane])
+    }
   }
 
   novel
