@@ -35,7 +35,7 @@ type Batch { first: u32, size: u8, rise: u8, reached: u32 }
 
 // A word of type W has room for `most_pucks`. `batches` stands in for a link from each position to
 // the one that it came from, which is found again by expanding its batch once more.
-type Search<W, most_pucks> {
+type Search<W: Word, most_pucks> {
   visited: Visited<W, 64 / most_pucks>,
   steps: Steps<W>,
   batches: List<Batch>,

@@ -1,4 +1,6 @@
 // The positions that a search has reached, in order, each with the slide that first reached it.
+part proofs/visited
+
 import cpu/simd512
 import ./lanes { batch_size }
 import ./position { Word }
@@ -11,7 +13,7 @@ const large_buckets = 1 << 15
 // `buckets` is a hash set of the positions. Each bucket is a cache line that's compared at once,
 // and a full one spills into the next. Only the first `counts[b]` words of bucket b mean anything,
 // and only the buckets that have a count, so emptying the set takes no time.
-pub type Visited<W, bucket_size> {
+pub type Visited<W: Word, bucket_size> {
   words: List<W>,
   last_slides: List<LastSlide>,
   pub readonly size: Size,
@@ -19,6 +21,14 @@ pub type Visited<W, bucket_size> {
   counts: List<u8>,
   mark: Mark?,
 }
+  claim @size <= @words.size and @words.size == @last_slides.size
+  // The set never has a position that wasn't reached, so none is taken for an old one.
+  claim holds_only(@buckets, @counts, @words[..@size])
+  claim if @mark is some(mark) {
+    mark.size <= @size
+      and are_fewer(mark.counts, @counts)
+      and holds_only(@buckets, mark.counts, @words[..mark.size])
+  }
 
 type Mark { size: Size, counts: List<u8> }
 
@@ -35,12 +45,25 @@ pub fn Visited.new<W: Word, bucket_size>() -> Visited<W, bucket_size> {
 
 pub inline fn Visited.positions<W: Word, bucket_size>(self) -> [W] { @words[..@size] }
 
+pub spec fn Visited.slides<W: Word, bucket_size>(self) -> [LastSlide] { @last_slides[..@size] }
+
+pub spec fn Visited.marked_size<W: Word, bucket_size>(self) -> Int? { @mark?.size }
+
 // Returns a whole batch of words, of which any past the last position mean nothing.
 pub inline fn Visited.batch_at<W: Word, bucket_size>(self, first: Size) -> ([W], [LastSlide]) {
+  claim result.0.size == batch_size and result.1.size == batch_size
+  claim every place in 0..batch_size {
+    if first + place < @size {
+      result.0[place] == @positions()[first + place] and result.1[place] == @slides()[first + place]
+    }
+  }
+
   (@words[first..first + batch_size], @last_slides[first..first + batch_size])
 }
 
 pub fn Visited.clear<W: Word, bucket_size>(edit self) {
+  claim @size == 0 and @marked_size() is none
+
   @mark = none
   @size = 0
   @counts.truncate(initial_buckets)
@@ -50,6 +73,9 @@ pub fn Visited.clear<W: Word, bucket_size>(edit self) {
 // Sets a point that `rewind_if_full` goes back to, and leaves room to work beyond it. The mark is
 // lost if the table grows.
 pub fn Visited.set_mark<W: Word, bucket_size>(edit self) {
+  claim @positions() == (old self).positions() and @slides() == (old self).slides()
+  claim @marked_size() == @size
+
   if 2 * @size > bucket_size * @counts.size { @grow() }
   @mark = Mark { size: @size, counts: @counts }
 }
@@ -57,6 +83,11 @@ pub fn Visited.set_mark<W: Word, bucket_size>(edit self) {
 // Forgets what has been added since the mark, if the table would soon have to grow otherwise. It
 // returns whether it did.
 pub fn Visited.rewind_if_full<W: Word, bucket_size>(edit self) -> Bool {
+  claim @marked_size() == (old self).marked_size()
+  claim if result { @marked_size() == @size } else { @size == old @size }
+  claim @positions().is_prefix_of((old self).positions())
+    and @slides().is_prefix_of((old self).slides())
+
   mark = @mark else return false
   if 5 * @size < 3 * bucket_size * @counts.size { return false }
   @size = mark.size
@@ -67,6 +98,14 @@ pub fn Visited.rewind_if_full<W: Word, bucket_size>(edit self) -> Bool {
 // Adds the positions that are new.
 pub simd fn Visited.add_all<W: Word, bucket_size>(edit self, steps: [W], slides: [LastSlide]) {
   require slides.size == steps.size
+  claim (old self).positions().is_prefix_of(@positions())
+    and (old self).slides().is_prefix_of(@slides())
+  claim every step in steps { @positions().has(step) }
+  claim every index in old @size..@size {
+    is_among(steps, slides, @positions()[index], @slides()[index])
+  }
+
+  claim @marked_size() is none or @marked_size() == (old self).marked_size()
 
   simd512.enable()
   most = @size + steps.size
@@ -75,8 +114,15 @@ pub simd fn Visited.add_all<W: Word, bucket_size>(edit self, steps: [W], slides:
     @last_slides.grow_to(most + 8 * batch_size, 0)
   }
 
-  while 8 * most > 5 * bucket_size * @counts.size { @grow() }
+  spec roomy = self
+  while 8 * most > 5 * bucket_size * @counts.size {
+    invariant @words == roomy.words and @last_slides == roomy.last_slides and @size == roomy.size
+    invariant @mark is none or @mark == roomy.mark
 
+    @grow()
+  }
+
+  spec grown = self
   edit buckets = @buckets[..@counts.size]
   edit counts = @counts[..]
   if counts.size > cached_buckets {
@@ -87,6 +133,12 @@ pub simd fn Visited.add_all<W: Word, bucket_size>(edit self, steps: [W], slides:
   edit added_slides = @last_slides[@size..most]
   var size = 0
   for index, step in steps {
+    invariant 0 <= size <= index
+    invariant holds_only(buckets, counts, grown.positions() + added[..size])
+    invariant only_grows(grown.buckets, grown.counts, buckets, counts)
+    invariant every done in 0..index { (grown.positions() + added[..size]).has(steps[done]) }
+    invariant every at in 0..size { is_among(steps, slides, added[at], added_slides[at]) }
+
     added[size] = step
     added_slides[size] = slides[index]
     size += Int(insert(edit buckets, edit counts, step))
@@ -103,9 +155,18 @@ inline fn insert<W: Word, bucket_size>(
   word: W,
 ) -> Bool {
   require counts.size == buckets.size
+  proved require every count in counts { count <= bucket_size }
+  claim only_grows(old buckets, old counts, buckets, counts)
+  claim result or is_held(old buckets, old counts, word)
+  claim every at in 0..counts.size {
+    counts[at] <= bucket_size
+      and every place in Int((old counts)[at])..counts[at] { result and buckets[at][place] == word }
+  }
 
   var at = home_of(word, buckets.size), count = Int(counts[at])
   while count >= bucket_size {
+    invariant 0 <= at < counts.size and count == counts[at]
+
     if has(buckets[at], count, word) { return false }
     at = if at + 1 == buckets.size { 0 } else { at + 1 }
     count = Int(counts[at])
@@ -118,8 +179,16 @@ inline fn insert<W: Word, bucket_size>(
 }
 
 inline fn has<W: Word, bucket_size>(bucket: [W; bucket_size], count: Int, word: W) -> Bool {
+  claim if result and count <= bucket_size {
+    any place in 0..count { bucket[place] == word }
+  }
+
   var matches: u32 = 0
   for index in 0..bucket_size {
+    invariant every place in 0..32 {
+      if has_bit(matches, place) { place < index and bucket[place] == word }
+    }
+
     matches |= if bucket[index] == word { u32(1) << index } else { 0 }
   }
 
@@ -129,6 +198,9 @@ inline fn has<W: Word, bucket_size>(bucket: [W; bucket_size], count: Int, word: 
 // A small table grows in long strides, to save rehashing, and a large one in short ones, to save
 // memory.
 simd fn Visited.grow<W: Word, bucket_size>(edit self) {
+  claim @words == old @words and @last_slides == old @last_slides and @size == old @size
+  claim @mark is none
+
   size = @counts.size * if @counts.size < large_buckets { 4 } else { 2 }
   @buckets.reserve_exact(max(size - @buckets.size, 0))
   @buckets.grow_to(size, [W.of(0); bucket_size])
@@ -139,6 +211,8 @@ simd fn Visited.grow<W: Word, bucket_size>(edit self) {
   edit counts = @counts[..size]
   words = @words[..@size + batch_size]
   for index in 0..@size {
+    invariant holds_only(buckets, counts, @words[..@size])
+
     buckets.prefetch(home_of(words[index + batch_size], size))
     var at = home_of(words[index], size)
     while counts[at] >= bucket_size {
