@@ -29,7 +29,11 @@ pub inline fn masks(value: fn(Lane) -> u16) -> Masks {
 }
 
 // Returns the lane that has the same position, in the other half.
-pub inline fn partner(lane: Lane) -> Lane { lane ^ batch_size }
+pub inline fn partner(lane: Lane) -> Lane {
+  claim result == if lane < batch_size { lane + batch_size } else { lane - batch_size }
+
+  lane ^ batch_size
+}
 
 pub inline fn joined(lower: Bytes, upper: Bytes) -> Bytes {
   bytes(lane => if lane < batch_size { lower[lane] } else { upper[lane] })

@@ -223,6 +223,7 @@ inline fn add_neighbors(
       and in_column[lane] == (old in_column)[lane] | own.neighbors_in_column(others, is_own, lane)
   }
 
+  spec (row_before, column_before) = (in_row, in_column)
   (row_bits, column_bits) = (others.row_bits, others.column_bits)
   if not is_own {
     add_on_line(edit in_row, own.row_bits, row_bits, column_bits)
@@ -233,6 +234,22 @@ inline fn add_neighbors(
   partner_columns = masks(lane => column_bits[partner(lane)])
   add_on_line(edit in_row, own.row_bits, partner_rows, partner_columns)
   add_on_line(edit in_column, own.column_bits, partner_columns, partner_rows)
+  prove every lane in 0..lane_count {
+    in_row[lane] == row_before[lane] | own.neighbors_in_row(others, is_own, lane)
+      and in_column[lane] == column_before[lane] | own.neighbors_in_column(others, is_own, lane)
+  } by {
+    or_in_either_order(
+      row_before[lane],
+      on_line(own.row_bits[lane], row_bits[lane], column_bits[lane]),
+      on_line(own.row_bits[lane], partner_rows[lane], partner_columns[lane]),
+    )
+    or_in_either_order(
+      column_before[lane],
+      on_line(own.column_bits[lane], column_bits[lane], row_bits[lane]),
+      on_line(own.column_bits[lane], partner_columns[lane], partner_rows[lane]),
+    )
+    cases is_own
+  }
 }
 
 inline fn Rays.landings_among(

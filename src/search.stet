@@ -30,8 +30,10 @@ pub type Outcome =
 // An outcome, before the answer has been worked out.
 pub type Finding = par(Int) | unsolvable | over_par | too_large(at_least: Int)
 
+type Rise = u8 where it <= 2
+
 // Some positions that were expanded together, and how many had been visited afterward.
-type Batch { first: u32, size: u8, rise: u8, reached: u32 }
+type Batch { first: u32, size: u8, rise: Rise, reached: u32 }
 
 // A word of type W has room for `most_pucks`. `batches` stands in for a link from each position to
 // the one that it came from, which is found again by expanding its batch once more.
@@ -82,6 +84,8 @@ fn Search.new<W: Word, most_pucks>() -> Search<W, most_pucks> {
 }
 
 fn Search.find_par<W: Word, most_pucks>(edit self, rink: Rink, limits: Limits) -> Finding {
+  proved require most_pucks - 4 < rink.pucks.size <= most_pucks
+
   if @run(rink, limits, @large_search) is some(finding) { return finding }
   @run(rink, limits, Int.max_value()) else panic("nothing was forgotten")
 }
@@ -96,6 +100,8 @@ fn Search.run<W: Word, most_pucks>(
   limits: Limits,
   forgets_above: Int,
 ) -> Finding? {
+  proved require most_pucks - 4 < rink.pucks.size <= most_pucks
+
   @visited.clear()
   @batches.clear()
   @scorer = none
@@ -159,6 +165,8 @@ inline fn Search.expand<W: Word, most_pucks>(
   end: Size,
   rise: u8,
 ) -> Int? {
+  proved require most_pucks - 4 < tables.puck_count <= most_pucks, rise <= 2
+
   match most_pucks - tables.puck_count {
     0 => @expand_pucks<most_pucks>(tables, first, end, rise)
     1 => @expand_pucks<most_pucks - 1>(tables, first, end, rise)
@@ -175,6 +183,8 @@ inline fn Search.expand_pucks<W: Word, most_pucks, puck_count>(
   end: Size,
   rise: u8,
 ) -> Int? {
+  proved require tables.puck_count == puck_count, rise <= 2
+
   (batch, last_slides) = @visited.batch_at(first)
   if tables.height <= 8 {
     @steps.expand<puck_count, 8>(tables, batch, last_slides, end - first, rise)
@@ -185,6 +195,8 @@ inline fn Search.expand_pucks<W: Word, most_pucks, puck_count>(
 
 // Returns the positions from the start to the one that scores.
 fn Search.path<W: Word, most_pucks>(edit self, rink: Rink) -> List<Position> {
+  proved require most_pucks - 4 < rink.pucks.size <= most_pucks
+
   tables = Tables.new(rink)
   var at = @scorer else panic("the last search found par")
   var path: List<Position> = [@visited.positions()[at].position()]

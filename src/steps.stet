@@ -1,18 +1,29 @@
 // Expands a batch of positions: finds the slides that have a given rise, and where they lead.
+part proofs/rises
+
 import masks { bitmask_x64 }
 import cpu/simd512
-import ./distances { Distances, closer_bits, finish_bits, hopeless }
-import ./lanes { ByCell, Bytes, Lane, batch_size, bytes, joined, lane_count, look_up, partner }
-import ./position { Cell, Position, Word, cell_count, cell_of }
-import ./rays { Rays, Spots }
-import ./repeats { LastSlide }
-import ./rink { Rink, max_pucks, max_side }
+import ./board { Board, are_placed, board_of, lands_on_free, placed_is_legal, same_boards }
+import ./distances {
+  Distances, are_close, changes_bound, closer_bits, finish_bits, hopeless, is_code, lowers, raises,
+  sum_of,
+}
+import ./lanes {
+  ByCell, Bytes, Lane, batch_size, bytes, cells_at, joined, lane_count, look_up, partner, slot_of,
+}
+import ./position { Cell, Position, Word, cell_count, cell_of, row_of }
+import ./rays { Rays, Spots, are_landings, cell_rows, lands_in_lane }
+import ./repeats { LastSlide, is_repeat }
+import ./rink { Direction, Rink, max_pucks, max_side }
 
 pub const most_steps = batch_size * max_pucks * 4
 
 // Lists are written a whole vector at a time, so they have a vector to spare.
 const capacity = most_steps + lane_count
 const most_pairs = max_pucks / 2
+
+// A place in `Direction.all`.
+pub type Way = Int where 0 <= it < 4
 
 pub type Tables {
   goal: Cell,
@@ -81,7 +92,7 @@ pub simd fn Steps.expand<W: Word, puck_count, rows>(
   rise: u8,
 ) -> Int? {
   require batch.size == batch_size, last_slides.size == batch_size, 1 <= size <= batch_size
-  proved require tables.height <= rows
+  proved require tables.height <= rows, tables.puck_count == puck_count, rise <= 2
 
   simd512.enable()
 
@@ -109,77 +120,207 @@ inline fn Steps.choose<W, puck_count, rows>(
   last_slides: [LastSlide],
   rise: u8,
 ) -> u64 {
-  proved require tables.height <= rows
+  proved require tables.height <= rows, tables.puck_count == puck_count, rise <= 2
+  proved require last_slides.size == batch_size
+  claim every pair in 0..(puck_count + 1) / 2 {
+    tables.has_chosen(pairs, last_slides, rise, pair, @landings[pair], @wanted[pair])
+  }
 
-  (totals, bound) = totals_of<puck_count, rows>(tables.distances, pairs)
+  claim tables.marks_scorers(pairs, result)
+
+  (totals, bound) = totals_of<puck_count, rows>(tables, pairs)
 
   // A slide can change the bound only by way of a finish that it's counting on that puck for.
   var counted_on = copy pairs, spots = [Spots.of(pairs[0], true); (puck_count + 1) / 2]
   var pucks_counted_on = bytes(_ => 0)
   for pair in 0..(puck_count + 1) / 2 {
-    invariant every done in 0..pair { spots[done].are_of(pairs[done], 2 * done + 1 < puck_count) }
+    invariant every done in 0..pair {
+      spots[done].are_of(pairs[done], 2 * done + 1 < puck_count)
+        and are_finishes_at(totals[done], bound, counted_on[done])
+    }
+
+    invariant tables.has_counted(pairs, 2 * pair, pucks_counted_on)
 
     spots[pair] = Spots.of(pairs[pair], 2 * pair + 1 < puck_count)
     counted_on[pair] = finishes_at(totals[pair], bound)
+    spec before = pucks_counted_on
     pucks_counted_on = bytes(lane => pucks_counted_on[lane] + min(counted_on[pair][lane], 1))
+    proof counts_a_pair(
+      tables,
+      pairs,
+      pair,
+      totals[pair],
+      bound,
+      counted_on[pair],
+      before,
+      pucks_counted_on,
+    )
   }
 
+  prove cell_rows(spots) == pairs
   var scoring: u64 = 0
   for pair in 0..(puck_count + 1) / 2 {
-    from = pairs[pair]
+    invariant every done in 0..pair {
+      tables.has_chosen(pairs, last_slides, rise, done, @landings[done], @wanted[done])
+    }
+
+    invariant if pair == 0 { scoring == 0 } else { tables.marks_scorers(pairs, scoring) }
+
     landings = tables.rays.landings<puck_count>(spots, pair, rows)
-    code = codes_at<rows>(tables.distances, pair, from)
-    var flips = copy landings
-    for direction in 0..4 {
-      to = landings[direction]
-      for lane in 0..lane_count { @landings[pair][direction * lane_count + lane] = to[lane] }
-      if pair == 0 { scoring |= bitmask_x64(lane => to[lane] == tables.goal) }
-      after = codes_at<rows>(tables.distances, pair, to)
-      flips[direction] = bytes(lane => code[lane] ^ after[lane])
+    set_rows(edit @landings[pair], landings)
+    if pair == 0 {
+      scoring = lanes_landing_on(tables.goal, landings)
+      proof finds_scorers(tables, pairs, landings, scoring)
     }
 
-    closer = bytes(lane => closer_bits(code[lane]))
-    lowering = bytes(lane => counted_on[pair][lane] & closer[lane])
+    moves = Moves.of<rows>(tables.distances, pair, pairs[pair], landings)
+    outlook = Outlook {
+      totals: totals[pair],
+      bound,
+      counted_on: counted_on[pair],
+      pucks_counted_on,
+    }
+
     has_upper = 2 * pair + 1 < puck_count
-    if rise == 0 {
-      @want(pair, has_upper, (way, lane) => flips[way][lane] & lowering[lane] != 0)
-      continue
-    }
-
-    // A slide raises the bound if it goes away from every finish that's counted on, and brings no
-    // other down to the bound. The marked puck is always counted on, and a teammate has to be the
-    // only other one, or that would stand in for it.
-    raising = bytes(lane => counted_on[pair][lane] & ~closer[lane])
-    nearly = finishes_at(totals[pair], bytes(lane => bound[lane].saturating_add(1)))
-    watched = bytes(lane => raising[lane] | (nearly[lane] & closer[lane]))
-    needed_of_teammate = bytes(lane => {
-      is_only =
-        (pucks_counted_on[lane] + pucks_counted_on[partner(lane)] == 2) & (raising[lane] != 0)
-      if is_only { raising[lane] } else { impossible }
-    })
-
-    needed = if pair == 0 { joined(raising, needed_of_teammate) } else { needed_of_teammate }
-    if rise == 2 {
-      @want(pair, has_upper, (way, lane) => flips[way][lane] & watched[lane] == needed[lane])
-    } else {
-      marked_cells = bytes(lane => pairs[0][lane % batch_size])
-      novel = repeats.novelty(last_slides, marked_cells, pair == 0, from, landings)
-      @want(pair, has_upper, (way, lane) => {
-        (landings[way][lane] != from[lane])
-          & (novel[way][lane] != 0)
-          & (flips[way][lane] & lowering[lane] == 0)
-          & (flips[way][lane] & watched[lane] != needed[lane])
-      })
-    }
+    @wanted[pair] = moves.with_rise(rise, outlook, pair, has_upper, pairs[0], last_slides)
+    proof chooses_a_pair(
+      tables,
+      pairs,
+      last_slides,
+      rise,
+      pair,
+      rows,
+      moves,
+      outlook,
+      @landings[pair],
+      @wanted[pair],
+    )
   }
 
   scoring
+}
+
+inline fn set_rows(edit table: ByCell, rows: [Bytes; 4]) {
+  claim has_rows(table, rows, 4)
+
+  for way in 0..4 {
+    invariant has_rows(table, rows, way)
+
+    for lane in 0..lane_count {
+      invariant has_rows(table, rows, way)
+      invariant every done in 0..lane { table[way * lane_count + done] == rows[way][done] }
+
+      table[way * lane_count + lane] = rows[way][lane]
+    }
+  }
+}
+
+inline fn lanes_landing_on(goal: Cell, landings: [Bytes; 4]) -> u64 {
+  claim lands_on(goal, landings, 4, result)
+
+  var found: u64 = 0
+  for way in 0..4 {
+    invariant lands_on(goal, landings, way, found)
+
+    found |= bitmask_x64(lane => landings[way][lane] == goal)
+  }
+
+  found
+}
+
+// What the bound counts on one pair of pucks for. `pucks_counted_on` is for all the pairs, and is
+// split between a position's two lanes.
+type Outlook { totals: [Bytes; 4], bound: Bytes, counted_on: Bytes, pucks_counted_on: Bytes }
+
+// One pair's slides in each direction, and the bits of its pucks' codes that they flip.
+type Moves { from: Bytes, landings: [Bytes; 4], code: Bytes, flips: [Bytes; 4] }
+
+inline fn Moves.of<rows>(
+  distances: Distances,
+  pair: Int,
+  from: Bytes,
+  landings: [Bytes; 4],
+) -> Moves {
+  claim result.from == from
+    and result.landings == landings
+    and result.has_codes(distances, pair, rows)
+
+  code = codes_at<rows>(distances, pair, from)
+  var flips = copy landings
+  for way in 0..4 {
+    invariant every done in 0..way {
+      are_flips(distances, pair, rows, code, landings[done], flips[done])
+    }
+
+    after = codes_at<rows>(distances, pair, landings[way])
+    flips[way] = bytes(lane => code[lane] ^ after[lane])
+  }
+
+  Moves { from, landings, code, flips }
+}
+
+// Returns this pair's bytes of `wanted`.
+inline fn Moves.with_rise(
+  self,
+  rise: u8,
+  outlook: Outlook,
+  pair: Int,
+  has_upper: Bool,
+  first_pair: Bytes,
+  last_slides: [LastSlide],
+) -> Bytes {
+  proved require last_slides.size == batch_size,
+    are_finishes_at(outlook.totals, outlook.bound, outlook.counted_on)
+  claim @are_wanted(rise, outlook, pair, has_upper, first_pair, last_slides, result)
+
+  Outlook { totals, bound, counted_on, pucks_counted_on } = outlook
+  closer = bytes(lane => closer_bits(@code[lane]))
+  lowering = bytes(lane => counted_on[lane] & closer[lane])
+  if rise == 0 {
+    return want(has_upper, (way, lane) => @flips[way][lane] & lowering[lane] != 0)
+  }
+
+  // A slide raises the bound if it goes away from every finish that's counted on, and brings no
+  // other down to the bound. The marked puck is always counted on, and a teammate has to be the
+  // only other one, or that would stand in for it.
+  raising = bytes(lane => counted_on[lane] & ~closer[lane])
+  nearly = finishes_at(totals, bytes(lane => bound[lane].saturating_add(1)))
+  watched = bytes(lane => raising[lane] | (nearly[lane] & closer[lane]))
+  needed_of_teammate = bytes(lane => {
+    is_only = (pucks_counted_on[lane] + pucks_counted_on[partner(lane)] == 2) & (raising[lane] != 0)
+    if is_only { raising[lane] } else { impossible }
+  })
+
+  needed = if pair == 0 { joined(raising, needed_of_teammate) } else { needed_of_teammate }
+  prove every way in 0..4 {
+    every lane in 0..lane_count {
+      (@flips[way][lane] & watched[lane] == needed[lane])
+        == @seem_to_raise(outlook, pair, way, lane)
+    }
+  }
+
+  if rise == 2 {
+    return want(has_upper, (way, lane) => @flips[way][lane] & watched[lane] == needed[lane])
+  }
+
+  marked_cells = bytes(lane => first_pair[lane % batch_size])
+  novel = repeats.novelty(last_slides, marked_cells, pair == 0, @from, @landings)
+  want(has_upper, (way, lane) => {
+    (@landings[way][lane] != @from[lane])
+      & (novel[way][lane] != 0)
+      & (@flips[way][lane] & lowering[lane] == 0)
+      & (@flips[way][lane] & watched[lane] != needed[lane])
+  })
 }
 
 // No slide flips both of a finish's bits.
 const impossible: u8 = 0xff
 
 inline fn codes_at<rows>(distances: Distances, pair: Int, cells: Bytes) -> Bytes {
+  claim every lane in 0..lane_count {
+    if row_of(cells[lane]) < rows { result[lane] == code_at(distances, pair, lane, cells[lane]) }
+  }
+
   of_teammates = look_up(distances.parking.codes, cells, rows)
   if pair == 0 {
     joined(look_up(distances.run_up.codes, cells, rows), of_teammates)
@@ -190,39 +331,94 @@ inline fn codes_at<rows>(distances: Distances, pair: Int, cells: Bytes) -> Bytes
 
 // Returns the slides that each finish needs if it uses each puck, and the least of them all.
 inline fn totals_of<puck_count, rows>(
-  distances: Distances,
+  tables: Tables,
   pairs: [Bytes; (puck_count + 1) / 2],
 ) -> ([[Bytes; 4]; (puck_count + 1) / 2], Bytes) {
-  var totals = [[[u8(0); lane_count]; 4]; (puck_count + 1) / 2], bound = bytes(_ => hopeless)
-  marked_cells = bytes(lane => pairs[0][lane % batch_size])
-  for finish in 0..4 {
-    run_up = look_up(distances.run_up.by_finish[finish], marked_cells, rows)
-    var best = bytes(_ => hopeless)
-    for pair in 0..(puck_count + 1) / 2 {
-      var parking = look_up(distances.parking.by_finish[finish], pairs[pair], rows)
-      if pair == 0 {
-        parking = joined(bytes(_ => distances.unaided[finish]), parking)
-      }
+  proved require tables.height <= rows, tables.puck_count == puck_count
+  claim every pair in 0..(puck_count + 1) / 2 {
+    every finish in 0..4 {
+      tables.are_totals(pairs, pair, finish, result.0[pair][finish])
+    }
+  }
 
-      if 2 * pair + 1 == puck_count { parking = joined(parking, bytes(_ => hopeless)) }
-      total = bytes(lane => run_up[lane].saturating_add(parking[lane]))
-      totals[pair][finish] = total
-      best = bytes(lane => min(best[lane], total[lane]))
+  claim tables.is_least(pairs, 4, result.1)
+
+  var totals = [[[u8(0); lane_count]; 4]; (puck_count + 1) / 2], bound = bytes(_ => hopeless)
+  for finish in 0..4 {
+    invariant every pair in 0..(puck_count + 1) / 2 {
+      every done in 0..finish { tables.are_totals(pairs, pair, done, totals[pair][done]) }
     }
 
-    // The marked puck takes part in a finish whichever teammate does.
-    least = bytes(lane => min(best[lane], best[partner(lane)]))
-    totals[0][finish] = joined(least, totals[0][finish])
+    invariant tables.is_least(pairs, finish, bound)
+
+    (by_pair, least) = totals_for<puck_count, rows>(tables, pairs, finish)
+    for pair in 0..(puck_count + 1) / 2 {
+      invariant every other in 0..(puck_count + 1) / 2 {
+        every done in 0..finish { tables.are_totals(pairs, other, done, totals[other][done]) }
+      }
+
+      invariant every done in 0..pair { totals[done][finish] == by_pair[done] }
+
+      totals[pair][finish] = by_pair[pair]
+    }
+
     bound = bytes(lane => min(bound[lane], least[lane]))
   }
 
   (totals, bound)
 }
 
+// The same, for one finish.
+inline fn totals_for<puck_count, rows>(
+  tables: Tables,
+  pairs: [Bytes; (puck_count + 1) / 2],
+  finish: Int,
+) -> ([Bytes; (puck_count + 1) / 2], Bytes) {
+  proved require tables.height <= rows, tables.puck_count == puck_count, 0 <= finish < 4
+  claim every pair in 0..(puck_count + 1) / 2 {
+    tables.are_totals(pairs, pair, finish, result.0[pair])
+  }
+
+  claim tables.are_least_totals(pairs, finish, result.1)
+
+  distances = tables.distances
+  marked_cells = bytes(lane => pairs[0][lane % batch_size])
+  run_up = look_up(distances.run_up.by_finish[finish], marked_cells, rows)
+  var totals = copy pairs, best = bytes(_ => hopeless)
+  for pair in 0..(puck_count + 1) / 2 {
+    invariant every done in 0..pair { tables.are_sums(pairs, done, finish, totals[done]) }
+    invariant is_best(totals[..pair], best)
+
+    var parking = look_up(distances.parking.by_finish[finish], pairs[pair], rows)
+    if pair == 0 {
+      parking = joined(bytes(_ => distances.unaided[finish]), parking)
+    }
+
+    if 2 * pair + 1 == puck_count { parking = joined(parking, bytes(_ => hopeless)) }
+    total = bytes(lane => run_up[lane].saturating_add(parking[lane]))
+    prove tables.are_sums(pairs, pair, finish, total) by { is_on_the_tables(tables, pairs, pair) }
+    totals[pair] = total
+    best = bytes(lane => min(best[lane], total[lane]))
+  }
+
+  // The marked puck takes part in a finish whichever teammate does.
+  least = bytes(lane => min(best[lane], best[partner(lane)]))
+  first = joined(least, totals[0])
+  proof totals_a_finish(tables, pairs, finish, totals, best, least, first)
+  totals[0] = first
+  (totals, least)
+}
+
 // Returns the bits of the finishes that need just this many slides.
 inline fn finishes_at(totals: [Bytes; 4], slides: Bytes) -> Bytes {
+  claim are_finishes_at(totals, slides, result)
+
   var found = bytes(_ => 0)
   for finish in 0..4 {
+    invariant every lane in 0..lane_count {
+      found[lane] == finish_mask(in_lane(totals, lane), slides[lane], finish)
+    }
+
     with_finish = bytes(lane => found[lane] | finish_bits(finish))
     found = bytes(lane => if totals[finish][lane] == slides[lane] {
       with_finish[lane]
@@ -234,9 +430,25 @@ inline fn finishes_at(totals: [Bytes; 4], slides: Bytes) -> Bytes {
   found
 }
 
-inline fn Steps.want<W>(edit self, pair: Int, has_upper: Bool, is_wanted: fn(Int, Lane) -> Bool) {
+inline fn want(has_upper: Bool, is_wanted: fn(Way, Lane) -> Bool) -> Bytes {
+  claim every way in 0..4 {
+    every lane in 0..lane_count {
+      wants(result, way, lane) == ((has_upper or lane < batch_size) and is_wanted(way, lane))
+    }
+  }
+
   var bits = bytes(_ => 0)
   for way in 0..4 {
+    invariant every lane in 0..lane_count {
+      every index in 0..8 {
+        has_bit(bits[lane], index)
+          == (index / 4 == lane / batch_size
+            and index % 4 < way
+            and (has_upper or lane < batch_size)
+            and is_wanted(index % 4, lane))
+      }
+    }
+
     bit = joined(
       bytes(_ => u8(0x01) << way),
       bytes(_ => if has_upper { u8(0x10) << way } else { 0 }),
@@ -244,7 +456,7 @@ inline fn Steps.want<W>(edit self, pair: Int, has_upper: Bool, is_wanted: fn(Int
     bits = bytes(lane => if is_wanted(way, lane) { bits[lane] | bit[lane] } else { bits[lane] })
   }
 
-  @wanted[pair] = bytes(lane => bits[lane] | bits[partner(lane)])
+  bytes(lane => bits[lane] | bits[partner(lane)])
 }
 
 // For each byte of `wanted`, the numbers of its slides, if it's the first pair of the first
