@@ -1,17 +1,20 @@
 // Expands a batch of positions: finds the slides that have a given rise, and where they lead.
-part proofs/rises
+part proofs/rises, proofs/steps
 
-import masks { bitmask_x64 }
+import masks { bitmask_x64, clear_first_set_bit, first_set_bit }
 import cpu/simd512
-import ./board { Board, are_placed, board_of, lands_on_free, placed_is_legal, same_boards }
+import ./board {
+  Board, are_apart, are_placed, board_of, lands_on_free, moves_one_slot, placed_is_legal,
+  same_boards, stays_legal,
+}
 import ./distances {
-  Distances, are_close, changes_bound, closer_bits, finish_bits, hopeless, is_code, lowers, raises,
-  sum_of,
+  Distances, are_close, bounds_a_slide, changes_bound, closer_bits, finish_bits, hopeless, is_code,
+  lowers, raises, sum_of,
 }
 import ./lanes {
   ByCell, Bytes, Lane, batch_size, bytes, cells_at, joined, lane_count, look_up, partner, slot_of,
 }
-import ./position { Cell, Position, Word, cell_count, cell_of, row_of }
+import ./position { Cell, Position, Word, cell_at, cell_count, cell_of, cells_in, row_of }
 import ./rays { Rays, Spots, are_landings, cell_rows, lands_in_lane }
 import ./repeats { LastSlide, is_repeat }
 import ./rink { Direction, Rink, max_pucks, max_side }
@@ -61,6 +64,7 @@ pub type Steps<W> {
   slides: [LastSlide; capacity],
   count: Size,
 }
+  claim @count <= capacity
 
 pub fn Steps.new<W: Word>() -> Steps<W> {
   Steps {
@@ -93,23 +97,52 @@ pub simd fn Steps.expand<W: Word, puck_count, rows>(
 ) -> Int? {
   require batch.size == batch_size, last_slides.size == batch_size, 1 <= size <= batch_size
   proved require tables.height <= rows, tables.puck_count == puck_count, rise <= 2
+  claim if result is some(place) {
+    0 <= place < size
+      and if tables.is_live(batch[place]) { tables.can_score(tables.board_at(batch[place])) }
+  }
+
+  claim if result is none {
+    tables.are_steps(batch[..size], last_slides, rise, @positions(), @last_slides())
+  }
 
   simd512.enable()
 
+  pairs = unpack<W, puck_count>(batch)
+  scorers = @choose<puck_count, rows>(tables, pairs, last_slides, rise)
+  proof reads_scorers(tables, batch, pairs, scorers)
+  scoring = first_places(size) & scorers
+  prove every place in 0..lane_count {
+    has_bit(scoring, place) == (place < size and has_bit(scorers, place))
+  }
+
+  if scoring != 0 { return first_set_bit(scoring) }
+  @list<(puck_count + 1) / 2>(size)
+  @play<puck_count>(pairs, rise)
+  prove every place in 0..size { not has_bit(scorers, place) }
+  proof expands_a_batch(self, tables, batch, pairs, last_slides, size, rise)
+  none
+}
+
+inline fn unpack<W: Word, puck_count>(batch: [W]) -> [Bytes; (puck_count + 1) / 2] {
+  require batch.size == batch_size
+  claim every place in 0..batch_size {
+    cells_at(result, puck_count, place) == cells_in(batch[place].position(), puck_count)
+  }
+
   var pairs = [[u8(0); lane_count]; (puck_count + 1) / 2]
   for slot in 0..puck_count {
+    invariant every done in 0..slot { is_unpacked(batch, pairs, done, batch_size) }
+
     for place in 0..batch_size {
-      pairs[slot / 2][slot % 2 * batch_size + place] =
-        u8.wrap(batch[place].position() >> (8 * slot))
+      invariant every done in 0..slot { is_unpacked(batch, pairs, done, batch_size) }
+      invariant is_unpacked(batch, pairs, slot, place)
+
+      pairs[slot / 2][slot % 2 * batch_size + place] = cell_at(batch[place].position(), slot)
     }
   }
 
-  in_batch = (u64(1) << size) - 1
-  scoring = in_batch & @choose<puck_count, rows>(tables, pairs, last_slides, rise)
-  if scoring != 0 { return scoring.trailing_zeros() }
-  @list<(puck_count + 1) / 2>(in_batch)
-  @play<puck_count>(pairs, rise)
-  none
+  pairs
 }
 
 // Fills in `landings` and `wanted`, and returns a mask of the positions where a slide scores.
@@ -461,43 +494,116 @@ inline fn want(has_upper: Bool, is_wanted: fn(Way, Lane) -> Bool) -> Bytes {
 
 // For each byte of `wanted`, the numbers of its slides, if it's the first pair of the first
 // position.
-const slide_numbers = number_slides()
+type Numbering { by_byte: [[u16; 8]; 256] }
+  claim every wanted: u8 {
+    are_numbers_of(wanted, 8, @by_byte[wanted][..wanted.count_ones()])
+  }
 
-fn number_slides() -> [[u16; 8]; 256] {
-  var numbers = [[u16(0); 8]; 256]
-  for wanted in 0..256 {
-    var count = 0
-    for bit in 0..8 {
-      if (wanted >> bit) & 1 == 0 { continue }
-      numbers[wanted][count] = u16(bit % 4 * lane_count + bit / 4 * batch_size)
-      count += 1
-    }
+const slide_numbers = Numbering.new()
+
+fn Numbering.new() -> Numbering {
+  var by_byte = [[u16(0); 8]; 256]
+  for wanted in 0..256 { by_byte[wanted] = numbers_of(u8(wanted)) }
+  Numbering { by_byte }
+}
+
+fn numbers_of(wanted: u8) -> [u16; 8] {
+  claim are_numbers_of(wanted, 8, result[..wanted.count_ones()])
+
+  var numbers = [u16(0); 8], count = 0
+  for bit in 0..8 {
+    invariant count == (wanted & u8((1 << bit) - 1)).count_ones()
+      and are_numbers_of(wanted, bit, numbers[..count])
+
+    if (wanted >> bit) & 1 == 0 { continue }
+    numbers[count] = u16(bit % 4 * lane_count + bit / 4 * batch_size)
+    count += 1
   }
 
   numbers
 }
 
-// Lists the wanted slides. How many a pair has can't be predicted, so eight are always written.
-inline fn Steps.list<W, pair_count>(edit self, in_batch: u64) {
+// Lists the wanted slides.
+inline fn Steps.list<W, pair_count>(edit self, size: Int) {
+  proved require 1 <= size <= batch_size
+  claim @landings == old @landings and @wanted == old @wanted
+  claim every number: u16 {
+    @numbers[..@count].has(number) == is_wanted(@wanted, pair_count, size, number)
+  }
+
   var any = bytes(_ => 0), count = 0
-  for pair in 0..pair_count { any = bytes(lane => any[lane] | @wanted[pair][lane]) }
-  var places = in_batch & bitmask_x64(lane => any[lane] != 0)
+  for pair in 0..pair_count {
+    invariant every done in 0..pair {
+      every lane in 0..lane_count { @wanted[done][lane] == 0 or any[lane] != 0 }
+    }
+
+    any = bytes(lane => any[lane] | @wanted[pair][lane])
+  }
+
+  var places = first_places(size) & bitmask_x64(lane => any[lane] != 0)
+  prove every place in 0..lane_count {
+    has_bit(places, place) == (place < size and any[place] != 0)
+  }
+
   while places != 0 {
-    place = places.trailing_zeros()
-    places &= places - 1
+    invariant 0 <= count <= capacity
+      and every place in size..lane_count { not has_bit(places, place) }
+    invariant every number: u16 {
+      @numbers[..count].has(number)
+        == (is_wanted(@wanted, pair_count, size, number) and not has_bit(places, place_of(number)))
+    }
+
+    place = first_set_bit(places)
+    places = clear_first_set_bit(places)
     for pair in 0..pair_count {
-      wanted = @wanted[pair][place]
-      in_pair = slide_numbers[wanted]
-      edit numbers = @numbers[count..count + 8]
-      for index in 0..8 {
-        numbers[index] = in_pair[index] | u16(pair << 8) | u16(place)
+      invariant 0 <= count <= capacity
+      invariant every number: u16 {
+        @numbers[..count].has(number)
+          == (is_wanted(@wanted, pair_count, size, number)
+            and not has_bit(places, place_of(number))
+            and (place_of(number) != place or pair_of(number) < pair))
       }
 
-      count += wanted.count_ones()
+      add_numbers(edit @numbers, edit count, @wanted[pair][place], pair, place)
     }
   }
 
   @count = count
+}
+
+inline fn first_places(size: Int) -> u64 {
+  proved require 1 <= size <= batch_size
+  claim every place in 0..lane_count { has_bit(result, place) == (place < size) } by bits
+
+  (u64(1) << size) - 1
+}
+
+// How many slides a pair has can't be predicted, so eight are always written.
+inline fn add_numbers(
+  edit numbers: [u16; capacity],
+  edit count: Int,
+  wanted: u8,
+  pair: Int,
+  place: Int,
+) {
+  proved require 0 <= pair < most_pairs, 0 <= place < batch_size
+  claim 0 <= old count <= count <= capacity
+  claim every number: u16 {
+    numbers[..count].has(number)
+      == ((old numbers)[..old count].has(number)
+        or (pair_of(number) == pair
+          and place_of(number) == place
+          and has_bit(wanted, bit_of(number))))
+  }
+
+  spec before = numbers
+  in_pair = slide_numbers.by_byte[wanted]
+  edit added = numbers[count..count + 8]
+  for index in 0..8 { added[index] = in_pair[index] | u16(pair << 8) | u16(place) }
+  proof numbers_a_pair(slide_numbers, wanted, pair, place, numbers[count..count + 8])
+  prove numbers[..count + wanted.count_ones()]
+    == before[..count] + numbers[count..count + 8][..wanted.count_ones()]
+  count += wanted.count_ones()
 }
 
 // Makes the listed slides. Here each lane has a slide, and each vector has one slot.
@@ -506,45 +612,190 @@ inline fn Steps.play<W: Word, puck_count>(
   pairs: [Bytes; (puck_count + 1) / 2],
   rise: u8,
 ) {
+  claim @landings == old @landings
+    and @wanted == old @wanted
+    and @numbers == old @numbers
+    and @count == old @count
+  claim every step in 0..@count {
+    is_played(
+      pairs,
+      puck_count,
+      @landings,
+      rise,
+      @numbers[step],
+      @results[step].position(),
+      @slides[step],
+    )
+  }
+
   for first in 0..@count by lane_count {
-    numbers = @numbers[first..first + lane_count]
-    in_pair = bytes(lane => u8.wrap(numbers[lane]))
-    pair_of = bytes(lane => u8(numbers[lane] >> 8))
-    movers = bytes(lane => (pair_of[lane] << 1) | min(in_pair[lane] & batch_size, 1))
-    var after = [[u8(0); lane_count]; puck_count], left = bytes(_ => 0), reached = bytes(_ => 0)
-    for slot in 0..puck_count {
-      sources = bytes(lane => (in_pair[lane] % batch_size) | u8(slot % 2 * batch_size))
-      from = bytes(lane => pairs[slot / 2][sources[lane] % lane_count])
-      to = look_up(@landings[slot / 2], in_pair, max_side)
-      after[slot] = bytes(lane => if movers[lane] == u8(slot) { to[lane] } else { from[lane] })
-      left = bytes(lane => if movers[lane] == u8(slot) { from[lane] } else { left[lane] })
-      reached = bytes(lane => if movers[lane] == u8(slot) { to[lane] } else { reached[lane] })
+    invariant every step in 0..min(first, @count) {
+      is_played(
+        pairs,
+        puck_count,
+        @landings,
+        rise,
+        @numbers[step],
+        @results[step].position(),
+        @slides[step],
+      )
     }
 
-    edit last_slides = @slides[first..first + lane_count]
-    if rise == 1 {
-      for lane in 0..lane_count {
-        last_slides[lane] = repeats.last_slide(left[lane], reached[lane])
-      }
-    } else {
-      for lane in 0..lane_count { last_slides[lane] = repeats.unknown }
-    }
-
-    // Only one teammate can be out of order, so a pass in each direction sorts them.
-    for slot in 1..puck_count - 1 { order(edit after, slot) }
-    for slot in reverse 1..puck_count - 2 { order(edit after, slot) }
-
-    edit results = @results[first..first + lane_count]
-    for lane in 0..lane_count {
-      var position: Position = 0
-      for slot in 0..puck_count { position |= u64(after[slot][lane]) << (8 * slot) }
-      results[lane] = W.of(position)
-    }
+    end = first + lane_count
+    play_vector<W, puck_count>(
+      pairs,
+      @landings,
+      rise,
+      @numbers[first..end],
+      edit @results[first..end],
+      edit @slides[first..end],
+    )
   }
 }
 
+inline fn play_vector<W: Word, puck_count>(
+  pairs: [Bytes; (puck_count + 1) / 2],
+  landings: [ByCell; most_pairs],
+  rise: u8,
+  numbers: [u16],
+  edit results: [W],
+  edit last_slides: [LastSlide],
+) {
+  require numbers.size == lane_count, results.size == lane_count, last_slides.size == lane_count
+  claim every lane in 0..lane_count {
+    is_played(
+      pairs,
+      puck_count,
+      landings,
+      rise,
+      numbers[lane],
+      results[lane].position(),
+      last_slides[lane],
+    )
+  }
+
+  (moved, left, reached) = move_pucks<puck_count>(pairs, landings, numbers)
+  if rise == 1 {
+    for lane in 0..lane_count {
+      last_slides[lane] = repeats.last_slide(left[lane], reached[lane])
+    }
+  } else {
+    for lane in 0..lane_count { last_slides[lane] = repeats.unknown }
+  }
+
+  after = sort_teammates(moved)
+  for lane in 0..lane_count {
+    invariant every done in 0..lane {
+      cells_in(results[done].position(), puck_count) == cells_down(after, done)
+    }
+
+    results[lane] = W.of(pack_lane(after, lane))
+  }
+}
+
+// Returns the pucks after each lane's slide, and the cells that it went from and to.
+inline fn move_pucks<puck_count>(
+  pairs: [Bytes; (puck_count + 1) / 2],
+  landings: [ByCell; most_pairs],
+  numbers: [u16],
+) -> ([Bytes; puck_count], Bytes, Bytes) {
+  require numbers.size == lane_count
+  claim every lane in 0..lane_count {
+    is_moved(
+      pairs,
+      puck_count,
+      landings,
+      numbers[lane],
+      cells_down(result.0, lane),
+      result.1[lane],
+      result.2[lane],
+    )
+  }
+
+  in_pair = bytes(lane => u8.wrap(numbers[lane]))
+  pair = bytes(lane => u8(numbers[lane] >> 8))
+  movers = bytes(lane => (pair[lane] << 1) | min(in_pair[lane] & batch_size, 1))
+  prove every lane in 0..lane_count {
+    if pair_of(numbers[lane]) < most_pairs { movers[lane] == mover_of(numbers[lane]) }
+  }
+
+  var after = [[u8(0); lane_count]; puck_count], left = bytes(_ => 0), reached = bytes(_ => 0)
+  for slot in 0..puck_count {
+    invariant every lane in 0..lane_count {
+      (number, cells) = (numbers[lane], cells_at(pairs, puck_count, place_of(numbers[lane])))
+      if mover_of(number) < puck_count {
+        (every done in 0..slot {
+          after[done][lane]
+            == if done == mover_of(number) { landing_of(landings, number) } else { cells[done] }
+        })
+          and if mover_of(number) < slot {
+            left[lane] == cells[mover_of(number)] and reached[lane] == landing_of(landings, number)
+          }
+      }
+    }
+
+    sources = bytes(lane => (in_pair[lane] % batch_size) | u8(slot % 2 * batch_size))
+    from = bytes(lane => pairs[slot / 2][sources[lane] % lane_count])
+    prove every lane in 0..lane_count {
+      from[lane] == cells_at(pairs, puck_count, place_of(numbers[lane]))[slot]
+    }
+
+    to = look_up(landings[slot / 2], in_pair, max_side)
+    after[slot] = bytes(lane => if movers[lane] == u8(slot) { to[lane] } else { from[lane] })
+    left = bytes(lane => if movers[lane] == u8(slot) { from[lane] } else { left[lane] })
+    reached = bytes(lane => if movers[lane] == u8(slot) { to[lane] } else { reached[lane] })
+  }
+
+  (after, left, reached)
+}
+
+// Only one teammate can be out of order, so a pass in each direction sorts them.
+inline fn sort_teammates<puck_count>(take cells: [Bytes; puck_count]) -> [Bytes; puck_count] {
+  claim are_reordered(old cells, result)
+
+  spec before = cells
+  for slot in 1..puck_count - 1 {
+    invariant are_reordered(before, cells)
+
+    order(edit cells, slot)
+  }
+
+  for slot in reverse 1..puck_count - 2 {
+    invariant are_reordered(before, cells)
+
+    order(edit cells, slot)
+  }
+
+  cells
+}
+
 inline fn order<puck_count>(edit cells: [Bytes; puck_count], slot: Int) {
+  proved require 1 <= slot < puck_count - 1
+  claim are_reordered(old cells, cells)
+
+  spec before = cells
   (low, high) = (cells[slot], cells[slot + 1])
   cells[slot] = bytes(lane => min(low[lane], high[lane]))
   cells[slot + 1] = bytes(lane => max(low[lane], high[lane]))
+  prove every lane in 0..lane_count {
+    are_alike(cells_down(before, lane), cells_down(cells, lane))
+  } by {
+    swaps_teammates(cells_down(before, lane), cells_down(cells, lane), slot)
+  }
+}
+
+inline fn pack_lane<puck_count>(cells: [Bytes; puck_count], lane: Lane) -> Position {
+  claim cells_in(result, puck_count) == cells_down(cells, lane)
+
+  var position: Position = 0
+  for slot in 0..puck_count {
+    invariant every other in 0..max_pucks {
+      cell_at(position, other) == if other < slot { cells[other][lane] } else { 0 }
+    }
+
+    proof fills_a_slot(position, slot, cells[slot][lane])
+    position |= u64(cells[slot][lane]) << (8 * slot)
+  }
+
+  position
 }
