@@ -113,6 +113,25 @@ pub spec fn scores(rink: Rink, slides: [Slide]) -> Bool {
   played(rink, slides)[marked] == rink.goal
 }
 
+// Par is the exact fewest slides: some game makes it, and none beats it.
+pub spec fn is_par(rink: Rink, par: Int) -> Bool {
+  needs_at_least(rink, par)
+    and any game: Game { game.slides.size == par and scores(rink, game.slides) }
+}
+
+pub spec fn needs_at_least(rink: Rink, fewest: Int) -> Bool {
+  every slides: [Slide] {
+    if scores(rink, slides) { slides.size >= fewest }
+  }
+}
+
+pub spec fn is_unsolvable(rink: Rink) -> Bool {
+  every slides: [Slide] { not scores(rink, slides) }
+}
+
+// A proof can make this as long as it likes.
+pub spec data Game { slides: List<Slide> }
+
 // Where the pucks are after a game. A slide moves the puck that it names, and no other.
 pub spec fn played(rink: Rink, slides: [Slide]) -> [Square] {
   claim result.size == rink.pucks.size

@@ -1,0 +1,273 @@
+// Why a search that has finished its layers up to some estimate has missed no game that short. This
+// is only for proofs, and search.stet shows that its loop does what's described here.
+import ./board {
+  Board, board_after, board_of, cells_of, follows_the_game, placed_is_legal, same_boards,
+  starts_placed, stays_legal,
+}
+import ./distances { bounds_a_slide, bounds_the_last_slide, hopeless }
+import ./position { Cell, cell_of }
+import ./repeats {
+  LastSlide, end_of, is_last_slide, repeats_a_position, start_of, turn_of, unknown,
+}
+import ./rink { Direction, Rink, Slide, is_unsolvable, marked, needs_at_least, played, scores }
+import ./steps { Tables, Way }
+
+// A position that was visited, how many slides led to it, and the record of the last one.
+pub spec data Entry { board: Board, depth: Int, last: LastSlide }
+
+pub spec fn Entry.estimate(self, tables: Tables) -> Int { @depth + tables.bound_of(@board) }
+
+pub spec fn reach(entries: [Entry], board: Board, depth: Int) -> Bool {
+  any entry in entries { entry.board == board and entry.depth <= depth }
+}
+
+pub spec fn Entry.is_after(self, tables: Tables, parent: Entry) -> Bool {
+  opaque
+
+  @depth == parent.depth + 1
+    and @board == parent.board.moved(start_of(@last), end_of(@last))
+    and any way in 0..4 {
+      is_last_slide(tables.rink(), parent.board, Direction.all[way], @last)
+    }
+}
+
+pub spec fn Entry.is_sound(self, tables: Tables, entries: [Entry]) -> Bool {
+  @depth >= 0
+    and @board.is_legal(tables.rink())
+    and (@last == unknown or any parent in entries { @is_after(tables, parent) })
+}
+
+// Whether every slide that the search makes at this rise leads to one of the entries.
+pub spec fn Entry.is_expanded(self, tables: Tables, rise: Int, entries: [Entry]) -> Bool {
+  opaque
+
+  every from: Cell {
+    every way in 0..4 {
+      if @board.has(from) and tables.takes(@board, @last, rise, from, way) {
+        reach(entries, @board.slid(tables.rink(), from, Direction.all[way]), @depth + 1)
+      }
+    }
+  }
+}
+
+// Whether the layers up to this estimate are finished, and no slide in them scored.
+pub spec fn are_settled(tables: Tables, entries: [Entry], estimate: Int) -> Bool {
+  reach(entries, board_after(tables.rink(), []), 0) and every entry in entries {
+    entry.is_sound(tables, entries)
+      and (if entry.estimate(tables) <= estimate { not tables.can_score(entry.board) })
+      and every rise in 0..3 {
+        if entry.estimate(tables) + rise <= estimate { entry.is_expanded(tables, rise, entries) }
+      }
+  }
+}
+
+// A slide that stays within those layers leads to an entry, even if it was dropped as a repeat.
+// Then the same position comes of a shorter game, or of one that ends with a later turn. That can't
+// go on forever.
+proof fn reaches_next(
+  tables: Tables,
+  entries: [Entry],
+  estimate: Int,
+  entry: Entry,
+  from: Cell,
+  way: Way,
+) {
+  require are_settled(tables, entries, estimate),
+    entries.has(entry),
+    entry.board.has(from),
+    entry.depth >= 0
+
+  spec (rink, direction) = (tables.rink(), Direction.all[way])
+  spec next = entry.board.slid(rink, from, direction)
+
+  require entry.depth + 1 + tables.bound_of(next) <= estimate
+  decreases (entry.depth, 256 - turn_of(entry.board, from))
+
+  claim reach(entries, next, entry.depth + 1)
+
+  prove entry.is_sound(tables, entries) and Int(direction) == way
+  bounds_a_slide(tables.distances, entry.board, from, direction)
+  rise = tables.bound_of(next) + 1 - tables.bound_of(entry.board)
+  prove entry.is_expanded(tables, rise, entries)
+  unfold entry.is_expanded(tables, rise, entries)
+  if tables.takes(entry.board, entry.last, rise, from, way) { return }
+  if entry.board.landing(rink, from, direction) == from {
+    same_boards(next, entry.board)
+    return
+  }
+
+  unfold tables.takes(entry.board, entry.last, rise, from, way)
+  prove entry.last != unknown
+  parent = entries.first_where(parent => entry.is_after(tables, parent)) else entry
+  prove entries.has(parent) and entry.is_after(tables, parent) and parent.is_sound(tables, entries)
+  unfold entry.is_after(tables, parent)
+  first = first_way(rink, parent.board, entry.last)
+  repeats_a_position(rink, parent.board, Direction.all[first], entry.last, from, direction)
+  if from == end_of(entry.last) {
+    reaches_next(tables, entries, estimate, parent, start_of(entry.last), way)
+    return
+  }
+
+  between = parent.board.slid(rink, from, direction)
+  stays_legal(rink, parent.board, from, direction)
+  bounds_a_slide(tables.distances, between, start_of(entry.last), Direction.all[first])
+  reaches_next(tables, entries, estimate, parent, from, way)
+  other = entry_for(entries, between, entry.depth)
+  prove other.is_sound(tables, entries)
+  reaches_next(tables, entries, estimate, other, start_of(entry.last), first)
+}
+
+spec fn first_way(rink: Rink, board: Board, last: LastSlide) -> Way {
+  opaque
+
+  require any way in 0..4 { is_last_slide(rink, board, Direction.all[way], last) }
+  claim is_last_slide(rink, board, Direction.all[result], last)
+
+  for way in 0..3 {
+    if is_last_slide(rink, board, Direction.all[way], last) { return way }
+  }
+
+  3
+}
+
+spec fn entry_for(entries: [Entry], board: Board, depth: Int) -> Entry {
+  opaque
+
+  require reach(entries, board, depth)
+  claim entries.has(result) and result.board == board and result.depth <= depth
+
+  entries.first_where(entry => entry.board == board and entry.depth <= depth) else never
+}
+
+// The last slide of a game, as it looks on the board.
+proof fn follows_last_slide(tables: Tables, slides: [Slide]) {
+  require slides.size > 0
+
+  spec (rink, earlier, last) = (tables.rink(), slides[..slides.size - 1], slides[slides.size - 1])
+  spec (before, after) = (board_after(rink, earlier), board_after(rink, slides))
+  claim before.is_legal(rink)
+  claim if last.puck < rink.pucks.size {
+    from = cells_of(played(rink, earlier))[last.puck]
+    before.has(from) and after == before.slid(rink, from, last.direction)
+  } else {
+    after == before
+  }
+
+  claim tables.bound_of(before) <= tables.bound_of(after) + 1
+  claim (tables.bound_of(before) == hopeless) == (tables.bound_of(after) == hopeless)
+  claim if scores(rink, slides) and not scores(rink, earlier) {
+    tables.bound_of(before) <= 1 and tables.can_score(before)
+  }
+
+  follows_the_game(rink, slides)
+  follows_the_game(rink, earlier)
+  placed_is_legal(rink, cells_of(played(rink, earlier)))
+  prove scores(rink, slides) == (after.marked == cell_of(rink.goal))
+  prove scores(rink, earlier) == (before.marked == cell_of(rink.goal))
+  if last.puck < rink.pucks.size {
+    bounds_a_slide(
+      tables.distances,
+      before,
+      cells_of(played(rink, earlier))[last.puck],
+      last.direction,
+    )
+    if scores(rink, slides) and not scores(rink, earlier) {
+      bounds_the_last_slide(tables.distances, before, last.direction)
+      prove Direction.all[Int(last.direction)] == last.direction
+      unfold tables.can_score(before)
+    }
+  }
+}
+
+proof fn reaches_game(tables: Tables, entries: [Entry], estimate: Int, slides: [Slide]) {
+  spec rink = tables.rink()
+
+  require are_settled(tables, entries, estimate),
+    slides.size + tables.bound_of(board_after(rink, slides)) <= estimate
+
+  claim reach(entries, board_after(rink, slides), slides.size)
+
+  if slides.size == 0 { return }
+  (earlier, last) = (slides[..slides.size - 1], slides[slides.size - 1])
+  follows_last_slide(tables, slides)
+  reaches_game(tables, entries, estimate, earlier)
+  if last.puck < rink.pucks.size {
+    entry = entry_for(entries, board_after(rink, earlier), earlier.size)
+    prove entry.is_sound(tables, entries) and Direction.all[Int(last.direction)] == last.direction
+    reaches_next(
+      tables,
+      entries,
+      estimate,
+      entry,
+      cells_of(played(rink, earlier))[last.puck],
+      Int(last.direction),
+    )
+  }
+}
+
+proof fn misses_no_game(tables: Tables, entries: [Entry], estimate: Int, slides: [Slide]) {
+  require are_settled(tables, entries, estimate), slides.size <= estimate
+  claim not scores(tables.rink(), slides)
+
+  starts_placed(tables.rink())
+  if slides.size == 0 { return }
+  earlier = slides[..slides.size - 1]
+  misses_no_game(tables, entries, estimate, earlier)
+  follows_last_slide(tables, slides)
+  if scores(tables.rink(), slides) {
+    reaches_game(tables, entries, estimate, earlier)
+    entry = entry_for(entries, board_after(tables.rink(), earlier), earlier.size)
+    prove not tables.can_score(entry.board)
+  }
+}
+
+pub proof fn needs_more(tables: Tables, entries: [Entry], estimate: Int) {
+  require are_settled(tables, entries, estimate)
+  claim needs_at_least(tables.rink(), estimate + 1)
+
+  prove every slides: [Slide] {
+    if slides.size <= estimate { not scores(tables.rink(), slides) }
+  } by {
+    misses_no_game(tables, entries, estimate, slides)
+  }
+}
+
+// With two empty layers in a row, every later one is empty too.
+pub proof fn runs_dry(tables: Tables, entries: [Entry], estimate: Int) {
+  require are_settled(tables, entries, estimate),
+    every entry in entries { entry.estimate(tables) <= estimate - 2 }
+  claim is_unsolvable(tables.rink())
+
+  prove every slides: [Slide] { not scores(tables.rink(), slides) } by {
+    misses_no_game(tables, entries, slides.size, slides)
+  }
+}
+
+proof fn stays_hopeless(tables: Tables, slides: [Slide]) {
+  spec rink = tables.rink()
+
+  require tables.bound_of(board_after(rink, [])) == hopeless
+
+  claim tables.bound_of(board_after(rink, slides)) == hopeless and not scores(rink, slides)
+
+  starts_placed(rink)
+  if slides.size == 0 { return }
+  stays_hopeless(tables, slides[..slides.size - 1])
+  follows_last_slide(tables, slides)
+}
+
+// The bound is never too high.
+pub proof fn bounds_the_start(tables: Tables) {
+  spec start = board_after(tables.rink(), [])
+  claim needs_at_least(tables.rink(), tables.bound_of(start))
+  claim if tables.bound_of(start) == hopeless { is_unsolvable(tables.rink()) }
+
+  starts_placed(tables.rink())
+  placed_is_legal(tables.rink(), cells_of(tables.rink().pucks))
+  needs_more(tables, [Entry { board: start, depth: 0, last: unknown }], tables.bound_of(start) - 1)
+  if tables.bound_of(start) == hopeless {
+    prove every slides: [Slide] { not scores(tables.rink(), slides) } by {
+      stays_hopeless(tables, slides)
+    }
+  }
+}
