@@ -3,7 +3,7 @@
 part proofs/board
 
 import ./position { Cell, cell_count, cell_of, column_of, row_of, square_of }
-import ./rink { Direction, Rink, Slide, Square, marked, max_side, played }
+import ./rink { Direction, Game, Rink, Slide, Square, marked, max_side, played }
 
 pub spec data Board { marked: Cell, teammates: List<Bool> } where teammates.size == cell_count
 
@@ -136,6 +136,14 @@ pub spec fn are_apart(cells: [Cell]) -> Bool {
 // Whether these are the cells of a position on this rink.
 pub spec fn are_placed(rink: Rink, cells: [Cell]) -> Bool {
   cells.size >= 1 and are_apart(cells) and every cell in cells { is_ice(rink, cell) }
+}
+
+// Whether the second list is the same position as the first, in whatever order.
+pub spec fn are_alike(before: [Cell], after: [Cell]) -> Bool {
+  before.size == after.size
+    and if before.size >= 1 and are_apart(before) {
+      are_apart(after) and board_of(after) == board_of(before)
+    }
 }
 
 pub spec fn board_after(rink: Rink, slides: [Slide]) -> Board {

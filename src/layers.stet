@@ -9,7 +9,9 @@ import ./position { Cell, cell_of }
 import ./repeats {
   LastSlide, end_of, is_last_slide, repeats_a_position, start_of, turn_of, unknown,
 }
-import ./rink { Direction, Rink, Slide, is_unsolvable, marked, needs_at_least, played, scores }
+import ./rink {
+  Direction, Game, Rink, Slide, is_unsolvable, marked, needs_at_least, played, scores,
+}
 import ./steps { Tables, Way }
 
 // A position that was visited, how many slides led to it, and the record of the last one.
@@ -225,10 +227,10 @@ pub proof fn needs_more(tables: Tables, entries: [Entry], estimate: Int) {
   require are_settled(tables, entries, estimate)
   claim needs_at_least(tables.rink(), estimate + 1)
 
-  prove every slides: [Slide] {
-    if slides.size <= estimate { not scores(tables.rink(), slides) }
+  prove every game: Game {
+    if game.slides.size <= estimate { not scores(tables.rink(), game.slides) }
   } by {
-    misses_no_game(tables, entries, estimate, slides)
+    misses_no_game(tables, entries, estimate, game.slides)
   }
 }
 
@@ -238,8 +240,8 @@ pub proof fn runs_dry(tables: Tables, entries: [Entry], estimate: Int) {
     every entry in entries { entry.estimate(tables) <= estimate - 2 }
   claim is_unsolvable(tables.rink())
 
-  prove every slides: [Slide] { not scores(tables.rink(), slides) } by {
-    misses_no_game(tables, entries, slides.size, slides)
+  prove every game: Game { not scores(tables.rink(), game.slides) } by {
+    misses_no_game(tables, entries, game.slides.size, game.slides)
   }
 }
 
@@ -266,8 +268,8 @@ pub proof fn bounds_the_start(tables: Tables) {
   placed_is_legal(tables.rink(), cells_of(tables.rink().pucks))
   needs_more(tables, [Entry { board: start, depth: 0, last: unknown }], tables.bound_of(start) - 1)
   if tables.bound_of(start) == hopeless {
-    prove every slides: [Slide] { not scores(tables.rink(), slides) } by {
-      stays_hopeless(tables, slides)
+    prove every game: Game { not scores(tables.rink(), game.slides) } by {
+      stays_hopeless(tables, game.slides)
     }
   }
 }

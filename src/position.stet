@@ -3,6 +3,7 @@
 // The lowest byte has the marked puck's cell, and the next ones have its teammates' cells in rising
 // order. Teammates are interchangeable, so sorting them gives one word to as many as 5,040 ways of
 // lettering the same position.
+import ./board { are_alike, cells_of, ignores_letters }
 import ./rink { Puck, Square, marked, max_pucks, max_side }
 
 // A square in a byte: its row is in the high four bits, and its column in the low four.
@@ -37,12 +38,23 @@ pub fn square_of(cell: Cell) -> Square { Square { row: row_of(cell), column: col
 
 pub fn pack(pucks: [Square]) -> Position {
   require 1 <= pucks.size <= max_pucks
+  claim are_alike(cells_of(pucks), cells_in(result, pucks.size))
 
+  teammates = pucks[1..].map(puck => cell_of(puck)).sorted()
+  spec cells = [cell_of(pucks[marked])] + teammates
   var position = u64(cell_of(pucks[marked]))
-  for index, cell in pucks[1..].map(puck => cell_of(puck)).sorted() {
+  for index, cell in teammates {
+    invariant every slot in 0..max_pucks {
+      cell_at(position, slot) == if slot <= index { cells[slot] } else { 0 }
+    }
+
+    proof fills_a_slot(position, index + 1, cell)
     position |= u64(cell) << (8 * (index + 1))
   }
 
+  prove cells_in(position, pucks.size) == cells
+  prove cells_of(pucks)[1..] == pucks[1..].map(puck => cell_of(puck))
+  proof ignores_letters(cells_of(pucks), cells)
   position
 }
 
@@ -57,4 +69,14 @@ pub spec fn cells_in(position: Position, puck_count: Int) -> [Cell] {
   claim every slot in 0..puck_count { result[slot] == cell_at(position, slot) }
 
   range_list(0, puck_count).map(slot => cell_at(position, slot))
+}
+
+pub proof fn fills_a_slot(position: Position, slot: Int, cell: Cell) {
+  require 0 <= slot < max_pucks, cell_at(position, slot) == 0
+  claim every other in 0..max_pucks {
+    cell_at(position | u64(u64(cell) << (8 * slot)), other)
+      == if other == slot { cell } else { cell_at(position, other) }
+  } by {
+    cases slot
+  }
 }

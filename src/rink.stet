@@ -120,16 +120,16 @@ pub spec fn is_par(rink: Rink, par: Int) -> Bool {
 }
 
 pub spec fn needs_at_least(rink: Rink, fewest: Int) -> Bool {
-  every slides: [Slide] {
-    if scores(rink, slides) { slides.size >= fewest }
+  every game: Game {
+    if scores(rink, game.slides) { game.slides.size >= fewest }
   }
 }
 
 pub spec fn is_unsolvable(rink: Rink) -> Bool {
-  every slides: [Slide] { not scores(rink, slides) }
+  every game: Game { not scores(rink, game.slides) }
 }
 
-// A proof can make this as long as it likes.
+// Any slides at all, even more than a machine could hold.
 pub spec data Game { slides: List<Slide> }
 
 // Where the pucks are after a game. A slide moves the puck that it names, and no other.

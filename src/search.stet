@@ -7,13 +7,23 @@
 // which keeps the far larger layers beyond par out of memory.
 //
 // The bound is never too high, so the first layer that has a scoring slide is par.
-import ./distances { hopeless }
+part proofs/search
+
+import ./board {
+  are_alike, are_placed, board_after, board_of, cells_of, is_playable, placed_is_legal, plays_on,
+  starts_placed, stays_legal,
+}
+import ./distances { bound_is_positive, hopeless }
 import ./lanes { batch_size }
-import ./position { Position, Word, cell_at, pack, square_of }
-import ./repeats
-import ./rink { Direction, Rink, Slide, Square, marked, max_side }
+import ./layers { Entry, bounds_the_start, needs_more, reach, runs_dry }
+import ./position { Cell, Position, Word, cell_at, cell_of, cells_in, pack, square_of }
+import ./repeats { LastSlide }
+import ./rink {
+  Direction, Game, Rink, Slide, Square, is_par, is_unsolvable, marked, max_side, needs_at_least,
+  scores,
+}
 import ./steps { Steps, Tables, most_steps }
-import ./visited { Visited }
+import ./visited { Visited, is_among }
 
 // Visited positions are numbered by a u32, and a search may overshoot its limit by one batch.
 pub type PositionLimit = Int where 1 <= it <= 4_000_000_000
@@ -31,6 +41,16 @@ pub type Outcome =
 pub type Finding = par(Int) | unsolvable | over_par | too_large(at_least: Int)
 
 type Rise = u8 where it <= 2
+
+// What each finding says of its rink.
+pub spec fn Finding.is_true_of(self, rink: Rink, limits: Limits) -> Bool {
+  match self {
+    :par(par) => is_par(rink, par) and par <= limits.max_par
+    :unsolvable => is_unsolvable(rink)
+    :over_par => needs_at_least(rink, limits.max_par + 1)
+    :too_large(at_least) => needs_at_least(rink, at_least)
+  }
+}
 
 // Some positions that were expanded together, and how many had been visited afterward.
 type Batch { first: u32, size: u8, rise: Rise, reached: u32 }
@@ -51,8 +71,12 @@ pub type Searcher { narrow: Search<u32, 4>, wide: Search<u64, 8> }
 pub fn Searcher.new() -> Searcher { Searcher { narrow: Search.new(), wide: Search.new() } }
 
 pub fn solve(rink: Rink, limits: Limits) -> Outcome {
-  tested claim if result is :solved(slides) {
-    rink.is_solved_by(slides) and slides.size <= limits.max_par
+  claim match result {
+    :solved(slides) =>
+      rink.is_solved_by(slides) and is_par(rink, slides.size) and slides.size <= limits.max_par
+    :unsolvable => is_unsolvable(rink)
+    :over_par => needs_at_least(rink, limits.max_par + 1)
+    :too_large(at_least) => needs_at_least(rink, at_least)
   }
 
   var searcher = Searcher.new()
@@ -65,6 +89,8 @@ pub fn solve(rink: Rink, limits: Limits) -> Outcome {
 }
 
 pub fn Searcher.find_par(edit self, rink: Rink, limits: Limits) -> Finding {
+  claim result.is_true_of(rink, limits)
+
   if rink.pucks.size <= 4 { @narrow.find_par(rink, limits) } else { @wide.find_par(rink, limits) }
 }
 
@@ -85,6 +111,7 @@ fn Search.new<W: Word, most_pucks>() -> Search<W, most_pucks> {
 
 fn Search.find_par<W: Word, most_pucks>(edit self, rink: Rink, limits: Limits) -> Finding {
   proved require most_pucks - 4 < rink.pucks.size <= most_pucks
+  claim result.is_true_of(rink, limits)
 
   if @run(rink, limits, @large_search) is some(finding) { return finding }
   @run(rink, limits, Int.max_value()) else panic("nothing was forgotten")
@@ -100,7 +127,8 @@ fn Search.run<W: Word, most_pucks>(
   limits: Limits,
   forgets_above: Int,
 ) -> Finding? {
-  proved require most_pucks - 4 < rink.pucks.size <= most_pucks
+  proved require most_pucks - 4 < rink.pucks.size <= most_pucks, forgets_above >= 0
+  claim if result is some(finding) { finding.is_true_of(rink, limits) }
 
   @visited.clear()
   @batches.clear()
@@ -108,18 +136,70 @@ fn Search.run<W: Word, most_pucks>(
   tables = Tables.new(rink)
   start = pack(rink.pucks)
   bound = tables.distances.bound(start, rink.pucks.size)
+  proof packs_the_start(tables, start)
+  proof bounds_the_start(tables)
   if bound == hopeless { return :unsolvable }
   @visited.add_all([W.of(start)], [repeats.unknown])
+  spec var entries = entries_for(tables, @visited.positions(), @visited.slides(), bound)
+  proof begins(tables, W.of(start), @visited.positions(), @visited.slides())
 
   // These are indexes into the visited positions: where the last two layers and this one begin, and
   // the first position whose slides of rise 0 haven't been tried.
   var two_back = 0, one_back = 0, layer = 0, unfollowed = 0, forgotten = 0
   for estimate in Int(bound)..=limits.max_par {
+    invariant forgotten == 0 and @visited.marked_size() is none and needs_at_least(rink, estimate)
+    invariant Progress {
+      entries,
+      estimate,
+      two_back,
+      one_back,
+      layer,
+      unrisen: two_back,
+      unfollowed,
+      forgotten,
+    }.holds(tables, @visited.positions(), @visited.slides())
+
+    invariant layer == 0 or layer == @visited.size
+
     if estimate == limits.max_par and layer > forgets_above { @visited.set_mark() }
     earlier_batches = @batches.size
     var unrisen = two_back
     while unfollowed < @visited.size or unrisen < layer {
+      invariant Progress {
+        entries,
+        estimate,
+        two_back,
+        one_back,
+        layer,
+        unrisen,
+        unfollowed,
+        forgotten,
+      }.holds(tables, @visited.positions(), @visited.slides())
+
+      invariant if estimate < limits.max_par { forgotten == 0 and @visited.marked_size() is none }
+      invariant @visited.marked_size() is none or @visited.marked_size() == layer
+
+      spec whole = Progress {
+        entries,
+        estimate,
+        two_back,
+        one_back,
+        layer,
+        unrisen,
+        unfollowed,
+        forgotten,
+      }
+
+      spec held = @visited
       if unfollowed == @visited.size and @visited.rewind_if_full() {
+        proof forgets(
+          tables,
+          whole,
+          held.positions(),
+          held.slides(),
+          @visited.positions(),
+          @visited.slides(),
+        )
         forgotten += replace(edit unfollowed, layer) - layer
         @batches.truncate(earlier_batches)
       }
@@ -131,6 +211,20 @@ fn Search.run<W: Word, most_pucks>(
 
       if @visited.size > limits.max_positions { return :too_large(estimate) }
 
+      spec before = Progress {
+        entries,
+        estimate,
+        two_back,
+        one_back,
+        layer,
+        unrisen,
+        unfollowed,
+        forgotten,
+      }
+
+      spec earlier = @visited
+      prove before.holds(tables, earlier.positions(), earlier.slides())
+
       // Slides of rise 0 go first, since only they can score.
       (first, end, rise) = if unfollowed < @visited.size {
         next_batch(edit unfollowed, @visited.size, 0)
@@ -140,16 +234,44 @@ fn Search.run<W: Word, most_pucks>(
         next_batch(edit unrisen, layer, 1)
       }
 
+      prove before.is_next(first, end, rise, @visited.size)
       if @expand(tables, first, end, rise) is some(place) {
+        proof makes_par(tables, before, earlier.positions(), earlier.slides(), first + place)
         @scorer = first + place
         return :par(estimate)
       }
 
       @visited.add_all(@steps.positions(), @steps.last_slides())
+      spec entries = entries + entries_for(
+        tables,
+        @visited.positions()[earlier.size..],
+        @visited.slides()[earlier.size..],
+        estimate,
+      )
+      proof takes_a_batch(
+        tables,
+        before,
+        first,
+        end,
+        rise,
+        earlier.positions(),
+        earlier.slides(),
+        @visited.positions(),
+        @visited.slides(),
+        @steps.positions(),
+        @steps.last_slides(),
+        entries,
+      )
       reached = u32(@visited.size)
       @batches.push(Batch { first: u32(first), size: u8(end - first), rise, reached })
     }
 
+    proof ends_a_layer(
+      tables,
+      Progress { entries, estimate, two_back, one_back, layer, unrisen, unfollowed, forgotten },
+      @visited.positions(),
+      @visited.slides(),
+    )
     (two_back, one_back, layer) = (one_back, layer, @visited.size)
     if two_back == layer and forgotten == 0 { return :unsolvable }
   }
@@ -166,6 +288,10 @@ inline fn Search.expand<W: Word, most_pucks>(
   rise: u8,
 ) -> Int? {
   proved require most_pucks - 4 < tables.puck_count <= most_pucks, rise <= 2
+  claim identical(@visited, old @visited)
+  claim if end <= @visited.size {
+    is_expansion(tables, @visited, first, end, rise, @steps, result)
+  }
 
   match most_pucks - tables.puck_count {
     0 => @expand_pucks<most_pucks>(tables, first, end, rise)
@@ -184,8 +310,17 @@ inline fn Search.expand_pucks<W: Word, most_pucks, puck_count>(
   rise: u8,
 ) -> Int? {
   proved require tables.puck_count == puck_count, rise <= 2
+  claim identical(@visited, old @visited)
+  claim if end <= @visited.size {
+    is_expansion(tables, @visited, first, end, rise, @steps, result)
+  }
 
   (batch, last_slides) = @visited.batch_at(first)
+  prove if first <= end <= min(@visited.size, first + batch_size) {
+    batch[..end - first] == @visited.positions()[first..end]
+      and last_slides[..end - first] == @visited.slides()[first..end]
+  }
+
   if tables.height <= 8 {
     @steps.expand<puck_count, 8>(tables, batch, last_slides, end - first, rise)
   } else {

@@ -4,7 +4,7 @@ part proofs/rises, proofs/steps
 import masks { bitmask_x64, clear_first_set_bit, first_set_bit }
 import cpu/simd512
 import ./board {
-  Board, are_apart, are_placed, board_of, lands_on_free, moves_one_slot, placed_is_legal,
+  Board, are_alike, are_apart, are_placed, board_of, lands_on_free, moves_one_slot, placed_is_legal,
   same_boards, stays_legal,
 }
 import ./distances {
@@ -14,7 +14,9 @@ import ./distances {
 import ./lanes {
   ByCell, Bytes, Lane, batch_size, bytes, cells_at, joined, lane_count, look_up, partner, slot_of,
 }
-import ./position { Cell, Position, Word, cell_at, cell_count, cell_of, cells_in, row_of }
+import ./position {
+  Cell, Position, Word, cell_at, cell_count, cell_of, cells_in, fills_a_slot, row_of,
+}
 import ./rays { Rays, Spots, are_landings, cell_rows, lands_in_lane }
 import ./repeats { LastSlide, is_repeat }
 import ./rink { Direction, Rink, max_pucks, max_side }
@@ -103,7 +105,7 @@ pub simd fn Steps.expand<W: Word, puck_count, rows>(
   }
 
   claim if result is none {
-    tables.are_steps(batch[..size], last_slides, rise, @positions(), @last_slides())
+    tables.are_steps(batch[..size], last_slides[..size], rise, @positions(), @last_slides())
   }
 
   simd512.enable()

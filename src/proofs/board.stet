@@ -127,3 +127,49 @@ pub proof fn lands_in_sight(rink: Rink, board: Board, from: Cell, direction: Dir
     cases direction
   }
 }
+
+// Teammates are interchangeable.
+pub proof fn ignores_letters(before: [Cell], after: [Cell]) {
+  require before.size >= 1,
+    after.size == before.size,
+    after[0] == before[0],
+    is_permutation(after[1..], before[1..])
+  claim are_alike(before, after)
+
+  prove every cell: Cell { after[1..].has(cell) == before[1..].has(cell) }
+
+  same_boards(board_of(after), board_of(before))
+  if are_apart(before) {
+    prove are_apart(before[1..])
+    prove are_apart(after[1..])
+    prove not before[1..].has(before[0])
+  }
+}
+
+// Whether some game of just so many slides leads to this board.
+pub spec fn is_playable(rink: Rink, board: Board, depth: Int) -> Bool {
+  opaque
+
+  any game: Game {
+    game.slides.size == depth and board_after(rink, game.slides) == board
+  }
+}
+
+pub proof fn plays_on(rink: Rink, board: Board, depth: Int, from: Cell, direction: Direction) {
+  require is_playable(rink, board, depth), board.has(from)
+  claim is_playable(rink, board.slid(rink, from, direction), depth + 1)
+
+  unfold is_playable(rink, board, depth)
+  prove every game: Game {
+    if game.slides.size == depth and board_after(rink, game.slides) == board {
+      is_playable(rink, board.slid(rink, from, direction), depth + 1)
+    }
+  } by {
+    cells = cells_of(played(rink, game.slides))
+    prove cells.has(from)
+    longer = Game { slides: game.slides + [Slide { puck: cells.find(from) else 0, direction }] }
+    prove longer.slides[..depth] == game.slides
+    follows_the_game(rink, longer.slides)
+    prove board_after(rink, longer.slides) == board.slid(rink, from, direction)
+  }
+}

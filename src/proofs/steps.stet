@@ -66,7 +66,7 @@ pub spec fn Tables.are_steps<W: Word>(
 ) -> Bool {
   opaque
 
-  require batch.size <= last_slides.size, steps.size == slides.size
+  require batch.size == last_slides.size, steps.size == slides.size
 
   if every word in batch { @is_live(word) } {
     (every place, word in batch {
@@ -187,14 +187,6 @@ spec fn is_moved(
   }
 }
 
-// Whether the second list is the same position as the first, in whatever order.
-spec fn are_alike(before: [Cell], after: [Cell]) -> Bool {
-  before.size == after.size
-    and if before.size >= 1 and are_apart(before) {
-      are_apart(after) and board_of(after) == board_of(before)
-    }
-}
-
 spec fn are_reordered(before: [Bytes], after: [Bytes]) -> Bool {
   every lane in 0..lane_count { are_alike(cells_down(before, lane), cells_down(after, lane)) }
 }
@@ -210,16 +202,6 @@ proof fn swaps_teammates(before: [Cell], after: [Cell], slot: Int) {
   claim are_alike(before, after)
 
   same_boards(board_of(after), board_of(before))
-}
-
-proof fn fills_a_slot(position: Position, slot: Int, cell: Cell) {
-  require 0 <= slot < max_pucks, cell_at(position, slot) == 0
-  claim every other in 0..max_pucks {
-    cell_at(position | u64(u64(cell) << (8 * slot)), other)
-      == if other == slot { cell } else { cell_at(position, other) }
-  } by {
-    cases slot
-  }
 }
 
 spec fn is_played(
@@ -416,9 +398,21 @@ proof fn expands_a_batch<W: Word>(
     if tables.is_live(batch[place]) { not tables.can_score(tables.board_at(batch[place])) }
   }
 
-  claim tables.are_steps(batch[..size], last_slides, rise, steps.positions(), steps.last_slides())
+  claim tables.are_steps(
+    batch[..size],
+    last_slides[..size],
+    rise,
+    steps.positions(),
+    steps.last_slides(),
+  )
 
-  unfold tables.are_steps(batch[..size], last_slides, rise, steps.positions(), steps.last_slides())
+  unfold tables.are_steps(
+    batch[..size],
+    last_slides[..size],
+    rise,
+    steps.positions(),
+    steps.last_slides(),
+  )
   if every word in batch[..size] { tables.is_live(word) } {
     prove every place in 0..size { tables.is_live(batch[place]) }
     prove every place in 0..size {

@@ -1,0 +1,530 @@
+// What the search's loop keeps true. layers.stet shows why that makes par exact.
+part of search
+
+// The loop's variables, with an entry for every position that has been visited. Those that were
+// forgotten come just after the earlier layers.
+spec data Progress {
+  entries: List<Entry>,
+  estimate: Int,
+  two_back: Int,
+  one_back: Int,
+  layer: Int,
+  unrisen: Int,
+  unfollowed: Int,
+  forgotten: Int,
+}
+
+spec fn Progress.index_of(self, visited: Int) -> Int {
+  if visited < @layer { visited } else { visited + @forgotten }
+}
+
+spec fn Progress.is_in_its_layer(self, index: Int, estimate: Int) -> Bool {
+  if index < @two_back {
+    estimate < @estimate - 2
+  } else if index < @one_back {
+    estimate == @estimate - 2
+  } else if index < @layer {
+    estimate == @estimate - 1
+  } else {
+    estimate == @estimate
+  }
+}
+
+// Whether the cursors have passed an entry, for the slides of this rise.
+spec fn Progress.has_passed(self, index: Int, rise: Int) -> Bool {
+  index
+    < if rise == 0 {
+      @unfollowed + @forgotten
+    } else if rise == 1 {
+      max(@one_back, @unrisen)
+    } else {
+      min(@one_back, @unrisen)
+    }
+}
+
+spec fn Progress.accounts_for(self, tables: Tables, index: Int, entry: Entry) -> Bool {
+  opaque
+
+  entry.is_sound(tables, @entries)
+    and is_playable(tables.rink(), entry.board, entry.depth)
+    and @is_in_its_layer(index, entry.estimate(tables))
+    and (if @has_passed(index, 0) { not tables.can_score(entry.board) })
+    and every rise in 0..3 {
+      if @has_passed(index, rise) { entry.is_expanded(tables, rise, @entries) }
+    }
+}
+
+spec fn Progress.is_in_order(self, size: Int) -> Bool {
+  0 <= @two_back <= @one_back <= @layer <= @unfollowed <= size
+    and @two_back <= @unrisen <= @layer
+    and @forgotten >= 0
+    and @entries.size == size + @forgotten
+}
+
+spec fn Progress.holds<W: Word>(self, tables: Tables, words: [W], slides: [LastSlide]) -> Bool {
+  opaque
+
+  claim if result { words.size == slides.size and @is_in_order(words.size) }
+
+  words.size == slides.size
+    and @is_in_order(words.size)
+    and reach(@entries, board_after(tables.rink(), []), 0)
+    and (every index, entry in @entries { @accounts_for(tables, index, entry) })
+    and every at, word in words {
+      entry = @entries[@index_of(at)]
+      tables.is_live(word) and entry.board == tables.board_at(word) and entry.last == slides[at]
+    }
+}
+
+// The entries for positions that are added to the layer of this estimate.
+spec fn entries_for<W: Word>(
+  tables: Tables,
+  words: [W],
+  slides: [LastSlide],
+  estimate: Int,
+) -> [Entry] {
+  opaque
+
+  require words.size == slides.size
+  claim result.size == words.size
+  claim every at, word in words {
+    result[at].board == tables.board_at(word)
+      and result[at].last == slides[at]
+      and result[at].estimate(tables) == estimate
+  }
+
+  range_list(0, words.size).map(at => Entry {
+    board: tables.board_at(words[at]),
+    depth: estimate - tables.bound_of(tables.board_at(words[at])),
+    last: slides[at],
+  })
+}
+
+proof fn packs_the_start(tables: Tables, start: Position) {
+  spec cells = cells_in(start, tables.puck_count)
+
+  require are_alike(cells_of(tables.rink().pucks), cells)
+
+  claim are_placed(tables.rink(), cells) and board_of(cells) == board_after(tables.rink(), [])
+
+  starts_placed(tables.rink())
+  placed_is_legal(tables.rink(), cells_of(tables.rink().pucks))
+}
+
+proof fn begins<W: Word>(tables: Tables, start: W, words: [W], slides: [LastSlide]) {
+  require tables.is_live(start),
+    tables.board_at(start) == board_after(tables.rink(), []),
+    words.has(start)
+  require words.size == slides.size,
+    every at in 0..words.size { is_among([start], [repeats.unknown], words[at], slides[at]) }
+
+  spec estimate = tables.bound_of(tables.board_at(start))
+  spec entries = entries_for(tables, words, slides, estimate)
+  spec progress = Progress {
+    entries,
+    estimate,
+    two_back: 0,
+    one_back: 0,
+    layer: 0,
+    unrisen: 0,
+    unfollowed: 0,
+    forgotten: 0,
+  }
+
+  claim progress.holds(tables, words, slides)
+
+  prove every at in 0..words.size { words[at] == start and slides[at] == repeats.unknown }
+  placed_is_legal(tables.rink(), cells_in(start.position(), tables.puck_count))
+  prove board_after(tables.rink(), Game { slides: [] }.slides) == tables.board_at(start)
+  prove is_playable(tables.rink(), tables.board_at(start), 0)
+  prove every index, entry in entries { progress.accounts_for(tables, index, entry) } by {
+    prove words[index] == start
+    unfold progress.accounts_for(tables, index, entry)
+  }
+
+  prove words[0] == start and entries[0].depth == 0
+  unfold progress.holds(tables, words, slides)
+}
+
+// Positions that have been followed up can be forgotten, since no later layer is built on them.
+proof fn forgets<W: Word>(
+  tables: Tables,
+  progress: Progress,
+  words: [W],
+  slides: [LastSlide],
+  kept: [W],
+  kept_slides: [LastSlide],
+) {
+  require progress.holds(tables, words, slides), progress.unfollowed == words.size
+  require kept.is_prefix_of(words),
+    kept_slides.is_prefix_of(slides),
+    kept.size == progress.layer,
+    kept_slides.size == kept.size
+
+  spec after = Progress {
+    ..progress,
+    unfollowed: progress.layer,
+    forgotten: progress.forgotten + (progress.unfollowed - progress.layer),
+  }
+
+  claim after.holds(tables, kept, kept_slides)
+
+  unfold progress.holds(tables, words, slides)
+  prove every index, entry in after.entries { after.accounts_for(tables, index, entry) } by {
+    unfold progress.accounts_for(tables, index, entry)
+    unfold after.accounts_for(tables, index, entry)
+  }
+
+  unfold after.holds(tables, kept, kept_slides)
+}
+
+// Whether these positions are the next for this rise.
+spec fn Progress.is_next(self, first: Int, end: Int, rise: Int, size: Int) -> Bool {
+  first <= end
+    and if rise == 0 {
+      first == @unfollowed and end <= size
+    } else if rise == 1 {
+      @one_back <= first == @unrisen and end <= @layer
+    } else {
+      rise == 2 and first == @unrisen and end <= @one_back
+    }
+}
+
+spec fn Progress.after_batch(self, end: Int, rise: Int, entries: [Entry]) -> Progress {
+  if rise == 0 {
+    Progress { ..self, entries, unfollowed: end }
+  } else {
+    Progress { ..self, entries, unrisen: end }
+  }
+}
+
+spec fn is_expansion<W: Word, bucket_size>(
+  tables: Tables,
+  visited: Visited<W, bucket_size>,
+  first: Int,
+  end: Int,
+  rise: Int,
+  steps: Steps<W>,
+  scorer: Int?,
+) -> Bool {
+  0 <= first < end <= visited.size
+    and if scorer is some(place) {
+      0 <= place < end - first
+        and if tables.is_live(visited.positions()[first + place]) {
+          tables.can_score(tables.board_at(visited.positions()[first + place]))
+        }
+    } else {
+      tables.are_steps(
+        visited.positions()[first..end],
+        visited.slides()[first..end],
+        rise,
+        steps.positions(),
+        steps.last_slides(),
+      )
+    }
+}
+
+proof fn makes_par<W: Word>(
+  tables: Tables,
+  progress: Progress,
+  words: [W],
+  slides: [LastSlide],
+  at: Int,
+) {
+  require progress.holds(tables, words, slides),
+    0 <= at < words.size,
+    needs_at_least(tables.rink(), progress.estimate)
+  require if tables.is_live(words[at]) { tables.can_score(tables.board_at(words[at])) }
+  claim is_par(tables.rink(), progress.estimate)
+
+  (rink, entry) = (tables.rink(), progress.entries[progress.index_of(at)])
+  unfold progress.holds(tables, words, slides)
+  prove progress.accounts_for(tables, progress.index_of(at), entry)
+    and tables.can_score(entry.board)
+  unfold progress.accounts_for(tables, progress.index_of(at), entry)
+  prove entry.estimate(tables) == progress.estimate
+  unfold tables.can_score(entry.board)
+  prove every way in 0..4 {
+    if entry.board.landing(rink, entry.board.marked, Direction.all[way]) == cell_of(rink.goal) {
+      is_par(rink, progress.estimate)
+    }
+  } by {
+    scores_on(tables, entry, Direction.all[way])
+  }
+}
+
+proof fn scores_on(tables: Tables, entry: Entry, direction: Direction) {
+  spec rink = tables.rink()
+
+  require entry.board.is_legal(rink),
+    is_playable(rink, entry.board, entry.depth),
+    needs_at_least(rink, entry.estimate(tables))
+  require entry.board.landing(rink, entry.board.marked, direction) == cell_of(rink.goal)
+
+  claim is_par(rink, entry.estimate(tables))
+
+  bound_is_positive(tables.distances, entry.board)
+  plays_on(rink, entry.board, entry.depth, entry.board.marked, direction)
+  unfold is_playable(rink, entry.board.slid(rink, entry.board.marked, direction), entry.depth + 1)
+  prove any game: Game {
+    game.slides.size == entry.depth + 1 and scores(rink, game.slides)
+  }
+}
+
+proof fn stays_expanded(tables: Tables, entry: Entry, rise: Int, entries: [Entry], more: [Entry]) {
+  require entries.is_prefix_of(more)
+  claim if entry.is_expanded(tables, rise, entries) { entry.is_expanded(tables, rise, more) }
+  claim if entry.is_sound(tables, entries) { entry.is_sound(tables, more) }
+
+  prove every other in entries { more.has(other) }
+
+  unfold entry.is_expanded(tables, rise, entries)
+  unfold entry.is_expanded(tables, rise, more)
+}
+
+proof fn adds_an_entry(tables: Tables, parent: Entry, rise: Int, entry: Entry, entries: [Entry]) {
+  require entries.has(parent),
+    parent.is_sound(tables, entries),
+    is_playable(tables.rink(), parent.board, parent.depth)
+  require tables.is_step(parent.board, parent.last, rise, entry.board, entry.last)
+  require entry.estimate(tables) == parent.estimate(tables) + rise
+  claim entry.is_sound(tables, entries) and is_playable(tables.rink(), entry.board, entry.depth)
+
+  unfold tables.is_step(parent.board, parent.last, rise, entry.board, entry.last)
+  prove every from: Cell {
+    every way in 0..4 {
+      to = parent.board.landing(tables.rink(), from, Direction.all[way])
+      if parent.board.has(from)
+          and tables.takes(parent.board, parent.last, rise, from, way)
+          and entry.board == parent.board.moved(from, to)
+          and entry.last == if rise == 1 { repeats.last_slide(from, to) } else { repeats.unknown } {
+        entry.is_sound(tables, entries) and is_playable(tables.rink(), entry.board, entry.depth)
+      }
+    }
+  } by {
+    unfold tables.takes(parent.board, parent.last, rise, from, way)
+    unfold entry.is_after(tables, parent)
+    stays_legal(tables.rink(), parent.board, from, Direction.all[way])
+    plays_on(tables.rink(), parent.board, parent.depth, from, Direction.all[way])
+  }
+}
+
+proof fn expands_an_entry<W: Word>(
+  tables: Tables,
+  entry: Entry,
+  rise: Int,
+  steps: [W],
+  entries: [Entry],
+) {
+  require tables.follow(entry.board, entry.last, rise, steps)
+  require every step in steps {
+    reach(
+      entries,
+      tables.board_at(step),
+      entry.estimate(tables) + rise - tables.bound_of(tables.board_at(step)),
+    )
+  }
+
+  claim entry.is_expanded(tables, rise, entries)
+
+  unfold tables.follow(entry.board, entry.last, rise, steps)
+  prove every from: Cell {
+    every way in 0..4 {
+      if entry.board.has(from) and tables.takes(entry.board, entry.last, rise, from, way) {
+        reach(entries, entry.board.slid(tables.rink(), from, Direction.all[way]), entry.depth + 1)
+      }
+    }
+  } by {
+    unfold tables.takes(entry.board, entry.last, rise, from, way)
+  }
+
+  unfold entry.is_expanded(tables, rise, entries)
+}
+
+proof fn takes_a_batch<W: Word>(
+  tables: Tables,
+  before: Progress,
+  first: Int,
+  end: Int,
+  rise: Int,
+  words: [W],
+  slides: [LastSlide],
+  more_words: [W],
+  more_slides: [LastSlide],
+  steps: [W],
+  step_slides: [LastSlide],
+  entries: [Entry],
+) {
+  require before.holds(tables, words, slides),
+    before.is_next(first, end, rise, words.size),
+    steps.size == step_slides.size
+  require tables.are_steps(words[first..end], slides[first..end], rise, steps, step_slides)
+  require words.is_prefix_of(more_words),
+    slides.is_prefix_of(more_slides),
+    more_words.size == more_slides.size
+  require every step in steps { more_words.has(step) }
+  require every at in words.size..more_words.size {
+    is_among(steps, step_slides, more_words[at], more_slides[at])
+  }
+
+  spec added =
+    entries_for(tables, more_words[words.size..], more_slides[words.size..], before.estimate)
+
+  require entries == before.entries + added
+
+  spec after = before.after_batch(end, rise, entries)
+  claim after.holds(tables, more_words, more_slides)
+
+  unfold before.holds(tables, words, slides)
+  unfold tables.are_steps(words[first..end], slides[first..end], rise, steps, step_slides)
+  prove every word in words[first..end] { tables.is_live(word) }
+  prove every index, entry in before.entries {
+    entry.estimate(tables) <= before.estimate
+      and before.is_in_its_layer(index, entry.estimate(tables))
+      and entry.is_sound(tables, entries)
+      and is_playable(tables.rink(), entry.board, entry.depth)
+  } by {
+    unfold before.accounts_for(tables, index, entry)
+    stays_expanded(tables, entry, 0, before.entries, entries)
+  }
+
+  prove every at, word in more_words {
+    entry = entries[after.index_of(at)]
+    tables.is_live(word)
+      and entry.board == tables.board_at(word)
+      and entry.last == more_slides[at]
+      and entry.estimate(tables) <= before.estimate
+  } by {
+    if at >= words.size {
+      prove more_words[words.size..][at - words.size] == word
+        and entries[after.index_of(at)] == added[at - words.size]
+      prove is_among(steps, step_slides, more_words[at], more_slides[at])
+    } else {
+      prove words[at] == word and entries[after.index_of(at)] == before.entries[before.index_of(at)]
+    }
+  }
+
+  prove every step in steps {
+    reach(entries, tables.board_at(step), before.estimate - tables.bound_of(tables.board_at(step)))
+  }
+
+  prove every at in first..end {
+    entry = before.entries[before.index_of(at)]
+    entry.estimate(tables) + rise == before.estimate
+      and not tables.can_score(entry.board)
+      and entry.is_expanded(tables, rise, entries)
+  } by {
+    prove words[first..end][at - first] == words[at]
+      and slides[first..end][at - first] == slides[at]
+    expands_an_entry(tables, before.entries[before.index_of(at)], rise, steps, entries)
+  }
+
+  prove every index, entry in before.entries { after.accounts_for(tables, index, entry) } by {
+    unfold before.accounts_for(tables, index, entry)
+    unfold after.accounts_for(tables, index, entry)
+    stays_expanded(tables, entry, 0, before.entries, entries)
+    stays_expanded(tables, entry, 1, before.entries, entries)
+    stays_expanded(tables, entry, 2, before.entries, entries)
+    at = if rise == 0 { index - before.forgotten } else { index }
+    prove if first <= at < end {
+      before.index_of(at) == index
+        and entry.is_expanded(tables, rise, entries)
+        and not tables.can_score(entry.board)
+    }
+  }
+
+  prove every index, entry in added {
+    after.accounts_for(tables, before.entries.size + index, entry)
+  } by {
+    prove more_words[words.size..][index] == more_words[words.size + index]
+    prove is_among(
+      steps,
+      step_slides,
+      more_words[words.size + index],
+      more_slides[words.size + index],
+    )
+    prove any place, word in words[first..end] {
+      tables.is_step(
+        tables.board_at(word),
+        slides[first..end][place],
+        rise,
+        entry.board,
+        entry.last,
+      )
+    }
+
+    prove every place, word in words[first..end] {
+      if tables.is_step(
+        tables.board_at(word),
+        slides[first..end][place],
+        rise,
+        entry.board,
+        entry.last,
+      ) {
+        entry.is_sound(tables, entries) and is_playable(tables.rink(), entry.board, entry.depth)
+      }
+    } by {
+      prove word == words[first + place]
+      adds_an_entry(tables, before.entries[before.index_of(first + place)], rise, entry, entries)
+    }
+
+    unfold after.accounts_for(tables, before.entries.size + index, entry)
+  }
+
+  prove every index, entry in entries { after.accounts_for(tables, index, entry) } by {
+    if index >= before.entries.size { prove entry == added[index - before.entries.size] }
+  }
+
+  unfold after.holds(tables, more_words, more_slides)
+}
+
+proof fn ends_a_layer<W: Word>(
+  tables: Tables,
+  progress: Progress,
+  words: [W],
+  slides: [LastSlide],
+) {
+  require progress.holds(tables, words, slides),
+    progress.unfollowed >= words.size,
+    progress.unrisen >= progress.layer
+
+  spec next = Progress {
+    ..progress,
+    estimate: progress.estimate + 1,
+    two_back: progress.one_back,
+    one_back: progress.layer,
+    layer: words.size,
+    unrisen: progress.one_back,
+  }
+
+  claim needs_at_least(tables.rink(), progress.estimate + 1)
+  claim if progress.forgotten == 0 { next.holds(tables, words, slides) }
+  claim if progress.forgotten == 0 and progress.one_back == words.size {
+    is_unsolvable(tables.rink())
+  }
+
+  unfold progress.holds(tables, words, slides)
+  prove every index, entry in progress.entries {
+    entry.is_sound(tables, progress.entries)
+      and not tables.can_score(entry.board)
+      and progress.is_in_its_layer(index, entry.estimate(tables))
+      and every rise in 0..3 {
+        if entry.estimate(tables) + rise <= progress.estimate {
+          entry.is_expanded(tables, rise, progress.entries)
+        }
+      }
+  } by {
+    unfold progress.accounts_for(tables, index, entry)
+  }
+
+  needs_more(tables, progress.entries, progress.estimate)
+  if progress.forgotten == 0 {
+    prove every index, entry in next.entries { next.accounts_for(tables, index, entry) } by {
+      unfold progress.accounts_for(tables, index, entry)
+      unfold next.accounts_for(tables, index, entry)
+    }
+
+    unfold next.holds(tables, words, slides)
+    if progress.one_back == words.size { runs_dry(tables, progress.entries, progress.estimate) }
+  }
+}
