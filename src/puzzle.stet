@@ -1,5 +1,5 @@
 // A rink with an answer that has been checked against the rules. Only a Puzzle can be printed.
-import ./rink { Direction, Puck, Rink, Slide, Square, scores }
+import ./rink { Direction, Game, Puck, Rink, Slide, Square, is_par, needs_at_least, scores }
 import ./teamwork { has_solo_solution }
 
 pub type Puzzle {
@@ -7,18 +7,25 @@ pub type Puzzle {
   pub readonly answer: List<Slide>,
   pub readonly needs_teammates: Bool,
 }
-  claim scores(@rink, @answer)
+  // The answer scores, and nobody can beat it.
+  claim scores(@rink, @answer) and needs_at_least(@rink, @answer.size)
   claim @needs_teammates == not has_solo_solution(@rink)
 
 // The answer comes from the search, so a wrong one is a bug.
 pub fn Puzzle.new(take rink: Rink, take answer: List<Slide>) -> Puzzle {
+  proved require needs_at_least(rink, answer.size)
   claim result.rink == old rink and result.answer == old answer
 
   if not rink.is_solved_by(answer) { panic("the search's answer doesn't score") }
   Puzzle { needs_teammates: teamwork.needs_teammates(rink), rink, answer }
 }
 
-pub fn Puzzle.par(self) -> Int { @answer.size }
+pub fn Puzzle.par(self) -> Int {
+  claim is_par(@rink, result)
+
+  prove Game { slides: @answer }.slides == @answer
+  @answer.size
+}
 
 // What stopped a slide. A puck is parked if it has moved to where it is, and standing if it hasn't.
 pub type Backstop = boards | cone | standing(Puck, Square) | parked(Puck, Square)
@@ -26,16 +33,18 @@ pub type Backstop = boards | cone | standing(Puck, Square) | parked(Puck, Square
 // One slide of the answer, as a spectator would tell it.
 pub data Play { puck: Puck, direction: Direction, to: Square, backstop: Backstop }
 
-pub fn Puzzle.plays(self) -> List<Play> {
-  var pucks = copy @rink.pucks, plays = List<Play>()
-  for slide in @answer {
-    to = @rink.slide(pucks, pucks[slide.puck], slide.direction)
+pub fn Puzzle.plays(self) -> List<Play> { plays_of(@rink, @answer) }
+
+fn plays_of(rink: Rink, slides: [Slide]) -> List<Play> {
+  var pucks = copy rink.pucks, plays = List<Play>()
+  for slide in slides {
+    to = rink.slide(pucks, pucks[slide.puck], slide.direction)
     pucks[slide.puck] = to
-    backstop: Backstop = if @rink.ice_ahead(to, slide.direction) is some(ahead) {
+    backstop: Backstop = if rink.ice_ahead(to, slide.direction) is some(ahead) {
       other = pucks.find(ahead) else panic("a puck stopped with nothing ahead")
       has_moved = plays.any(play => play.puck == other)
       if has_moved { :parked(other, ahead) } else { :standing(other, ahead) }
-    } else if @rink.is_at_boards(to, slide.direction) {
+    } else if rink.is_at_boards(to, slide.direction) {
       :boards
     } else {
       :cone

@@ -7,7 +7,7 @@ fn at(row: Int, column: Int) -> Square { Square { row, column } }
 fn slide(puck: Puck, direction: Direction) -> Slide { Slide { puck, direction } }
 
 test "each play says what stopped it" {
-  puzzle = Puzzle(parse("...^.\n@.*..\n....B\n...A."), [
+  plays = plays_of(parse("...^.\n@.*..\n....B\n...A."), [
     slide(1, :up),
     slide(0, :down),
     slide(0, :up),
@@ -15,8 +15,7 @@ test "each play says what stopped it" {
     slide(0, :down),
     slide(0, :right),
   ])
-  expect puzzle.par() == 6
-  expect puzzle.plays() == [
+  expect plays == [
     Play { puck: 1, direction: :up, to: at(1, 3), backstop: :cone },
     Play { puck: 0, direction: :down, to: at(3, 0), backstop: :boards },
     Play { puck: 0, direction: :up, to: at(0, 0), backstop: :boards },
@@ -29,7 +28,7 @@ test "each play says what stopped it" {
 test "a teammate that hasn't moved is standing, and isn't needed" {
   puzzle = Puzzle(parse("@.*A"), [slide(0, :right)])
   expect puzzle.plays()[0].backstop == :standing(1, at(0, 3))
-  expect not puzzle.needs_teammates
+  expect puzzle.par() == 1 and not puzzle.needs_teammates
 }
 
 test "an answer that passes over the goal never becomes a puzzle" {

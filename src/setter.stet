@@ -4,7 +4,7 @@ import parallel
 import random
 import ./position { Cell, cell_of, square_of }
 import ./puzzle { Puzzle }
-import ./rink { Rink, Side, Square, marked, max_pucks }
+import ./rink { Rink, Side, Square, marked, max_pucks, needs_at_least }
 import ./search { Limits, Searcher }
 import ./teamwork { has_solo_solution }
 
@@ -29,6 +29,17 @@ pub table Verdict | label: Str {
   under_par       | "too easy"
   over_par        | "too hard, or unsolvable"
   too_large       | "given up at --max-positions"
+}
+
+spec fn Verdict.is_true_of(self, rink: Rink, order: Order) -> Bool {
+  is_too_easy = not needs_at_least(rink, order.min_par)
+  is_too_hard = needs_at_least(rink, order.limits.max_par + 1)
+  (self == :solo) == has_solo_solution(rink) and match self {
+    :suitable => not is_too_easy and not is_too_hard
+    :under_par => is_too_easy
+    :over_par => is_too_hard
+    :solo | :too_large => true
+  }
 }
 
 // `number` counts the seed's rinks from 1.
@@ -92,7 +103,11 @@ fn Agenda.finish(edit self, order: Order, take job: Job) {
 
 // Adds the rink to the job's finds if it's suitable, and may be among the best.
 fn Job.judge(edit self, order: Order, number: Int) -> Verdict {
-  claim (result == :solo) == has_solo_solution(deal(order.layout, order.seed, number))
+  spec dealt = deal(order.layout, order.seed, number)
+  claim result.is_true_of(dealt, order)
+  claim every find in @harvest.finds[old @harvest.finds.size..] {
+    result == :suitable and find.number == number and find.puzzle.rink == dealt
+  }
 
   rink = deal(order.layout, order.seed, number)
   if teamwork.can_score_alone(rink) { return :solo }
