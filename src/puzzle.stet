@@ -1,5 +1,5 @@
 // A rink with an answer that has been checked against the rules. Only a Puzzle can be printed.
-import ./rink { Direction, Game, Puck, Rink, Slide, Square, is_par, needs_at_least, scores }
+import ./rink { Direction, Game, Puck, Rink, Slide, Square, is_par, needs_at_least, played, scores }
 import ./teamwork { has_solo_solution }
 
 pub type Puzzle {
@@ -33,13 +33,25 @@ pub type Backstop = boards | cone | standing(Puck, Square) | parked(Puck, Square
 // One slide of the answer, as a spectator would tell it.
 pub data Play { puck: Puck, direction: Direction, to: Square, backstop: Backstop }
 
-pub fn Puzzle.plays(self) -> List<Play> { plays_of(@rink, @answer) }
+pub fn Puzzle.plays(self) -> List<Play> {
+  claim are_told_truly(@rink, @answer, result)
+
+  plays_of(@rink, @answer)
+}
 
 fn plays_of(rink: Rink, slides: [Slide]) -> List<Play> {
+  claim are_told_truly(rink, slides, result)
+
   var pucks = copy rink.pucks, plays = List<Play>()
-  for slide in slides {
+  for done, slide in slides {
+    invariant pucks == played(rink, slides[..done]) and plays.size == done
+    invariant every i, play in plays {
+      play.puck == slides[i].puck and play.ends(rink, slides[..=i])
+    }
+
     to = rink.slide(pucks, pucks[slide.puck], slide.direction)
     pucks[slide.puck] = to
+    prove slides[..=done][..done] == slides[..done] and pucks == played(rink, slides[..=done])
     backstop: Backstop = if rink.ice_ahead(to, slide.direction) is some(ahead) {
       other = pucks.find(ahead) else panic("a puck stopped with nothing ahead")
       has_moved = plays.any(play => play.puck == other)
@@ -54,4 +66,26 @@ fn plays_of(rink: Rink, slides: [Slide]) -> List<Play> {
   }
 
   plays
+}
+
+spec fn are_told_truly(rink: Rink, slides: [Slide], plays: [Play]) -> Bool {
+  plays.size == slides.size and every i, play in plays { play.ends(rink, slides[..=i]) }
+}
+
+// Whether this is the last of these slides, where it really stops, and what's really just ahead.
+spec fn Play.ends(self, rink: Rink, slides: [Slide]) -> Bool {
+  pucks = played(rink, slides)
+  (row, column) = (@to.row + @direction.row_step, @to.column + @direction.column_step)
+  is_inside = 0 <= row < rink.height and 0 <= column < rink.width
+  slides.last() == Slide { puck: @puck, direction: @direction }
+    and pucks.get(@puck) == @to
+    and match @backstop {
+      :boards => not is_inside
+      :cone => is_inside and rink.cones.has(Square { row, column })
+      :standing(other, square) | :parked(other, square) => (square.row, square.column)
+          == (row, column)
+        and pucks.get(other) == square
+        and (@backstop is :parked(_, _))
+          == any slide in slides[..slides.size - 1] { slide.puck == other }
+    }
 }

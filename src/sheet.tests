@@ -35,6 +35,22 @@ test "a puzzle of one slide has no opening to hint at" {
   expect hints_for("@*") == ["@ slides once.", "@ scores by sliding right, against the boards."]
 }
 
+// The first hint has to name each puck once, with its own count or among those that stay put.
+fn expect_counts(sheet: Str, counts: [Int]) {
+  hint = sheet.cut_text("Hint 1: ").1?.cut('\n').0 else panic("there's a first hint")
+  (movers, idlers) = hint.cut('.')
+  idle = idlers else ""
+  for puck, count in counts {
+    name = "@ABCDEFG"[puck..puck + 1]
+    verb = if puck == marked { " slides" } else { "" }
+    amount = if count == 1 { "once" } else if count == 2 { "twice" } else { "{count} times" }
+    expect hint.count(name) == 1
+    expect if count == 0 { idle.contains(name) } else { movers.contains("{name}{verb} {amount}") }
+  }
+
+  expect idle.ends_with(" put.") == counts.has(0)
+}
+
 // Plays the printed answer on the printed drawing, as a reader would.
 test "the sheet's par, hints and answer are all true of its drawing" (recipe: Recipe) {
   text = sheet("Title", solved(recipe.rink()) else return)
@@ -69,10 +85,6 @@ test "the sheet's par, hints and answer are all true of its drawing" (recipe: Re
   expect text.contains("Begin by sliding {slides[0]}.") == (slides.size > 1)
   expect text.contains("Bank off") == not banks.is_empty()
   expect banks.is_empty() or text.contains("Bank off {banks.join(", then ")}.")
-  expect text.contains("@ slides {times(counts[marked])}")
-  for puck in 1..pucks.size {
-    expect counts[puck] == 0 or text.contains(" {puck_name(puck)} {times(counts[puck])}")
-  }
-
+  expect_counts(text, counts[..pucks.size])
   expect text.contains("You need your teammates") == (plain.fewest_slides(start, 1, 256) is none)
 }
