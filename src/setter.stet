@@ -66,19 +66,24 @@ type Job { after: Int, last: Int, bar: Rank?, searcher: Box<Searcher>, harvest: 
 // The jobs may finish in any order. That only changes how soon a puzzle is known not to be among
 // the best, and never which ones are.
 pub fn set(order: Order) -> Harvest {
-  var agenda = parallel.work_through(
-    Agenda { dealt: 0, harvest: Harvest.new(), bar: none, idle: [] },
+  agenda = parallel.work_through(
+    Agenda.new(),
     at_once: cores.count(),
     next: (edit agenda) => agenda.next_job(order),
-    run: (take job) => {
-      for index in job.after..job.last { job.harvest.tally[Int(job.judge(order, index + 1))] += 1 }
-      job
-    },
+    run: (take job) => job.run(order),
     finish: (edit agenda, take job) => agenda.finish(order, job),
   )
 
-  keep_best(edit agenda.harvest.finds, order.count)
-  agenda.harvest
+  agenda.into_harvest(order)
+}
+
+fn Agenda.new() -> Agenda {
+  Agenda { dealt: 0, harvest: Harvest.new(), bar: none, idle: [] }
+}
+
+fn Agenda.into_harvest(take self, order: Order) -> Harvest {
+  keep_best(edit @harvest.finds, order.count)
+  @harvest
 }
 
 fn Harvest.new() -> Harvest { Harvest { tally: [0; 5], finds: [] } }
@@ -99,6 +104,11 @@ fn Agenda.finish(edit self, order: Order, take job: Job) {
     keep_best(edit @harvest.finds, order.count)
     if @harvest.finds.size == order.count { @bar = @harvest.finds.last()?.rank() }
   }
+}
+
+fn Job.run(take self, order: Order) -> Job {
+  for index in @after..@last { @harvest.tally[Int(@judge(order, index + 1))] += 1 }
+  self
 }
 
 // Adds the rink to the job's finds if it's suitable, and may be among the best.

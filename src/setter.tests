@@ -1,3 +1,4 @@
+import random
 import ./plain
 
 fn small_order(seed: u64, rinks: Size, count: Size) -> Order {
@@ -50,6 +51,33 @@ test "the bar turns away no puzzle that's among the best, even where rinks are d
     expect best.tally == all.tally
     expect best.finds.map(find => find.number) == all.finds[..count].map(find => find.number)
   }
+}
+
+type JobCount = Int where 1 <= it <= 40
+type FewPuzzles = Int where 1 <= it <= 6
+
+// In a test, `set` finishes each job before it takes the next, so this one overlaps them by hand.
+test "the same puzzles are set whatever order the jobs finish in" (
+  at_once: JobCount,
+  count: FewPuzzles,
+  is_tiny: Bool,
+  seed: u32,
+) {
+  tiny = Layout { width: 3, height: 2, cones: 0, teammates: 1 }
+  small = small_order(seed, 120, count)
+  order = Order { ..small, layout: if is_tiny { tiny } else { small.layout }, min_par: 2 }
+  var agenda = Agenda.new(), running = List<Job>(), rng = random.new(seed)
+  loop {
+    while running.size < at_once and agenda.next_job(order) is some(job) { running.push(job) }
+    if running.is_empty() { break }
+    agenda.finish(order, running.swap_remove(rng.below(running.size)).run(order))
+  }
+
+  harvest = agenda.into_harvest(order)
+  all = set(Order { ..order, count: order.rinks })
+  expect harvest.tally == all.tally
+  expect harvest.finds.map(find => (find.number, find.puzzle.answer))
+    == all.finds.first_items(count).map(find => (find.number, find.puzzle.answer))
 }
 
 test "a rink that's given up on is counted, and never printed" {
