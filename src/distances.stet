@@ -58,13 +58,6 @@ pub simd fn Distances.new(rink: Rink, rays: Rays) -> Distances {
   proof starts_placed(rink)
   var run_up = [[u8(0); cell_count]; 4], parking = copy run_up, unaided = [u8(0); 4]
   for index, finish in Direction.all {
-    invariant every way in 0..index {
-      is_run_up(rink, Direction.all[way], run_up[way])
-        and is_parking(rink, Direction.all[way], parking[way], unaided[way])
-    }
-
-    invariant every way in index..4 { unaided[way] == 0 and is_zero(parking[way]) }
-
     far_end = rays.stop(goal, finish.opposite())
     run_up[index] = relaxed_distances(ice, run_between(goal, far_end), 1)
     proof makes_run_up(rink, ice, finish, far_end, run_between(goal, far_end), run_up[index])
@@ -73,9 +66,7 @@ pub simd fn Distances.new(rink: Rink, rays: Rays) -> Distances {
       parking[index] = relaxed_distances(ice, run_between(goal, backstop), 0)
       unaided[index] = hopeless
       proof makes_parking(rink, ice, finish, backstop, run_between(goal, backstop), parking[index])
-    } else {
-      proof needs_no_parking(rink, finish, parking[index])
-    }
+    } else {}
   }
 
   Distances {
@@ -91,10 +82,6 @@ inline fn Role.new(by_finish: [ByCell; 4]) -> Role {
 
   var codes = [u8(0); cell_count]
   for cell in 0..cell_count {
-    invariant every done: Cell {
-      if done < cell { is_code(codes[done], at_cell(by_finish, done)) }
-    }
-
     codes[cell] =
       code_of([by_finish[0][cell], by_finish[1][cell], by_finish[2][cell], by_finish[3][cell]])
   }
@@ -144,7 +131,6 @@ pub fn Distances.bound(self, position: Position, puck_count: Int) -> u8 {
       parking = min(parking, @parking.by_finish[finish][cell_at(position, slot)])
     }
 
-    proof parks_the_nearest(self, cells, finish, parking)
     least = min(least, @run_up.by_finish[finish][cell_at(position, marked)].saturating_add(parking))
   }
 
@@ -177,11 +163,7 @@ inline fn ice_of(rink: Rink) -> Cells {
 
   var ice: Cells = [0; max_side]
   ice[..rink.height].fill(u16.max_value() >> (max_side - rink.width))
-  for cone in rink.cones {
-    invariant has_the_ice(rink, ice)
-
-    ice[cone.row] &= ~(u16(1) << cone.column)
-  }
+  for cone in rink.cones { ice[cone.row] &= ~(u16(1) << cone.column) }
 
   ice
 }
@@ -240,16 +222,11 @@ inline fn count_unreached(edit distances: ByCell, reached: Cells, slides: u8) {
   }
 
   for quarter in 0..4 {
-    invariant is_counted(before, distances, reached, slides, 64 * quarter)
-
     for index in 0..64 {
       invariant is_counted(before, distances, reached, slides, 64 * quarter + index)
 
       cell = 64 * quarter + index
       is_reached = halves[cell / 8] & (u8(1) << (index % 8)) != 0
-      prove is_reached == has_cell(reached, u8(cell)) by {
-        bit_of_half(reached[cell / 16], cell / 8 % 2, index % 8)
-      }
 
       distances[cell] = if is_reached {
         distances[cell]
@@ -271,11 +248,7 @@ inline fn spread(ice: Cells, from: Cells) -> Cells {
     }
 
     crossed = crossed_from(ice, from, direction)
-    spec before = reached
     reached = cells(row => reached[row] | crossed[row])
-    prove every cell: Cell {
-      has_cell(reached, cell) == (has_cell(before, cell) or has_cell(crossed, cell))
-    }
   }
 
   reached
@@ -288,11 +261,7 @@ inline fn crossed_from(ice: Cells, from: Cells, direction: Int) -> Cells {
   claim has_crossed(ice, from, Direction.all[direction], max_side, result)
 
   var crossed = from, open = ice
-  proof begins_crossing(ice, from, Direction.all[direction])
   for pass in 0..4 {
-    invariant has_crossed(ice, from, Direction.all[direction], 1 << pass, crossed)
-    invariant has_open(ice, Direction.all[direction], 1 << pass, open)
-
     moved = shifted(crossed, direction, 1 << pass)
     behind = shifted(open, direction, 1 << pass)
     further = cells(row => crossed[row] | (moved[row] & open[row]))
@@ -319,7 +288,7 @@ inline fn crossed_from(ice: Cells, from: Cells, direction: Int) -> Cells {
 inline fn shifted(rows: Cells, direction: Int, by: Int) -> Cells {
   require 0 < by < max_side
   proved require 0 <= direction < 4
-  claim is_shifted(rows, Direction.all[direction], by, result) by { cases direction }
+  claim is_shifted(rows, Direction.all[direction], by, result)
 
   match direction {
     0 => cells(row => if row + by < max_side { rows[(row + by) % max_side] } else { 0 })

@@ -87,22 +87,16 @@ proof fn reaches_next(
 
   claim reach(entries, next, entry.depth + 1)
 
-  prove entry.is_sound(tables, entries) and Int(direction) == way
   bounds_a_slide(tables.distances, entry.board, from, direction)
   rise = tables.bound_of(next) + 1 - tables.bound_of(entry.board)
   prove entry.is_expanded(tables, rise, entries)
-  unfold entry.is_expanded(tables, rise, entries)
   if tables.takes(entry.board, entry.last, rise, from, way) { return }
-  if entry.board.landing(rink, from, direction) == from {
-    same_boards(next, entry.board)
-    return
-  }
+  if entry.board.landing(rink, from, direction) == from { return }
 
-  unfold tables.takes(entry.board, entry.last, rise, from, way)
+  // So it was dropped as a repeat, which needs a record of the slide before.
   prove entry.last != unknown
   parent = entries.first_where(parent => entry.is_after(tables, parent)) else entry
   prove entries.has(parent) and entry.is_after(tables, parent) and parent.is_sound(tables, entries)
-  unfold entry.is_after(tables, parent)
   first = first_way(rink, parent.board, entry.last)
   repeats_a_position(rink, parent.board, Direction.all[first], entry.last, from, direction)
   if from == end_of(entry.last) {
@@ -163,9 +157,7 @@ proof fn follows_last_slide(tables: Tables, slides: [Slide]) {
 
   follows_the_game(rink, slides)
   follows_the_game(rink, earlier)
-  placed_is_legal(rink, cells_of(played(rink, earlier)))
   prove scores(rink, slides) == (after.marked == cell_of(rink.goal))
-  prove scores(rink, earlier) == (before.marked == cell_of(rink.goal))
   if last.puck < rink.pucks.size {
     bounds_a_slide(
       tables.distances,
@@ -175,8 +167,6 @@ proof fn follows_last_slide(tables: Tables, slides: [Slide]) {
     )
     if scores(rink, slides) and not scores(rink, earlier) {
       bounds_the_last_slide(tables.distances, before, last.direction)
-      prove Direction.all[Int(last.direction)] == last.direction
-      unfold tables.can_score(before)
     }
   }
 }
@@ -211,15 +201,17 @@ proof fn misses_no_game(tables: Tables, entries: [Entry], estimate: Int, slides:
   require are_settled(tables, entries, estimate), slides.size <= estimate
   claim not scores(tables.rink(), slides)
 
-  starts_placed(tables.rink())
   if slides.size == 0 { return }
   earlier = slides[..slides.size - 1]
   misses_no_game(tables, entries, estimate, earlier)
   follows_last_slide(tables, slides)
   if scores(tables.rink(), slides) {
     reaches_game(tables, entries, estimate, earlier)
-    entry = entry_for(entries, board_after(tables.rink(), earlier), earlier.size)
-    prove not tables.can_score(entry.board)
+
+    // The position before the last slide was visited, and none that was could score.
+    prove not tables.can_score(
+      entry_for(entries, board_after(tables.rink(), earlier), earlier.size).board
+    )
   }
 }
 
@@ -252,7 +244,6 @@ proof fn stays_hopeless(tables: Tables, slides: [Slide]) {
 
   claim tables.bound_of(board_after(rink, slides)) == hopeless and not scores(rink, slides)
 
-  starts_placed(rink)
   if slides.size == 0 { return }
   stays_hopeless(tables, slides[..slides.size - 1])
   follows_last_slide(tables, slides)
@@ -265,7 +256,6 @@ pub proof fn bounds_the_start(tables: Tables) {
   claim if tables.bound_of(start) == hopeless { is_unsolvable(tables.rink()) }
 
   starts_placed(tables.rink())
-  placed_is_legal(tables.rink(), cells_of(tables.rink().pucks))
   needs_more(tables, [Entry { board: start, depth: 0, last: unknown }], tables.bound_of(start) - 1)
   if tables.bound_of(start) == hopeless {
     prove every game: Game { not scores(tables.rink(), game.slides) } by {

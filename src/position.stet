@@ -52,7 +52,6 @@ pub fn pack(pucks: [Square]) -> Position {
     position |= u64(cell) << (8 * (index + 1))
   }
 
-  prove cells_in(position, pucks.size) == cells
   prove cells_of(pucks)[1..] == pucks[1..].map(puck => cell_of(puck))
   proof ignores_letters(cells_of(pucks), cells)
   position
@@ -76,7 +75,5 @@ pub proof fn fills_a_slot(position: Position, slot: Int, cell: Cell) {
   claim every other in 0..max_pucks {
     cell_at(position | u64(u64(cell) << (8 * slot)), other)
       == if other == slot { cell } else { cell_at(position, other) }
-  } by {
-    cases slot
   }
 }

@@ -23,7 +23,6 @@ pub fn Puzzle.new(take rink: Rink, take answer: List<Slide>) -> Puzzle {
 pub fn Puzzle.par(self) -> Int {
   claim is_par(@rink, result)
 
-  prove Game { slides: @answer }.slides == @answer
   @answer.size
 }
 
@@ -51,7 +50,6 @@ fn plays_of(rink: Rink, slides: [Slide]) -> List<Play> {
 
     to = rink.slide(pucks, pucks[slide.puck], slide.direction)
     pucks[slide.puck] = to
-    prove slides[..=done][..done] == slides[..done] and pucks == played(rink, slides[..=done])
     backstop: Backstop = if rink.ice_ahead(to, slide.direction) is some(ahead) {
       other = pucks.find(ahead) else panic("a puck stopped with nothing ahead")
       has_moved = plays.any(play => play.puck == other)

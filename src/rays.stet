@@ -46,10 +46,7 @@ pub fn Obstacles.new(rink: Rink) -> Obstacles {
 pub fn Obstacles.add_all(edit self, squares: [Square]) {
   claim @are_with(old self, squares)
 
-  spec before = self
-  for done, square in squares {
-    invariant @are_with(before, squares[..done])
-
+  for square in squares {
     @rows[square.row] |= u32(1) << square.column
     @columns[square.column] |= u32(1) << square.row
   }
@@ -93,8 +90,6 @@ pub fn Rays.new(rink: Rink) -> Rays {
   obstacles = Obstacles.new(rink)
   var along_row = [u8(0); cell_count], along_column = [u8(0); cell_count]
   for row in 0..rink.height {
-    invariant obstacles.fill(rink, along_row, along_column, row * max_side)
-
     for column in 0..rink.width {
       invariant obstacles.fill(rink, along_row, along_column, row * max_side + column)
 
@@ -248,7 +243,6 @@ inline fn add_neighbors(
       on_line(own.column_bits[lane], column_bits[lane], row_bits[lane]),
       on_line(own.column_bits[lane], partner_columns[lane], partner_rows[lane]),
     )
-    cases is_own
   }
 }
 
@@ -305,8 +299,6 @@ inline fn Rays.landings_among(
         leftmost[lane],
         rightmost[lane],
       )
-      joins_row_and_column(cells[lane], top[lane])
-      joins_row_and_column(cells[lane], bottom[lane])
       joins_row_and_column(cells[lane], leftmost[lane])
       joins_row_and_column(cells[lane], rightmost[lane])
     }

@@ -64,19 +64,6 @@ pub inline fn novelty(
 
   var novel = copy landings
   for way in 0..4 {
-    invariant every done in 0..way {
-      every lane in 0..lane_count {
-        (novel[done][lane] == 0) == is_repeat(
-          last_slides[lane % batch_size],
-          marked_cells[lane],
-          has_marked and lane < batch_size,
-          cells[lane],
-          done,
-          landings[done][lane],
-        )
-      }
-    }
-
     own_line = if way < 2 { column_part } else { row_part }
     novel[way] = bytes(lane => {
       is_on_line = (landings[way][lane] ^ from[lane]) & line_part[lane] == 0

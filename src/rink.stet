@@ -43,9 +43,7 @@ fn are_apart_on_ice(width: Side, height: Side, squares: [Square]) -> Bool {
   }
 
   var is_taken = [[false; max_side]; max_side]
-  for done, square in squares {
-    invariant every i in 0..done { is_taken[squares[i].row][squares[i].column] }
-
+  for square in squares {
     if square.row >= height or square.column >= width { return false }
     if is_taken[square.row][square.column] { return false }
     is_taken[square.row][square.column] = true

@@ -147,7 +147,6 @@ fn Search.run<W: Word, most_pucks>(
   // the first position whose slides of rise 0 haven't been tried.
   var two_back = 0, one_back = 0, layer = 0, unfollowed = 0, forgotten = 0
   for estimate in Int(bound)..=limits.max_par {
-    invariant forgotten == 0 and @visited.marked_size() is none and needs_at_least(rink, estimate)
     invariant Progress {
       entries,
       estimate,
@@ -159,23 +158,14 @@ fn Search.run<W: Word, most_pucks>(
       forgotten,
     }.holds(tables, @visited.positions(), @visited.slides())
 
+    // The finished layers have ruled out every shorter game.
+    invariant needs_at_least(rink, estimate)
     invariant layer == 0 or layer == @visited.size
 
     if estimate == limits.max_par and layer > forgets_above { @visited.set_mark() }
     earlier_batches = @batches.size
     var unrisen = two_back
     while unfollowed < @visited.size or unrisen < layer {
-      invariant Progress {
-        entries,
-        estimate,
-        two_back,
-        one_back,
-        layer,
-        unrisen,
-        unfollowed,
-        forgotten,
-      }.holds(tables, @visited.positions(), @visited.slides())
-
       invariant if estimate < limits.max_par { forgotten == 0 and @visited.marked_size() is none }
       invariant @visited.marked_size() is none or @visited.marked_size() == layer
 
@@ -223,7 +213,6 @@ fn Search.run<W: Word, most_pucks>(
       }
 
       spec earlier = @visited
-      prove before.holds(tables, earlier.positions(), earlier.slides())
 
       // Slides of rise 0 go first, since only they can score.
       (first, end, rise) = if unfollowed < @visited.size {
@@ -234,7 +223,6 @@ fn Search.run<W: Word, most_pucks>(
         next_batch(edit unrisen, layer, 1)
       }
 
-      prove before.is_next(first, end, rise, @visited.size)
       if @expand(tables, first, end, rise) is some(place) {
         proof makes_par(tables, before, earlier.positions(), earlier.slides(), first + place)
         @scorer = first + place
@@ -316,10 +304,6 @@ inline fn Search.expand_pucks<W: Word, most_pucks, puck_count>(
   }
 
   (batch, last_slides) = @visited.batch_at(first)
-  prove if first <= end <= min(@visited.size, first + batch_size) {
-    batch[..end - first] == @visited.positions()[first..end]
-      and last_slides[..end - first] == @visited.slides()[first..end]
-  }
 
   if tables.height <= 8 {
     @steps.expand<puck_count, 8>(tables, batch, last_slides, end - first, rise)

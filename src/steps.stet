@@ -114,14 +114,10 @@ pub simd fn Steps.expand<W: Word, puck_count, rows>(
   scorers = @choose<puck_count, rows>(tables, pairs, last_slides, rise)
   proof reads_scorers(tables, batch, pairs, scorers)
   scoring = first_places(size) & scorers
-  prove every place in 0..lane_count {
-    has_bit(scoring, place) == (place < size and has_bit(scorers, place))
-  }
 
   if scoring != 0 { return first_set_bit(scoring) }
   @list<(puck_count + 1) / 2>(size)
   @play<puck_count>(pairs, rise)
-  prove every place in 0..size { not has_bit(scorers, place) }
   proof expands_a_batch(self, tables, batch, pairs, last_slides, size, rise)
   none
 }
@@ -137,7 +133,6 @@ inline fn unpack<W: Word, puck_count>(batch: [W]) -> [Bytes; (puck_count + 1) / 
     invariant every done in 0..slot { is_unpacked(batch, pairs, done, batch_size) }
 
     for place in 0..batch_size {
-      invariant every done in 0..slot { is_unpacked(batch, pairs, done, batch_size) }
       invariant is_unpacked(batch, pairs, slot, place)
 
       pairs[slot / 2][slot % 2 * batch_size + place] = cell_at(batch[place].position(), slot)
@@ -173,8 +168,6 @@ inline fn Steps.choose<W, puck_count, rows>(
       spots[done].are_of(pairs[done], 2 * done + 1 < puck_count)
         and are_finishes_at(totals[done], bound, counted_on[done])
     }
-
-    invariant tables.has_counted(pairs, 2 * pair, pucks_counted_on)
 
     spots[pair] = Spots.of(pairs[pair], 2 * pair + 1 < puck_count)
     counted_on[pair] = finishes_at(totals[pair], bound)
@@ -239,14 +232,7 @@ inline fn set_rows(edit table: ByCell, rows: [Bytes; 4]) {
   claim has_rows(table, rows, 4)
 
   for way in 0..4 {
-    invariant has_rows(table, rows, way)
-
-    for lane in 0..lane_count {
-      invariant has_rows(table, rows, way)
-      invariant every done in 0..lane { table[way * lane_count + done] == rows[way][done] }
-
-      table[way * lane_count + lane] = rows[way][lane]
-    }
+    for lane in 0..lane_count { table[way * lane_count + lane] = rows[way][lane] }
   }
 }
 
@@ -254,11 +240,7 @@ inline fn lanes_landing_on(goal: Cell, landings: [Bytes; 4]) -> u64 {
   claim lands_on(goal, landings, 4, result)
 
   var found: u64 = 0
-  for way in 0..4 {
-    invariant lands_on(goal, landings, way, found)
-
-    found |= bitmask_x64(lane => landings[way][lane] == goal)
-  }
+  for way in 0..4 { found |= bitmask_x64(lane => landings[way][lane] == goal) }
 
   found
 }
@@ -283,10 +265,6 @@ inline fn Moves.of<rows>(
   code = codes_at<rows>(distances, pair, from)
   var flips = copy landings
   for way in 0..4 {
-    invariant every done in 0..way {
-      are_flips(distances, pair, rows, code, landings[done], flips[done])
-    }
-
     after = codes_at<rows>(distances, pair, landings[way])
     flips[way] = bytes(lane => code[lane] ^ after[lane])
   }
@@ -380,22 +358,10 @@ inline fn totals_of<puck_count, rows>(
 
   var totals = [[[u8(0); lane_count]; 4]; (puck_count + 1) / 2], bound = bytes(_ => hopeless)
   for finish in 0..4 {
-    invariant every pair in 0..(puck_count + 1) / 2 {
-      every done in 0..finish { tables.are_totals(pairs, pair, done, totals[pair][done]) }
-    }
-
     invariant tables.is_least(pairs, finish, bound)
 
     (by_pair, least) = totals_for<puck_count, rows>(tables, pairs, finish)
-    for pair in 0..(puck_count + 1) / 2 {
-      invariant every other in 0..(puck_count + 1) / 2 {
-        every done in 0..finish { tables.are_totals(pairs, other, done, totals[other][done]) }
-      }
-
-      invariant every done in 0..pair { totals[done][finish] == by_pair[done] }
-
-      totals[pair][finish] = by_pair[pair]
-    }
+    for pair in 0..(puck_count + 1) / 2 { totals[pair][finish] = by_pair[pair] }
 
     bound = bytes(lane => min(bound[lane], least[lane]))
   }
@@ -421,7 +387,6 @@ inline fn totals_for<puck_count, rows>(
   run_up = look_up(distances.run_up.by_finish[finish], marked_cells, rows)
   var totals = copy pairs, best = bytes(_ => hopeless)
   for pair in 0..(puck_count + 1) / 2 {
-    invariant every done in 0..pair { tables.are_sums(pairs, done, finish, totals[done]) }
     invariant is_best(totals[..pair], best)
 
     var parking = look_up(distances.parking.by_finish[finish], pairs[pair], rows)
@@ -543,9 +508,6 @@ inline fn Steps.list<W, pair_count>(edit self, size: Int) {
   }
 
   var places = first_places(size) & bitmask_x64(lane => any[lane] != 0)
-  prove every place in 0..lane_count {
-    has_bit(places, place) == (place < size and any[place] != 0)
-  }
 
   while places != 0 {
     invariant 0 <= count <= capacity
@@ -558,7 +520,6 @@ inline fn Steps.list<W, pair_count>(edit self, size: Int) {
     place = first_set_bit(places)
     places = clear_first_set_bit(places)
     for pair in 0..pair_count {
-      invariant 0 <= count <= capacity
       invariant every number: u16 {
         @numbers[..count].has(number)
           == (is_wanted(@wanted, pair_count, size, number)
@@ -598,13 +559,10 @@ inline fn add_numbers(
           and has_bit(wanted, bit_of(number))))
   }
 
-  spec before = numbers
   in_pair = slide_numbers.by_byte[wanted]
   edit added = numbers[count..count + 8]
   for index in 0..8 { added[index] = in_pair[index] | u16(pair << 8) | u16(place) }
   proof numbers_a_pair(slide_numbers, wanted, pair, place, numbers[count..count + 8])
-  prove numbers[..count + wanted.count_ones()]
-    == before[..count] + numbers[count..count + 8][..wanted.count_ones()]
   count += wanted.count_ones()
 }
 
@@ -631,18 +589,6 @@ inline fn Steps.play<W: Word, puck_count>(
   }
 
   for first in 0..@count by lane_count {
-    invariant every step in 0..min(first, @count) {
-      is_played(
-        pairs,
-        puck_count,
-        @landings,
-        rise,
-        @numbers[step],
-        @results[step].position(),
-        @slides[step],
-      )
-    }
-
     end = first + lane_count
     play_vector<W, puck_count>(
       pairs,
@@ -738,9 +684,6 @@ inline fn move_pucks<puck_count>(
 
     sources = bytes(lane => (in_pair[lane] % batch_size) | u8(slot % 2 * batch_size))
     from = bytes(lane => pairs[slot / 2][sources[lane] % lane_count])
-    prove every lane in 0..lane_count {
-      from[lane] == cells_at(pairs, puck_count, place_of(numbers[lane]))[slot]
-    }
 
     to = look_up(landings[slot / 2], in_pair, max_side)
     after[slot] = bytes(lane => if movers[lane] == u8(slot) { to[lane] } else { from[lane] })
@@ -755,18 +698,9 @@ inline fn move_pucks<puck_count>(
 inline fn sort_teammates<puck_count>(take cells: [Bytes; puck_count]) -> [Bytes; puck_count] {
   claim are_reordered(old cells, result)
 
-  spec before = cells
-  for slot in 1..puck_count - 1 {
-    invariant are_reordered(before, cells)
+  for slot in 1..puck_count - 1 { order(edit cells, slot) }
 
-    order(edit cells, slot)
-  }
-
-  for slot in reverse 1..puck_count - 2 {
-    invariant are_reordered(before, cells)
-
-    order(edit cells, slot)
-  }
+  for slot in reverse 1..puck_count - 2 { order(edit cells, slot) }
 
   cells
 }
@@ -775,15 +709,9 @@ inline fn order<puck_count>(edit cells: [Bytes; puck_count], slot: Int) {
   proved require 1 <= slot < puck_count - 1
   claim are_reordered(old cells, cells)
 
-  spec before = cells
   (low, high) = (cells[slot], cells[slot + 1])
   cells[slot] = bytes(lane => min(low[lane], high[lane]))
   cells[slot + 1] = bytes(lane => max(low[lane], high[lane]))
-  prove every lane in 0..lane_count {
-    are_alike(cells_down(before, lane), cells_down(cells, lane))
-  } by {
-    swaps_teammates(cells_down(before, lane), cells_down(cells, lane), slot)
-  }
 }
 
 inline fn pack_lane<puck_count>(cells: [Bytes; puck_count], lane: Lane) -> Position {

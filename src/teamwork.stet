@@ -50,16 +50,13 @@ pub simd fn can_score_alone(rink: Rink) -> Bool {
 
   var obstacles = Obstacles.new(rink)
   obstacles.add_all(rink.pucks[1..])
-  prove obstacles.are_just(rink, rink.pucks[1..])
   start = cell_of(rink.pucks[marked])
   var stops = [start; cell_count + 1], is_reached = [false; cell_count], count = 1, done = 0
   is_reached[start] = true
   proof starts_placed(rink)
   prove is_solo_route(rink, [], square_of(start))
   while done < count {
-    invariant 0 <= done <= count <= stops.size and is_reached[start]
     invariant are_solo_stops(rink, stops[..count], is_reached)
-    invariant every i in 0..done { leads_among(rink, stops[i], is_reached) }
 
     from = stops[done]
     landings = obstacles.landings(from)
@@ -67,7 +64,6 @@ pub simd fn can_score_alone(rink: Rink) -> Bool {
 
     // Whether a stop is new can't be predicted, so each is written, and kept by counting it.
     for way, stop in landings {
-      invariant done < count <= stops.size and is_reached[start]
       invariant are_solo_stops(rink, stops[..count], is_reached)
       invariant every i in 0..done { leads_among(rink, stops[i], is_reached) }
       invariant stops[done] == from

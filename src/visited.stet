@@ -116,13 +116,11 @@ pub simd fn Visited.add_all<W: Word, bucket_size>(edit self, steps: [W], slides:
 
   spec roomy = self
   while 8 * most > 5 * bucket_size * @counts.size {
-    invariant @words == roomy.words and @last_slides == roomy.last_slides and @size == roomy.size
     invariant @mark is none or @mark == roomy.mark
 
     @grow()
   }
 
-  spec grown = self
   edit buckets = @buckets[..@counts.size]
   edit counts = @counts[..]
   if counts.size > cached_buckets {
@@ -133,12 +131,6 @@ pub simd fn Visited.add_all<W: Word, bucket_size>(edit self, steps: [W], slides:
   edit added_slides = @last_slides[@size..most]
   var size = 0
   for index, step in steps {
-    invariant 0 <= size <= index
-    invariant holds_only(buckets, counts, grown.positions() + added[..size])
-    invariant only_grows(grown.buckets, grown.counts, buckets, counts)
-    invariant every done in 0..index { (grown.positions() + added[..size]).has(steps[done]) }
-    invariant every at in 0..size { is_among(steps, slides, added[at], added_slides[at]) }
-
     added[size] = step
     added_slides[size] = slides[index]
     size += Int(insert(edit buckets, edit counts, step))
@@ -185,10 +177,6 @@ inline fn has<W: Word, bucket_size>(bucket: [W; bucket_size], count: Int, word: 
 
   var matches: u32 = 0
   for index in 0..bucket_size {
-    invariant every place in 0..32 {
-      if has_bit(matches, place) { place < index and bucket[place] == word }
-    }
-
     matches |= if bucket[index] == word { u32(1) << index } else { 0 }
   }
 
@@ -211,8 +199,6 @@ simd fn Visited.grow<W: Word, bucket_size>(edit self) {
   edit counts = @counts[..size]
   words = @words[..@size + batch_size]
   for index in 0..@size {
-    invariant holds_only(buckets, counts, @words[..@size])
-
     buckets.prefetch(home_of(words[index + batch_size], size))
     var at = home_of(words[index], size)
     while counts[at] >= bucket_size {

@@ -3,47 +3,22 @@ part of board
 pub proof fn same_boards(a: Board, b: Board) {
   require a.marked == b.marked, every cell: Cell { a.has_teammate(cell) == b.has_teammate(cell) }
   claim a == b
-
-  prove every i in 0..cell_count { a.teammates[i] == b.teammates[i] } by {
-    prove a.has_teammate(u8(i)) == b.has_teammate(u8(i))
-  }
 }
 
 pub proof fn only_landing(rink: Rink, board: Board, from: Cell, direction: Direction, to: Cell) {
   require board.lands_at(rink, from, direction, to)
-  claim board.landing(rink, from, direction) == to by {
-    other = board.landing(rink, from, direction)
-    prove if is_ahead(to, direction, other) {
-      next_cell(to, direction) != to
-        and is_crossed(from, direction, other, next_cell(to, direction))
-    } by {
-      cases direction
-    }
-
-    prove if is_ahead(other, direction, to) {
-      next_cell(other, direction) != other
-        and is_crossed(from, direction, to, next_cell(other, direction))
-    } by {
-      cases direction
-    }
-
-    cases direction
-  }
+  claim board.landing(rink, from, direction) == to
 }
 
 // A puck that moves stops on a free cell.
 pub proof fn lands_on_free(rink: Rink, board: Board, from: Cell, direction: Direction) {
   spec to = board.landing(rink, from, direction)
   claim to == from or board.is_free(rink, to)
-
-  prove not is_ahead(to, direction, to)
 }
 
 pub proof fn stays_legal(rink: Rink, board: Board, from: Cell, direction: Direction) {
   require board.is_legal(rink), board.has(from)
   claim board.slid(rink, from, direction).is_legal(rink)
-
-  lands_on_free(rink, board, from, direction)
 }
 
 pub proof fn placed_is_legal(rink: Rink, cells: [Cell]) {
@@ -57,9 +32,6 @@ pub proof fn moves_one_slot(rink: Rink, cells: [Cell], slot: Int, direction: Dir
   spec after = cells.with_item_at(slot, board_of(cells).landing(rink, cells[slot], direction))
   claim are_placed(rink, after)
   claim board_of(after) == board_of(cells).slid(rink, cells[slot], direction)
-
-  lands_on_free(rink, board_of(cells), cells[slot], direction)
-  same_boards(board_of(after), board_of(cells).slid(rink, cells[slot], direction))
 }
 
 pub proof fn has_just_the_pucks(pucks: [Square], cell: Cell) {
@@ -75,12 +47,9 @@ pub proof fn lands_by_the_rules(rink: Rink, pucks: [Square], from: Square, direc
 
   board = board_of(cells_of(pucks))
   to = cell_of(rink.slide(pucks, from, direction))
-  prove every cell: Cell { board.has(cell) == pucks.has(square_of(cell)) } by {
-    has_just_the_pucks(pucks, cell)
-  }
+  prove every cell: Cell { board.has(cell) == pucks.has(square_of(cell)) }
 
-  prove board.lands_at(rink, cell_of(from), direction, to) by { cases direction }
-  only_landing(rink, board, cell_of(from), direction, to)
+  prove board.lands_at(rink, cell_of(from), direction, to)
 }
 
 pub proof fn starts_placed(rink: Rink) {
@@ -102,7 +71,6 @@ pub proof fn follows_the_game(rink: Rink, slides: [Slide]) {
       }
   }
 
-  starts_placed(rink)
   if slides.last() is some(last) {
     follows_the_game(rink, slides[..slides.size - 1])
     before = played(rink, slides[..slides.size - 1])
@@ -120,12 +88,6 @@ pub proof fn lands_in_sight(rink: Rink, board: Board, from: Cell, direction: Dir
 
   spec to = board.landing(rink, from, direction)
   claim are_in_sight(rink, from, to)
-
-  prove every cell: Cell {
-    if is_between(from, to, cell) { cell == from or is_crossed(from, direction, to, cell) }
-  } by {
-    cases direction
-  }
 }
 
 // Teammates are interchangeable.
@@ -136,14 +98,7 @@ pub proof fn ignores_letters(before: [Cell], after: [Cell]) {
     is_permutation(after[1..], before[1..])
   claim are_alike(before, after)
 
-  prove every cell: Cell { after[1..].has(cell) == before[1..].has(cell) }
-
   same_boards(board_of(after), board_of(before))
-  if are_apart(before) {
-    prove are_apart(before[1..])
-    prove are_apart(after[1..])
-    prove not before[1..].has(before[0])
-  }
 }
 
 // Whether some game of just so many slides leads to this board.
@@ -159,17 +114,13 @@ pub proof fn plays_on(rink: Rink, board: Board, depth: Int, from: Cell, directio
   require is_playable(rink, board, depth), board.has(from)
   claim is_playable(rink, board.slid(rink, from, direction), depth + 1)
 
-  unfold is_playable(rink, board, depth)
   prove every game: Game {
     if game.slides.size == depth and board_after(rink, game.slides) == board {
       is_playable(rink, board.slid(rink, from, direction), depth + 1)
     }
   } by {
     cells = cells_of(played(rink, game.slides))
-    prove cells.has(from)
     longer = Game { slides: game.slides + [Slide { puck: cells.find(from) else 0, direction }] }
-    prove longer.slides[..depth] == game.slides
     follows_the_game(rink, longer.slides)
-    prove board_after(rink, longer.slides) == board.slid(rink, from, direction)
   }
 }

@@ -74,11 +74,6 @@ spec fn Distances.is_least_parking(self, cells: [Cell], finish: Int, least: u8) 
       or any slot in 1..cells.size { least == @parking.by_finish[finish][cells[slot]] })
 }
 
-proof fn parks_the_nearest(distances: Distances, cells: [Cell], finish: Int, least: u8) {
-  require cells.size >= 1, 0 <= finish < 4, distances.is_least_parking(cells, finish, least)
-  claim least == distances.parked(board_of(cells), finish)
-}
-
 // A puck's own distances, if it were at `cell`.
 pub spec fn Distances.of_puck(self, is_marked: Bool, cell: Cell) -> [u8; 4] {
   if is_marked { at_cell(@run_up.by_finish, cell) } else { at_cell(@parking.by_finish, cell) }
@@ -114,9 +109,6 @@ proof fn stays_close(distances: Distances, from: Cell, to: Cell, finish: Int) {
   claim are_close(run_up[from], run_up[to]) and are_close(parking[from], parking[to])
   claim distances.unaided[finish] == hopeless
     or (distances.unaided[finish] == 0 and is_zero(parking))
-
-  unfold is_run_up(distances.rink, Direction.all[finish], run_up)
-  unfold is_parking(distances.rink, Direction.all[finish], parking, distances.unaided[finish])
 }
 
 proof fn pucks_are_in_range(distances: Distances, board: Board, finish: Int) {
@@ -169,28 +161,20 @@ proof fn changes_total(distances: Distances, board: Board, from: Cell, to: Cell,
   stays_close(distances, from, to, finish)
   pucks_are_in_range(distances, board, finish)
   prove before
-      == if from == board.marked {
-        distances.run_up.by_finish[finish][from]
-      } else {
-        distances.parking.by_finish[finish][from]
-      } by {
-    cases finish
-  }
+    == if from == board.marked {
+      distances.run_up.by_finish[finish][from]
+    } else {
+      distances.parking.by_finish[finish][from]
+    }
 
   prove after
-      == if from == board.marked {
-        distances.run_up.by_finish[finish][to]
-      } else {
-        distances.parking.by_finish[finish][to]
-      } by {
-    cases finish
-  }
+    == if from == board.marked {
+      distances.run_up.by_finish[finish][to]
+    } else {
+      distances.parking.by_finish[finish][to]
+    }
 
-  if from == board.marked {
-    prove distances.parked(moved, finish) == distances.parked(board, finish)
-  } else {
-    prove moved.has_teammate(to) and board.has(board.marked)
-  }
+  if from == board.marked {} else { prove moved.has_teammate(to) and board.has(board.marked) }
 }
 
 pub proof fn changes_bound(distances: Distances, board: Board, from: Cell, direction: Direction) {
@@ -237,18 +221,10 @@ pub proof fn bounds_the_last_slide(distances: Distances, board: Board, direction
 
   finish = Int(direction)
   prove Direction.all[finish] == direction
-  unfold is_run_up(rink, direction, distances.run_up.by_finish[finish])
-  unfold is_parking(rink, direction, distances.parking.by_finish[finish], distances.unaided[finish])
   lands_in_sight(rink, board, board.marked, direction)
-  prove next_cell(goal, direction) != board.marked by { cases direction }
-  prove distances.parked(board, finish) == 0
-  prove distances.total(board, finish) == 1
+  prove next_cell(goal, direction) != board.marked
 }
 
 pub proof fn bound_is_positive(distances: Distances, board: Board) {
   claim distances.bound_of(board) >= 1
-
-  prove every finish in 0..4 { distances.total(board, finish) >= 1 } by {
-    unfold is_run_up(distances.rink, Direction.all[finish], distances.run_up.by_finish[finish])
-  }
 }

@@ -125,13 +125,6 @@ spec fn is_shifted(rows: Cells, direction: Direction, by: Int, moved: Cells) -> 
   }
 }
 
-proof fn begins_crossing(ice: Cells, starts: Cells, direction: Direction) {
-  claim has_crossed(ice, starts, direction, 1, starts)
-  claim has_open(ice, direction, 1, ice)
-
-  prove every to: Cell { not is_ahead(to, direction, to) }
-}
-
 // The cell that's this far back from `to`, on the way from `from`.
 spec fn stepping_stone(ice: Cells, from: Cell, direction: Direction, to: Cell, back: Int) -> Cell {
   opaque
@@ -198,11 +191,6 @@ spec fn half_of(row: u16, half: Int) -> u8 {
   if half == 0 { u8.wrap(row) } else { u8(row >> 8) }
 }
 
-proof fn bit_of_half(row: u16, half: Int, bit: Int) {
-  require 0 <= half < 2, 0 <= bit < 8
-  claim (half_of(row, half) & u8(1 << bit) != 0) == has_bit(row, 8 * half + bit) by bits
-}
-
 spec fn is_counted(before: ByCell, after: ByCell, reached: Cells, slides: u8, end: Int) -> Bool {
   every cell: Cell {
     after[cell]
@@ -266,9 +254,6 @@ proof fn spreads_one_glide(ice: Cells, reached: Cells, next: Cells) {
     every to: Cell {
       if has_cell(reached, from) and is_one_glide(ice, from, to) { has_cell(next, to) }
     }
-  } by {
-    unfold is_one_glide(ice, from, to)
-    prove gap(from, to) < max_side
   }
 
   claim every cell: Cell {
@@ -292,7 +277,7 @@ proof fn glides_in_sight(rink: Rink, ice: Cells, from: Cell, to: Cell) {
     3
   }
 
-  prove glides(ice, from, Direction.all[way], to) by { cases way }
+  prove glides(ice, from, Direction.all[way], to)
 }
 
 proof fn distances_are_steady(rink: Rink, ice: Cells, targets: Cells, base: u8, distances: ByCell) {
@@ -304,7 +289,6 @@ proof fn distances_are_steady(rink: Rink, ice: Cells, targets: Cells, base: u8, 
       if are_in_sight(rink, from, to) { are_close(distances[from], distances[to]) }
     }
   } by {
-    glides_in_sight(rink, ice, from, to)
     glides_in_sight(rink, ice, to, from)
   }
 }
@@ -325,18 +309,6 @@ proof fn makes_run_up(
   claim is_run_up(rink, finish, distances)
 
   distances_are_steady(rink, ice, run, 1, distances)
-  prove every from: Cell {
-    if are_in_sight(rink, from, goal) and is_ahead(from, finish, goal) { distances[from] == 1 }
-  } by {
-    beyond = next_cell(far_end, finish.opposite())
-    prove is_between(goal, far_end, from)
-        or (is_between(from, goal, beyond) and beyond != goal and beyond != far_end) by {
-      cases finish
-    }
-
-    prove is_between(goal, far_end, from)
-    prove has_cell(run, from) by { cases finish }
-  }
 }
 
 proof fn makes_parking(
@@ -356,18 +328,4 @@ proof fn makes_parking(
   claim is_parking(rink, finish, distances, hopeless)
 
   distances_are_steady(rink, ice, run, 0, distances)
-  prove backstop == next_cell(goal, finish)
-      and is_crossed(goal, finish, alone(goal).landing(rink, goal, finish), backstop) by {
-    cases finish
-  }
-
-  prove is_between(goal, backstop, backstop) and has_cell(run, backstop) by { cases finish }
-}
-
-proof fn needs_no_parking(rink: Rink, finish: Direction, distances: ByCell) {
-  spec goal = cell_of(rink.goal)
-
-  require alone(goal).landing(rink, goal, finish) == goal, is_zero(distances)
-
-  claim is_parking(rink, finish, distances, 0)
 }

@@ -42,18 +42,12 @@ proof fn lands_along_row(rink: Rink, board: Board, from: Cell, first: Int, last:
   require spans_row(rink, board, from, first, last)
   claim board.landing(rink, from, :left) == at(row_of(from), first)
   claim board.landing(rink, from, :right) == at(row_of(from), last)
-
-  only_landing(rink, board, from, :left, at(row_of(from), first))
-  only_landing(rink, board, from, :right, at(row_of(from), last))
 }
 
 proof fn lands_along_column(rink: Rink, board: Board, from: Cell, first: Int, last: Int) {
   require spans_column(rink, board, from, first, last)
   claim board.landing(rink, from, :up) == at(first, column_of(from))
   claim board.landing(rink, from, :down) == at(last, column_of(from))
-
-  only_landing(rink, board, from, :up, at(first, column_of(from)))
-  only_landing(rink, board, from, :down, at(last, column_of(from)))
 }
 
 // Whether the obstacles are the boards, the cones and every puck but the one at `from`.
@@ -83,8 +77,6 @@ proof fn spans_stretch_of_row(
   if rink.width < max_side {
     prove has_bit(obstacles.rows[row_of(at(row_of(from), rink.width))], rink.width)
   }
-
-  prove last < rink.width
 }
 
 proof fn spans_stretch_of_column(
@@ -102,8 +94,6 @@ proof fn spans_stretch_of_column(
   if rink.height < max_side {
     prove has_bit(obstacles.columns[column_of(at(rink.height, column_of(from)))], rink.height)
   }
-
-  prove last < rink.height
 }
 
 pub spec fn Obstacles.stop_at(self, from: Cell, landings: [Cell; 4]) -> Bool {
@@ -133,16 +123,12 @@ pub proof fn slides_by_the_rules(
   claim landings[Int(direction)] == cell_of(rink.slide(pucks, pucks[0], direction))
 
   (board, from) = (board_of(cells_of(pucks)), cell_of(pucks[0]))
-  prove every cell: Cell { board.has(cell) == pucks.has(square_of(cell)) } by {
-    has_just_the_pucks(pucks, cell)
-  }
 
-  prove obstacles.surround(rink, board, from)
   spans_stretch_of_column(obstacles, rink, board, from, row_of(landings[0]), row_of(landings[1]))
   lands_along_column(rink, board, from, row_of(landings[0]), row_of(landings[1]))
   spans_stretch_of_row(obstacles, rink, board, from, column_of(landings[2]), column_of(landings[3]))
   lands_along_row(rink, board, from, column_of(landings[2]), column_of(landings[3]))
-  prove landings[Int(direction)] == board.landing(rink, from, direction) by { cases direction }
+  prove landings[Int(direction)] == board.landing(rink, from, direction)
   lands_by_the_rules(rink, pucks, pucks[0], direction)
 }
 
@@ -187,8 +173,6 @@ proof fn spans_alone(
     is_ice(rink, cell),
     obstacles.bound(cell, along_row, along_column)
   claim are_stretches(rink, cell, along_row, along_column)
-
-  prove obstacles.surround(rink, alone(cell), cell)
 
   spans_stretch_of_row(obstacles, rink, alone(cell), cell, along_row & 15, along_row >> 4)
   spans_stretch_of_column(obstacles, rink, alone(cell), cell, along_column & 15, along_column >> 4)
@@ -351,15 +335,6 @@ spec fn are_bits_of(cells: [Cell], slot: Int, row_bit: u16, column_bit: u16) -> 
   }
 }
 
-proof fn adds_a_bit(mask: u16, own_line: Int, line: Int, place: Int, other: Int) {
-  require 0 <= own_line < max_side,
-    0 <= line < max_side,
-    0 <= place < max_side,
-    0 <= other < max_side
-  claim has_bit(mask | on_line(u16(1 << own_line), u16(1 << line), u16(1 << place)), other)
-    == (has_bit(mask, other) or (line == own_line and other == place)) by bits
-}
-
 // Returns the mask of a row or a column after adding one slot.
 proof fn masks_one_more(
   cells: [Cell],
@@ -380,58 +355,6 @@ proof fn masks_one_more(
   spec column_after =
     in_column | (if slot == own { 0 } else { on_line(own_column, column_bit, row_bit) })
   claim masks_others(cells, own, slot + 1, row_after, column_after)
-
-  if slot < cells.size and slot != own {
-    prove every cell: Cell {
-      has_bit(row_after, column_of(cell))
-        == (has_bit(in_row, column_of(cell))
-          or (row_of(cells[slot]) == row_of(cells[own])
-            and column_of(cell) == column_of(cells[slot])))
-    } by {
-      adds_a_bit(
-        in_row,
-        row_of(cells[own]),
-        row_of(cells[slot]),
-        column_of(cells[slot]),
-        column_of(cell),
-      )
-    }
-
-    prove every cell: Cell {
-      has_bit(column_after, row_of(cell))
-        == (has_bit(in_column, row_of(cell))
-          or (column_of(cells[slot]) == column_of(cells[own])
-            and row_of(cell) == row_of(cells[slot])))
-    } by {
-      adds_a_bit(
-        in_column,
-        column_of(cells[own]),
-        column_of(cells[slot]),
-        row_of(cells[slot]),
-        row_of(cell),
-      )
-    }
-  } else {
-    prove row_after == in_row and column_after == in_column
-  }
-}
-
-proof fn bits_in_lane(pairs: [Spots], puck_count: Int, pair: Int, lane: Lane) {
-  require are_spots(pairs, puck_count), 0 <= pair < pairs.size
-
-  spec cells = cells_at(cell_rows(pairs), puck_count, lane % batch_size)
-  claim are_bits_of(
-    cells,
-    slot_of(pair, lane),
-    pairs[pair].row_bits[lane],
-    pairs[pair].column_bits[lane],
-  )
-  claim if slot_of(pair, lane) < puck_count {
-    cells[slot_of(pair, lane)] == pairs[pair].cells[lane] and pairs[pair].holds(lane)
-  }
-
-  prove slot_of(pair, lane) / 2 == pair
-    and slot_of(pair, lane) % 2 * batch_size + lane % batch_size == lane
 }
 
 proof fn or_in_either_order(mask: u16, a: u16, b: u16) {
@@ -457,12 +380,8 @@ proof fn lists_one_more_pair(
   claim lists_others(pairs, puck_count, pair, lane, 2 * index + 2, row_after, column_after)
 
   (lower, upper) = (lane % batch_size, lane % batch_size + batch_size)
-  prove partner(lane) == if lane < batch_size { upper } else { lower }
   (cells, own) = (cells_at(cell_rows(pairs), puck_count, lower), slot_of(pair, lane))
   if own < puck_count {
-    bits_in_lane(pairs, puck_count, pair, lane)
-    bits_in_lane(pairs, puck_count, index, lower)
-    bits_in_lane(pairs, puck_count, index, upper)
     (own_row, own_column) = (pairs[pair].row_bits[lane], pairs[pair].column_bits[lane])
     (rows, columns) = (pairs[index].row_bits, pairs[index].column_bits)
     masks_one_more(
@@ -501,25 +420,6 @@ proof fn lists_one_more_pair(
       if 2 * index == own { 0 } else { on_line(own_column, columns[lower], rows[lower]) },
       if 2 * index + 1 == own { 0 } else { on_line(own_column, columns[upper], rows[upper]) },
     )
-    prove row_after
-        == row_between
-          | (if 2 * index + 1 == own {
-            0
-          } else {
-            on_line(own_row, rows[upper], columns[upper])
-          }) by {
-      cases lane < batch_size, index == pair
-    }
-
-    prove column_after
-        == column_between
-          | (if 2 * index + 1 == own {
-            0
-          } else {
-            on_line(own_column, columns[upper], rows[upper])
-          }) by {
-      cases lane < batch_size, index == pair
-    }
   }
 }
 
@@ -549,7 +449,6 @@ proof fn lands_where_clipped(
   }
 
   prove are_stretches(rink, from, rays.along_row[from], rays.along_column[from])
-  unfold are_stretches(rink, from, rays.along_row[from], rays.along_column[from])
   prove not has_bit(in_row, column_of(from)) and not has_bit(in_column, row_of(from))
   lands_along_row(rink, board, from, column_of(left), column_of(right))
   lands_along_column(rink, board, from, row_of(up), row_of(down))
@@ -617,7 +516,6 @@ proof fn lands_among_others(
 
   cells = cells_at(cell_rows(pairs), puck_count, lane % batch_size)
   if slot_of(pair, lane) < puck_count and are_placed(rays.rink, cells) {
-    bits_in_lane(pairs, puck_count, pair, lane)
     lands_where_clipped(
       rays,
       cells,

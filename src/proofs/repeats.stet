@@ -82,29 +82,13 @@ proof fn goes_back(
   claim board.slid(rink, to, direction) == earlier.slid(rink, from, direction)
 
   lands_on_free(rink, earlier, from, first)
-  prove every cell: Cell {
-    board.has(cell) == (cell == to or (cell != from and earlier.has(cell)))
+
+  // It can't go on, so it turns back, and the way is clear at least to where it came from.
+  prove direction == first.opposite() and not is_ahead(landing, direction, from) by {
+    cases first, direction
   }
 
-  prove if direction == first {
-    is_crossed(to, direction, landing, next_cell(to, direction))
-      and next_cell(to, direction) != from
-  } by {
-    cases first
-  }
-
-  prove direction == first.opposite() by { cases first, direction }
-  beyond = next_cell(landing, direction)
-  prove if is_ahead(landing, direction, from) {
-    beyond != landing and (beyond == from or is_crossed(from, first, to, beyond)) and beyond != to
-  } by {
-    cases first
-  }
-
-  prove not is_ahead(landing, direction, from)
-  prove earlier.lands_at(rink, from, direction, landing) by { cases first }
   only_landing(rink, earlier, from, direction, landing)
-  same_boards(board.slid(rink, to, direction), earlier.slid(rink, from, direction))
 }
 
 // A puck that's moved from and to cells off another's line doesn't change where that one stops.
@@ -114,8 +98,6 @@ proof fn ignores_other_lines(rink: Rink, a: Board, b: Board, from: Cell, directi
   }
 
   claim a.landing(rink, from, direction) == b.landing(rink, from, direction)
-
-  prove b.lands_at(rink, from, direction, a.landing(rink, from, direction)) by { cases direction }
 
   only_landing(rink, b, from, direction, a.landing(rink, from, direction))
 }
@@ -150,21 +132,13 @@ pub proof fn repeats_a_position(
   }
 
   unfold is_repeat(last, board.marked, cell == board.marked, cell, Int(direction), landing)
-  lands_on_free(rink, earlier, from, first)
-  prove every other: Cell {
-    is_on_line_of(last, other) == is_in_line(from, Int(first), other)
-  } by {
-    cases first
-  }
 
-  prove is_on_line_of(last, from) and is_on_line_of(last, to) by { cases first }
+  prove is_on_line_of(last, from) and is_on_line_of(last, to)
   if cell == to {
     goes_back(rink, earlier, first, last, direction)
   } else {
-    prove earlier.has(cell) and from != earlier.marked
     ignores_other_lines(rink, board, earlier, cell, direction)
     lands_on_free(rink, earlier, cell, direction)
     ignores_other_lines(rink, between, earlier, from, first)
-    same_boards(board.slid(rink, cell, direction), between.slid(rink, from, first))
   }
 }

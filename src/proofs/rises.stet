@@ -62,9 +62,6 @@ proof fn is_on_the_tables(tables: Tables, pairs: [Bytes], pair: Int) {
           cells[slot] == pairs[pair][lane] and row_of(cells[slot]) < tables.height
         }
     }
-  } by {
-    prove slot_of(pair, lane) / 2 == pair
-      and slot_of(pair, lane) % 2 * batch_size + lane % batch_size == lane
   }
 }
 
@@ -157,7 +154,6 @@ proof fn totals_a_lane(
 
   (cells, distances) = (tables.cells(pairs, lane), tables.distances)
   total = distances.total(board_of(cells), finish)
-  prove partner(lane) % batch_size == lane % batch_size
   prove every slot in 0..cells.size { least <= sum_in_slot(distances, cells, slot, finish) } by {
     own = slot % 2 * batch_size + lane % batch_size
     prove (own == lane or own == partner(lane))
@@ -166,8 +162,6 @@ proof fn totals_a_lane(
     prove sums[slot / 2][own] == sum_in_slot(distances, cells, slot, finish)
   }
 
-  prove least <= sum_in_slot(distances, cells, 0, finish)
-  prove least <= total
   prove every pair in 0..sums.size {
     sums[pair][lane] >= total and sums[pair][partner(lane)] >= total
   }
@@ -263,9 +257,6 @@ proof fn reads_totals(
 
   prove every finish in 0..4 {
     in_lane(totals, lane)[finish] == total_in_slot(tables.distances, cells, slot, finish)
-  } by {
-    unfold tables.are_totals(pairs, pair, finish, totals[finish])
-    prove in_lane(totals, lane)[finish] == totals[finish][lane] by { cases finish }
   }
 
   has_a_finish(in_lane(totals, lane), bound[lane])
@@ -300,11 +291,8 @@ proof fn counts_a_pair(
         == counted_before(tables.distances, tables.cells(pairs, lane), 2 * pair + 2)
     }
   } by {
-    prove partner(lane) % batch_size == lane % batch_size
     reads_totals(tables, pairs, pair, totals, bound, lane)
     reads_totals(tables, pairs, pair, totals, bound, partner(lane))
-    unfold counted_before(tables.distances, tables.cells(pairs, lane), 2 * pair + 2) 2
-    cases lane < batch_size
   }
 }
 
@@ -321,7 +309,6 @@ proof fn counts_no_other(distances: Distances, cells: [Cell], slot: Int, end: In
     other == slot or not distances.counts_on(board, cells[other])
   }
 
-  prove distances.counts_on(board, cells[0])
   if end > 0 { counts_no_other(distances, cells, slot, end - 1) }
 }
 
@@ -623,18 +610,14 @@ proof fn finds_the_rise(
   claim is_lowering(totals, bound, code, code ^ next) == (change == -1)
   claim is_raising(totals, bound, code, code ^ next, slot == 0, pucks) == (change == 1)
 
-  placed_is_legal(distances.rink, cells)
   prove (from == board.marked) == (slot == 0)
   changes_bound(distances, board, from, direction)
   reads_codes(totals, bound, before, after, code, next, slot == 0, pucks)
   has_a_finish(totals, bound)
-  prove (finish_mask(totals, bound, 4) != 0) == distances.counts_on(board, from)
   if slot > 0 and distances.counts_on(board, from) {
     counts_no_other(distances, cells, slot, end)
     prove distances.depends_on(board, from) == (pucks == 2)
   }
-
-  if to == from { same_boards(board.moved(from, to), board) }
 }
 
 // Whether the outlook is that of this pair.
@@ -674,16 +657,11 @@ proof fn chooses_a_slide(
 
   is_on_the_tables(tables, pairs, pair)
   prove moves.from[lane] == from and pairs[0][lane % batch_size] == board.marked
-  prove (slot == 0) == (pair == 0 and lane < batch_size) and (slot == 0) == (from == board.marked)
-  unfold lands_in_lane(tables.rink(), pairs, tables.puck_count, pair, lane, moves.landings)
-  prove moves.landings[way][lane] == to
-  lands_on_free(tables.rink(), board, from, direction)
   (code, next) =
     (code_at(tables.distances, pair, lane, from), code_at(tables.distances, pair, lane, to))
   prove moves.code[lane] == code and moves.flips[way][lane] == code ^ next
   reads_totals(tables, pairs, pair, outlook.totals, outlook.bound, lane)
   finds_the_rise(tables.distances, cells, slot, direction, code, next, 2 * pairs.size)
-  unfold tables.takes(board, last, rise, from, way)
 }
 
 proof fn chooses_a_pair(
@@ -733,8 +711,6 @@ proof fn chooses_a_pair(
       )
     }
   } by {
-    prove (2 * pair + 1 < tables.puck_count or lane < batch_size)
-      == (slot_of(pair, lane) < tables.puck_count)
     if tables.is_real(pairs, lane) and slot_of(pair, lane) < tables.puck_count {
       chooses_a_slide(
         tables,
@@ -779,7 +755,6 @@ proof fn finds_scorers(tables: Tables, pairs: [Bytes], landings: [Bytes; 4], sco
     }
   } by {
     unfold lands_in_lane(tables.rink(), pairs, tables.puck_count, 0, place, landings)
-    unfold tables.can_score(tables.board(pairs, place))
     prove pairs[0][place] == tables.board(pairs, place).marked
   }
 }

@@ -108,7 +108,6 @@ proof fn packs_the_start(tables: Tables, start: Position) {
   claim are_placed(tables.rink(), cells) and board_of(cells) == board_after(tables.rink(), [])
 
   starts_placed(tables.rink())
-  placed_is_legal(tables.rink(), cells_of(tables.rink().pucks))
 }
 
 proof fn begins<W: Word>(tables: Tables, start: W, words: [W], slides: [LastSlide]) {
@@ -133,17 +132,7 @@ proof fn begins<W: Word>(tables: Tables, start: W, words: [W], slides: [LastSlid
 
   claim progress.holds(tables, words, slides)
 
-  prove every at in 0..words.size { words[at] == start and slides[at] == repeats.unknown }
   placed_is_legal(tables.rink(), cells_in(start.position(), tables.puck_count))
-  prove board_after(tables.rink(), Game { slides: [] }.slides) == tables.board_at(start)
-  prove is_playable(tables.rink(), tables.board_at(start), 0)
-  prove every index, entry in entries { progress.accounts_for(tables, index, entry) } by {
-    prove words[index] == start
-    unfold progress.accounts_for(tables, index, entry)
-  }
-
-  prove words[0] == start and entries[0].depth == 0
-  unfold progress.holds(tables, words, slides)
 }
 
 // Positions that have been followed up can be forgotten, since no later layer is built on them.
@@ -168,14 +157,6 @@ proof fn forgets<W: Word>(
   }
 
   claim after.holds(tables, kept, kept_slides)
-
-  unfold progress.holds(tables, words, slides)
-  prove every index, entry in after.entries { after.accounts_for(tables, index, entry) } by {
-    unfold progress.accounts_for(tables, index, entry)
-    unfold after.accounts_for(tables, index, entry)
-  }
-
-  unfold after.holds(tables, kept, kept_slides)
 }
 
 // Whether these positions are the next for this rise.
@@ -238,11 +219,8 @@ proof fn makes_par<W: Word>(
   claim is_par(tables.rink(), progress.estimate)
 
   (rink, entry) = (tables.rink(), progress.entries[progress.index_of(at)])
-  unfold progress.holds(tables, words, slides)
   prove progress.accounts_for(tables, progress.index_of(at), entry)
     and tables.can_score(entry.board)
-  unfold progress.accounts_for(tables, progress.index_of(at), entry)
-  prove entry.estimate(tables) == progress.estimate
   unfold tables.can_score(entry.board)
   prove every way in 0..4 {
     if entry.board.landing(rink, entry.board.marked, Direction.all[way]) == cell_of(rink.goal) {
@@ -265,18 +243,12 @@ proof fn scores_on(tables: Tables, entry: Entry, direction: Direction) {
 
   bound_is_positive(tables.distances, entry.board)
   plays_on(rink, entry.board, entry.depth, entry.board.marked, direction)
-  unfold is_playable(rink, entry.board.slid(rink, entry.board.marked, direction), entry.depth + 1)
-  prove any game: Game {
-    game.slides.size == entry.depth + 1 and scores(rink, game.slides)
-  }
 }
 
 proof fn stays_expanded(tables: Tables, entry: Entry, rise: Int, entries: [Entry], more: [Entry]) {
   require entries.is_prefix_of(more)
   claim if entry.is_expanded(tables, rise, entries) { entry.is_expanded(tables, rise, more) }
   claim if entry.is_sound(tables, entries) { entry.is_sound(tables, more) }
-
-  prove every other in entries { more.has(other) }
 
   unfold entry.is_expanded(tables, rise, entries)
   unfold entry.is_expanded(tables, rise, more)
@@ -290,7 +262,6 @@ proof fn adds_an_entry(tables: Tables, parent: Entry, rise: Int, entry: Entry, e
   require entry.estimate(tables) == parent.estimate(tables) + rise
   claim entry.is_sound(tables, entries) and is_playable(tables.rink(), entry.board, entry.depth)
 
-  unfold tables.is_step(parent.board, parent.last, rise, entry.board, entry.last)
   prove every from: Cell {
     every way in 0..4 {
       to = parent.board.landing(tables.rink(), from, Direction.all[way])
@@ -302,7 +273,6 @@ proof fn adds_an_entry(tables: Tables, parent: Entry, rise: Int, entry: Entry, e
       }
     }
   } by {
-    unfold tables.takes(parent.board, parent.last, rise, from, way)
     unfold entry.is_after(tables, parent)
     stays_legal(tables.rink(), parent.board, from, Direction.all[way])
     plays_on(tables.rink(), parent.board, parent.depth, from, Direction.all[way])
@@ -328,17 +298,6 @@ proof fn expands_an_entry<W: Word>(
   claim entry.is_expanded(tables, rise, entries)
 
   unfold tables.follow(entry.board, entry.last, rise, steps)
-  prove every from: Cell {
-    every way in 0..4 {
-      if entry.board.has(from) and tables.takes(entry.board, entry.last, rise, from, way) {
-        reach(entries, entry.board.slid(tables.rink(), from, Direction.all[way]), entry.depth + 1)
-      }
-    }
-  } by {
-    unfold tables.takes(entry.board, entry.last, rise, from, way)
-  }
-
-  unfold entry.is_expanded(tables, rise, entries)
 }
 
 proof fn takes_a_batch<W: Word>(
@@ -376,16 +335,12 @@ proof fn takes_a_batch<W: Word>(
   claim after.holds(tables, more_words, more_slides)
 
   unfold before.holds(tables, words, slides)
-  unfold tables.are_steps(words[first..end], slides[first..end], rise, steps, step_slides)
   prove every word in words[first..end] { tables.is_live(word) }
   prove every index, entry in before.entries {
     entry.estimate(tables) <= before.estimate
       and before.is_in_its_layer(index, entry.estimate(tables))
       and entry.is_sound(tables, entries)
       and is_playable(tables.rink(), entry.board, entry.depth)
-  } by {
-    unfold before.accounts_for(tables, index, entry)
-    stays_expanded(tables, entry, 0, before.entries, entries)
   }
 
   prove every at, word in more_words {
@@ -394,14 +349,6 @@ proof fn takes_a_batch<W: Word>(
       and entry.board == tables.board_at(word)
       and entry.last == more_slides[at]
       and entry.estimate(tables) <= before.estimate
-  } by {
-    if at >= words.size {
-      prove more_words[words.size..][at - words.size] == word
-        and entries[after.index_of(at)] == added[at - words.size]
-      prove is_among(steps, step_slides, more_words[at], more_slides[at])
-    } else {
-      prove words[at] == word and entries[after.index_of(at)] == before.entries[before.index_of(at)]
-    }
   }
 
   prove every step in steps {
@@ -420,8 +367,6 @@ proof fn takes_a_batch<W: Word>(
   }
 
   prove every index, entry in before.entries { after.accounts_for(tables, index, entry) } by {
-    unfold before.accounts_for(tables, index, entry)
-    unfold after.accounts_for(tables, index, entry)
     stays_expanded(tables, entry, 0, before.entries, entries)
     stays_expanded(tables, entry, 1, before.entries, entries)
     stays_expanded(tables, entry, 2, before.entries, entries)
@@ -436,22 +381,12 @@ proof fn takes_a_batch<W: Word>(
   prove every index, entry in added {
     after.accounts_for(tables, before.entries.size + index, entry)
   } by {
-    prove more_words[words.size..][index] == more_words[words.size + index]
     prove is_among(
       steps,
       step_slides,
       more_words[words.size + index],
       more_slides[words.size + index],
     )
-    prove any place, word in words[first..end] {
-      tables.is_step(
-        tables.board_at(word),
-        slides[first..end][place],
-        rise,
-        entry.board,
-        entry.last,
-      )
-    }
 
     prove every place, word in words[first..end] {
       if tables.is_step(
@@ -464,18 +399,9 @@ proof fn takes_a_batch<W: Word>(
         entry.is_sound(tables, entries) and is_playable(tables.rink(), entry.board, entry.depth)
       }
     } by {
-      prove word == words[first + place]
       adds_an_entry(tables, before.entries[before.index_of(first + place)], rise, entry, entries)
     }
-
-    unfold after.accounts_for(tables, before.entries.size + index, entry)
   }
-
-  prove every index, entry in entries { after.accounts_for(tables, index, entry) } by {
-    if index >= before.entries.size { prove entry == added[index - before.entries.size] }
-  }
-
-  unfold after.holds(tables, more_words, more_slides)
 }
 
 proof fn ends_a_layer<W: Word>(
@@ -503,28 +429,8 @@ proof fn ends_a_layer<W: Word>(
     is_unsolvable(tables.rink())
   }
 
-  unfold progress.holds(tables, words, slides)
-  prove every index, entry in progress.entries {
-    entry.is_sound(tables, progress.entries)
-      and not tables.can_score(entry.board)
-      and progress.is_in_its_layer(index, entry.estimate(tables))
-      and every rise in 0..3 {
-        if entry.estimate(tables) + rise <= progress.estimate {
-          entry.is_expanded(tables, rise, progress.entries)
-        }
-      }
-  } by {
-    unfold progress.accounts_for(tables, index, entry)
-  }
-
   needs_more(tables, progress.entries, progress.estimate)
   if progress.forgotten == 0 {
-    prove every index, entry in next.entries { next.accounts_for(tables, index, entry) } by {
-      unfold progress.accounts_for(tables, index, entry)
-      unfold next.accounts_for(tables, index, entry)
-    }
-
-    unfold next.holds(tables, words, slides)
     if progress.one_back == words.size { runs_dry(tables, progress.entries, progress.estimate) }
   }
 }

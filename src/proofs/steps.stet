@@ -191,19 +191,6 @@ spec fn are_reordered(before: [Bytes], after: [Bytes]) -> Bool {
   every lane in 0..lane_count { are_alike(cells_down(before, lane), cells_down(after, lane)) }
 }
 
-proof fn swaps_teammates(before: [Cell], after: [Cell], slot: Int) {
-  require 1 <= slot < before.size - 1, after.size == before.size
-  require after[slot] == min(before[slot], before[slot + 1]),
-    after[slot + 1] == max(before[slot], before[slot + 1])
-  require every other in 0..before.size {
-    other == slot or other == slot + 1 or after[other] == before[other]
-  }
-
-  claim are_alike(before, after)
-
-  same_boards(board_of(after), board_of(before))
-}
-
 spec fn is_played(
   pairs: [Bytes],
   puck_count: Int,
@@ -293,10 +280,6 @@ proof fn reads_a_number<W: Word>(
     landing_of(steps.landings, number),
     has_bit(steps.wanted[pair][place], bit_of(number)),
   )
-
-  prove lane_of(number) % batch_size == place
-    and way_of(number) * lane_count + lane_of(number) == number % 256
-  unfold tables.has_chosen(pairs, last_slides, rise, pair, steps.landings[pair], steps.wanted[pair])
 }
 
 proof fn makes_a_step<W: Word>(
@@ -375,12 +358,8 @@ proof fn misses_no_slide<W: Word>(
     and place_of(number) == place
     and mover_of(number) == slot
   reads_a_number(steps, tables, pairs, last_slides, rise, number)
-  prove tables.cells(pairs, lane_of(number)) == cells and tables.is_real(pairs, lane_of(number))
-  prove is_wanted(steps.wanted, pairs.size, size, number)
-  prove steps.numbers[..steps.count].has(number)
   if steps.numbers[..steps.count].find(number) is some(step) {
     makes_a_step(steps, tables, batch, pairs, last_slides, size, rise, step)
-    prove steps.positions()[step] == steps.results[step]
   }
 }
 
@@ -406,13 +385,6 @@ proof fn expands_a_batch<W: Word>(
     steps.last_slides(),
   )
 
-  unfold tables.are_steps(
-    batch[..size],
-    last_slides[..size],
-    rise,
-    steps.positions(),
-    steps.last_slides(),
-  )
   if every word in batch[..size] { tables.is_live(word) } {
     prove every place in 0..size { tables.is_live(batch[place]) }
     prove every place in 0..size {
@@ -452,7 +424,6 @@ proof fn expands_a_batch<W: Word>(
       }
     } by {
       makes_a_step(steps, tables, batch, pairs, last_slides, size, rise, index)
-      prove batch[..size][place_of(steps.numbers[index])] == batch[place_of(steps.numbers[index])]
     }
   }
 }
@@ -468,7 +439,5 @@ proof fn reads_scorers<W: Word>(tables: Tables, batch: [W], pairs: [Bytes], scor
     if tables.is_live(batch[place]) {
       has_bit(scorers, place) == tables.can_score(tables.board_at(batch[place]))
     }
-  } by {
-    prove tables.cells(pairs, place) == cells_in(batch[place].position(), tables.puck_count)
   }
 }

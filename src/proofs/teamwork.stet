@@ -22,7 +22,6 @@ proof fn one_slide_on(rink: Rink, from: Square, most: Int, direction: Direction)
     longer = slides + [Slide { puck: marked, direction }]
     teammates_stand_still(rink, slides)
     prove longer[..longer.size - 1] == slides
-    prove is_solo_route(rink, longer, solo_slide(rink, from, direction))
   }
 }
 
