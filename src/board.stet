@@ -1,5 +1,5 @@
 // The game as the search sees it, for proofs only: cells in place of squares, and teammates with no
-// letters. The lemmas at the end tie it to the rules in rink.stet.
+// letters. The lemmas in proofs/board.stet tie it to the rules in rink.stet.
 part proofs/board
 
 import ./position { Cell, cell_count, cell_of, column_of, row_of, square_of }

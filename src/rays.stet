@@ -76,6 +76,10 @@ pub inline fn Obstacles.landings(self, from: Cell) -> [Cell; 4] {
 
   along_row = stretch_around(column_of(from), @rows[row_of(from)])
   along_column = stretch_around(row_of(from), @columns[column_of(from)])
+
+  // The prover is very slow to find this by itself.
+  proof unpacks_a_stretch(from, along_column)
+  proof unpacks_a_stretch(from, along_row)
   [
     (along_column <<% 4) | (from & 15),
     (along_column & 0xf0) | (from & 15),

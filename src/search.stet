@@ -40,8 +40,6 @@ pub type Outcome =
 // An outcome, before the answer has been worked out.
 pub type Finding = par(Int) | unsolvable | over_par | too_large(at_least: Int)
 
-type Rise = u8 where it <= 2
-
 // What each finding says of its rink.
 pub spec fn Finding.is_true_of(self, rink: Rink, limits: Limits) -> Bool {
   match self {
@@ -51,6 +49,8 @@ pub spec fn Finding.is_true_of(self, rink: Rink, limits: Limits) -> Bool {
     :too_large(at_least) => needs_at_least(rink, at_least)
   }
 }
+
+type Rise = u8 where it <= 2
 
 // Some positions that were expanded together, and how many had been visited afterward.
 type Batch { first: u32, size: u8, rise: Rise, reached: u32 }
@@ -140,56 +140,30 @@ fn Search.run<W: Word, most_pucks>(
   proof bounds_the_start(tables)
   if bound == hopeless { return :unsolvable }
   @visited.add_all([W.of(start)], [repeats.unknown])
-  spec var entries = entries_for(tables, @visited.positions(), @visited.slides(), bound)
-  proof begins(tables, W.of(start), @visited.positions(), @visited.slides())
+  spec var progress = Progress.at_start(tables, W.of(start), @visited)
 
   // These are indexes into the visited positions: where the last two layers and this one begin, and
   // the first position whose slides of rise 0 haven't been tried.
   var two_back = 0, one_back = 0, layer = 0, unfollowed = 0, forgotten = 0
   for estimate in Int(bound)..=limits.max_par {
-    invariant Progress {
-      entries,
-      estimate,
-      two_back,
-      one_back,
-      layer,
-      unrisen: two_back,
-      unfollowed,
-      forgotten,
-    }.holds(tables, @visited.positions(), @visited.slides())
-
     // The finished layers have ruled out every shorter game.
-    invariant needs_at_least(rink, estimate)
-    invariant layer == 0 or layer == @visited.size
+    invariant needs_at_least(rink, estimate) and progress.describes(tables, @visited)
+    invariant progress.is_at(estimate, two_back, one_back, layer, two_back, unfollowed, 0)
+    invariant forgotten == 0 and (layer == 0 or layer == @visited.size)
 
     if estimate == limits.max_par and layer > forgets_above { @visited.set_mark() }
     earlier_batches = @batches.size
     var unrisen = two_back
     while unfollowed < @visited.size or unrisen < layer {
+      // Only the last layer is ever forgotten.
       invariant if estimate < limits.max_par { forgotten == 0 and @visited.marked_size() is none }
       invariant @visited.marked_size() is none or @visited.marked_size() == layer
+      invariant progress.is_at(estimate, two_back, one_back, layer, unrisen, unfollowed, forgotten)
+      invariant progress.describes(tables, @visited)
 
-      spec whole = Progress {
-        entries,
-        estimate,
-        two_back,
-        one_back,
-        layer,
-        unrisen,
-        unfollowed,
-        forgotten,
-      }
-
-      spec held = @visited
+      spec whole = @visited
       if unfollowed == @visited.size and @visited.rewind_if_full() {
-        proof forgets(
-          tables,
-          whole,
-          held.positions(),
-          held.slides(),
-          @visited.positions(),
-          @visited.slides(),
-        )
+        spec progress = progress.after_forgetting(tables, whole, @visited)
         forgotten += replace(edit unfollowed, layer) - layer
         @batches.truncate(earlier_batches)
       }
@@ -201,19 +175,6 @@ fn Search.run<W: Word, most_pucks>(
 
       if @visited.size > limits.max_positions { return :too_large(estimate) }
 
-      spec before = Progress {
-        entries,
-        estimate,
-        two_back,
-        one_back,
-        layer,
-        unrisen,
-        unfollowed,
-        forgotten,
-      }
-
-      spec earlier = @visited
-
       // Slides of rise 0 go first, since only they can score.
       (first, end, rise) = if unfollowed < @visited.size {
         next_batch(edit unfollowed, @visited.size, 0)
@@ -224,42 +185,20 @@ fn Search.run<W: Word, most_pucks>(
       }
 
       if @expand(tables, first, end, rise) is some(place) {
-        proof makes_par(tables, before, earlier.positions(), earlier.slides(), first + place)
+        proof makes_par(tables, progress, @visited.positions(), @visited.slides(), first + place)
         @scorer = first + place
         return :par(estimate)
       }
 
+      spec earlier = @visited
       @visited.add_all(@steps.positions(), @steps.last_slides())
-      spec entries = entries + entries_for(
-        tables,
-        @visited.positions()[earlier.size..],
-        @visited.slides()[earlier.size..],
-        estimate,
-      )
-      proof takes_a_batch(
-        tables,
-        before,
-        first,
-        end,
-        rise,
-        earlier.positions(),
-        earlier.slides(),
-        @visited.positions(),
-        @visited.slides(),
-        @steps.positions(),
-        @steps.last_slides(),
-        entries,
-      )
+      spec progress = progress.after_steps(tables, first, end, rise, earlier, @steps, @visited)
       reached = u32(@visited.size)
       @batches.push(Batch { first: u32(first), size: u8(end - first), rise, reached })
     }
 
-    proof ends_a_layer(
-      tables,
-      Progress { entries, estimate, two_back, one_back, layer, unrisen, unfollowed, forgotten },
-      @visited.positions(),
-      @visited.slides(),
-    )
+    proof ends_a_layer(tables, progress, @visited)
+    spec progress = progress.after_layer(tables, @visited)
     (two_back, one_back, layer) = (one_back, layer, @visited.size)
     if two_back == layer and forgotten == 0 { return :unsolvable }
   }

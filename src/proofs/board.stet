@@ -1,3 +1,4 @@
+// Why a slide on a board is a slide by the rules.
 part of board
 
 pub proof fn same_boards(a: Board, b: Board) {

@@ -1,3 +1,4 @@
+// Why the tables and the masks stop a puck where the rules do.
 part of rays
 
 // The obstacles nearest to this place are just outside `first..=last`.
@@ -94,6 +95,15 @@ proof fn spans_stretch_of_column(
   if rink.height < max_side {
     prove has_bit(obstacles.columns[column_of(at(rink.height, column_of(from)))], rink.height)
   }
+}
+
+proof fn unpacks_a_stretch(cell: Cell, stretch: u8) {
+  spec (up, down) = ((stretch <<% 4) | (cell & 15), (stretch & 0xf0) | (cell & 15))
+  spec (left, right) = ((cell & 0xf0) | (stretch & 15), (cell & 0xf0) | (stretch >> 4))
+  claim row_of(up) == stretch & 15 and column_of(up) == column_of(cell) by bits
+  claim row_of(down) == stretch >> 4 and column_of(down) == column_of(cell) by bits
+  claim column_of(left) == stretch & 15 and row_of(left) == row_of(cell) by bits
+  claim column_of(right) == stretch >> 4 and row_of(right) == row_of(cell) by bits
 }
 
 pub spec fn Obstacles.stop_at(self, from: Cell, landings: [Cell; 4]) -> Bool {
@@ -335,7 +345,7 @@ spec fn are_bits_of(cells: [Cell], slot: Int, row_bit: u16, column_bit: u16) -> 
   }
 }
 
-// Returns the mask of a row or a column after adding one slot.
+// Adds one slot to both masks.
 proof fn masks_one_more(
   cells: [Cell],
   own: Int,

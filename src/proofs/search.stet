@@ -110,16 +110,46 @@ proof fn packs_the_start(tables: Tables, start: Position) {
   starts_placed(tables.rink())
 }
 
-proof fn begins<W: Word>(tables: Tables, start: W, words: [W], slides: [LastSlide]) {
+spec fn Progress.describes<W: Word, bucket_size>(
+  self,
+  tables: Tables,
+  visited: Visited<W, bucket_size>,
+) -> Bool {
+  @holds(tables, visited.positions(), visited.slides())
+}
+
+spec fn Progress.is_at(
+  self,
+  estimate: Int,
+  two_back: Int,
+  one_back: Int,
+  layer: Int,
+  unrisen: Int,
+  unfollowed: Int,
+  forgotten: Int,
+) -> Bool {
+  (@estimate, @two_back, @one_back, @layer) == (estimate, two_back, one_back, layer)
+    and (@unrisen, @unfollowed, @forgotten) == (unrisen, unfollowed, forgotten)
+}
+
+spec fn Progress.at_start<W: Word, bucket_size>(
+  tables: Tables,
+  start: W,
+  visited: Visited<W, bucket_size>,
+) -> Progress {
+  spec (words, slides) = (visited.positions(), visited.slides())
+
   require tables.is_live(start),
     tables.board_at(start) == board_after(tables.rink(), []),
     words.has(start)
-  require words.size == slides.size,
-    every at in 0..words.size { is_among([start], [repeats.unknown], words[at], slides[at]) }
+  require every at in 0..words.size { is_among([start], [repeats.unknown], words[at], slides[at]) }
 
-  spec estimate = tables.bound_of(tables.board_at(start))
-  spec entries = entries_for(tables, words, slides, estimate)
-  spec progress = Progress {
+  claim result.describes(tables, visited)
+
+  proof placed_is_legal(tables.rink(), cells_in(start.position(), tables.puck_count))
+  estimate = tables.bound_of(tables.board_at(start))
+  entries = entries_for(tables, visited.positions(), visited.slides(), estimate)
+  Progress {
     entries,
     estimate,
     two_back: 0,
@@ -129,34 +159,21 @@ proof fn begins<W: Word>(tables: Tables, start: W, words: [W], slides: [LastSlid
     unfollowed: 0,
     forgotten: 0,
   }
-
-  claim progress.holds(tables, words, slides)
-
-  placed_is_legal(tables.rink(), cells_in(start.position(), tables.puck_count))
 }
 
 // Positions that have been followed up can be forgotten, since no later layer is built on them.
-proof fn forgets<W: Word>(
+spec fn Progress.after_forgetting<W: Word, bucket_size>(
+  self,
   tables: Tables,
-  progress: Progress,
-  words: [W],
-  slides: [LastSlide],
-  kept: [W],
-  kept_slides: [LastSlide],
-) {
-  require progress.holds(tables, words, slides), progress.unfollowed == words.size
-  require kept.is_prefix_of(words),
-    kept_slides.is_prefix_of(slides),
-    kept.size == progress.layer,
-    kept_slides.size == kept.size
+  whole: Visited<W, bucket_size>,
+  kept: Visited<W, bucket_size>,
+) -> Progress {
+  require @describes(tables, whole), @unfollowed == whole.size, kept.size == @layer
+  require kept.positions().is_prefix_of(whole.positions()),
+    kept.slides().is_prefix_of(whole.slides())
+  claim result.describes(tables, kept)
 
-  spec after = Progress {
-    ..progress,
-    unfollowed: progress.layer,
-    forgotten: progress.forgotten + (progress.unfollowed - progress.layer),
-  }
-
-  claim after.holds(tables, kept, kept_slides)
+  Progress { ..self, unfollowed: @layer, forgotten: @forgotten + (@unfollowed - @layer) }
 }
 
 // Whether these positions are the next for this rise.
@@ -404,33 +421,79 @@ proof fn takes_a_batch<W: Word>(
   }
 }
 
-proof fn ends_a_layer<W: Word>(
+spec fn Progress.after_steps<W: Word, bucket_size>(
+  self,
+  tables: Tables,
+  first: Int,
+  end: Int,
+  rise: Int,
+  earlier: Visited<W, bucket_size>,
+  steps: Steps<W>,
+  visited: Visited<W, bucket_size>,
+) -> Progress {
+  spec (words, slides) = (visited.positions(), visited.slides())
+
+  require @describes(tables, earlier), @is_next(first, end, rise, earlier.size)
+  require is_expansion(tables, earlier, first, end, rise, steps, none)
+  require earlier.positions().is_prefix_of(words), earlier.slides().is_prefix_of(slides)
+  require every step in steps.positions() { words.has(step) }
+  require every at in earlier.size..visited.size {
+    is_among(steps.positions(), steps.last_slides(), words[at], slides[at])
+  }
+
+  claim result.describes(tables, visited)
+
+  (all, all_slides) = (visited.positions(), visited.slides())
+  entries =
+    @entries + entries_for(tables, all[earlier.size..], all_slides[earlier.size..], @estimate)
+  proof takes_a_batch(
+    tables,
+    self,
+    first,
+    end,
+    rise,
+    earlier.positions(),
+    earlier.slides(),
+    all,
+    all_slides,
+    steps.positions(),
+    steps.last_slides(),
+    entries,
+  )
+  @after_batch(end, rise, entries)
+}
+
+spec fn Progress.after_layer<W: Word, bucket_size>(
+  self,
+  tables: Tables,
+  visited: Visited<W, bucket_size>,
+) -> Progress {
+  require @describes(tables, visited), @unfollowed >= visited.size, @unrisen >= @layer
+  claim if @forgotten == 0 { result.describes(tables, visited) }
+
+  Progress {
+    ..self,
+    estimate: @estimate + 1,
+    two_back: @one_back,
+    one_back: @layer,
+    layer: visited.size,
+    unrisen: @one_back,
+  }
+}
+
+proof fn ends_a_layer<W: Word, bucket_size>(
   tables: Tables,
   progress: Progress,
-  words: [W],
-  slides: [LastSlide],
+  visited: Visited<W, bucket_size>,
 ) {
-  require progress.holds(tables, words, slides),
-    progress.unfollowed >= words.size,
+  require progress.describes(tables, visited),
+    progress.unfollowed >= visited.size,
     progress.unrisen >= progress.layer
 
-  spec next = Progress {
-    ..progress,
-    estimate: progress.estimate + 1,
-    two_back: progress.one_back,
-    one_back: progress.layer,
-    layer: words.size,
-    unrisen: progress.one_back,
-  }
-
+  spec is_dry = progress.forgotten == 0 and progress.one_back == visited.size
   claim needs_at_least(tables.rink(), progress.estimate + 1)
-  claim if progress.forgotten == 0 { next.holds(tables, words, slides) }
-  claim if progress.forgotten == 0 and progress.one_back == words.size {
-    is_unsolvable(tables.rink())
-  }
+  claim if is_dry { is_unsolvable(tables.rink()) }
 
   needs_more(tables, progress.entries, progress.estimate)
-  if progress.forgotten == 0 {
-    if progress.one_back == words.size { runs_dry(tables, progress.entries, progress.estimate) }
-  }
+  if is_dry { runs_dry(tables, progress.entries, progress.estimate) }
 }

@@ -1,3 +1,4 @@
+// What the buckets of the hash set may hold.
 part of visited
 
 // Whether all that the buckets hold is among these words.
