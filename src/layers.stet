@@ -1,9 +1,6 @@
 // Why a search that has finished its layers up to some estimate has missed no game that short. This
 // is only for proofs, and search.stet shows that its loop does what's described here.
-import ./board {
-  Board, board_after, board_of, cells_of, follows_the_game, placed_is_legal, same_boards,
-  starts_placed, stays_legal,
-}
+import ./board { Board, board_after, cells_of, follows_the_game, starts_placed, stays_legal }
 import ./distances { bounds_a_slide, bounds_the_last_slide, hopeless }
 import ./position { Cell, cell_of }
 import ./repeats {

@@ -1,5 +1,5 @@
 // A rink with an answer that has been checked against the rules. Only a Puzzle can be printed.
-import ./rink { Direction, Game, Puck, Rink, Slide, Square, is_par, needs_at_least, played, scores }
+import ./rink { Direction, Puck, Rink, Slide, Square, is_par, needs_at_least, played, scores }
 import ./teamwork { has_solo_solution }
 
 pub type Puzzle {

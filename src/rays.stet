@@ -5,10 +5,7 @@
 // is one bit scan away.
 part proofs/rays
 
-import ./board {
-  Board, alone, are_placed, board_of, cells_of, has_just_the_pucks, is_ice, lands_by_the_rules,
-  only_landing,
-}
+import ./board { Board, alone, are_placed, board_of, cells_of, is_ice, lands_by_the_rules }
 import ./lanes {
   ByCell, Bytes, Lane, Masks, batch_size, bytes, cells_at, lane_count, look_up, masks, partner,
   slot_of,

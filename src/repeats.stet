@@ -7,7 +7,7 @@
 //   they can be played in either order, and the search has already played them in the other.
 part proofs/repeats
 
-import ./board { Board, is_ahead, is_crossed, lands_on_free, next_cell, only_landing, same_boards }
+import ./board { Board, is_ahead, lands_on_free, only_landing }
 import ./lanes { Bytes, batch_size, bytes, lane_count }
 import ./position { Cell, cell_count, column_of, row_of }
 import ./rink { Direction, Rink }

@@ -11,7 +11,7 @@ part proofs/search
 
 import ./board {
   are_alike, are_placed, board_after, board_of, cells_of, is_playable, placed_is_legal, plays_on,
-  starts_placed, stays_legal,
+  starts_placed,
 }
 import ./distances { bound_is_positive, hopeless }
 import ./lanes { batch_size }
@@ -19,8 +19,7 @@ import ./layers { Entry, bounds_the_start, needs_more, reach, runs_dry }
 import ./position { Cell, Position, Word, cell_at, cell_of, cells_in, pack, square_of }
 import ./repeats { LastSlide }
 import ./rink {
-  Direction, Game, Rink, Slide, Square, is_par, is_unsolvable, marked, max_side, needs_at_least,
-  scores,
+  Direction, Rink, Slide, Square, is_par, is_unsolvable, marked, max_side, needs_at_least, scores,
 }
 import ./steps { Steps, Tables, most_steps }
 import ./visited { Visited, is_among }

@@ -4,8 +4,7 @@ part proofs/rises, proofs/steps
 import masks { bitmask_x64, clear_first_set_bit, first_set_bit }
 import cpu/simd512
 import ./board {
-  Board, are_alike, are_apart, are_placed, board_of, lands_on_free, moves_one_slot, placed_is_legal,
-  same_boards, stays_legal,
+  Board, are_alike, are_placed, board_of, moves_one_slot, placed_is_legal, stays_legal,
 }
 import ./distances {
   Distances, are_close, bounds_a_slide, changes_bound, closer_bits, finish_bits, hopeless, is_code,
@@ -133,8 +132,6 @@ inline fn unpack<W: Word, puck_count>(batch: [W]) -> [Bytes; (puck_count + 1) / 
     invariant every done in 0..slot { is_unpacked(batch, pairs, done, batch_size) }
 
     for place in 0..batch_size {
-      invariant is_unpacked(batch, pairs, slot, place)
-
       pairs[slot / 2][slot % 2 * batch_size + place] = cell_at(batch[place].position(), slot)
     }
   }
@@ -512,10 +509,6 @@ inline fn Steps.list<W, pair_count>(edit self, size: Int) {
   while places != 0 {
     invariant 0 <= count <= capacity
       and every place in size..lane_count { not has_bit(places, place) }
-    invariant every number: u16 {
-      @numbers[..count].has(number)
-        == (is_wanted(@wanted, pair_count, size, number) and not has_bit(places, place_of(number)))
-    }
 
     place = first_set_bit(places)
     places = clear_first_set_bit(places)

@@ -114,12 +114,7 @@ pub simd fn Visited.add_all<W: Word, bucket_size>(edit self, steps: [W], slides:
     @last_slides.grow_to(most + 8 * batch_size, 0)
   }
 
-  spec roomy = self
-  while 8 * most > 5 * bucket_size * @counts.size {
-    invariant @mark is none or @mark == roomy.mark
-
-    @grow()
-  }
+  while 8 * most > 5 * bucket_size * @counts.size { @grow() }
 
   edit buckets = @buckets[..@counts.size]
   edit counts = @counts[..]

@@ -1,11 +1,6 @@
 // Why a slide on a board is a slide by the rules.
 part of board
 
-pub proof fn same_boards(a: Board, b: Board) {
-  require a.marked == b.marked, every cell: Cell { a.has_teammate(cell) == b.has_teammate(cell) }
-  claim a == b
-}
-
 pub proof fn only_landing(rink: Rink, board: Board, from: Cell, direction: Direction, to: Cell) {
   require board.lands_at(rink, from, direction, to)
   claim board.landing(rink, from, direction) == to
@@ -33,11 +28,6 @@ pub proof fn moves_one_slot(rink: Rink, cells: [Cell], slot: Int, direction: Dir
   spec after = cells.with_item_at(slot, board_of(cells).landing(rink, cells[slot], direction))
   claim are_placed(rink, after)
   claim board_of(after) == board_of(cells).slid(rink, cells[slot], direction)
-}
-
-pub proof fn has_just_the_pucks(pucks: [Square], cell: Cell) {
-  require pucks.size >= 1
-  claim board_of(cells_of(pucks)).has(cell) == pucks.has(square_of(cell))
 }
 
 // A puck stops where the rules say.
@@ -98,8 +88,6 @@ pub proof fn ignores_letters(before: [Cell], after: [Cell]) {
     after[0] == before[0],
     is_permutation(after[1..], before[1..])
   claim are_alike(before, after)
-
-  same_boards(board_of(after), board_of(before))
 }
 
 // Whether some game of just so many slides leads to this board.

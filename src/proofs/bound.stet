@@ -173,8 +173,6 @@ proof fn changes_total(distances: Distances, board: Board, from: Cell, to: Cell,
     } else {
       distances.parking.by_finish[finish][to]
     }
-
-  if from == board.marked {} else { prove moved.has_teammate(to) and board.has(board.marked) }
 }
 
 pub proof fn changes_bound(distances: Distances, board: Board, from: Cell, direction: Direction) {
@@ -222,7 +220,6 @@ pub proof fn bounds_the_last_slide(distances: Distances, board: Board, direction
   finish = Int(direction)
   prove Direction.all[finish] == direction
   lands_in_sight(rink, board, board.marked, direction)
-  prove next_cell(goal, direction) != board.marked
 }
 
 pub proof fn bound_is_positive(distances: Distances, board: Board) {

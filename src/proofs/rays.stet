@@ -138,7 +138,6 @@ pub proof fn slides_by_the_rules(
   lands_along_column(rink, board, from, row_of(landings[0]), row_of(landings[1]))
   spans_stretch_of_row(obstacles, rink, board, from, column_of(landings[2]), column_of(landings[3]))
   lands_along_row(rink, board, from, column_of(landings[2]), column_of(landings[3]))
-  prove landings[Int(direction)] == board.landing(rink, from, direction)
   lands_by_the_rules(rink, pucks, pucks[0], direction)
 }
 

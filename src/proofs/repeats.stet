@@ -84,9 +84,7 @@ proof fn goes_back(
   lands_on_free(rink, earlier, from, first)
 
   // It can't go on, so it turns back, and the way is clear at least to where it came from.
-  prove direction == first.opposite() and not is_ahead(landing, direction, from) by {
-    cases first, direction
-  }
+  prove direction == first.opposite() and not is_ahead(landing, direction, from)
 
   only_landing(rink, earlier, from, direction, landing)
 }
@@ -131,14 +129,10 @@ pub proof fn repeats_a_position(
       and turn_of(between, from) > turn_of(board, cell)
   }
 
-  unfold is_repeat(last, board.marked, cell == board.marked, cell, Int(direction), landing)
-
-  prove is_on_line_of(last, from) and is_on_line_of(last, to)
   if cell == to {
     goes_back(rink, earlier, first, last, direction)
   } else {
     ignores_other_lines(rink, board, earlier, cell, direction)
-    lands_on_free(rink, earlier, cell, direction)
     ignores_other_lines(rink, between, earlier, from, first)
   }
 }

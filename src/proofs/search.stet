@@ -290,8 +290,6 @@ proof fn adds_an_entry(tables: Tables, parent: Entry, rise: Int, entry: Entry, e
       }
     }
   } by {
-    unfold entry.is_after(tables, parent)
-    stays_legal(tables.rink(), parent.board, from, Direction.all[way])
     plays_on(tables.rink(), parent.board, parent.depth, from, Direction.all[way])
   }
 }
@@ -368,18 +366,12 @@ proof fn takes_a_batch<W: Word>(
       and entry.estimate(tables) <= before.estimate
   }
 
-  prove every step in steps {
-    reach(entries, tables.board_at(step), before.estimate - tables.bound_of(tables.board_at(step)))
-  }
-
   prove every at in first..end {
     entry = before.entries[before.index_of(at)]
     entry.estimate(tables) + rise == before.estimate
       and not tables.can_score(entry.board)
       and entry.is_expanded(tables, rise, entries)
   } by {
-    prove words[first..end][at - first] == words[at]
-      and slides[first..end][at - first] == slides[at]
     expands_an_entry(tables, before.entries[before.index_of(at)], rise, steps, entries)
   }
 

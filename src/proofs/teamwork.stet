@@ -81,7 +81,6 @@ proof fn lands_alone(obstacles: Obstacles, rink: Rink, from: Cell, landings: [Ce
   claim every way in 0..4 {
     is_ice(rink, landings[way]) and is_within(rink, square_of(landings[way]), most + 1)
   } by {
-    prove Int(Direction.all[way]) == way
     one_slide_on(rink, square_of(from), most, Direction.all[way])
   }
 }
