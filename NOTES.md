@@ -13,6 +13,7 @@
 4. A puzzle that says it needs teammates has no solution in which only the marked puck moves.
 5. A hint never misleads: each is true of the printed answer.
 6. The same seed and options set the same puzzles, so a lost answer can be printed again.
+7. A rink that's said to have no solution has none, and every puzzle that `set` prints needs teammates.
 
 ## Other rules
 - Every slide counts as one, whichever puck makes it.

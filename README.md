@@ -54,21 +54,44 @@ as long.
 `solve` gives up after about 10 s and 850 MB, unless you raise its limit.
 
 ## What's proved, and what isn't
-**Proved**, of the plain rules in src/rink.stet:
+The rules are written plainly in src/rink.stet, which also says what par means. The proofs are about
+the code that really runs, for every rink that the program accepts.
+
+**Proved:**
 - A puck slides straight, crosses only empty ice, and never stops without an obstacle just ahead.
+  The ray masks and tables of stopping points stop it in the same place.
 - The check of an answer accepts it exactly when the marked puck is in the goal after the last
   slide, so passing over the goal doesn't score.
-- When a puzzle is marked as needing teammates, no game in which only the marked puck moves scores,
-  however long it is. `set` sorts through its rinks with a faster check, which is only tested, so
-  it's only tested that none is missed, and that every puzzle it prints is marked that way.
+- Par is exact: some game of that many slides scores, and no shorter one does. That covers all of
+  the search's shortcuts: the bound and its two-bit codes, the dropped repeats, the packed and sorted
+  teammates, the hash set and the forgotten last layer.
+- A rink that's found to have no solution has none. When the search gives up, no solution is shorter
+  than the number that it gives.
+- A puzzle is marked as needing teammates exactly when no game in which only the marked puck moves
+  scores, however long it is. Every puzzle that `set` keeps is one of those.
+- What `set` decides of each rink is true: that @ can score alone, or else that it's too easy, too
+  hard or in the range of par. It keeps a rink only in the last case. It may also give up on one.
+- The list of plays that the hints and the answer are written from is true: which puck slides, which
+  way, where it stops, what's just ahead, and whether that puck had moved.
 
-**Checked on every run:** each answer is replayed by those rules before it can be printed, and the
-program stops if it doesn't score.
+To follow the proof of par, start at `Search.run` in src/search.stet. src/layers.stet has the main
+argument, which is about the model in src/board.stet, and src/proofs/ has each module's lemmas.
+
+**Where the proofs stop.** They're about calls that return. It isn't proved that a search ends, that
+it never panics, or that it gives up only at `--max-positions`. They end at the puzzle and its plays,
+and don't cover turning those into text, or the compiler's vector code.
+
+**Checked on every run:** retracing the answer from the search isn't proved. So each answer is
+replayed by the plain rules before it can be printed, and the program stops unless it scores in
+exactly par slides.
 
 **Only tested:**
-- That nothing beats par, and that a rink said to have no solution has none. The search is compared
-  with a plain solver (src/plain.tests), and the ray masks with the proved rules.
 - Which answer is printed, and just when a search gives up. Those are compared with a plain version
   of the same search (src/layered.tests), and whole runs with the first release (test/seasons.sh).
-- That the sheet's drawing, words, hints and answer are true of the puzzle.
-- The choice and order of puzzles, and that a seed repeats them.
+- Reading the options and a drawing, the exit codes, and that the sheet's drawing and words are true
+  of the puzzle and its plays.
+- Dealing the rinks, adding up the tally, the choice and order of the best puzzles, and that a seed
+  repeats them in whatever order the cores finish.
+- That the built program gives the same output with and without AVX-512. The scripts run on the
+  usual build, and test/without-avx512.sh runs them again on one that leaves it out. A machine that
+  lacks AVX-512 tests only the second kind of code.
