@@ -68,6 +68,16 @@ test "solve refuses bad input" with scenarios {
   })
 }
 
+test "solve refuses a sheet that's cut short, and doesn't take it for a smaller rink"
+    with scenarios {
+  with_tool(() => {
+    expect run_command("solve", input: corner_sheet.cut_text(" 3 |").0) == CommandResult {
+      exit_code: 2,
+      stderr: "bank: the rink's top or bottom boards are missing, so it may be cut short\n",
+    }
+  })
+}
+
 const small = "--width 6 --height 5 --cones 3 --teammates 2 --rinks 40"
 
 test "set prints the best puzzles, and a summary of the rest" with scenarios {
