@@ -44,3 +44,19 @@ test "a damaged drawing is read or refused, without a panic" (recipe: Recipe, at
   bytes[index] = byte
   _ = parse(bytes.utf8_lossy()) catch _ { return }
 }
+
+fn expect_whole_or_refused(text: Str, rink: Rink) {
+  read_back = parse(text) catch _ { return }
+  expect read_back == rink
+}
+
+test "a drawing that's cut anywhere, at either end, is never taken for another rink" (
+  recipe: Recipe,
+) {
+  rink = recipe.rink()
+  text = draw(rink)
+  for at in 0..text.size {
+    expect_whole_or_refused(text[..at], rink)
+    expect_whole_or_refused(text[at..], rink)
+  }
+}
