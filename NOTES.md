@@ -24,3 +24,4 @@
 - A puzzle may have several answers that make par. The hints describe the one that's printed.
 - The hints say, in order: how often each puck moves, how the last slide ends, where the parked backstops are, and the first slide. The third is left out if nothing is parked, and the fourth if par is 1.
 - In a drawing, spaces and blank lines are ignored, and if any line has a `|`, only what's between the bars is read. Teammates are lettered from A with no gaps.
+- A drawing that has top boards and no bottom ones, or the other way round, is refused as cut short.

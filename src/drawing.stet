@@ -16,6 +16,7 @@ pub const legend = "@ marked puck   A, B, ... teammates   * goal   ^ cone"
 
 pub table Problem | message: LogLine {
   no_rows         | "there's no rink here"
+  cut_short       | "the rink's top or bottom boards are missing, so it may be cut short"
   too_large       | "a rink can have at most 16 rows and 16 columns"
   ragged          | "the rows aren't all the same length"
   unknown_symbol  | "draw a rink with . for ice, ^ for cones, * for the goal, and @ and A to G for pucks"
@@ -75,6 +76,7 @@ pub fn parse(text: Str) -> Rink {
 // can be pasted along with the words around it.
 fn rows_of(text: Str) -> List<List<u8>> {
   lines = text.lines()
+  if lines.count(line => is_end_boards(line)) == 1 { fail Problem.cut_short }
   rows = if text.has('|') {
     lines.filter_map(line => between_boards(line))
   } else {
@@ -83,6 +85,9 @@ fn rows_of(text: Str) -> List<List<u8>> {
 
   rows.map(row => row.bytes.filter(byte => not byte.is_space()))
 }
+
+// Whether this line has the top or the bottom boards.
+fn is_end_boards(line: Str) -> Bool { line.contains("+-") and line.contains("-+") }
 
 fn between_boards(line: Str) -> Str? {
   rest = try line.cut('|').1
