@@ -22,6 +22,15 @@ test "a drawing reads back as the same rink, even with words around it" (recipe:
   expect parse("Par 3\n\n{draw(rink)}{legend}\n") == rink
 }
 
+test "a bar in the words around a drawing doesn't make them a row" {
+  rink = parse("@.*.\n....\n...A")
+  expect parse("$ bank set --count 1 | tee week3\n{draw(rink)}") == rink
+}
+
+test "a row that's added between the boards counts, even with no bars" {
+  expect parse("+------+\n| @.*. |\n  ....\n| ...A |\n+------+") == parse("@.*.\n....\n...A")
+}
+
 test "spaces, blank lines and CR LF are ignored" {
   expect parse("\r\n @ . \r\n\r\n\t* A\r\n") == parse("@.\n*A")
 }
