@@ -1,3 +1,4 @@
+import random
 import ./samples { Recipe }
 
 test "a rink is drawn with boards, lettered columns and numbered rows" {
@@ -68,4 +69,39 @@ test "a drawing that's cut anywhere, at either end, is never taken for another r
     expect_whole_or_refused(text[..at], rink)
     expect_whole_or_refused(text[at..], rink)
   }
+}
+
+// Lines of the symbols that a drawing is made of, though with no boards.
+fn lookalike_lines(edit rng: random.Rng) -> Text {
+  symbols = "||| .^*@A1w"
+  var text = ""
+  for _ in 0..rng.below(4) {
+    for _ in 0..rng.below(12) { text.add("{Char(symbols[rng.below(symbols.size)])}") }
+    text.add("\n")
+  }
+
+  text
+}
+
+test "whatever is written above and below the boards, the rink is the same" (recipe: Recipe) {
+  rink = recipe.rink()
+  var rng = random.new(recipe.seed)
+  expect parse(lookalike_lines(edit rng) + draw(rink) + lookalike_lines(edit rng)) == rink
+}
+
+test "a drawing that has lost any of its bars is never taken for another rink" (recipe: Recipe) {
+  rink = recipe.rink()
+  for index in 0..rink.height {
+    var lines = draw(rink).lines().map(line => "{line}")
+    (label, row) = lines[index + 2].cut('|')
+    squares = row?.cut('|').0 else panic("a row has bars")
+    for damaged in ["{label}|{squares}", "{label}{squares}|", "{label}{squares}", "{squares}"] {
+      lines[index + 2] = damaged
+      expect_whole_or_refused(lines.join("\n"), rink)
+    }
+  }
+}
+
+test "two drawings are refused, and neither is picked" (first: Recipe, second: Recipe) {
+  expect parse(draw(first.rink()) + draw(second.rink())) fails _
 }
