@@ -17,6 +17,7 @@ pub const legend = "@ marked puck   A, B, ... teammates   * goal   ^ cone"
 pub table Problem | message: LogLine {
   no_rows         | "there's no rink here"
   cut_short       | "the rink's top or bottom boards are missing, so it may be cut short"
+  several_rinks   | "there's more than one rink here; give one at a time"
   too_large       | "a rink can have at most 16 rows and 16 columns"
   ragged          | "the rows aren't all the same length"
   unknown_symbol  | "draw a rink with . for ice, ^ for cones, * for the goal, and @ and A to G for pucks"
@@ -72,15 +73,15 @@ pub fn parse(text: Str) -> Rink {
   Rink { width, height: rows.size, cones: squares_with(rows, cone), goal: goal_square, pucks }
 }
 
-// Returns each row's symbols. If the text has boards, only what's between them counts, so a puzzle
-// can be pasted along with the words around it.
+// Returns each row's symbols. If the text has top and bottom boards, each line between them is a
+// row and no other is, so a puzzle can be pasted along with the words around it.
 fn rows_of(text: Str) -> List<List<u8>> {
-  lines = text.lines()
-  if lines.count(line => is_end_boards(line)) == 1 { fail Problem.cut_short }
-  rows = if text.has('|') {
-    lines.filter_map(line => between_boards(line))
-  } else {
-    lines.filter(line => not line.is_blank())
+  lines = text.lines().filter(line => not line.is_blank())
+  rows = match lines.split_where(line => is_end_boards(line)) {
+    [_] => if text.has('|') { lines.filter_map(line => between_bars(line)) } else { lines }
+    [_, _] => fail Problem.cut_short
+    [_, inside, _] => inside.map(line => between_bars(line) else line)
+    else => fail Problem.several_rinks
   }
 
   rows.map(row => row.bytes.filter(byte => not byte.is_space()))
@@ -89,7 +90,7 @@ fn rows_of(text: Str) -> List<List<u8>> {
 // Whether this line has the top or the bottom boards.
 fn is_end_boards(line: Str) -> Bool { line.contains("+-") and line.contains("-+") }
 
-fn between_boards(line: Str) -> Str? {
+fn between_bars(line: Str) -> Str? {
   rest = try line.cut('|').1
   rest.cut_last('|').0
 }

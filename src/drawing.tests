@@ -32,6 +32,10 @@ test "a row that's added between the boards counts, even with no bars" {
   expect parse("+------+\n| @.*. |\n  ....\n| ...A |\n+------+") == parse("@.*.\n....\n...A")
 }
 
+test "rows with bars need no top and bottom boards" {
+  expect parse("Par 1\n1 | @ . |\n2 | * A |") == parse("@.\n*A")
+}
+
 test "spaces, blank lines and CR LF are ignored" {
   expect parse("\r\n @ . \r\n\r\n\t* A\r\n") == parse("@.\n*A")
 }
@@ -103,5 +107,5 @@ test "a drawing that has lost any of its bars is never taken for another rink" (
 }
 
 test "two drawings are refused, and neither is picked" (first: Recipe, second: Recipe) {
-  expect parse(draw(first.rink()) + draw(second.rink())) fails _
+  expect parse(draw(first.rink()) + draw(second.rink())) fails :several_rinks
 }
