@@ -40,6 +40,10 @@ test "spaces, blank lines and CR LF are ignored" {
   expect parse("\r\n @ . \r\n\r\n\t* A\r\n") == parse("@.\n*A")
 }
 
+test "rows that end in CR alone aren't joined into one" {
+  expect parse("@.*.\r....\r...A\r") == parse("@.*.\n....\n...A\n")
+}
+
 test "a bad drawing is refused" {
   expect parse(each("", " \n", "| |")) fails :no_rows
   expect parse("@*" + ".".repeat(15)) fails :too_large
