@@ -113,3 +113,14 @@ test "a drawing that has lost any of its bars is never taken for another rink" (
 test "two drawings are refused, and neither is picked" (first: Recipe, second: Recipe) {
   expect parse(draw(first.rink()) + draw(second.rink())) fails :several_rinks
 }
+
+test "a grid or a drawing reads the same with any line endings" (recipe: Recipe) {
+  rink = recipe.rink()
+  grid = draw(rink).lines().filter_map(line => line.split('|').get(1)).join("\n")
+  for text in [grid, draw(rink)] {
+    for ending in ["\n", "\r\n", "\r", "\r\r\n"] {
+      expect parse(text.replace("\n", ending)) == rink
+      expect parse("\u{feff}" + text.replace("\n", ending)) == rink
+    }
+  }
+}
