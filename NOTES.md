@@ -23,6 +23,6 @@
 - A rink whose search reaches `--max-positions` is tallied and never printed. Each core may hold that many positions at once.
 - A puzzle may have several answers that make par. The hints describe the one that's printed.
 - The hints say, in order: how often each puck moves, how the last slide ends, where the parked backstops are, and the first slide. The third is left out if nothing is parked, and the fourth if par is 1.
-- In a drawing, spaces and blank lines are ignored. Teammates are lettered from A with no gaps.
+- In a drawing, spaces and blank lines are ignored, and a line may end in LF, CR LF or CR. Teammates are lettered from A with no gaps.
 - If a drawing has top and bottom boards (`+---+`), every line between them is a row, and the rest is ignored. It's refused if it has only one of them, or more than two.
 - In a row, what's before the first `|` or after the closing one is ignored. If there are bars but no top and bottom boards, the rows are the lines that have a bar.

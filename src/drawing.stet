@@ -76,7 +76,7 @@ pub fn parse(text: Str) -> Rink {
 // Returns each row's symbols. If the text has top and bottom boards, each line between them is a
 // row and no other is, so a puzzle can be pasted along with the words around it.
 fn rows_of(text: Str) -> List<List<u8>> {
-  lines = text.lines().filter(line => not line.is_blank())
+  lines = text.lines().flat_map(line => line.split('\r').list()).filter(line => not line.is_blank())
   rows = match lines.split_where(line => is_end_boards(line)) {
     [_] => if text.has('|') { lines.filter_map(line => between_bars(line)) } else { lines }
     [_, _] => fail Problem.cut_short
