@@ -5,6 +5,8 @@
 - **Should every rink that needs teamwork be printed?** About half of all random rinks qualify, and the rink wants one a week, so `set` prints the best three. A large `--count` prints them all.
 - **How large is a rink?** The spec gives no size, but asks for a position to fit in a word. With a byte for each puck, that allows 16 by 16 squares and 8 pucks.
 - **Must a seed give up on the same rinks in every release?** We take it that it must, since the tally is printed. That ties the search to its present bound and order. In a trial, sharper bounds left 2 to 20 times fewer positions, at more cost for each, but they would settle rinks that are now tallied as given up, and could print another answer of the same par.
+- **Do large, open rinks have to be quick?** We take it that they don't. `set --width 16 --height 16 --cones 0 --teammates 7` takes nearly two minutes, shows no progress, and gives up on one rink in seven. A sharper bound might help, but would change which rinks a seed gives up on.
+- **Should `solve` check a sheet's row numbers?** It doesn't, so that rows can be added or removed by hand. But then a row that's lost from the middle of a sheet goes unnoticed, and a smaller rink is solved. So does a row that's lost from a drawing with no top and bottom boards, such as a bare grid.
 
 ## Rules that must always hold
 1. A puck slides straight, passes through nothing, and never stops without the boards, a cone or a puck just ahead.

@@ -51,6 +51,9 @@ as long.
 | 15,000 | 12 by 9, 12 cones, 5 teammates, `--max-par 12` | 2.6 s | 150 to 230 MB |
 | 3,000 | 16 by 16, 25 cones, `--max-par 14` | 1.9 s | 50 to 75 MB |
 
+Open ice is far slower: 5,000 rinks of 16 by 16, with no cones and 7 teammates, take about 110 s and
+440 MB, and one in seven is given up on.
+
 `solve` gives up after about 10 s and 850 MB, unless you raise its limit.
 
 ## What's proved, and what isn't
@@ -70,7 +73,8 @@ the code that really runs, for every rink that the program accepts.
 - A puzzle is marked as needing teammates exactly when no game in which only the marked puck moves
   scores, however long it is. Every puzzle that `set` keeps is one of those.
 - What `set` decides of each rink is true: that @ can score alone, or else that it's too easy, too
-  hard or in the range of par. It keeps a rink only in the last case. It may also give up on one.
+  hard or unsolvable, or in the range of par. It keeps a rink only in the last case. It may also
+  give up on one.
 - The list of plays that the hints and the answer are written from is true: which puck slides, which
   way, where it stops, what's just ahead, and whether that puck had moved.
 
@@ -78,8 +82,9 @@ To follow the proof of par, start at `Search.run` in src/search.stet. src/layers
 argument, which is about the model in src/board.stet, and src/proofs/ has each module's lemmas.
 
 **Where the proofs stop.** They're about calls that return. It isn't proved that a search ends, that
-it never panics, or that it gives up only at `--max-positions`. They end at the puzzle and its plays,
-and don't cover turning those into text, or the compiler's vector code.
+it never panics, or that it gives up only at `--max-positions`. They begin at the rink as it was read
+or dealt, so check the drawing that `solve` prints against your own. They end at the puzzle and its
+plays, and don't cover turning those into text, or the compiler's vector code.
 
 **Checked on every run:** retracing the answer from the search isn't proved. So each answer is
 replayed by the plain rules before it can be printed, and the program stops unless it scores in
