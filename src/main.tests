@@ -78,6 +78,53 @@ test "solve refuses a sheet that's cut short, and doesn't take it for a smaller 
   })
 }
 
+const misnumbered = CommandResult {
+  exit_code: 2,
+  stderr: "bank: the rows aren't numbered 1, 2, 3 and so on, so one may be lost; "
+    + "renumber them, or take the numbers off\n",
+}
+
+test "solve refuses a sheet that has lost a row, and doesn't take it for a smaller rink"
+    with scenarios {
+  with_tool(() => {
+    sheet = run_command("set --seed 1 --rinks 1754 --count 1").stdout
+    expect sheet.starts_with("BANK IT OFF A TEAMMATE (seed 1, rink 1754)")
+    expect run_command("solve", input: sheet.replace(" 3 | . ^ ^ . . . . . . . |\n", ""))
+      == misnumbered
+  })
+}
+
+test "solve blames the numbers when the lost row had the goal, or the rows are out of order"
+    with scenarios {
+  with_tool(() => {
+    headless = "     a b c d\n   +---------+\n 2 | . . . . |\n 3 | . . . A |\n   +---------+\n"
+    expect run_command("solve", input: headless) == misnumbered
+    expect run_command("solve", input: " 1 | @ . * . |\n 3 | . . . A |\n 2 | . . . . |\n")
+      == misnumbered
+  })
+}
+
+test "solve reads a quoted drawing in which only some rows have numbers" with scenarios {
+  with_tool(() => {
+    quoted = """
+      >    +---------+
+      >  1 | @ . * . |
+      >    | . . . . |
+      >  3 | . . . A |
+      >    | . ^ . . |
+      >    +---------+
+
+      """
+    taller = corner_sheet.replace(" 3 | . . . A |\n", " 3 | . . . A |\n 4 | . ^ . . |\n")
+    expect run_command("solve", input: quoted) == CommandResult {
+      stdout: taller.replace(
+        "@ can score by moving alone, though maybe not in par.",
+        "You need your teammates: @ can't score by moving alone.",
+      ),
+    }
+  })
+}
+
 const small = "--width 6 --height 5 --cones 3 --teammates 2 --rinks 40"
 
 test "set prints the best puzzles, and a summary of the rest" with scenarios {
