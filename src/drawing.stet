@@ -18,6 +18,7 @@ pub table Problem | message: LogLine {
   no_rows         | "there's no rink here"
   cut_short       | "the rink's top or bottom boards are missing, so it may be cut short"
   several_rinks   | "there's more than one rink here; give one at a time"
+  misnumbered     | "the rows aren't numbered 1, 2, 3 and so on, so one may be lost; renumber them, or take the numbers off"
   too_large       | "a rink can have at most 16 rows and 16 columns"
   ragged          | "the rows aren't all the same length"
   unknown_symbol  | "draw a rink with . for ice, ^ for cones, * for the goal, and @ and A to G for pucks"

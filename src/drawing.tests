@@ -124,3 +124,76 @@ test "a grid or a drawing reads the same with any line endings" (recipe: Recipe)
     }
   }
 }
+
+test "a drawing that has lost any row but its last is refused for its numbers" (recipe: Recipe) {
+  rink = recipe.rink()
+  text = draw(rink)
+  for lost in 0..rink.height - 1 {
+    var lines = text.lines()
+    _ = lines.remove(lost + 2)
+    expect parse(lines.join("\n")) fails :misnumbered
+    expect parse(lines.filter(line => line.has('|')).join("\n")) fails :misnumbered
+  }
+}
+
+type Reading = accepted(Rink) | refused(Problem)
+
+fn reading(text: Str) -> Reading {
+  rink = parse(text) catch problem { return :refused(problem) }
+  :accepted(rink)
+}
+
+type Mishap = lose | repeat | swap_with(u8) | unnumber | renumber(u8) | scribble
+type Row { number: Int?, squares: Text }
+
+fn rows_after(rink: Rink, mishaps: [(u8, Mishap)]) -> List<Row> {
+  var rows = List<Row>()
+  for index, squares in draw(rink).lines().filter_map(line => line.split('|').get(1)) {
+    rows.push(Row { number: index + 1, squares })
+  }
+
+  for (where_to, mishap) in mishaps {
+    if rows.is_empty() { break }
+    at = Int(where_to) % rows.size
+    match mishap {
+      :lose => _ = rows.remove(at)
+      :repeat => rows.insert(at, rows[at])
+      :swap_with(other) => rows.swap(at, Int(other) % rows.size)
+      :unnumber => rows[at].number = none
+      :renumber(number) => rows[at].number = Int(number)
+      :scribble => rows[at].squares.add("?")
+    }
+  }
+
+  rows
+}
+
+// Each row has its own margin. Only the digits that come last in one are a number.
+fn with_margins(rows: [Row], edit rng: random.Rng) -> Text {
+  var text = ""
+  for row in rows {
+    text.add(["", " ", ">  ", "> > ", "9: ", "row", "7 x "][rng.below(7)])
+    if row.number is some(number) { text.add(number.zero_pad(1 + rng.below(3))) }
+    text.add("{" ".repeat(rng.below(3))}|{row.squares}|{["", " 5", "\n"][rng.below(3)]}\n")
+  }
+
+  text
+}
+
+test "whatever befalls the rows, they read as a bare grid does, unless a number is out of place" (
+  recipe: Recipe,
+  mishaps: List<(u8, Mishap)>,
+) {
+  var rng = random.new(recipe.seed)
+  for count in 0..=min(mishaps.size, 6) {
+    rows = rows_after(recipe.rink(), mishaps[..count])
+    var expected = reading(rows.map(row => row.squares).join("\n"))
+    for index, row in rows {
+      if row.number is some(number) and number != index + 1 { expected = :refused(:misnumbered) }
+    }
+
+    text = with_margins(rows, edit rng)
+    expect reading(text) == expected
+    expect reading("Week 12 | Town rink\n+--+\n{text}+--+\n") == expected
+  }
+}
