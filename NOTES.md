@@ -6,7 +6,6 @@
 - **How large is a rink?** The spec gives no size, but asks for a position to fit in a word. With a byte for each puck, that allows 16 by 16 squares and 8 pucks.
 - **Must a seed give up on the same rinks in every release?** We take it that it must, since the tally is printed. That ties the search to its present bound and order. In a trial, sharper bounds left 2 to 20 times fewer positions, at more cost for each, but they would settle rinks that are now tallied as given up, and could print another answer of the same par.
 - **Do large, open rinks have to be quick?** We take it that they don't. `set --width 16 --height 16 --cones 0 --teammates 7` takes nearly two minutes, shows no progress, and gives up on one rink in seven. A sharper bound might help, but would change which rinks a seed gives up on.
-- **Should `solve` check a sheet's row numbers?** It doesn't, so that rows can be added or removed by hand. But then a row that's lost from the middle of a sheet goes unnoticed, and a smaller rink is solved. So does a row that's lost from a drawing with no top and bottom boards, such as a bare grid.
 
 ## Rules that must always hold
 1. A puck slides straight, passes through nothing, and never stops without the boards, a cone or a puck just ahead.
@@ -16,6 +15,7 @@
 5. A hint never misleads: each is true of the printed answer.
 6. The same seed and options set the same puzzles, so a lost answer can be printed again.
 7. A rink that's said to have no solution has none, and every puzzle that `set` prints needs teammates.
+8. If a row's number doesn't match its place, `solve` never answers.
 
 ## Other rules
 - Every slide counts as one, whichever puck makes it.
@@ -28,3 +28,5 @@
 - In a drawing, spaces and blank lines are ignored, and a line may end in LF, CR LF or CR. Teammates are lettered from A with no gaps.
 - If a drawing has top and bottom boards (`+---+`), every line between them is a row, and the rest is ignored. It's refused if it has only one of them, or more than two.
 - In a row, what's before the first `|` or after the closing one is ignored. If there are bars but no top and bottom boards, the rows are the lines that have a bar.
+- A row's number is the run of digits 0 to 9 just before its first `|`, with only spaces or tabs between, so `>  03 |` is numbered 3. A row with no number still takes up a place. That holds with or without top and bottom boards.
+- Of a drawing's faults, missing boards or several rinks are reported first, then a number that's out of place, and then any other.

@@ -28,6 +28,11 @@ fold lines.
 error. `set --help` lists the options for the rink's size and pieces. `solve` takes a file or
 standard input, with a bare grid or one printed sheet. A rink has at most 16 by 16 squares and 8 pucks.
 
+Each row that has a number must be at that place from the top, so `solve` refuses a sheet that has
+lost a row. If you add or remove rows by hand, renumber them or take the numbers off. A loss that the
+numbers can't show isn't caught, as in a bare grid or of just the last row, and then a smaller rink
+is solved.
+
 | Exit code | Meaning |
 |-|-|
 | 1 | No rink was suitable, or the given rink has no solution |
@@ -93,8 +98,8 @@ exactly par slides.
 **Only tested:**
 - Which answer is printed, and just when a search gives up. Those are compared with a plain version
   of the same search (src/layered.tests), and whole runs with the first release (test/seasons.sh).
-- Reading the options and a drawing, the exit codes, and that the sheet's drawing and words are true
-  of the puzzle and its plays.
+- Reading the options and a drawing, checking its row numbers, the exit codes, and that the sheet's
+  drawing and words are true of the puzzle and its plays.
 - Dealing the rinks, adding up the tally, the choice and order of the best puzzles, and that a seed
   repeats them in whatever order the cores finish.
 - That the built program gives the same output with and without AVX-512. The scripts run on the

@@ -5,6 +5,7 @@
 //    1 | @ . . ^ |
 //    2 | . * A . |
 //      +---------+
+import unicode
 import ./rink { Puck, Rink, Square, max_pucks, max_side }
 
 const ice: u8 = '.'
@@ -74,18 +75,34 @@ pub fn parse(text: Str) -> Rink {
   Rink { width, height: rows.size, cones: squares_with(rows, cone), goal: goal_square, pucks }
 }
 
-// Returns each row's symbols. If the text has top and bottom boards, each line between them is a
-// row and no other is, so a puzzle can be pasted along with the words around it.
+// Returns each row's symbols.
 fn rows_of(text: Str) -> List<List<u8>> {
-  lines = text.lines().flat_map(line => line.split('\r').list()).filter(line => not line.is_blank())
-  rows = match lines.split_where(line => is_end_boards(line)) {
-    [_] => if text.has('|') { lines.filter_map(line => between_bars(line)) } else { lines }
-    [_, _] => fail Problem.cut_short
-    [_, inside, _] => inside.map(line => between_bars(line) else line)
-    else => fail Problem.several_rinks
+  var rows = List<List<u8>>()
+  for index, line in row_lines(text) {
+    if not may_be_at(line, index + 1) { fail Problem.misnumbered }
+    rows.push((between_bars(line) else line).bytes.filter(byte => not byte.is_space()))
   }
 
-  rows.map(row => row.bytes.filter(byte => not byte.is_space()))
+  rows
+}
+
+// If the text has top and bottom boards, each line between them is a row and no other is, so a
+// puzzle can be pasted along with the words around it.
+fn row_lines(text: Str) -> List<Str> {
+  lines = text.lines().flat_map(line => line.split('\r').list()).filter(line => not line.is_blank())
+  match lines.split_where(line => is_end_boards(line)) {
+    [_] => if text.has('|') { lines.filter(line => line.has('|')) } else { lines }
+    [_, _] => fail Problem.cut_short
+    [_, inside, _] => copy inside
+    else => fail Problem.several_rinks
+  }
+}
+
+// A row's number is the digits just before its first bar. A row with none may be at any place.
+fn may_be_at(line: Str, place: Int) -> Bool {
+  (margin, some(_)) = line.cut('|') else return true
+  (_, digits) = unicode.split_suffix_where(margin.trim_end(), char => char.is_digit())
+  digits.is_empty() or digits.to_int() == place
 }
 
 // Whether this line has the top or the bottom boards.

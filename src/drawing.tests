@@ -36,6 +36,26 @@ test "rows with bars need no top and bottom boards" {
   expect parse("Par 1\n1 | @ . |\n2 | * A |") == parse("@.\n*A")
 }
 
+test "a row's number is the whole run of digits just before its first bar" {
+  margin = each("2", "02 ", ">  2\t", "1 2 ", "", "3. ", "3 > ")
+  expect parse("1 | @ . |\n{margin}| * A | 7") == parse("@.\n*A")
+}
+
+test "a number that's out of place is refused, however large" {
+  margin = each("0", "1", "12 ", ">  3\t", "2 3 ", "18446744073709551618 ", "9".repeat(100))
+  expect parse("1 | @ . |\n{margin}| * A |") fails :misnumbered
+}
+
+test "a row with no bars takes up a place between the boards" {
+  expect parse("+--+\n1 |@.|\n..\n3 |*A|\n+--+") == parse("@.\n..\n*A")
+  expect parse("+--+\n1 |@.|\n..\n2 |*A|\n+--+") fails :misnumbered
+}
+
+test "missing boards and several rinks are reported before the numbers" {
+  expect parse("+--+\n2 |@*|") fails :cut_short
+  expect parse("+--+\n2 |@*|\n+--+\n".repeat(2)) fails :several_rinks
+}
+
 test "spaces, blank lines and CR LF are ignored" {
   expect parse("\r\n @ . \r\n\r\n\t* A\r\n") == parse("@.\n*A")
 }
