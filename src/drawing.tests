@@ -1,5 +1,5 @@
 import random
-import ./samples { Recipe }
+import ./samples { Recipe, spaces, with_any_spaces }
 
 test "a rink is drawn with boards, lettered columns and numbered rows" {
   expect draw(parse("@..^\n.*A.\n")) == """
@@ -216,4 +216,30 @@ test "whatever befalls the rows, they read as a bare grid does, unless a number 
     expect reading(text) == expected
     expect reading("Week 12 | Town rink\n+--+\n{text}+--+\n") == expected
   }
+}
+
+test "a drawing reads back with each kind of space, and a line of them is blank" (recipe: Recipe) {
+  rink = recipe.rink()
+  for space in spaces.chars {
+    expect parse(draw(rink).replace("\n", "\n  \n").replace(" ", "{space}")) == rink
+  }
+}
+
+test "any text, good or bad, reads the same whatever kinds of space it has" (
+  recipe: Recipe,
+  mishaps: List<(u8, Mishap)>,
+) {
+  var rng = random.new(recipe.seed)
+  rows = rows_after(recipe.rink(), mishaps.first_items(2))
+  barred = with_margins(rows, edit rng)
+  for text in [rows.map(row => row.squares).join("\n"), barred, "+--+\n{barred}+--+"] {
+    var spaced = copy text
+    for _ in 0..rng.below(9) { spaced.insert(rng.below(spaced.size + 1), " ") }
+    expect reading(with_any_spaces(spaced, edit rng)) == reading(spaced)
+  }
+}
+
+test "other blank or unseen characters aren't spaces" {
+  other = each("\u{b}", "\u{85}", "\u{ad}", "\u{180e}", "\u{200b}", "\u{2028}", "\u{2029}")
+  expect parse("@{other}*") fails :unknown_symbol
 }

@@ -1,4 +1,4 @@
-// Rinks for generated tests.
+// Rinks and spaces for generated tests.
 import random
 import ./rink { Rink, Side, Square }
 
@@ -25,4 +25,19 @@ pub fn Recipe.rink(self) -> Rink {
     goal: squares[@pucks],
     pucks: copy squares[..@pucks],
   }
+}
+
+// All of Unicode's category Zs.
+pub const spaces = " \u{a0}\u{1680}\u{2000}\u{2001}\u{2002}\u{2003}\u{2004}\u{2005}\u{2006}\u{2007}"
+  + "\u{2008}\u{2009}\u{200a}\u{202f}\u{205f}\u{3000}"
+
+// Swaps each plain space for one of any kind.
+pub fn with_any_spaces(text: Str, edit rng: random.Rng) -> Text {
+  kinds = spaces.char_list()
+  var pasted = ""
+  for char in text.chars {
+    pasted.push_char(if char == ' ' { kinds[rng.below(kinds.size)] } else { char })
+  }
+
+  pasted
 }

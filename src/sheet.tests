@@ -1,7 +1,8 @@
+import random
 import ./drawing { parse }
 import ./plain
 import ./rink { Direction, Rink }
-import ./samples { Recipe }
+import ./samples { Recipe, with_any_spaces }
 import ./search { Limits }
 
 fn solved(rink: Rink) -> Puzzle? {
@@ -87,4 +88,11 @@ test "the sheet's par, hints and answer are all true of its drawing" (recipe: Re
   expect banks.is_empty() or text.contains("Bank off {banks.join(", then ")}.")
   expect_counts(text, counts[..pucks.size])
   expect text.contains("You need your teammates") == (plain.fewest_slides(start, 1, 256) is none)
+}
+
+test "a sheet reads back as the same rink, whatever kinds of space it has" (recipe: Recipe) {
+  rink = recipe.rink()
+  text = sheet("Title (seed 1, rink 2)", solved(rink) else return)
+  var rng = random.new(recipe.seed)
+  expect parse(text) == rink and parse(with_any_spaces(text, edit rng)) == rink
 }
