@@ -16,6 +16,7 @@
 6. The same seed and options set the same puzzles, so a lost answer can be printed again.
 7. A rink that's said to have no solution has none, and every puzzle that `set` prints needs teammates.
 8. If a row's number doesn't match its place, `solve` never answers.
+9. Any one sheet that the program prints reads back as the same rink, whatever kind of spaces it has.
 
 ## Other rules
 - Every slide counts as one, whichever puck makes it.
@@ -25,7 +26,7 @@
 - A rink whose search reaches `--max-positions` is tallied and never printed. Each core may hold that many positions at once.
 - A puzzle may have several answers that make par. The hints describe the one that's printed.
 - The hints say, in order: how often each puck moves, how the last slide ends, where the parked backstops are, and the first slide. The third is left out if nothing is parked, and the fourth if par is 1.
-- In a drawing, spaces and blank lines are ignored, and a line may end in LF, CR LF or CR. Teammates are lettered from A with no gaps.
+- In a drawing, spaces and blank lines are ignored, and a line may end in LF, CR LF or CR. Every Unicode space character (category Zs) counts as a plain space, anywhere. Teammates are lettered from A with no gaps.
 - If a drawing has top and bottom boards (`+---+`), every line between them is a row, and the rest is ignored. It's refused if it has only one of them, or more than two.
 - In a row, what's before the first `|` or after the closing one is ignored. If there are bars but no top and bottom boards, the rows are the lines that have a bar.
 - A row's number is the run of digits 0 to 9 just before its first `|`, with only spaces or tabs between, so `>  03 |` is numbered 3. A row with no number still takes up a place. That holds with or without top and bottom boards.

@@ -26,7 +26,8 @@ fold lines.
 
 `set` prints only rinks where @ can't score alone, best first, and tallies the rest on standard
 error. `set --help` lists the options for the rink's size and pieces. `solve` takes a file or
-standard input, with a bare grid or one printed sheet. A rink has at most 16 by 16 squares and 8 pucks.
+standard input, with a bare grid or one printed sheet. It may be pasted with no-break spaces, or any
+other kind. A rink has at most 16 by 16 squares and 8 pucks.
 
 Each row that has a number must be at that place from the top, so `solve` refuses a sheet that has
 lost a row. If you add or remove rows by hand, renumber them or take the numbers off. A loss that the

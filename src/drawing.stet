@@ -55,7 +55,7 @@ fn symbol_at(rink: Rink, square: Square) -> u8 {
 }
 
 pub fn parse(text: Str) -> Rink {
-  rows = rows_of(text)
+  rows = rows_of(with_plain_spaces(text))
   width = rows.first()?.size else fail Problem.no_rows
   if rows.any(row => row.any(symbol => not is_known(symbol))) { fail Problem.unknown_symbol }
   if rows.any(row => row.size != width) { fail Problem.ragged }
@@ -73,6 +73,16 @@ pub fn parse(text: Str) -> Rink {
   }
 
   Rink { width, height: rows.size, cones: squares_with(rows, cone), goal: goal_square, pucks }
+}
+
+// A web page or an email may have turned a sheet's spaces into no-break ones, or another kind.
+fn with_plain_spaces(text: Str) -> Text {
+  var plain = ""
+  for char in text.chars {
+    plain.push_char(if unicode.category(char) == :space_separator { ' ' } else { char })
+  }
+
+  plain
 }
 
 // Returns each row's symbols.
