@@ -195,6 +195,17 @@ test "set says when it found nothing" with scenarios {
   })
 }
 
+const higher_limit_advice =
+  "bank: no rink was suitable; try a higher --max-positions, more rinks, or a wider range of par\n"
+
+test "set advises a higher limit when it found nothing and gave up on rinks" with scenarios {
+  with_tool(() => {
+    result = run_command("set --seed 1 --max-positions 1")
+    expect result.exit_code == 1 and result.stdout == ""
+    expect result.stderr.ends_with(" 3,397 given up at --max-positions\n{higher_limit_advice}")
+  })
+}
+
 test "set refuses options that make no sense" with scenarios {
   with_tool(() => {
     expect run_command("set --min-par 11")
