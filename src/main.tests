@@ -206,6 +206,36 @@ test "set advises a higher limit when it found nothing and gave up on rinks" wit
   })
 }
 
+type FewRinks = Int where 1 <= it <= 6
+type FewPositions = Int where 1 <= it <= 200
+type LowPar = Int where 1 <= it <= 8
+
+test "set's advice names --max-positions just when its tally does, and whenever raising it helps" (
+  seed: u32,
+  rinks: FewRinks,
+  limit: FewPositions,
+  par: LowPar,
+) with scenarios {
+  with_tool(() => {
+    command = "set --width 6 --height 5 --cones 3 --teammates 2 --seed {seed} --rinks {rinks}"
+      + " --min-par {par} --max-par {par + 1}"
+    result = run_command("{command} --max-positions {limit}")
+    (tally, advice) = result.stderr.cut_text("bank: no rink was suitable; ")
+    if tally.contains(" suitable: ") {
+      expect result.exit_code == 0 and advice is none
+      return
+    }
+
+    expect result.exit_code == 1 and result.stdout == ""
+    if tally.contains(" given up ") {
+      expect advice == "try a higher --max-positions, more rinks, or a wider range of par\n"
+    } else {
+      expect advice == "try more rinks, or a wider range of par\n"
+      expect run_command("{command} --max-positions 4000000") == result
+    }
+  })
+}
+
 test "set refuses options that make no sense" with scenarios {
   with_tool(() => {
     expect run_command("set --min-par 11")
