@@ -24,6 +24,7 @@
 - `set` ranks puzzles by how many teammates the answer parks and then banks off, then by lower par, then by which rink was dealt first. A rink that's dealt twice is printed once, and tallied twice.
 - `set` prints fewer than `--count` puzzles if fewer are suitable, and still succeeds.
 - A rink whose search reaches `--max-positions` is tallied and never printed. Each core may hold that many positions at once.
+- When no rink is suitable, `set` advises a higher `--max-positions` just if it gave up on at least one.
 - A puzzle may have several answers that make par. The hints describe the one that's printed.
 - The hints say, in order: how often each puck moves, how the last slide ends, where the parked backstops are, and the first slide. The third is left out if nothing is parked, and the fourth if par is 1.
 - In a drawing, spaces and blank lines are ignored, and a line may end in LF, CR LF or CR. Every Unicode space character (category Zs) counts as a plain space, anywhere. Teammates are lettered from A with no gaps.

@@ -75,10 +75,7 @@ fn set(options: SetOptions) -> u8 {
   harvest = setter.set(order)
   io.print_error(summary(order, harvest))
   if harvest.finds.is_empty() {
-    return io.report(
-      no_puzzle,
-      "bank: no rink was suitable; try more rinks, or a wider range of par",
-    )
+    return io.report(no_puzzle, "bank: no rink was suitable; {advice(harvest)}")
   }
 
   sheets = harvest.finds.map(find => {
@@ -99,6 +96,14 @@ fn summary(order: Order, harvest: Harvest) -> Text {
   }
 
   text
+}
+
+fn advice(harvest: Harvest) -> LogLine {
+  if harvest.count(:too_large) > 0 {
+    "try a higher --max-positions, more rinks, or a wider range of par"
+  } else {
+    "try more rinks, or a wider range of par"
+  }
 }
 
 fn solve(file: cli.File?, options: SolveOptions) -> u8 {
