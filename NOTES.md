@@ -27,6 +27,6 @@ None.
 - The hints say, in order: how often each puck moves, how the last slide ends, where the parked backstops are, and the first slide. The third is left out if nothing is parked, and the fourth if par is 1.
 - In a drawing, spaces and blank lines are ignored, and a line may end in LF, CR LF or CR. Every Unicode space character (category Zs) counts as a plain space, anywhere. Teammates are lettered from A with no gaps.
 - If a drawing has top and bottom boards (`+---+`), every line between them is a row, and the rest is ignored. It's refused if it has only one of them, or more than two.
-- In a row, what's before the first `|` or after the closing one is ignored. If there are bars but no top and bottom boards, the rows are the lines that have a bar.
+- In a row, what's before the first `|` is ignored but for its number, and so is what's after the closing one. If there are bars but no top and bottom boards, the rows are the lines that have a bar.
 - A row's number is the run of digits 0 to 9 just before its first `|`, with only spaces or tabs between, so `>  03 |` is numbered 3. A row with no number still takes up a place. That holds with or without top and bottom boards.
 - Of a drawing's faults, missing boards or several rinks are reported first, then a number that's out of place, and then any other.

@@ -30,9 +30,9 @@ standard input, with a bare grid or one printed sheet. It may be pasted with no-
 other kind. A rink has at most 16 by 16 squares and 8 pucks.
 
 Each row that has a number must be at that place from the top, so `solve` refuses a sheet that has
-lost a row. If you add or remove rows by hand, renumber them or take the numbers off. A loss that the
-numbers can't show isn't caught, as in a bare grid or of just the last row, and then a smaller rink
-is solved.
+lost a row. If you add or remove rows by hand, renumber them or take the numbers off. A loss that
+the numbers can't show isn't caught, as in a bare grid or of just the last row, and then a smaller
+rink may be solved.
 
 | Exit code | Meaning |
 |-|-|
