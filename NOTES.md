@@ -13,6 +13,8 @@ None.
 7. A rink that's said to have no solution has none, and every puzzle that `set` prints needs teammates.
 8. If a row's number doesn't match its place, `solve` never answers.
 9. Any one sheet that the program prints reads back as the same rink, whatever kind of spaces it has.
+10. An entry is placed exactly when it scores by the rules, and never below one that took more slides.
+11. Advice never misleads: what's said of par being on or lost is true, and each suggested slide keeps it on.
 
 ## Other rules
 - Every slide counts as one, whichever puck makes it.
@@ -30,3 +32,13 @@ None.
 - In a row, what's before the first `|` is ignored but for its number, and so is what's after the closing one. If there are bars but no top and bottom boards, the rows are the lines that have a bar.
 - A row's number is the run of digits 0 to 9 just before its first `|`, with only spaces or tabs between, so `>  03 |` is numbered 3. A row with no number still takes up a place. That holds with or without top and bottom boards.
 - Of a drawing's faults, missing boards or several rinks are reported first, then a number that's out of place, and then any other.
+- `--contest` ends each sheet after its "Par is" line with how to enter, in place of the hints and the answer. The example there is always `Sam: A up, @ left`, whatever the rink.
+- `check` reads its sheet as `solve` does, and works par out from the drawing. It reports a fault in the sheet first, then entries that it can't open or read, and then a rink with no solution.
+- Each line that isn't blank is its own entry, even if a name repeats. Lines count from 1, blank ones too. Line endings and kinds of space are as in a drawing, and a byte-order mark before the first entry is ignored.
+- An entry's name is what's before its first colon, without the spaces and tabs around it. A line with no colon or an empty name gets "no name", and its slides aren't judged.
+- A name is printed with plain spaces. Any control character but a tab is printed as U+FFFD, so that an entrant can't rewrite the results on a terminal. So are bytes that aren't UTF-8.
+- The rest of an entry is words, parted by spaces, tabs or commas, and taken in pairs: a puck on this rink, and then a direction or its first letter, in any case. A lone last word is a slide that can't be read.
+- Slides are played in order until @ stops in the goal, a slide can't be read or moves nothing, or the words run out. The rest of the line is ignored. An entry that ends at a bad slide gets no advice.
+- Those who scored come first, fewest slides first. Ties keep the order given and share a place, which is one more than the number of entries that did better. The others follow in the order given.
+- Par is on while the slides so far begin some answer that makes par, printed or not. The slide that lost par is the first after which it isn't on. Of the slides that keep it on, the one that's suggested is the first by puck (@, then A to G), and then by direction (up, down, left, right).
+- `check` succeeds even if nobody scored, or there are no entries. `--max-positions` limits each of its searches, and if any gives up, it prints no results. Advice takes searches of its own, so `check` may give up at a limit that's enough for `solve`.
