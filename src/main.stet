@@ -37,12 +37,14 @@ data SetOptions {
   min_par: Positive = 5,
   max_par: Positive = 10,
   max_positions: PositionLimit = 4_000_000,  // give up on a rink after this many
+  contest: Bool,  // say how to enter, in place of the hints and the answer
 }
   where min_par <= max_par, "--min-par is above --max-par",
     cones + teammates + 2 <= width * height, "the cones, pucks and goal don't fit on the rink"
 
 data SolveOptions {
   max_positions: PositionLimit = 30_000_000,  // give up after this many, at about 40 bytes each
+  contest: Bool,  // say how to enter, in place of the hints and the answer
 }
 
 Command is cli.Cli
@@ -79,7 +81,7 @@ fn set(options: SetOptions) -> u8 {
   }
 
   sheets = harvest.finds.map(find => {
-    sheet("{title} (seed {order.seed}, rink {find.number})", find.puzzle)
+    sheet("{title} (seed {order.seed}, rink {find.number})", find.puzzle, options.contest)
   })
 
   print(sheets.join("\n{"=".repeat(72)}\n\n"))
@@ -117,7 +119,7 @@ fn solve(file: cli.File?, options: SolveOptions) -> u8 {
 
   limits = Limits { max_par: Int.max_value(), max_positions: options.max_positions }
   match search.solve(rink, limits) {
-    :solved(answer) => print(sheet(title, Puzzle(rink, answer)))
+    :solved(answer) => print(sheet(title, Puzzle(rink, answer), options.contest))
     :unsolvable => io.report(no_puzzle, "bank: this rink has no solution")
     :too_large(at_least) => io.report(
       gave_up,

@@ -253,6 +253,27 @@ test "set refuses options that make no sense" with scenarios {
   })
 }
 
+const how_to_enter = "\nTo enter, write your name and your slides, like this:\nSam: A up, @ left\n"
+
+test "solve --contest says how to enter, in place of the hints and the answer" with scenarios {
+  with_tool(() => {
+    expect run_command("solve --contest", input: corner)
+      == CommandResult { stdout: corner_sheet.cut_text("\n- - - fold here").0 + how_to_enter }
+  })
+}
+
+test "set --contest ends each sheet that way, and changes nothing else" with scenarios {
+  with_tool(() => {
+    usual = run_command("set {small} --seed 1 --count 2")
+    divider = "\n{"=".repeat(72)}\n\n"
+    sheets = usual.stdout.split_text(divider)
+      .map(sheet => sheet.cut_text("\n- - - fold here").0 + how_to_enter)
+    expect sheets.size == 2
+    expect run_command("set {small} --seed 1 --count 2 --contest")
+      == CommandResult { stdout: sheets.join(divider), stderr: usual.stderr }
+  })
+}
+
 test "a reader that goes away ends the tool with 141" with scenarios {
   with_tool(() => {
     process = start_command("solve corner.txt")

@@ -1,5 +1,5 @@
 // A puzzle as it goes on the noticeboard: the rink on top, and the hints and the answer folded
-// under.
+// under. A contest's sheet says how to enter instead.
 import ./drawing { puck_name, square_name }
 import ./puzzle { Backstop, Play, Puzzle }
 import ./rink { marked }
@@ -10,11 +10,17 @@ const rules = """
   doesn't score. Every slide counts, whichever puck makes it.
   """
 
-pub fn sheet(title: Str, puzzle: Puzzle) -> Text {
-  plays = puzzle.plays()
+const how_to_enter = """
+  To enter, write your name and your slides, like this:
+  Sam: A up, @ left
+  """
+
+pub fn sheet(title: Str, puzzle: Puzzle, is_contest: Bool = false) -> Text {
   var text = "{title}\n\n{drawing.draw(puzzle.rink)}\n{drawing.legend}\n\n{rules}\n\n"
   text.add("Par is {puzzle.par().with_noun("slide", "slides")}. {billing(puzzle)}\n")
+  if is_contest { return "{text}\n{how_to_enter}\n" }
 
+  plays = puzzle.plays()
   text.add(fold("hints, for one way to make par"))
   for index, hint in hints(plays, puzzle.rink.pucks.size) { text.add("Hint {index + 1}: {hint}\n") }
 

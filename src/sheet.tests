@@ -92,7 +92,7 @@ test "the sheet's par, hints and answer are all true of its drawing" (recipe: Re
 
 test "a sheet reads back as the same rink, whatever kinds of space it has" (recipe: Recipe) {
   rink = recipe.rink()
-  text = sheet("Title (seed 1, rink 2)", solved(rink) else return)
+  text = sheet("Title (seed 1, rink 2)", solved(rink) else return, is_contest: each(false, true))
   var rng = random.new(recipe.seed)
   expect parse(text) == rink and parse(with_any_spaces(text, edit rng)) == rink
 }

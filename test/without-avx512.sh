@@ -10,3 +10,4 @@ export PROGRAM
 
 "$scripts/run.sh"
 "$scripts/seasons.sh"
+"$scripts/contest.sh"
