@@ -6,7 +6,7 @@ pub type Puzzle {
   pub readonly rink: Rink,
   pub readonly answer: List<Slide>,
   pub readonly needs_teammates: Bool,
-}
+} where not rink.pucks.has(rink.goal)
   // The answer scores, and nobody can beat it.
   claim scores(@rink, @answer) and needs_at_least(@rink, @answer.size)
   claim @needs_teammates == not has_solo_solution(@rink)

@@ -35,3 +35,9 @@ test "an answer that passes over the goal never becomes a puzzle" {
   sim.allow_panics(1)
   expect tasks.isolated(() => Puzzle(parse("@*."), [slide(0, :right)]).par()) fails _
 }
+
+test "a rink with a teammate in the goal never becomes a puzzle" {
+  sim.allow_panics(1)
+  rink = Rink { width: 2, height: 2, cones: [], goal: at(0, 1), pucks: [at(0, 0), at(0, 1)] }
+  expect tasks.isolated(() => Puzzle(rink, [slide(1, :down), slide(0, :right)]).par()) fails _
+}

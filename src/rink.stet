@@ -31,9 +31,12 @@ pub table Direction.opposite(self) -> Direction {
 
 pub data Slide { puck: Puck, direction: Direction }
 
-// `pucks` has the squares where they start.
+// `pucks` has the squares where they start. The rest of a game is a rink too, so a teammate may
+// start in the goal, though not in a Puzzle.
 pub data Rink { width: Side, height: Side, cones: List<Square>, goal: Square, pucks: List<Square> }
-  where 1 <= pucks.size <= max_pucks, are_apart_on_ice(width, height, cones + pucks + [goal])
+  where 1 <= pucks.size <= max_pucks,
+    are_apart_on_ice(width, height, cones + pucks),
+    goal.row < height and goal.column < width and not cones.has(goal) and pucks[marked] != goal
 
 fn are_apart_on_ice(width: Side, height: Side, squares: [Square]) -> Bool {
   claim if result {

@@ -63,6 +63,16 @@ test "on a small rink, it finds par or that there's none, with no limit" (
   expect solve(rink, no_limits) is :solved(_) | :unsolvable
 }
 
+test "it finds par from the middle of a game, with a teammate in the goal" (recipe: Recipe) {
+  rink = recipe.rink()
+  if rink.pucks.size > 1 { expect_plain_par(Rink { ..rink, goal: rink.pucks[1] }, 3) }
+}
+
+test "on a small rink with a teammate in the goal, it finds par or that there's none" {
+  rink = Recipe { width: 4, height: 4, pucks: 3, cone_percent: 20, seed: u32(each(0..20)) }.rink()
+  expect_plain_par(Rink { ..rink, goal: rink.pucks[each(1, 2)] }, Int.max_value())
+}
+
 test "long solutions match the plain solver's, with each number of pucks" {
   (width, height, pucks) =
     each((16, 16, 2), (8, 6, 3), (5, 4, 4), (4, 4, 5), (4, 3, 6), (3, 4, 7), (5, 2, 8))
