@@ -6,6 +6,7 @@
 //    2 | . * A . |
 //      +---------+
 import unicode
+import ./pasted
 import ./rink { Puck, Rink, Square, max_pucks, max_side }
 
 const ice: u8 = '.'
@@ -55,7 +56,7 @@ fn symbol_at(rink: Rink, square: Square) -> u8 {
 }
 
 pub fn parse(text: Str) -> Rink {
-  rows = rows_of(with_plain_spaces(text))
+  rows = rows_of(pasted.with_plain_spaces(text))
   width = rows.first()?.size else fail Problem.no_rows
   if rows.any(row => row.any(symbol => not is_known(symbol))) { fail Problem.unknown_symbol }
   if rows.any(row => row.size != width) { fail Problem.ragged }
@@ -75,16 +76,6 @@ pub fn parse(text: Str) -> Rink {
   Rink { width, height: rows.size, cones: squares_with(rows, cone), goal: goal_square, pucks }
 }
 
-// A web page or an email may have turned a sheet's spaces into no-break ones, or another kind.
-fn with_plain_spaces(text: Str) -> Text {
-  var plain = ""
-  for char in text.chars {
-    plain.push_char(if unicode.category(char) == :space_separator { ' ' } else { char })
-  }
-
-  plain
-}
-
 // Returns each row's symbols.
 fn rows_of(text: Str) -> List<List<u8>> {
   var rows = List<List<u8>>()
@@ -99,7 +90,7 @@ fn rows_of(text: Str) -> List<List<u8>> {
 // If the text has top and bottom boards, each line between them is a row and no other is, so a
 // puzzle can be pasted along with the words around it.
 fn row_lines(text: Str) -> List<Str> {
-  lines = text.lines().flat_map(line => line.split('\r').list()).filter(line => not line.is_blank())
+  lines = pasted.lines(text).filter(line => not line.is_blank())
   match lines.split_where(line => is_end_boards(line)) {
     [_] => if text.has('|') { lines.filter(line => line.has('|')) } else { lines }
     [_, _] => fail Problem.cut_short

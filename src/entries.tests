@@ -1,0 +1,90 @@
+import random
+import ./samples { Recipe, with_any_spaces }
+
+fn read(text: Str) -> List<Entry> { parse(text, drawing.parse("@.*^.\nABC.D")) }
+
+const a_up = Slide { puck: 1, direction: :up }
+
+test "an entry is a name, and then pairs of a puck and a direction" {
+  expect read("Sam: A up, @ left")
+    == [Entry { line: 1, name: "Sam", slides: [a_up, Slide { puck: 0, direction: :left }] }]
+  expect read("Ivy:") == [Entry { line: 1, name: "Ivy" }]
+}
+
+test "a word's place says whether it's a puck or a direction" {
+  expect read("Ed: d d")[0].slides == [Slide { puck: 4, direction: :down }]
+}
+
+test "a name is what's before the first colon, without the spaces around it" {
+  expect read("\u{a0}Mary\u{a0}Ann, Jr \t:A up")[0].name == "Mary Ann, Jr"
+  expect read("Flo: re: A up") == [Entry { line: 1, name: "Flo", has_unreadable: true }]
+}
+
+test "a line with no colon or an empty name has no name" {
+  expect read(each("A up", ": A up", " \t\u{3000}: A up", ",")) == [Entry { line: 1, name: none }]
+}
+
+test "the slides stop at the first that can't be read" {
+  bad = each("E up", "AB up", "up A", "A ri", "A upp", "@right", "A up.", "\u{410} up", "A")
+  after = each("", " A up")
+  expect read("Cy: A up, {bad}{after}")
+    == [Entry { line: 1, name: "Cy", slides: [a_up], has_unreadable: true }]
+}
+
+test "blank lines are skipped but counted, however they end" {
+  expect read("\r\na:\r\r\n \u{202f}\t\nb:\n\rc:").map(entry => entry.line) == [2, 5, 7]
+  expect read(each("", "\n", "\u{feff}\r\n")).is_empty()
+}
+
+test "a byte-order mark isn't part of the first name" {
+  expect read("\u{feff}Ann:")[0].name == "Ann"
+}
+
+fn one_of(choices: [Str], edit rng: random.Rng) -> Text { choices[rng.below(choices.size)] }
+
+// Writes a slide in any of the ways that an entrant may.
+fn written(slide: Slide, edit rng: random.Rng) -> Text {
+  gaps = [" ", "\t", ",", ", ", " ,,\t"]
+  way = slide.direction.name
+  var text = ""
+  for word in [
+    "@ABCDEFG"[slide.puck..slide.puck + 1],
+    if rng.below(2) == 0 { way } else { way[..1] },
+  ] {
+    for char in word.chars {
+      text.add(if rng.below(2) == 0 { "{char}".lower_ascii() } else { "{char}".upper_ascii() })
+    }
+
+    text.add(one_of(gaps, edit rng))
+  }
+
+  text
+}
+
+test "any entries read back, in any case, and with any spaces and line endings" (
+  recipe: Recipe,
+  games: List<List<Slide>>,
+) {
+  var rng = random.new(recipe.seed), text = "", expected = List<Entry>()
+  for index, game in games {
+    text.add("No. {index}:")
+    for slide in game { text.add(written(slide, edit rng)) }
+    text.add(one_of(["\n", "\r\n", "\r"], edit rng))
+
+    known = game.find_where(slide => slide.puck >= recipe.pucks) else game.size
+    expected.push(Entry {
+      line: index + 1,
+      name: "No. {index}",
+      slides: copy game[..known],
+      has_unreadable: known < game.size,
+    })
+  }
+
+  expect parse(with_any_spaces(text, edit rng), recipe.rink()) == expected
+}
+
+test "any text has an entry for each line that isn't blank" (text: Text) {
+  lines = text.replace("\r\n", "\n").replace("\r", "\n").split('\n').list()
+  expect read(text).size == lines.count(line => not line.is_blank())
+  for entry in read(text) { expect not lines[entry.line - 1].is_blank() }
+}
