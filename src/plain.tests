@@ -1,10 +1,11 @@
 // A slow and obvious solver, written from the spec. It calls none of the program's code: it doesn't
 // pack or sort the pucks, has no tables, and tries every slide.
-import ./rink { Rink, Square }
+import ./rink { Direction, Rink, Slide, Square }
 
 type Spot = (Int, Int)
 
 const steps = [(-1, 0), (1, 0), (0, -1), (0, 1)]
+const directions: [Direction; 4] = [:up, :down, :left, :right]
 
 // Returns the fewest slides that score when only the first `movers` pucks may move, or none if
 // `most` aren't enough.
@@ -32,6 +33,42 @@ pub fn fewest_slides(rink: Rink, movers: Int, most: Int) -> Int? {
   }
 
   none
+}
+
+// Lists every game of `par` slides that scores, in order by puck and then by direction.
+pub fn answers(rink: Rink, par: Int) -> List<List<Slide>> {
+  cones = Set.of(rink.cones.map(cone => spot_of(cone)))
+  finishes(rink, cones, rink.pucks.map(puck => spot_of(puck)), par)
+}
+
+fn finishes(rink: Rink, cones: Set<Spot>, pucks: List<Spot>, left: Int) -> List<List<Slide>> {
+  if left == 0 {
+    return if pucks[0] == spot_of(rink.goal) { [[]] } else { [] }
+  }
+
+  var games = List<List<Slide>>()
+  for puck in 0..pucks.size {
+    for way, direction in directions {
+      after = pushed(rink, cones, pucks, puck, steps[way])
+      if after == pucks { continue }
+      for rest in finishes(rink, cones, after, left - 1) {
+        games.push([Slide { puck, direction }] + rest)
+      }
+    }
+  }
+
+  games
+}
+
+// Returns how many of a game's slides begin an answer, and how the first such answer goes on.
+pub fn follow(all: [List<Slide>], game: [Slide]) -> (Int, Slide?) {
+  for kept in reverse 0..game.size + 1 {
+    for answer in all {
+      if kept <= answer.size and answer[..kept] == game[..kept] { return (kept, answer.get(kept)) }
+    }
+  }
+
+  panic("there's an answer")
 }
 
 fn pushed(

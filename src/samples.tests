@@ -1,6 +1,8 @@
-// Rinks and spaces for generated tests.
+// Rinks, games and spaces for generated tests.
 import random
-import ./rink { Rink, Side, Square }
+import ./puzzle { Puzzle }
+import ./rink { Direction, Rink, Side, Slide, Square }
+import ./search { Limits }
 
 pub type PuckCount = Int where 1 <= it <= 8
 pub type Percent = Int where 0 <= it <= 100
@@ -25,6 +27,39 @@ pub fn Recipe.rink(self) -> Rink {
     goal: squares[@pucks],
     pucks: copy squares[..@pucks],
   }
+}
+
+pub fn puzzle_of(rink: Rink, max_par: Int) -> Puzzle? {
+  limits = Limits { max_par, max_positions: 1_000_000 }
+  :solved(answer) = search.solve(rink, limits) else return none
+  Puzzle(rink, answer)
+}
+
+pub type ShortSide = Int where 3 <= it <= 6
+
+// A puzzle that's small enough for all of its answers to be listed.
+pub data Contest { width: ShortSide, height: ShortSide, pucks: PuckCount, seed: u32 }
+
+// Most rinks this small are solved in a slide or two, so this takes the hardest of a few.
+pub fn Contest.puzzle(self) -> Puzzle? {
+  puzzles = List.filled_by(8, i => @seed +% u32(i)).filter_map(seed => {
+    recipe = Recipe { width: @width, height: @height, pucks: @pucks, cone_percent: 15, seed }
+    puzzle_of(recipe.rink(), if @pucks <= 3 { 5 } else { 4 })
+  })
+
+  puzzles.max_by(puzzle => puzzle.par())
+}
+
+// A game that follows an answer for a while, may wander off, and may then go back to the answer.
+pub fn attempt(rink: Rink, answers: [List<Slide>], edit rng: random.Rng) -> List<Slide> {
+  answer = answers[rng.below(answers.size)]
+  kept = rng.below(answer.size + 1)
+  detour = List.filled_by(rng.below(3), _ => Slide {
+    puck: rng.below(rink.pucks.size),
+    direction: Direction.all[rng.below(4)],
+  })
+
+  answer[..kept] + detour + answer[kept..if rng.below(2) == 0 { kept } else { answer.size }]
 }
 
 // All of Unicode's category Zs.
