@@ -1,0 +1,41 @@
+import ./drawing { parse }
+import ./samples { puzzle_of }
+
+fn ruling_on(picture: Str, line: Str, max_positions: Int = 10_000) -> Ruling {
+  rink = parse(picture)
+  var coach = Coach(puzzle_of(rink, 8) else panic("it can be solved"), max_positions)
+  judge(edit coach, entries.parse(line, rink)[0])
+}
+
+const corner = "@.*.\n....\n...A"
+const a_up = Slide { puck: 1, direction: :up }
+
+test "an entry ends when it scores, whatever follows" {
+  rest = each("", ", @ left", ", @ up", " - is that it?")
+  expect ruling_on(corner, "Al: A up, @ right{rest}") == :on_par(2)
+  expect ruling_on(corner, "Al: A left, A right, A up, @ right{rest}")
+    == :over_par(4, Loss { number: 1, instead: a_up })
+}
+
+test "passing over the goal doesn't score, and nor does a teammate that stops in it" {
+  expect ruling_on(corner, "Al: @ right") == :lost(Loss { number: 1, instead: a_up })
+  expect ruling_on("..^A.\n@*..B\n...^.\n.....", "Al: B left")
+    == :still_on(Slide { puck: 1, direction: :down })
+}
+
+test "par is on for an entry with no slides" { expect ruling_on(corner, "Al:") == :still_on(a_up) }
+
+test "the first bad slide ends an entry, even if the rest would score" {
+  expect ruling_on(corner, "Al: A up, A up, @ right, oops") == :unmoved(2, 1)
+  expect ruling_on(corner, "Al: A up, oops oops, A up, @ right") == :unreadable(2)
+}
+
+test "a line with no name isn't played" { expect ruling_on(corner, ": A up, @ right") == :nameless }
+
+test "only a ruling that has advice takes a search, and so can give up" {
+  rink = "..^A.\n@*..B\n...^.\n....."
+  expect ruling_on(rink, "Al: B l, A d, B r, @ r", max_positions: 1) == :on_par(4)
+  expect ruling_on(rink, "Al: B l, B l", max_positions: 1) == :unmoved(2, 2)
+  expect ruling_on(rink, "Al: B l, B", max_positions: 1) == :unreadable(2)
+  expect ruling_on(rink, "Al: B l", max_positions: 1) fails _
+}
