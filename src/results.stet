@@ -1,0 +1,49 @@
+// A contest's results as they go on the noticeboard: par, and then a line for each entry.
+import unicode
+import ./coach { Loss }
+import ./drawing { puck_name }
+import ./entries { Entry }
+import ./referee { Ruling }
+import ./rink { Slide }
+import ./standings { Standing }
+
+pub fn results(par: Int, standings: [Standing]) -> Text {
+  var text = "Par is {par.with_noun("slide", "slides")}.\n"
+  for standing in standings {
+    text.add(if standing.place is some(place) { "{place}." } else { "-" })
+    text.add(" {entrant(standing.entry)}: {remarks(standing.ruling, par)}\n")
+  }
+
+  text
+}
+
+// Anyone may enter, and a control character in a name could rewrite other lines on a terminal.
+fn entrant(entry: Entry) -> Text {
+  name = entry.name else return "Line {entry.line}"
+  var shown = ""
+  for char in name.chars {
+    shown.push_char(
+      if unicode.category(char) == :control and char != '\t' { '\u{fffd}' } else { char }
+    )
+  }
+
+  shown
+}
+
+fn remarks(ruling: Ruling, par: Int) -> Text {
+  match ruling {
+    :on_par(slides) => "scored in {slides}, on par."
+    :over_par(slides, loss) => "scored in {slides}, {slides - par} over par. {how_lost(loss)}"
+    :still_on(next) => "didn't score. Par is still on; try {slide_name(next)} next."
+    :lost(loss) => "didn't score. {how_lost(loss)}"
+    :unmoved(number, puck) => "slide {number} doesn't move {puck_name(puck)}."
+    :unreadable(number) => "slide {number} can't be read."
+    :nameless => "no name."
+  }
+}
+
+fn how_lost(loss: Loss) -> Text {
+  "Slide {loss.number} lost par; {slide_name(loss.instead)} would have kept it."
+}
+
+fn slide_name(slide: Slide) -> Text { "{puck_name(slide.puck)} {slide.direction.name}" }

@@ -1,0 +1,98 @@
+import random
+import ./plain
+import ./puzzle { Puzzle }
+import ./rink { Rink }
+import ./samples { Contest, puzzle_of }
+
+fn posted(puzzle: Puzzle, text: Str) -> Text {
+  results(puzzle.par(), standings.of(puzzle, entries.parse(text, puzzle.rink), 1_000_000))
+}
+
+fn posted_for_corner(text: Str) -> Text {
+  posted(puzzle_of(drawing.parse("@.\n.*"), 2) else panic("par is 2"), text)
+}
+
+test "ties share a place and keep their order, and the next place counts them all" {
+  text = "Zed: @ d\nCy: @ d @ u @ r @ d\nDi: @ r @ d\noops\nBob: @ r @ l @ r @ d\nAl: @ d @ r"
+  expect posted_for_corner(text) == """
+    Par is 2 slides.
+    1. Di: scored in 2, on par.
+    1. Al: scored in 2, on par.
+    3. Cy: scored in 4, 2 over par. Slide 2 lost par; @ right would have kept it.
+    3. Bob: scored in 4, 2 over par. Slide 2 lost par; @ down would have kept it.
+    - Zed: didn't score. Par is still on; try @ right next.
+    - Line 4: no name.
+
+    """
+}
+
+test "a name can't send a terminal its commands" {
+  expect posted_for_corner("\u{1b}[2A\u{9b}Eve\tZo\u{eb}\u{200f}: @")
+    == "Par is 2 slides.\n- \u{fffd}[2A\u{fffd}Eve\tZo\u{eb}\u{200f}: slide 1 can't be read.\n"
+}
+
+// The rest of this file works the results out slowly, from the ticket's words.
+
+fn spelled(slide: Slide) -> Text {
+  "{"@ABCDEFG"[slide.puck..=slide.puck]} {slide.direction.name}"
+}
+
+// Returns the slides that a game scored in, and what's said of it.
+fn plain_remarks(
+  rink: Rink,
+  answers: [List<Slide>],
+  game: [Slide],
+  ends_badly: Bool,
+) -> (Int?, Text) {
+  (kept, next) = plain.follow(answers, game)
+  par = answers[0].size
+  if kept == par { return (par, "scored in {par}, on par.") }
+
+  advice = spelled(next else panic("the answer goes on"))
+  loss = "Slide {kept + 1} lost par; {advice} would have kept it."
+  for count in 1..=game.size {
+    if rink.pucks_after(game[..count]) == rink.pucks_after(game[..count - 1]) {
+      return (none, "slide {count} doesn't move {spelled(game[count - 1])[..1]}.")
+    }
+
+    if rink.is_solved_by(game[..count]) {
+      return (count, "scored in {count}, {count - par} over par. {loss}")
+    }
+  }
+
+  if ends_badly { return (none, "slide {game.size + 1} can't be read.") }
+  if kept < game.size { return (none, "didn't score. {loss}") }
+  (none, "didn't score. Par is still on; try {advice} next.")
+}
+
+test "the results of any contest match a plain judge's" (contest: Contest) {
+  puzzle = contest.puzzle() else return
+  answers = plain.answers(puzzle.rink, puzzle.par())
+  var rng = random.new(contest.seed), text = "", judged = List<(Int?, Text)>()
+  for line in 1..=rng.below(60) {
+    game = samples.attempt(puzzle.rink, answers, edit rng)
+    name = if rng.below(10) == 0 { "" } else { "No. {rng.below(30)}" }
+    ends_badly = rng.below(5) == 0
+    text.add("{name}: {game.map(slide => spelled(slide)).join(", ")}")
+    text.add(if ends_badly { " @\n" } else { "\n" })
+
+    (score, said) = plain_remarks(puzzle.rink, answers, game, ends_badly)
+    judged.push(
+      if name == "" { (none, "Line {line}: no name.") } else { (score, "{name}: {said}") }
+    )
+  }
+
+  var expected = "Par is {puzzle.par()} slide{if puzzle.par() == 1 { "" } else { "s" }}.\n"
+  var did_better = 0
+  for slides in 1..=puzzle.par() + 2 {
+    tied = judged.filter(((score, _)) => score == slides)
+    for (_, said) in tied { expected.add("{did_better + 1}. {said}\n") }
+    did_better += tied.size
+  }
+
+  for (score, said) in judged {
+    if score is none { expected.add("- {said}\n") }
+  }
+
+  expect posted(puzzle, text) == expected
+}
