@@ -1,15 +1,20 @@
 // bank set [options]
 // bank solve [FILE]
+// bank check SHEET [ENTRIES]
 //
 // The command line, input and output. Everything else is pure.
 import cli
 import io
+import ./coach { GaveUp }
 import ./drawing
+import ./entries
 import ./puzzle { Puzzle }
-import ./rink { Side }
+import ./results { results }
+import ./rink { Rink, Side }
 import ./search { Limits, PositionLimit }
 import ./setter { Harvest, Layout, Order, TeammateCount, Verdict }
 import ./sheet { sheet }
+import ./standings
 
 const title = "BANK IT OFF A TEAMMATE"
 
@@ -23,6 +28,8 @@ type Command =
   | set(SetOptions)  // solve random rinks, and print the best that need teammates
   // find par for a rink that's drawn in FILE or on standard input
   | solve(file: cli.File?, SolveOptions)
+  // judge the entries, in ENTRIES or on standard input, for the puzzle in SHEET
+  | check(sheet: cli.File, entries: cli.File?, CheckOptions)
 
 type Positive = Int where it >= 1
 
@@ -47,15 +54,39 @@ data SolveOptions {
   contest: Bool,  // say how to enter, in place of the hints and the answer
 }
 
+data CheckOptions {
+  max_positions: PositionLimit = 30_000_000,  // give up after this many, at about 40 bytes each
+}
+
 Command is cli.Cli
 SetOptions is cli.Cli
 SolveOptions is cli.Cli
+CheckOptions is cli.Cli
+
+// Why a rink's par wasn't found.
+type NoPar = unsolvable | too_large(at_least: Int)
 
 fn main() -> u8 {
   command = cli.read<Command>("bank") catch e { return cli.report(e) }
+  run(command) catch e {
+    match e {
+      io.Error(error) => io.report(bad_input, "bank: {error}")
+      drawing.Problem(problem) => io.report(bad_input, "bank: {problem.message}")
+      NoPar(:unsolvable) => io.report(no_puzzle, "bank: this rink has no solution")
+      NoPar(:too_large(at_least)) => io.report(
+        gave_up,
+        "bank: gave up at --max-positions; if there's a solution, par is at least {at_least}",
+      )
+      GaveUp(_) => io.report(gave_up, "bank: gave up at --max-positions while judging the entries")
+    }
+  }
+}
+
+fn run(command: Command) -> u8 {
   match command {
     :set(options) => set(options)
     :solve(file, options) => solve(file, options)
+    :check(sheet_file, entries_file, options) => check(sheet_file, entries_file, options)
   }
 }
 
@@ -109,22 +140,25 @@ fn advice(harvest: Harvest) -> LogLine {
 }
 
 fn solve(file: cli.File?, options: SolveOptions) -> u8 {
-  input = io.reader_or_stdin(file?.path()).read_all() catch e {
-    return io.report(bad_input, "bank: {e}")
-  }
+  rink = drawing.parse(read(file))
+  print(sheet(title, puzzle_of(rink, options.max_positions), options.contest))
+}
 
-  rink = drawing.parse(input.utf8_lossy()) catch problem {
-    return io.report(bad_input, "bank: {problem.message}")
-  }
+fn check(sheet_file: cli.File, entries_file: cli.File?, options: CheckOptions) -> u8 {
+  rink = drawing.parse(read(sheet_file))
+  entered = entries.parse(read(entries_file), rink)
+  puzzle = puzzle_of(rink, options.max_positions)
+  print(results(puzzle.par(), standings.of(puzzle, entered, options.max_positions)))
+}
 
-  limits = Limits { max_par: Int.max_value(), max_positions: options.max_positions }
-  match search.solve(rink, limits) {
-    :solved(answer) => print(sheet(title, Puzzle(rink, answer), options.contest))
-    :unsolvable => io.report(no_puzzle, "bank: this rink has no solution")
-    :too_large(at_least) => io.report(
-      gave_up,
-      "bank: gave up at --max-positions; if there's a solution, par is at least {at_least}",
-    )
+// Reads standard input if there's no file.
+fn read(file: cli.File?) -> Text { io.reader_or_stdin(file?.path()).read_all().utf8_lossy() }
+
+fn puzzle_of(rink: Rink, max_positions: PositionLimit) -> Puzzle {
+  match search.solve(rink, Limits { max_par: Int.max_value(), max_positions }) {
+    :solved(answer) => Puzzle(rink, answer)
+    :unsolvable => fail NoPar.unsolvable
+    :too_large(at_least) => fail NoPar.too_large(at_least)
     :over_par => panic("there was no limit on par")
   }
 }

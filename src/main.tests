@@ -1,5 +1,5 @@
 // These tests run the real main on a simulated machine.
-import server/scenarios { CommandResult, run_command, start_command }
+import server/scenarios { CommandResult, run_command, start_command, write_file }
 
 const corner = "@.*.\n....\n...A\n"
 
@@ -271,6 +271,189 @@ test "set --contest ends each sheet that way, and changes nothing else" with sce
     expect sheets.size == 2
     expect run_command("set {small} --seed 1 --count 2 --contest")
       == CommandResult { stdout: sheets.join(divider), stderr: usual.stderr }
+  })
+}
+
+fn run_check(sheet: Str, entered: [u8], options: Str = "") -> CommandResult {
+  write_file("week.txt", sheet)
+  run_command("check week.txt {options}", input: entered)
+}
+
+const week = """
+  BANK IT OFF A TEAMMATE (seed 3, rink 1345)
+
+       a b c d e f g h i j
+     +---------------------+
+   1 | . . . . ^ . . ^ . . |
+   2 | . . . . . . . . . ^ |
+   3 | . A . . . ^ . . . . |
+   4 | . . . ^ . * . @ . . |
+   5 | . . . . . . . . . B |
+   6 | . . . . ^ . ^ . ^ . |
+   7 | . . . C . . . . . . |
+     +---------------------+
+
+  @ marked puck   A, B, ... teammates   * goal   ^ cone
+
+  Slide any puck up, down, left or right. It keeps going until it hits the
+  boards, a cone or another puck. Make @ STOP in the goal: passing over it
+  doesn't score. Every slide counts, whichever puck makes it.
+
+  Par is 5 slides. You need your teammates: @ can't score by moving alone.
+
+  To enter, write your name and your slides, like this:
+  Sam: A up, @ left
+
+  """
+
+test "check ranks the entries in a file, and accepts any way of making par" with scenarios {
+  with_tool(() => {
+    entered = """
+      Ed: @ left, @ up
+      Bob: A right, C up, C down, C up, B left, A down, @ left
+      Di: B down, B left, @ down, @ left, @ up
+      Cy: C up, B left
+      Flo: B down, B right, B left
+      Ann: A right, C up, B left, A down, @ left
+      Hal: B down
+      Ivy:
+      Ed: A left, A right, C up, B left, B up, @ left
+
+      """
+    write_file("week.txt", week)
+    write_file("entries.txt", entered)
+    expect run_command("check week.txt entries.txt") == CommandResult {
+      stdout: """
+        Par is 5 slides.
+        1. Di: scored in 5, on par.
+        1. Ann: scored in 5, on par.
+        3. Ed: scored in 6, 1 over par. Slide 1 lost par; A right would have kept it.
+        4. Bob: scored in 7, 2 over par. Slide 3 lost par; B left would have kept it.
+        - Ed: didn't score. Slide 1 lost par; A right would have kept it.
+        - Cy: didn't score. Par is still on; try A right next.
+        - Flo: slide 2 doesn't move B.
+        - Hal: didn't score. Par is still on; try B left next.
+        - Ivy: didn't score. Par is still on; try A right next.
+
+        """,
+    }
+  })
+}
+
+test "check advises an entry that has left a teammate in the goal" with scenarios {
+  with_tool(() => {
+    entered = """
+      Ann: B left
+      Bob: B left, A down
+      Cy: B left, A down, B right, @ right
+      Di: B left, @ right
+      Ed: B left, A down, A up
+      Flo: B left, A down, A left, A right, B right, @ right
+
+      """
+    expect run_check("..^A.\n@*..B\n...^.\n.....\n", entered) == CommandResult {
+      stdout: """
+        Par is 4 slides.
+        1. Cy: scored in 4, on par.
+        - Ann: didn't score. Par is still on; try A down next.
+        - Bob: didn't score. Par is still on; try B right next.
+        - Di: slide 2 doesn't move @.
+        - Ed: didn't score. Slide 3 lost par; B right would have kept it.
+        - Flo: didn't score. Slide 3 lost par; B right would have kept it.
+
+        """,
+    }
+  })
+}
+
+test "check ignores the rest of a line that has scored" with scenarios {
+  with_tool(() => {
+    entered = """
+      Ann: @ right
+      Bob: A up, @ right, @ left
+      Cy: A left, A right, A up, @ right - is that it?
+      Di: @ up
+      Ed: A up, @ right, @ up
+
+      """
+    expect run_check("@.*.\n....\n...A\n", entered) == CommandResult {
+      stdout: """
+        Par is 2 slides.
+        1. Bob: scored in 2, on par.
+        1. Ed: scored in 2, on par.
+        3. Cy: scored in 4, 2 over par. Slide 1 lost par; A up would have kept it.
+        - Ann: didn't score. Slide 1 lost par; A up would have kept it.
+        - Di: slide 1 doesn't move @.
+
+        """,
+    }
+  })
+}
+
+test "check reads untidy entries, and says which it can't" with scenarios {
+  with_tool(() => {
+    entered = "\r\n\u{a0}Mary\u{a0}Ann \t:d U,,@\u{a0}R\r\nA up @ right\r\n \u{202f}\r\n"
+      + " : @ right\rZo\u{eb}: @ RIGHT\nBob: E up\nCy: d u, @\n"
+      + "Di: @ ri\nEd: d d\nFlo: re: @ right\nGus: @right"
+    expect run_check("@.*^.\nABC.D\n", entered) == CommandResult {
+      stdout: """
+        Par is 1 slide.
+        1. Zoë: scored in 1, on par.
+        2. Mary Ann: scored in 2, 1 over par. Slide 1 lost par; @ right would have kept it.
+        - Line 3: no name.
+        - Line 5: no name.
+        - Bob: slide 1 can't be read.
+        - Cy: slide 2 can't be read.
+        - Di: slide 1 can't be read.
+        - Ed: slide 1 doesn't move D.
+        - Flo: slide 1 can't be read.
+        - Gus: slide 1 can't be read.
+
+        """,
+    }
+  })
+}
+
+test "check succeeds with no entries, or with one that isn't UTF-8" with scenarios {
+  with_tool(() => {
+    expect run_check(corner_sheet, "") == CommandResult { stdout: "Par is 2 slides.\n" }
+    expect run_check(corner, ['Z', 'o', 0xeb, ':', 0xff])
+      == CommandResult { stdout: "Par is 2 slides.\n- Zo\u{fffd}: slide 1 can't be read.\n" }
+  })
+}
+
+test "check works par out from the drawing, whatever the sheet says" with scenarios {
+  with_tool(() => {
+    expect run_check(week.replace("Par is 5", "Par is 9"), "").stdout == "Par is 5 slides.\n"
+  })
+}
+
+test "check fails as solve does" with scenarios {
+  with_tool(() => {
+    short = week.replace(" 2 | . . . . . . . . . ^ |\n", "")
+    expect run_check(short, "Ann: A right, C up, B left, A down, @ left\n") == misnumbered
+    expect run_check("@..\n.*.\n...\n", "Ann: @ right, @ down\n")
+      == CommandResult { exit_code: 1, stderr: "bank: this rink has no solution\n" }
+    expect run_check(corner, "Al:", "--max-positions 1")
+      == run_command("solve corner.txt --max-positions 1")
+    for files in ["x", "x corner.txt", "corner.txt x"] {
+      expect run_command("check {files}") == run_command("solve x")
+    }
+
+    expect run_command("check").exit_code == 2
+  })
+}
+
+test "check prints no results if a search for advice gives up, though par was found"
+    with scenarios {
+  with_tool(() => {
+    rink = "..A.^\n....B\n^C.*.\n....@\n"
+    expect run_check(rink, "Al: @ down", "--max-positions 132")
+      == CommandResult { stdout: "Par is 6 slides.\n- Al: slide 1 doesn't move @.\n" }
+    expect run_check(rink, "Al: @ down\nIvy:", "--max-positions 132") == CommandResult {
+      exit_code: 3,
+      stderr: "bank: gave up at --max-positions while judging the entries\n",
+    }
   })
 }
 
