@@ -7,8 +7,8 @@ import ./rink { Game, Puck, Rink, Slide, is_par, marked, played, scores }
 
 // Slides are numbered from 1.
 pub type Ruling =
-  | on_par(slides: Int)
-  | over_par(slides: Int, Loss)
+  | on_par(slides: Size)
+  | over_par(slides: Size, Loss)
   | still_on(next: Slide)  // It didn't score, but could yet make par.
   | lost(Loss)             // It didn't score, and can't make par.
   | unmoved(number: Int, Puck)
@@ -16,7 +16,7 @@ pub type Ruling =
   | nameless
 
 // Returns how many slides it took to score.
-pub fn Ruling.score(self) -> Int? {
+pub fn Ruling.score(self) -> Size? {
   match self {
     :on_par(slides) | :over_par(slides, _) => slides
     :still_on(_) | :lost(_) | :unmoved(_, _) | :unreadable(_) | :nameless => none

@@ -2,26 +2,127 @@
 import ./coach { Coach }
 import ./entries { Entry }
 import ./puzzle { Puzzle }
-import ./referee { Ruling, judge }
+import ./referee { Ruling, judge, scores_in, scores_just_as_ruled }
 import ./search { PositionLimit }
 
 pub data Standing { entry: Entry, ruling: Ruling, place: Int? = none }
 
 pub fn of(puzzle: Puzzle, entries: [Entry], max_positions: PositionLimit) -> List<Standing> {
-  var coach = Coach(puzzle, max_positions), judged = List<Standing>()
-  for entry in entries {
-    judged.push(Standing { entry, ruling: judge(edit coach, entry) })
+  spec rink = puzzle.rink
+  spec par = puzzle.answer.size
+
+  // Each entry is posted once, with a true ruling.
+  claim if succeeds {
+    is_permutation(result.map(standing => standing.entry), entries)
   }
 
-  // The sort is stable, so ties keep the order given, as do those who didn't score.
-  judged.sort_by(standing => standing.rank())
-  judged.map(standing => Standing { ..standing, place: place_among(judged, standing) })
+  claim if succeeds {
+    every standing in result { standing.ruling.is_true_of(standing.entry, rink, par) }
+  }
+
+  // An entry is placed exactly when it scores by the rules.
+  claim if succeeds {
+    every standing in result {
+      (standing.place is not none) == any count: Int { scores_in(rink, standing.entry, count) }
+    }
+  }
+
+  claim if succeeds { have_their_places(result) and are_in_order(result) }
+
+  standings = ranked(judge_all(puzzle, entries, max_positions))
+  prove every standing in standings {
+    (standing.place is not none) == any count: Int { scores_in(rink, standing.entry, count) }
+  } by {
+    scores_just_as_ruled(standing.ruling, standing.entry, rink, par, standing.ruling.score() else 0)
+    prove every count: Int {
+      if scores_in(rink, standing.entry, count) { standing.ruling.score() == count }
+    } by {
+      scores_just_as_ruled(standing.ruling, standing.entry, rink, par, count)
+    }
+  }
+
+  standings
+}
+
+fn judge_all(puzzle: Puzzle, entries: [Entry], max_positions: PositionLimit) -> List<Standing> {
+  claim if succeeds {
+    result.map(judged => judged.entry) == entries and every judged in result {
+      judged.ruling.is_true_of(judged.entry, puzzle.rink, puzzle.answer.size)
+    }
+  }
+
+  var coach = Coach(puzzle, max_positions), all = List<Standing>()
+  for done, entry in entries {
+    invariant coach.rink == puzzle.rink and coach.par == puzzle.answer.size
+    invariant all.map(judged => judged.entry) == entries[..done]
+    invariant every judged in all {
+      judged.ruling.is_true_of(judged.entry, coach.rink, coach.par)
+    }
+
+    all.push(Standing { entry, ruling: judge(edit coach, entry) })
+  }
+
+  all
+}
+
+// The sort is stable, so ties keep the order given, as do those who didn't score.
+fn ranked(judged: [Standing]) -> List<Standing> {
+  claim is_permutation(
+    result.map(standing => standing.entry),
+    judged.map(standing => standing.entry),
+  )
+  claim every standing in result {
+    any given in judged {
+      given.entry == standing.entry and given.ruling == standing.ruling
+    }
+  }
+
+  claim every standing in result {
+    (standing.place is none) == (standing.ruling.score() is none)
+  }
+
+  claim have_their_places(result) and are_in_order(result)
+
+  sorted = judged.sorted_by(standing => standing.rank())
+  sorted.map(standing => Standing { ..standing, place: place_among(sorted, standing) })
 }
 
 // A lower rank is better.
 fn Standing.rank(self) -> Int { @ruling.score() else Int.max_value() }
 
 fn place_among(sorted: [Standing], standing: Standing) -> Int? {
+  proved require every i in 1..sorted.size { sorted[i - 1].rank() <= sorted[i].rank() }
+  claim (result is none) == (standing.ruling.score() is none)
+  claim if result is some(place) { place == 1 + sorted.count(other => other.beats(standing)) }
+
   slides = try standing.ruling.score()
   1 + sorted.partition_point(other => other.rank() < slides)
+}
+
+// A place is one more than the number of entries that did better.
+spec fn have_their_places(standings: [Standing]) -> Bool {
+  every standing in standings {
+    if standing.place is some(place) {
+      place == 1 + standings.count(other => other.beats(standing))
+    }
+  }
+}
+
+// Nobody is listed or placed below an entry that took more slides, or that didn't score.
+spec fn are_in_order(standings: [Standing]) -> Bool {
+  every i, standing in standings {
+    every j, other in standings {
+      if standing.beats(other) {
+        i < j and if (standing.place, other.place) is (some(high), some(low)) { high < low }
+      }
+    }
+  }
+}
+
+spec fn Standing.beats(self, other: Standing) -> Bool {
+  match (@ruling.score(), other.ruling.score()) {
+    (some(mine), some(theirs)) => mine < theirs
+    (some(_), none) => true
+    (none, _) => false
+  }
 }
