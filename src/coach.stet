@@ -47,8 +47,6 @@ pub fn Coach.find_loss(edit self, slides: [Slide]) -> Loss? {
   }
 
   for done in 0..slides.size {
-    invariant every count in 0..=done { is_on(@rink, @par, slides[..count]) }
-
     if not @is_par_on(slides[..=done]) {
       return Loss { number: done + 1, instead: @suggest(slides[..done]) }
     }

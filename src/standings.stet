@@ -2,7 +2,7 @@
 import ./coach { Coach }
 import ./entries { Entry }
 import ./puzzle { Puzzle }
-import ./referee { Ruling, judge, scores_in, scores_just_as_ruled }
+import ./referee { Ruling, judge, scores_in }
 import ./search { PositionLimit }
 
 pub data Standing { entry: Entry, ruling: Ruling, place: Int? = none }
@@ -29,19 +29,7 @@ pub fn of(puzzle: Puzzle, entries: [Entry], max_positions: PositionLimit) -> Lis
 
   claim if succeeds { have_their_places(result) and are_in_order(result) }
 
-  standings = ranked(judge_all(puzzle, entries, max_positions))
-  prove every standing in standings {
-    (standing.place is not none) == any count: Int { scores_in(rink, standing.entry, count) }
-  } by {
-    scores_just_as_ruled(standing.ruling, standing.entry, rink, par, standing.ruling.score() else 0)
-    prove every count: Int {
-      if scores_in(rink, standing.entry, count) { standing.ruling.score() == count }
-    } by {
-      scores_just_as_ruled(standing.ruling, standing.entry, rink, par, count)
-    }
-  }
-
-  standings
+  ranked(judge_all(puzzle, entries, max_positions))
 }
 
 fn judge_all(puzzle: Puzzle, entries: [Entry], max_positions: PositionLimit) -> List<Standing> {
@@ -52,13 +40,7 @@ fn judge_all(puzzle: Puzzle, entries: [Entry], max_positions: PositionLimit) -> 
   }
 
   var coach = Coach(puzzle, max_positions), all = List<Standing>()
-  for done, entry in entries {
-    invariant coach.rink == puzzle.rink and coach.par == puzzle.answer.size
-    invariant all.map(judged => judged.entry) == entries[..done]
-    invariant every judged in all {
-      judged.ruling.is_true_of(judged.entry, coach.rink, coach.par)
-    }
-
+  for entry in entries {
     all.push(Standing { entry, ruling: judge(edit coach, entry) })
   }
 

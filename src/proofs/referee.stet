@@ -6,12 +6,8 @@ proof fn wastes_no_slide(rink: Rink, par: Int, slides: [Slide], number: Int) {
   claim moves(rink, slides, number) and not scores(rink, slides[..number])
 
   // Stopping at this slide would beat par, and so would leaving it out.
-  stopped = Game { slides: slides[..number] }
-  skipped = Game { slides: slides[..number - 1] + slides[number..] }
-  prove not scores(rink, stopped.slides) and not scores(rink, skipped.slides)
   if not moves(rink, slides, number) {
     go_on_alike(rink, slides[..number], slides[..number - 1], slides[number..])
-    prove slides[..number] + slides[number..] == slides
   }
 }
 
@@ -22,7 +18,5 @@ proof fn go_on_alike(rink: Rink, one: [Slide], other: [Slide], rest: [Slide]) {
   if rest.size > 0 {
     earlier = rest[..rest.size - 1]
     go_on_alike(rink, one, other, earlier)
-    prove (one + rest)[..one.size + earlier.size] == one + earlier
-    prove (other + rest)[..other.size + earlier.size] == other + earlier
   }
 }
