@@ -3,7 +3,7 @@
 Sets ice-rink puzzles for a noticeboard. Pucks slide until they hit the boards, a cone or one
 another, and the marked puck has to stop in the goal, usually against teammates that were parked as
 backstops. Each puzzle is printed as a sheet with its par, then staged hints and the answer under
-fold lines.
+fold lines. Or it can be run as a contest, whose entries the program judges.
 
     stet build -o tmp/bank
     tmp/bank set                                       # the best 3 of 5,000 fresh rinks
@@ -34,11 +34,40 @@ lost a row. If you add or remove rows by hand, renumber them or take the numbers
 the numbers can't show isn't caught, as in a bare grid or of just the last row, and then a smaller
 rink may be solved.
 
+## Running a contest
+With `--contest`, `set` and `solve` leave off the hints and the answer, and say how to enter.
+`check` judges the entries, which have a line each, in a file or on standard input. Any way of
+making par counts.
+
+    tmp/bank set --seed 3 --count 1 --contest > week.txt
+    tmp/bank check week.txt entries.txt
+
+```
+Ed: @ left, @ up
+Bob: A right, C up, C down, C up, B left, A down, @ left
+Di: b d, b l, @ d, @ l, @ u
+Cy: C up, B left
+Flo: B down, B right, B left
+```
+```
+Par is 5 slides.
+1. Di: scored in 5, on par.
+2. Bob: scored in 7, 2 over par. Slide 3 lost par; B left would have kept it.
+- Ed: didn't score. Slide 1 lost par; A right would have kept it.
+- Cy: didn't score. Par is still on; try A right next.
+- Flo: slide 2 doesn't move B.
+```
+
+The advice gives away parts of an answer, so post the results once entries have closed. NOTES.md has
+the full rules. A thousand entries for a default puzzle take about 0.03 s at most. On large, open
+rinks, the advice may take many times as long as `solve`.
+
+## Exit codes
 | Exit code | Meaning |
 |-|-|
 | 1 | No rink was suitable, or the given rink has no solution |
-| 2 | A bad option or drawing |
-| 3 | `solve` gave up at `--max-positions` |
+| 2 | A bad option or drawing, or a file that can't be read |
+| 3 | `solve` or `check` gave up at `--max-positions` |
 | 4 | The output couldn't be written |
 
 ## How it searches
@@ -60,7 +89,8 @@ as long.
 Open ice is far slower: 5,000 rinks of 16 by 16, with no cones and 7 teammates, take about 110 s and
 440 MB, and one in seven is given up on.
 
-`solve` gives up after about 10 s and 850 MB, unless you raise its limit.
+`solve` gives up after about 10 s and 850 MB, unless you raise its limit. Each of `check`'s searches
+has the same limit.
 
 ## What's proved, and what isn't
 The rules are written plainly in src/rink.stet, which also says what par means. The proofs are about
@@ -83,14 +113,22 @@ the code that really runs, for every rink that the program accepts.
   give up on one.
 - The list of plays that the hints and the answer are written from is true: which puck slides, which
   way, where it stops, what's just ahead, and whether that puck had moved.
+- `check` rules on each entry once. An entry is placed exactly when it has a name and @ stops in the
+  goal before any bad slide, and any answer that makes par is such an entry. Its place is one more
+  than the number that did better, and it's never listed or placed below one that took more slides.
+- Each ruling is true: how many slides scored, which one moved nothing, that par is still on, or
+  which slide lost it. A suggested slide keeps par on, and is the first that does. That covers the
+  searches that are remembered from one entry to the next. `check` may also give up.
 
 To follow the proof of par, start at `Search.run` in src/search.stet. src/layers.stet has the main
-argument, which is about the model in src/board.stet, and src/proofs/ has each module's lemmas.
+argument, which is about the model in src/board.stet, and src/proofs/ has each module's lemmas. For
+a contest, start at `of` in src/standings.stet.
 
 **Where the proofs stop.** They're about calls that return. It isn't proved that a search ends, that
-it never panics, or that it gives up only at `--max-positions`. They begin at the rink as it was read
-or dealt, so check the drawing that `solve` prints against your own. They end at the puzzle and its
-plays, and don't cover turning those into text, or the compiler's vector code.
+it never panics, or that it gives up only at `--max-positions`. They begin at the rink and the
+entries as they were read or dealt, so check the drawing that `solve` prints against your own. They
+end at the puzzle, its plays and the standings, and don't cover turning those into text, or the
+compiler's vector code.
 
 **Checked on every run:** retracing the answer from the search isn't proved. So each answer is
 replayed by the plain rules before it can be printed, and the program stops unless it scores in
@@ -101,6 +139,9 @@ exactly par slides.
   of the same search (src/layered.tests), and whole runs with the first release (test/seasons.sh).
 - Reading the options and a drawing, checking its row numbers, the exit codes, and that the sheet's
   drawing and words are true of the puzzle and its plays.
+- Reading the entries, the words of the results, and that ties and those who didn't score keep the
+  order given. Whole results are compared with a plain judge's, which lists every answer that makes
+  par (src/results.tests).
 - Dealing the rinks, adding up the tally, the choice and order of the best puzzles, and that a seed
   repeats them in whatever order the cores finish.
 - That the built program gives the same output with and without AVX-512. The scripts run on the
