@@ -15,6 +15,7 @@ None.
 9. Any one sheet that the program prints reads back as the same rink, whatever kind of spaces it has.
 10. An entry is placed exactly when it scores by the rules, and never below one that took more slides.
 11. Advice never misleads: what's said of par being on or lost is true, and each suggested slide keeps it on.
+12. `--fewer-cones` changes nothing but spare cones in the drawing. The answer plays on the printed drawing just as it's written, and rules 3, 4 and 7 hold of that drawing too.
 
 ## Other rules
 - Every slide counts as one, whichever puck makes it.
@@ -33,6 +34,10 @@ None.
 - A row's number is the run of digits 0 to 9 just before its first `|`, with only spaces or tabs between, so `>  03 |` is numbered 3. A row with no number still takes up a place. That holds with or without top and bottom boards.
 - Of a drawing's faults, missing boards or several rinks are reported first, then a number that's out of place, and then any other.
 - `--contest` ends each sheet after its "Par is" line with how to enter, in place of the hints and the answer. The example there is always `Sam: A up, @ left`, whatever the rink.
+- A cone is spare if no slide of the answer stops with it just ahead. `--fewer-cones` leaves spare cones off only where the rest of the sheet stays true: par is the same, and so is whether @ can score alone, either way. So a spare cone may stay.
+- If all the spare cones can go, they do. Otherwise, with up to 8 of them, as few stay as possible. With more, they go one at a time until 8 are left, of which as few stay as possible, or until no single one can go.
+- `--max-positions` limits each search that `--fewer-cones` makes. If one gives up, the cones that it was trying stay, and the sheet is still printed. So a higher limit may leave fewer cones.
+- `set --fewer-cones` compares rinks as they were dealt, so two of its sheets may have the same drawing.
 - `check` reads its sheet as `solve` does, and works par out from the drawing. It reports a fault in the sheet first, then entries that it can't open or read, and then a rink with no solution.
 - Each line that isn't blank is its own entry, even if a name repeats. Lines count from 1, blank ones too. Line endings and kinds of space are as in a drawing, and a byte-order mark before the first entry is ignored.
 - An entry's name is what's before its first colon, without the spaces and tabs around it. A line with no colon or an empty name gets "no name", and its slides aren't judged.
