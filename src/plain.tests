@@ -2,7 +2,7 @@
 // pack or sort the pucks, has no tables, and tries every slide.
 import ./rink { Direction, Rink, Slide, Square }
 
-type Spot = (Int, Int)
+pub type Spot = (Int, Int)
 
 const steps = [(-1, 0), (1, 0), (0, -1), (0, 1)]
 const directions: [Direction; 4] = [:up, :down, :left, :right]
@@ -69,6 +69,21 @@ pub fn follow(all: [List<Slide>], game: [Slide]) -> (Int, Slide?) {
   }
 
   panic("there's an answer")
+}
+
+// Returns where each of a game's slides stops, and the cone that's just ahead of it, if one is.
+pub fn stops(rink: Rink, game: [Slide]) -> List<(Spot, Square?)> {
+  cones = Set.of(rink.cones.map(cone => spot_of(cone)))
+  var pucks = rink.pucks.map(puck => spot_of(puck)), found = List<(Spot, Square?)>()
+  for slide in game {
+    step = steps[directions.find(slide.direction) else panic("there are four directions")]
+    pucks = pushed(rink, cones, pucks, slide.puck, step)
+    stop = pucks[slide.puck]
+    ahead = (stop.0 + step.0, stop.1 + step.1)
+    found.push((stop, rink.cones.first_where(cone => spot_of(cone) == ahead)))
+  }
+
+  found
 }
 
 fn pushed(
