@@ -15,6 +15,7 @@ import ./search { Limits, PositionLimit }
 import ./setter { Harvest, Layout, Order, TeammateCount, Verdict }
 import ./sheet { sheet }
 import ./standings
+import ./thinning { thinned }
 
 const title = "BANK IT OFF A TEAMMATE"
 
@@ -45,6 +46,7 @@ data SetOptions {
   max_par: Positive = 10,
   max_positions: PositionLimit = 4_000_000,  // give up on a rink after this many
   contest: Bool,  // say how to enter, in place of the hints and the answer
+  fewer_cones: Bool,  // leave off the cones that the puzzle can do without
 }
   where min_par <= max_par, "--min-par is above --max-par",
     cones + teammates + 2 <= width * height, "the cones, pucks and goal don't fit on the rink"
@@ -52,6 +54,7 @@ data SetOptions {
 data SolveOptions {
   max_positions: PositionLimit = 30_000_000,  // give up after this many, at about 40 bytes each
   contest: Bool,  // say how to enter, in place of the hints and the answer
+  fewer_cones: Bool,  // leave off the cones that the puzzle can do without
 }
 
 data CheckOptions {
@@ -112,7 +115,13 @@ fn set(options: SetOptions) -> u8 {
   }
 
   sheets = harvest.finds.map(find => {
-    sheet("{title} (seed {order.seed}, rink {find.number})", find.puzzle, options.contest)
+    puzzle = if options.fewer_cones {
+      thinned(find.puzzle, options.max_positions)
+    } else {
+      find.puzzle
+    }
+
+    sheet("{title} (seed {order.seed}, rink {find.number})", puzzle, options.contest)
   })
 
   print(sheets.join("\n{"=".repeat(72)}\n\n"))
@@ -140,8 +149,9 @@ fn advice(harvest: Harvest) -> LogLine {
 }
 
 fn solve(file: cli.File?, options: SolveOptions) -> u8 {
-  rink = drawing.parse(read(file))
-  print(sheet(title, puzzle_of(rink, options.max_positions), options.contest))
+  given = puzzle_of(drawing.parse(read(file)), options.max_positions)
+  puzzle = if options.fewer_cones { thinned(given, options.max_positions) } else { given }
+  print(sheet(title, puzzle, options.contest))
 }
 
 fn check(sheet_file: cli.File, entries_file: cli.File?, options: CheckOptions) -> u8 {

@@ -274,6 +274,122 @@ test "set --contest ends each sheet that way, and changes nothing else" with sce
   })
 }
 
+// Swaps the rows of some sheets for these, and leaves the rest alone.
+fn redrawn(sheets: Str, rows: Str) -> Text {
+  var text = "", unused = rows.lines()
+  for line in sheets.lines() {
+    text.add("{if line.has('|') { unused.remove(0) } else { line }}\n")
+  }
+
+  expect unused.is_empty()
+  text
+}
+
+test "solve --fewer-cones leaves off the cones that no slide stops against" with scenarios {
+  with_tool(() => {
+    expect run_command("solve --fewer-cones", input: "^^....\n....*.\n....^.\nA@....\n...^..\n")
+      == CommandResult {
+        stdout: """
+          BANK IT OFF A TEAMMATE
+
+               a b c d e f
+             +-------------+
+           1 | ^ ^ . . . . |
+           2 | . . . . * . |
+           3 | . . . . . . |
+           4 | A @ . . . . |
+           5 | . . . . . . |
+             +-------------+
+
+          @ marked puck   A, B, ... teammates   * goal   ^ cone
+
+          Slide any puck up, down, left or right. It keeps going until it hits the
+          boards, a cone or another puck. Make @ STOP in the goal: passing over it
+          doesn't score. Every slide counts, whichever puck makes it.
+
+          Par is 4 slides. You need your teammates: @ can't score by moving alone.
+
+          - - - fold here: hints, for one way to make par ------------------------
+
+          Hint 1: @ slides twice and A twice.
+          Hint 2: @ scores by sliding right, against A.
+          Hint 3: Bank off A on f2.
+          Hint 4: Begin by sliding A up.
+
+          - - - fold here: answer ------------------------------------------------
+
+           1. A up    to a2, against a cone
+           2. A right to f2, against the boards
+           3. @ up    to b2, against a cone
+           4. @ right to e2, against A
+
+          """,
+      }
+  })
+}
+
+test "solve --fewer-cones reads a sheet, and keeps the legend when no cone is left" with scenarios {
+  with_tool(() => {
+    usual = run_command("solve", input: ".^.A@\n....B\n.^^..\n*....\n").stdout
+    write_file("week.txt", usual)
+    rows = """
+       1 | . . . A @ |
+       2 | . . . . B |
+       3 | . . . . . |
+       4 | * . . . . |
+      """
+    expect run_command("solve week.txt --fewer-cones")
+      == CommandResult { stdout: redrawn(usual, rows) }
+  })
+}
+
+test "a puzzle prints as it did if it has no spare cones, or none that can go" with scenarios {
+  with_tool(() => {
+    rink = each("..^.\n*...\n@..^\n", corner, "*^@\n...\n...", ".*.\n.^@\nA..", "^A@\n..*\n...")
+    expect run_command("solve --fewer-cones", input: rink)
+      == CommandResult { stdout: run_command("solve", input: rink).stdout }
+  })
+}
+
+test "set --fewer-cones changes only the cones, and draws the same rinks for a contest"
+    with scenarios {
+  with_tool(() => {
+    command = "set {small} --seed 1 --count 7"
+    (usual, thinner) = (run_command(command), run_command("{command} --fewer-cones"))
+    expect thinner.exit_code == 0 and thinner.stderr == usual.stderr
+    expect thinner.stdout.count("^") < usual.stdout.count("^")
+
+    rows = thinner.stdout.lines().filter(line => line.has('|')).join("\n")
+    expect thinner.stdout == redrawn(usual.stdout, rows)
+    expect run_command("{command} --fewer-cones --contest") == CommandResult {
+      stdout: redrawn(run_command("{command} --contest").stdout, rows),
+      stderr: usual.stderr,
+    }
+  })
+}
+
+test "solve --fewer-cones fails as solve does" with scenarios {
+  with_tool(() => {
+    expect run_command("solve --fewer-cones", input: "@....\n...*.\n.....\n^....\n")
+      == CommandResult { exit_code: 1, stderr: "bank: this rink has no solution\n" }
+    expect run_command("solve --fewer-cones", input: "@.^") == run_command("solve", input: "@.^")
+    expect run_command("solve corner.txt --fewer-cones --max-positions 1")
+      == run_command("solve corner.txt --max-positions 1")
+  })
+}
+
+test "the sheet is still printed, with its cones, if only the searches without them give up"
+    with scenarios {
+  with_tool(() => {
+    rink = ".A^^.\n...B.\n^...@\n...*."
+    usual = run_command("solve", input: rink).stdout
+    expect run_command("solve --fewer-cones --max-positions 50", input: rink)
+      == CommandResult { stdout: usual }
+    expect run_command("solve --fewer-cones", input: rink)
+      == CommandResult { stdout: usual.replace("A ^ ^", "A . .") }
+  })
+}
+
 fn run_check(sheet: Str, entered: [u8], options: Str = "") -> CommandResult {
   write_file("week.txt", sheet)
   run_command("check week.txt {options}", input: entered)
@@ -454,6 +570,16 @@ test "check prints no results if a search for advice gives up, though par was fo
       exit_code: 3,
       stderr: "bank: gave up at --max-positions while judging the entries\n",
     }
+  })
+}
+
+test "check judges a sheet that has fewer cones, and doesn't take the option" with scenarios {
+  with_tool(() => {
+    thinner = run_command("solve --fewer-cones --contest", input: week).stdout
+    expect thinner.count("^") < week.count("^")
+    expect run_check(thinner, "Ann: A right, C up, B left, A down, @ left")
+      == CommandResult { stdout: "Par is 5 slides.\n1. Ann: scored in 5, on par.\n" }
+    expect run_check(thinner, "", "--fewer-cones").exit_code == 2
   })
 }
 

@@ -11,3 +11,4 @@ export PROGRAM
 "$scripts/run.sh"
 "$scripts/seasons.sh"
 "$scripts/contest.sh"
+"$scripts/fewer-cones.sh"
