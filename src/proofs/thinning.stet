@@ -10,10 +10,7 @@ proof fn plays_alike(thinner: Puzzle, puzzle: Puzzle, count: Int) {
     plays_alike(thinner, puzzle, count - 1)
     slide = puzzle.answer[count - 1]
     pucks = played(puzzle.rink, puzzle.answer[..count - 1])
-    prove puzzle.answer[..count][..count - 1] == puzzle.answer[..count - 1]
     if slide.puck < pucks.size {
-      stop = puzzle.rink.slide(pucks, pucks[slide.puck], slide.direction)
-      prove played(puzzle.rink, puzzle.answer[..=count - 1])[slide.puck] == stop
       slides_alike(thinner.rink, puzzle.rink, pucks, pucks[slide.puck], slide.direction)
     }
   }
@@ -34,7 +31,5 @@ proof fn slides_alike(
     }
   }
 
-  claim thinner.slide(pucks, from, direction) == rink.slide(pucks, from, direction) by {
-    cases direction
-  }
+  claim thinner.slide(pucks, from, direction) == rink.slide(pucks, from, direction)
 }
