@@ -34,6 +34,37 @@ lost a row. If you add or remove rows by hand, renumber them or take the numbers
 the numbers can't show isn't caught, as in a bare grid or of just the last row, and then a smaller
 rink may be solved.
 
+## Fewer cones to set out
+With `--fewer-cones`, `set` and `solve` leave off the spare cones, which no slide of the answer
+stops against. The rest of the sheet is unchanged. This is the puzzle above:
+
+    tmp/bank set --seed 1 --count 1 --fewer-cones
+
+```
+     a b c d e f g h i j
+   +---------------------+
+ 1 | . . A . . . . . . . |
+ 2 | . . . @ . . * . . . |
+ 3 | . . . . . . . . . . |
+ 4 | . . . . . . . B . . |
+ 5 | . C . . . . . . . ^ |
+ 6 | . . . . . . . . . . |
+ 7 | . . . . . . . . . . |
+   +---------------------+
+```
+
+A spare cone stays if the sheet would be false without it: it may block a shorter answer, or decide
+whether @ can score alone. About half of default sheets keep one or more for that reason. The best
+156 of seed 1 go from 1,248 cones to 402. With up to 8 spare cones, as on any default rink, as few
+stay as possible. With more, none stays that could go by itself, though a better choice may exist.
+
+Each drawing that's tried takes a search. A default sheet needs under a millisecond in all, but
+on 16 by 16 with 8 pucks and par 12 to 16, a sheet took 6 to 17 s. If one of those searches reaches
+`--max-positions`, the cones that it was trying stay, and the sheet is still printed.
+
+Fewer cones may open other ways of making par, so `solve` may give a different answer for the new
+drawing, and may need a higher limit. For a contest, give `check` the sheet that was posted.
+
 ## Running a contest
 With `--contest`, `set` and `solve` leave off the hints and the answer, and say how to enter.
 `check` judges the entries, which have a line each, in a file or on standard input. Any way of
@@ -113,6 +144,10 @@ the code that really runs, for every rink that the program accepts.
   give up on one.
 - The list of plays that the hints and the answer are written from is true: which puck slides, which
   way, where it stops, what's just ahead, and whether that puck had moved.
+- `--fewer-cones` only takes cones away, and only spare ones. The rink's size, the pucks, the goal
+  and the answer are the same, and each slide stops on the same square, against the same thing. Par
+  is still exact, and the puzzle needs teammates exactly if it did before. That any cone does go is
+  only tested.
 - `check` rules on each entry once. An entry is placed exactly when it has a name and @ stops in the
   goal before any bad slide, and any answer that makes par is such an entry. Its place is one more
   than the number that did better, and it's never listed or placed below one that took more slides.
@@ -122,7 +157,8 @@ the code that really runs, for every rink that the program accepts.
 
 To follow the proof of par, start at `Search.run` in src/search.stet. src/layers.stet has the main
 argument, which is about the model in src/board.stet, and src/proofs/ has each module's lemmas. For
-a contest, start at `of` in src/standings.stet.
+a contest, start at `of` in src/standings.stet, and for fewer cones, at `thinned` in
+src/thinning.stet.
 
 **Where the proofs stop.** They're about calls that return. It isn't proved that a search ends, that
 it never panics, or that it gives up only at `--max-positions`. They begin at the rink and the
@@ -142,6 +178,8 @@ exactly par slides.
 - Reading the entries, the words of the results, and that ties and those who didn't score keep the
   order given. Whole results are compared with a plain judge's, which lists every answer that makes
   par (src/results.tests).
+- That `--fewer-cones` leaves off all the cones that it should. The plain solver looks for one, or a
+  group, that could still go (src/thinning.tests).
 - Dealing the rinks, adding up the tally, the choice and order of the best puzzles, and that a seed
   repeats them in whatever order the cores finish.
 - That the built program gives the same output with and without AVX-512. The scripts run on the
