@@ -129,42 +129,48 @@ the code that really runs, for every rink that the program accepts.
 
 **Proved:**
 - A puck slides straight, crosses only empty ice, and never stops without an obstacle just ahead.
-  The ray masks and tables of stopping points stop it in the same place.
-- The check of an answer accepts it exactly when the marked puck is in the goal after the last
-  slide, so passing over the goal doesn't score.
+  The search's faster way of sliding stops it in the same place.
+- Only @ scores, and only by stopping in the goal. Passing over it doesn't count.
 - Par is exact: some game of that many slides scores, and no shorter one does. That covers all of
-  the search's shortcuts: the bound and its two-bit codes, the dropped repeats, the packed and sorted
-  teammates, the hash set and the forgotten last layer.
+  the search's shortcuts.
 - A rink that's found to have no solution has none. When the search gives up, no solution is shorter
   than the number that it gives.
-- A puzzle is marked as needing teammates exactly when no game in which only the marked puck moves
-  scores, however long it is. Every puzzle that `set` keeps is one of those.
-- What `set` decides of each rink is true: that @ can score alone, or else that it's too easy, too
-  hard or unsolvable, or in the range of par. It keeps a rink only in the last case. It may also
-  give up on one.
+- A puzzle is marked as needing teammates exactly when @ can't score by moving alone, in any number
+  of slides.
+- `set` keeps a rink only if it needs teammates and its par is in range. Unless it gave up on a
+  rink, its reason for turning it down is true: @ can score alone, it's too easy, or it's too hard
+  or unsolvable.
 - The list of plays that the hints and the answer are written from is true: which puck slides, which
   way, where it stops, what's just ahead, and whether that puck had moved.
 - `--fewer-cones` only takes cones away, and only spare ones. The rink's size, the pucks, the goal
   and the answer are the same, and each slide stops on the same square, against the same thing. Par
   is still exact, and the puzzle needs teammates exactly if it did before. That any cone does go is
   only tested.
-- `check` rules on each entry once. An entry is placed exactly when it has a name and @ stops in the
-  goal before any bad slide, and any answer that makes par is such an entry. Its place is one more
-  than the number that did better, and it's never listed or placed below one that took more slides.
+- `check` rules on each entry once. An entry is placed exactly when it has a name, and @ stops in
+  the goal before any slide that can't be read or moves nothing. So any way of making par is placed,
+  if it has a name and all of its slides can be read.
+- An entry's place is one more than the number that did better. It's never listed or placed below
+  one that took more slides.
 - Each ruling is true: how many slides scored, which one moved nothing, that par is still on, or
   which slide lost it. A suggested slide keeps par on, and is the first that does. That covers the
-  searches that are remembered from one entry to the next. `check` may also give up.
+  searches that are remembered from one entry to the next.
 
 To follow the proof of par, start at `Search.run` in src/search.stet. src/layers.stet has the main
 argument, which is about the model in src/board.stet, and src/proofs/ has each module's lemmas. For
 a contest, start at `of` in src/standings.stet, and for fewer cones, at `thinned` in
 src/thinning.stet.
 
-**Where the proofs stop.** They're about calls that return. It isn't proved that a search ends, that
-it never panics, or that it gives up only at `--max-positions`. They begin at the rink and the
-entries as they were read or dealt, so check the drawing that `solve` prints against your own. They
-end at the puzzle, its plays and the standings, and don't cover turning those into text, or the
-compiler's vector code.
+**Where the proofs stop.**
+- They don't promise an answer. Any search may give up, and `check` may do so on a sheet that the
+  program printed, above all with `--fewer-cones`. So try `check` on a hard sheet before you post
+  it. It isn't proved that a search ends, that it never crashes, or that it gives up only at
+  `--max-positions`.
+- They begin at the rink and the entries as they were read or dealt. So compare the drawing that
+  `solve` prints with your own. `check` prints no drawing and ignores the sheet's "Par is" line, so
+  see that its par is the one that you posted. Look over any slide that "can't be read", since a
+  full stop after a right answer is enough to cause that.
+- They don't cover turning the puzzle, its plays and the results into text, or the compiler's vector
+  code.
 
 **Checked on every run:** retracing the answer from the search isn't proved. So each answer is
 replayed by the plain rules before it can be printed, and the program stops unless it scores in
