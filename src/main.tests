@@ -530,6 +530,51 @@ test "check reads untidy entries, and says which it can't" with scenarios {
   })
 }
 
+test "check takes punctuation after the name for commas" with scenarios {
+  with_tool(() => {
+    entered = """
+      Di: b d, b l, @ d, @ l, @ u.
+      Ann: A right; C up; B left; A down; @ left!
+      Dr. Cy?: C up.B left...?
+      Flo: 1. B down
+      Gus: B down. B.
+      Hal: ?
+      Jo: @ down, A right, A down, @ left, @ up
+
+      """
+    expect run_check(week, entered) == CommandResult {
+      stdout: """
+        Par is 5 slides.
+        1. Di: scored in 5, on par.
+        1. Ann: scored in 5, on par.
+        - Dr. Cy?: didn't score. Par is still on; try A right next.
+        - Flo: slide 1 can't be read.
+        - Gus: slide 2 can't be read.
+        - Hal: didn't score. Par is still on; try A right next.
+        - Jo: slide 5 doesn't move @.
+
+        """,
+    }
+  })
+}
+
+test "check ignores invisible characters among the slides" with scenarios {
+  with_tool(() => {
+    entered = "Ann: A up, @ right\u{200b}\nBob:\u{200e} A u\u{ad}p \u{2060} @ right\n"
+      + "Cy: A\u{200b}up, @ right\nDi: A up \u{feff}\n"
+    expect run_check(corner, entered) == CommandResult {
+      stdout: """
+        Par is 2 slides.
+        1. Ann: scored in 2, on par.
+        1. Bob: scored in 2, on par.
+        - Cy: slide 1 can't be read.
+        - Di: didn't score. Par is still on; try @ right next.
+
+        """,
+    }
+  })
+}
+
 test "check succeeds with no entries, or with one that isn't UTF-8" with scenarios {
   with_tool(() => {
     expect run_check(corner_sheet, "") == CommandResult { stdout: "Par is 2 slides.\n" }
