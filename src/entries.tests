@@ -1,4 +1,5 @@
 import random
+import unicode
 import ./samples { Recipe, with_any_spaces }
 
 fn read(text: Str) -> List<Entry> { parse(text, drawing.parse("@.*^.\nABC.D")) }
@@ -25,7 +26,7 @@ test "a line with no colon or an empty name has no name" {
 }
 
 test "the slides stop at the first that can't be read" {
-  bad = each("E up", "AB up", "up A", "A ri", "A upp", "@right", "A up.", "\u{410} up", "A")
+  bad = each("E up", "AB up", "up A", "A ri", "A upp", "@right", "A up-", "\u{410} up", "A")
   after = each("", " A up")
   expect read("Cy: A up, {bad}{after}")
     == [Entry { line: 1, name: "Cy", slides: [a_up], has_unreadable: true }]
@@ -44,7 +45,7 @@ fn one_of(choices: [Str], edit rng: random.Rng) -> Text { choices[rng.below(choi
 
 // Writes a slide in any of the ways that an entrant may.
 fn written(slide: Slide, edit rng: random.Rng) -> Text {
-  gaps = [" ", "\t", ",", ", ", " ,,\t"]
+  gaps = [" ", "\t", ",", ", ", " ,,\t", ".", ";", "!", "?", ". ", " ...?!"]
   way = slide.direction.name
   var text = ""
   for word in [
@@ -61,14 +62,50 @@ fn written(slide: Slide, edit rng: random.Rng) -> Text {
   text
 }
 
-test "any entries read back, in any case, and with any spaces and line endings" (
+// All of Unicode's category Cf.
+const invisibles: List<Char> = format_chars()
+
+fn format_chars() -> List<Char> {
+  ranges = unicode.category_ranges("Cf") else panic("Cf is a category")
+  var chars = List<Char>()
+  for range in ranges.chunks(2) {
+    for code in range[0]..=range[1] {
+      chars.push(Char.of(u32(code)) else panic("it's a character"))
+    }
+  }
+
+  chars
+}
+
+// Scatters them between words and inside them.
+fn with_invisibles(text: Str, edit rng: random.Rng) -> Text {
+  var pasted = ""
+  for char in text.chars {
+    pasted.push_char(char)
+    while rng.below(4) == 0 { pasted.push_char(invisibles[rng.below(invisibles.size)]) }
+  }
+
+  pasted
+}
+
+test "each invisible character is kept in a name, and ignored after it" {
+  for char in invisibles {
+    expect read("S{char}am:{char} A{char} u{char}p{char}")
+      == [Entry { line: 1, name: "S{char}am", slides: [a_up] }]
+  }
+}
+
+test "any entries read back, however they're capitalized, spaced, punctuated or pasted" (
   recipe: Recipe,
   games: List<List<Slide>>,
 ) {
   var rng = random.new(recipe.seed), text = "", expected = List<Entry>()
   for index, game in games {
     text.add("No. {index}:")
-    for slide in game { text.add(written(slide, edit rng)) }
+    for slide in game {
+      text.add(with_invisibles(written(slide, edit rng), edit rng))
+    }
+
     text.add(one_of(["\n", "\r\n", "\r"], edit rng))
 
     known = game.find_where(slide => slide.puck >= recipe.pucks) else game.size
@@ -81,6 +118,11 @@ test "any entries read back, in any case, and with any spaces and line endings" 
   }
 
   expect parse(with_any_spaces(text, edit rng), recipe.rink()) == expected
+}
+
+test "nothing that follows a slide and a gap can spoil it" (rest: Text) {
+  gap = each(" ", "\t", ",", ".", ";", "!", "?")
+  expect read("Sam: A up{gap}{rest}")[0].slides.first() == a_up
 }
 
 test "any text has an entry for each line that isn't blank" (text: Text) {
