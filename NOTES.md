@@ -42,7 +42,8 @@ None.
 - Each line that isn't blank is its own entry, even if a name repeats. Lines count from 1, blank ones too. Line endings and kinds of space are as in a drawing, and a byte-order mark before the first entry is ignored.
 - An entry's name is what's before its first colon, without the spaces and tabs around it. A line with no colon or an empty name gets "no name", and its slides aren't judged.
 - A name is printed with plain spaces. Any control character but a tab is printed as U+FFFD, so that an entrant can't rewrite the results on a terminal. So are bytes that aren't UTF-8.
-- The rest of an entry is words, parted by spaces, tabs or commas, and taken in pairs: a puck on this rink, and then a direction or its first letter, in any case. A lone last word is a slide that can't be read.
+- The rest of an entry is words, parted by spaces, tabs or any of `,.;!?`, and taken in pairs: a puck on this rink, and then a direction or its first letter, in any case. A lone last word is a slide that can't be read.
+- After the name's colon, format characters (category Cf) are ignored. So a zero-width space neither spoils a word nor parts two.
 - Slides are played in order until @ stops in the goal, a slide can't be read or moves nothing, or the words run out. The rest of the line is ignored. An entry that ends at a bad slide gets no advice.
 - Those who scored come first, fewest slides first. Ties keep the order given and share a place, which is one more than the number of entries that did better. The others follow in the order given.
 - Par is on while the slides so far begin some answer that makes par, printed or not. The slide that lost par is the first after which it isn't on. Of the slides that keep it on, the one that's suggested is the first by puck (@, then A to G), and then by direction (up, down, left, right).

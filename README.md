@@ -168,7 +168,7 @@ src/thinning.stet.
 - They begin at the rink and the entries as they were read or dealt. So compare the drawing that
   `solve` prints with your own. `check` prints no drawing and ignores the sheet's "Par is" line, so
   see that its par is the one that you posted. Look over any slide that "can't be read", since a
-  full stop after a right answer is enough to cause that.
+  stray word or symbol in a right answer is enough to cause that.
 - They don't cover turning the puzzle, its plays and the results into text, or the compiler's vector
   code.
 

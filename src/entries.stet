@@ -5,7 +5,7 @@ import ./drawing { puck_name }
 import ./pasted
 import ./rink { Direction, Rink, Slide }
 
-const separators = ascii_set(" \t,")
+const separators = ascii_set(" \t,.;!?")
 
 // `line` counts from 1. `slides` stops before the first that can't be read, if there is one.
 pub data Entry { line: Int, name: Text?, slides: List<Slide> = [], has_unreadable: Bool = false }
@@ -25,7 +25,8 @@ fn parse_entry(text: Str, line: Int, rink: Rink) -> Entry {
   name = before.trim()
   if name.is_empty() { return Entry { line, name: none } }
 
-  words = rest.split_in(separators).filter(word => not word.is_empty())
+  visible = pasted.without_format_chars(rest)
+  words = visible.split_in(separators).filter(word => not word.is_empty())
   var slides = List<Slide>()
   for pair in words.chunks(2) {
     slide = parse_slide(pair, rink) else return Entry { line, name, slides, has_unreadable: true }

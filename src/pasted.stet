@@ -11,5 +11,15 @@ pub fn with_plain_spaces(text: Str) -> Text {
   plain
 }
 
+// It may have picked up characters that nobody can see, such as a zero-width space.
+pub fn without_format_chars(text: Str) -> Text {
+  var visible = ""
+  for char in text.chars {
+    if unicode.category(char) != :format { visible.push_char(char) }
+  }
+
+  visible
+}
+
 // A line may end in LF, CR LF or CR.
 pub fn lines(text: Str) -> List<Str> { text.lines().flat_map(line => line.split('\r').list()) }
