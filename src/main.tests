@@ -583,6 +583,18 @@ test "check succeeds with no entries, or with one that isn't UTF-8" with scenari
   })
 }
 
+const in_utf16 = CommandResult {
+  exit_code: 2,
+  stderr: "bank: the entries are in UTF-16; save them as UTF-8\n",
+}
+
+test "check refuses entries in UTF-16, in either order" with scenarios {
+  with_tool(() => {
+    expect run_check(corner, [0xff, 0xfe, 'A', 0, 'l', 0, ':', 0]) == in_utf16
+    expect run_check(corner, [0xfe, 0xff, 0, 'A', 0, 'l', 0, ':']) == in_utf16
+  })
+}
+
 test "check works par out from the drawing, whatever the sheet says" with scenarios {
   with_tool(() => {
     expect run_check(week.replace("Par is 5", "Par is 9"), "").stdout == "Par is 5 slides.\n"
