@@ -595,6 +595,32 @@ test "check refuses entries in UTF-16, in either order" with scenarios {
   })
 }
 
+test "any entries with a byte-order mark are judged if they're UTF-8, and refused if UTF-16" (
+  text: Text,
+) with scenarios {
+  with_tool(() => {
+    marked = "\u{feff}{text}"
+    expect run_check(corner, marked).exit_code == 0
+
+    is_big_endian = each(false, true)
+    var saved = List<u8>()
+    for unit in marked.to_utf16() {
+      if is_big_endian { saved.put_be16(unit) } else { saved.put_le16(unit) }
+    }
+
+    write_file("entries.txt", saved)
+    expect run_command("check corner.txt entries.txt") == in_utf16
+    expect run_check(corner, saved) == in_utf16
+  })
+}
+
+test "other entries that aren't UTF-8 are still judged" (bytes: List<u8>) with scenarios {
+  with_tool(() => {
+    result = run_check(corner, concat([[each(u8(0xfe), 0xff), 'x'], bytes, "\nAl: A up, @ right"]))
+    expect result.exit_code == 0 and result.stdout.contains("\n1. Al: scored in 2, on par.\n")
+  })
+}
+
 test "check works par out from the drawing, whatever the sheet says" with scenarios {
   with_tool(() => {
     expect run_check(week.replace("Par is 5", "Par is 9"), "").stdout == "Par is 5 slides.\n"
