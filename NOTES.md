@@ -39,6 +39,7 @@ None.
 - `--max-positions` limits each search that `--fewer-cones` makes. If one gives up, the cones that it was trying stay, and the sheet is still printed. So a higher limit may leave fewer cones.
 - `set --fewer-cones` compares rinks as they were dealt, so two of its sheets may have the same drawing.
 - `check` reads its sheet as `solve` does, and works par out from the drawing. It reports a fault in the sheet first, then entries that it can't open or read, and then a rink with no solution.
+- Entries that begin with a UTF-16 byte-order mark, in either order, can't be read, so `check` refuses them all. Any others are read as UTF-8.
 - Each line that isn't blank is its own entry, even if a name repeats. Lines count from 1, blank ones too. Line endings and kinds of space are as in a drawing, and a byte-order mark before the first entry is ignored.
 - An entry's name is what's before its first colon, without the spaces and tabs around it. A line with no colon or an empty name gets "no name", and its slides aren't judged.
 - A name is printed with plain spaces. Any control character but a tab is printed as U+FFFD, so that an entrant can't rewrite the results on a terminal. So are bytes that aren't UTF-8.

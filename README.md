@@ -67,8 +67,8 @@ drawing, and may need a higher limit. For a contest, give `check` the sheet that
 
 ## Running a contest
 With `--contest`, `set` and `solve` leave off the hints and the answer, and say how to enter.
-`check` judges the entries, which have a line each, in a file or on standard input. Any way of
-making par counts.
+`check` judges the entries, which have a line each, as UTF-8 in a file or on standard input. Any
+way of making par counts.
 
     tmp/bank set --seed 3 --count 1 --contest > week.txt
     tmp/bank check week.txt entries.txt
@@ -97,7 +97,7 @@ rinks, the advice may take many times as long as `solve`.
 | Exit code | Meaning |
 |-|-|
 | 1 | No rink was suitable, or the given rink has no solution |
-| 2 | A bad option or drawing, or a file that can't be read |
+| 2 | A bad option or drawing, a file that can't be read, or entries in UTF-16 |
 | 3 | `solve` or `check` gave up at `--max-positions` |
 | 4 | The output couldn't be written |
 

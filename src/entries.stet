@@ -10,8 +10,13 @@ const separators = ascii_set(" \t,.;!?")
 // `line` counts from 1. `slides` stops before the first that can't be read, if there is one.
 pub data Entry { line: Int, name: Text?, slides: List<Slide> = [], has_unreadable: Bool = false }
 
-pub fn parse(text: Str, rink: Rink) -> List<Entry> {
-  plain = pasted.with_plain_spaces(text)
+// The entries begin with a UTF-16 byte-order mark. Read as UTF-8, none of them would make sense.
+pub type InUtf16 {}
+
+pub fn parse(saved: [u8], rink: Rink) -> List<Entry> {
+  if saved is [0xff, 0xfe, ..] | [0xfe, 0xff, ..] { fail InUtf16 {} }
+
+  plain = pasted.with_plain_spaces(saved.utf8_lossy())
   var entries = List<Entry>()
   for index, line in pasted.lines(plain) {
     if not line.is_blank() { entries.push(parse_entry(line, index + 1, rink)) }

@@ -75,6 +75,8 @@ fn main() -> u8 {
     match e {
       io.Error(error) => io.report(bad_input, "bank: {error}")
       drawing.Problem(problem) => io.report(bad_input, "bank: {problem.message}")
+      entries.InUtf16(_) =>
+        io.report(bad_input, "bank: the entries are in UTF-16; save them as UTF-8")
       NoPar(:unsolvable) => io.report(no_puzzle, "bank: this rink has no solution")
       NoPar(:too_large(at_least)) => io.report(
         gave_up,
@@ -149,20 +151,20 @@ fn advice(harvest: Harvest) -> LogLine {
 }
 
 fn solve(file: cli.File?, options: SolveOptions) -> u8 {
-  given = puzzle_of(drawing.parse(read(file)), options.max_positions)
+  given = puzzle_of(drawing.parse(read(file).utf8_lossy()), options.max_positions)
   puzzle = if options.fewer_cones { thinned(given, options.max_positions) } else { given }
   print(sheet(title, puzzle, options.contest))
 }
 
 fn check(sheet_file: cli.File, entries_file: cli.File?, options: CheckOptions) -> u8 {
-  rink = drawing.parse(read(sheet_file))
+  rink = drawing.parse(read(sheet_file).utf8_lossy())
   entered = entries.parse(read(entries_file), rink)
   puzzle = puzzle_of(rink, options.max_positions)
   print(results(puzzle.par(), standings.of(puzzle, entered, options.max_positions)))
 }
 
 // Reads standard input if there's no file.
-fn read(file: cli.File?) -> Text { io.reader_or_stdin(file?.path()).read_all().utf8_lossy() }
+fn read(file: cli.File?) -> List<u8> { io.reader_or_stdin(file?.path()).read_all() }
 
 fn puzzle_of(rink: Rink, max_positions: PositionLimit) -> Puzzle {
   match search.solve(rink, Limits { max_par: Int.max_value(), max_positions }) {
