@@ -621,9 +621,30 @@ test "other entries that aren't UTF-8 are still judged" (bytes: List<u8>) with s
   })
 }
 
-test "check works par out from the drawing, whatever the sheet says" with scenarios {
+const damaged = CommandResult {
+  exit_code: 2,
+  stderr: "bank: the sheet's par isn't that of its drawing, so it may be damaged\n",
+}
+
+test "check refuses a sheet whose par has changed with the loss of its last row" with scenarios {
   with_tool(() => {
-    expect run_check(week.replace("Par is 5", "Par is 9"), "").stdout == "Par is 5 slides.\n"
+    short = week.replace(" 7 | . . . C . . . . . . |\n", "")
+    expect run_check(short, "Di: b d, b l, @ d, @ l, @ u\n") == damaged
+  })
+}
+
+// As it might come back in a reply to an email.
+fn quoted_in_reply(sheet: Str) -> Text {
+  sheet.lines().map(line => "> {line}\n").join("").replace(" ", "\u{a0}")
+}
+
+test "check refuses a sheet that states another par, and solve ignores that line" with scenarios {
+  with_tool(() => {
+    expect run_check(week.replace("Par is 5", "Par is 9"), "") == damaged
+
+    edited = corner_sheet.replace("Par is 2 slides", "Par is 1 slide")
+    expect run_check(quoted_in_reply(edited), "Ann: A up, @ right\n") == damaged
+    expect run_command("solve", input: edited) == CommandResult { stdout: corner_sheet }
   })
 }
 
