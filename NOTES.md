@@ -16,6 +16,7 @@ None.
 10. An entry is placed exactly when it scores by the rules, and never below one that took more slides.
 11. Advice never misleads: what's said of par being on or lost is true, and each suggested slide keeps it on.
 12. `--fewer-cones` changes nothing but spare cones in the drawing. The answer plays on the printed drawing just as it's written, and rules 3, 4 and 7 hold of that drawing too.
+13. `check` never gives results under a par that its sheet contradicts.
 
 ## Other rules
 - Every slide counts as one, whichever puck makes it.
@@ -38,7 +39,8 @@ None.
 - If all the spare cones can go, they do. Otherwise, with up to 8 of them, as few stay as possible. With more, they go one at a time until 8 are left, of which as few stay as possible, or until no single one can go.
 - `--max-positions` limits each search that `--fewer-cones` makes. If one gives up, the cones that it was trying stay, and the sheet is still printed. So a higher limit may leave fewer cones.
 - `set --fewer-cones` compares rinks as they were dealt, so two of its sheets may have the same drawing.
-- `check` reads its sheet as `solve` does, and works par out from the drawing. It reports a fault in the sheet first, then entries that it can't open or read, and then a rink with no solution.
+- `check` reads its sheet as `solve` does, and works par out from the drawing. It reports a fault in the sheet first, then entries that it can't open or read, then a rink whose par it can't find, and then a stated par that's wrong.
+- A sheet states a par wherever a line has `Par is N slide`, with any run of spaces or tabs between the words. N is in the digits 0 to 9, and may have leading zeros, or commas as a sheet prints 1,000. `check` refuses a sheet if any par that it states isn't the drawing's, and judges one that states none. `solve` ignores them all.
 - Entries that begin with a UTF-16 byte-order mark, in either order, can't be read, so `check` refuses them all. Any others are read as UTF-8.
 - Each line that isn't blank is its own entry, even if a name repeats. Lines count from 1, blank ones too. Line endings and kinds of space are as in a drawing, and a byte-order mark before the first entry is ignored.
 - An entry's name is what's before its first colon, without the spaces and tabs around it. A line with no colon or an empty name gets "no name", and its slides aren't judged.

@@ -89,6 +89,9 @@ Par is 5 slides.
 - Flo: slide 2 doesn't move B.
 ```
 
+`check` works par out from the drawing, and refuses a sheet that states another, since it may be
+damaged. If you've edited a sheet, `solve` prints it again with its new par.
+
 The advice gives away parts of an answer, so post the results once entries have closed. NOTES.md has
 the full rules. A thousand entries for a default puzzle take about 0.03 s at most. On large, open
 rinks, the advice may take many times as long as `solve`.
@@ -97,7 +100,7 @@ rinks, the advice may take many times as long as `solve`.
 | Exit code | Meaning |
 |-|-|
 | 1 | No rink was suitable, or the given rink has no solution |
-| 2 | A bad option or drawing, a file that can't be read, or entries in UTF-16 |
+| 2 | A bad option or drawing, a file that can't be read, entries in UTF-16, or a sheet for `check` that states the wrong par |
 | 3 | `solve` or `check` gave up at `--max-positions` |
 | 4 | The output couldn't be written |
 
@@ -166,8 +169,7 @@ src/thinning.stet.
   it. It isn't proved that a search ends, that it never crashes, or that it gives up only at
   `--max-positions`.
 - They begin at the rink and the entries as they were read or dealt. So compare the drawing that
-  `solve` prints with your own. `check` prints no drawing and ignores the sheet's "Par is" line, so
-  see that its par is the one that you posted. Look over any slide that "can't be read", since a
+  `solve` prints with your own. `check` prints no drawing. Look over any slide that "can't be read", since a
   stray word or symbol in a right answer is enough to cause that.
 - They don't cover turning the puzzle, its plays and the results into text, or the compiler's vector
   code.
@@ -181,6 +183,7 @@ exactly par slides.
   of the same search (src/layered.tests), and whole runs with the first release (test/seasons.sh).
 - Reading the options and a drawing, checking its row numbers, the exit codes, and that the sheet's
   drawing and words are true of the puzzle and its plays.
+- That `check` refuses a sheet that states another par.
 - Reading the entries, the words of the results, and that ties and those who didn't score keep the
   order given. Whole results are compared with a plain judge's, which lists every answer that makes
   par (src/results.tests).

@@ -13,7 +13,7 @@ import ./results { results }
 import ./rink { Rink, Side }
 import ./search { Limits, PositionLimit }
 import ./setter { Harvest, Layout, Order, TeammateCount, Verdict }
-import ./sheet { sheet }
+import ./sheet { sheet, states_another_par }
 import ./standings
 import ./thinning { thinned }
 
@@ -69,6 +69,9 @@ CheckOptions is cli.Cli
 // Why a rink's par wasn't found.
 type NoPar = unsolvable | too_large(at_least: Int)
 
+// A sheet states a par that isn't its drawing's.
+type WrongPar {}
+
 fn main() -> u8 {
   command = cli.read<Command>("bank") catch e { return cli.report(e) }
   run(command) catch e {
@@ -81,6 +84,10 @@ fn main() -> u8 {
       NoPar(:too_large(at_least)) => io.report(
         gave_up,
         "bank: gave up at --max-positions; if there's a solution, par is at least {at_least}",
+      )
+      WrongPar(_) => io.report(
+        bad_input,
+        "bank: the sheet's par isn't that of its drawing, so it may be damaged",
       )
       GaveUp(_) => io.report(gave_up, "bank: gave up at --max-positions while judging the entries")
     }
@@ -157,9 +164,12 @@ fn solve(file: cli.File?, options: SolveOptions) -> u8 {
 }
 
 fn check(sheet_file: cli.File, entries_file: cli.File?, options: CheckOptions) -> u8 {
-  rink = drawing.parse(read(sheet_file).utf8_lossy())
+  posted = read(sheet_file).utf8_lossy()
+  rink = drawing.parse(posted)
   entered = entries.parse(read(entries_file), rink)
   puzzle = puzzle_of(rink, options.max_positions)
+  if states_another_par(posted, puzzle.par()) { fail WrongPar {} }
+
   print(results(puzzle.par(), standings.of(puzzle, entered, options.max_positions)))
 }
 

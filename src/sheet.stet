@@ -1,6 +1,7 @@
 // A puzzle as it goes on the noticeboard: the rink on top, and the hints and the answer folded
 // under. A contest's sheet says how to enter instead.
 import ./drawing { puck_name, square_name }
+import ./pasted
 import ./puzzle { Backstop, Play, Puzzle }
 import ./rink { marked }
 
@@ -33,6 +34,30 @@ pub fn sheet(title: Str, puzzle: Puzzle, is_contest: Bool = false) -> Text {
   }
 
   text
+}
+
+// Whether a sheet has "Par is N slide" anywhere, with an N that isn't this par.
+pub fn states_another_par(text: Str, par: Int) -> Bool {
+  plain = pasted.with_plain_spaces(text)
+  for line in pasted.lines(plain) {
+    words = line.words().list()
+    for at in 0..words.size {
+      [before, "is", number, after, ..] = words[at..] else continue
+      if before.ends_with("Par") and after.starts_with("slide") and is_other_number(number, par) {
+        return true
+      }
+    }
+  }
+
+  false
+}
+
+// A sheet prints a par of 1,000 or more with commas.
+fn is_other_number(word: Str, number: Int) -> Bool {
+  digits = word.replace(",", "")
+  is_number =
+    digits.bytes.all(byte => byte.is_digit()) and (word == digits or word == digits.with_commas())
+  is_number and digits.to_int() != number
 }
 
 fn billing(puzzle: Puzzle) -> Str {
