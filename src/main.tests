@@ -778,6 +778,40 @@ test "check judges a sheet that has fewer cones, and doesn't take the option" wi
   })
 }
 
+// A sheet's drawing, and the blank line after it.
+fn drawing_on(sheet: Str) -> Text { "{sheet.split_text("\n\n")[1]}\n\n" }
+
+test "the results show whether a sheet with fewer cones was judged, or its twin" with scenarios {
+  with_tool(() => {
+    thinner = run_command("solve --fewer-cones --contest", input: week).stdout
+    entered = "Jo: @ down, A right, A down, @ left, @ up\nDi: b d, b l, @ d, @ l, @ u\n"
+    expect run_check(quoted_in_reply(thinner), entered) == CommandResult {
+      stdout: """
+             a b c d e f g h i j
+           +---------------------+
+         1 | . . . . . . . . . . |
+         2 | . . . . . . . . . . |
+         3 | . A . . . ^ . . . . |
+         4 | . . . ^ . * . @ . . |
+         5 | . . . . . . . . . B |
+         6 | . . . . . . . . . . |
+         7 | . . . C . . . . . . |
+           +---------------------+
+
+        Par is 5 slides.
+        1. Jo: scored in 5, on par.
+        1. Di: scored in 5, on par.
+
+        """,
+    }
+
+    expect run_check(week, entered) == CommandResult {
+      stdout: drawing_on(week)
+        + "Par is 5 slides.\n1. Di: scored in 5, on par.\n- Jo: slide 5 doesn't move @.\n",
+    }
+  })
+}
+
 test "a reader that goes away ends the tool with 141" with scenarios {
   with_tool(() => {
     process = start_command("solve corner.txt")
