@@ -812,6 +812,18 @@ test "the results show whether a sheet with fewer cones was judged, or its twin"
   })
 }
 
+test "any results begin with the sheet's drawing, however the rink was given" (
+  contest: Contest,
+  entered: Text,
+) with scenarios {
+  whole = sheet(title, contest.puzzle() else return)
+  rows = whole.lines().filter_map(line => line.split('|').get(1))
+  with_tool(() => {
+    given = each(whole, quoted_in_reply(whole), rows.join("\r\n").replace(" ", ""))
+    expect run_check(given, entered).stdout.starts_with("{drawing_on(whole)}Par is ")
+  })
+}
+
 test "a reader that goes away ends the tool with 141" with scenarios {
   with_tool(() => {
     process = start_command("solve corner.txt")
