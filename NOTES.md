@@ -16,7 +16,7 @@ None.
 10. An entry is placed exactly when it scores by the rules, and never below one that took more slides.
 11. Advice never misleads: what's said of par being on or lost is true, and each suggested slide keeps it on.
 12. `--fewer-cones` changes nothing but spare cones in the drawing. The answer plays on the printed drawing just as it's written, and rules 3, 4 and 7 hold of that drawing too.
-13. `check` never gives results under a par that its sheet contradicts.
+13. `check` never gives results under a par that its sheet contradicts, and they always show the rink that was judged.
 
 ## Other rules
 - Every slide counts as one, whichever puck makes it.

@@ -81,6 +81,17 @@ Cy: C up, B left
 Flo: B down, B right, B left
 ```
 ```
+     a b c d e f g h i j
+   +---------------------+
+ 1 | . . . . ^ . . ^ . . |
+ 2 | . . . . . . . . . ^ |
+ 3 | . A . . . ^ . . . . |
+ 4 | . . . ^ . * . @ . . |
+ 5 | . . . . . . . . . B |
+ 6 | . . . . ^ . ^ . ^ . |
+ 7 | . . . C . . . . . . |
+   +---------------------+
+
 Par is 5 slides.
 1. Di: scored in 5, on par.
 2. Bob: scored in 7, 2 over par. Slide 3 lost par; B left would have kept it.
@@ -88,6 +99,10 @@ Par is 5 slides.
 - Cy: didn't score. Par is still on; try A right next.
 - Flo: slide 2 doesn't move B.
 ```
+
+The results begin with the drawing that was judged. `check` can't know which sheet was posted, so
+compare that drawing with the noticeboard's. A sheet with `--fewer-cones` and its full twin have the
+same title and par, but an answer may score on just one of them.
 
 `check` works par out from the drawing, and refuses a sheet that states another, since it may be
 damaged. If you've edited a sheet, `solve` prints it again with its new par.
@@ -169,8 +184,8 @@ src/thinning.stet.
   it. It isn't proved that a search ends, that it never crashes, or that it gives up only at
   `--max-positions`.
 - They begin at the rink and the entries as they were read or dealt. So compare the drawing that
-  `solve` prints with your own. `check` prints no drawing. Look over any slide that "can't be read", since a
-  stray word or symbol in a right answer is enough to cause that.
+  `solve` or `check` prints with your own. Look over any slide that "can't be read", since a stray
+  word or symbol in a right answer is enough to cause that.
 - They don't cover turning the puzzle, its plays and the results into text, or the compiler's vector
   code.
 
@@ -183,7 +198,7 @@ exactly par slides.
   of the same search (src/layered.tests), and whole runs with the first release (test/seasons.sh).
 - Reading the options and a drawing, checking its row numbers, the exit codes, and that the sheet's
   drawing and words are true of the puzzle and its plays.
-- That `check` refuses a sheet that states another par.
+- That `check` refuses a sheet that states another par, and that the results draw the rink truly.
 - Reading the entries, the words of the results, and that ties and those who didn't score keep the
   order given. Whole results are compared with a plain judge's, which lists every answer that makes
   par (src/results.tests).

@@ -170,7 +170,7 @@ fn check(sheet_file: cli.File, entries_file: cli.File?, options: CheckOptions) -
   puzzle = puzzle_of(rink, options.max_positions)
   if states_another_par(posted, puzzle.par()) { fail WrongPar {} }
 
-  print(results(puzzle.par(), standings.of(puzzle, entered, options.max_positions)))
+  print(results(puzzle, standings.of(puzzle, entered, options.max_positions)))
 }
 
 // Reads standard input if there's no file.

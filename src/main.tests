@@ -397,6 +397,9 @@ fn run_check(sheet: Str, entered: [u8], options: Str = "") -> CommandResult {
   run_command("check week.txt {options}", input: entered)
 }
 
+// A sheet's drawing, and the blank line after it.
+fn drawing_on(sheet: Str) -> Text { "{sheet.split_text("\n\n")[1]}\n\n" }
+
 const week = """
   BANK IT OFF A TEAMMATE (seed 3, rink 1345)
 
@@ -441,7 +444,7 @@ test "check ranks the entries in a file, and accepts any way of making par" with
     write_file("week.txt", week)
     write_file("entries.txt", entered)
     expect run_command("check week.txt entries.txt") == CommandResult {
-      stdout: """
+      stdout: drawing_on(week) + """
         Par is 5 slides.
         1. Di: scored in 5, on par.
         1. Ann: scored in 5, on par.
@@ -471,6 +474,14 @@ test "check advises an entry that has left a teammate in the goal" with scenario
       """
     expect run_check("..^A.\n@*..B\n...^.\n.....\n", entered) == CommandResult {
       stdout: """
+             a b c d e
+           +-----------+
+         1 | . . ^ A . |
+         2 | @ * . . B |
+         3 | . . . ^ . |
+         4 | . . . . . |
+           +-----------+
+
         Par is 4 slides.
         1. Cy: scored in 4, on par.
         - Ann: didn't score. Par is still on; try A down next.
@@ -495,7 +506,7 @@ test "check ignores the rest of a line that has scored" with scenarios {
 
       """
     expect run_check("@.*.\n....\n...A\n", entered) == CommandResult {
-      stdout: """
+      stdout: drawing_on(corner_sheet) + """
         Par is 2 slides.
         1. Bob: scored in 2, on par.
         1. Ed: scored in 2, on par.
@@ -515,6 +526,12 @@ test "check reads untidy entries, and says which it can't" with scenarios {
       + "Di: @ ri\nEd: d d\nFlo: re: @ right\nGus: @right"
     expect run_check("@.*^.\nABC.D\n", entered) == CommandResult {
       stdout: """
+             a b c d e
+           +-----------+
+         1 | @ . * ^ . |
+         2 | A B C . D |
+           +-----------+
+
         Par is 1 slide.
         1. Zoë: scored in 1, on par.
         2. Mary Ann: scored in 2, 1 over par. Slide 1 lost par; @ right would have kept it.
@@ -545,7 +562,7 @@ test "check takes punctuation after the name for commas" with scenarios {
 
       """
     expect run_check(week, entered) == CommandResult {
-      stdout: """
+      stdout: drawing_on(week) + """
         Par is 5 slides.
         1. Di: scored in 5, on par.
         1. Ann: scored in 5, on par.
@@ -565,7 +582,7 @@ test "check ignores invisible characters among the slides" with scenarios {
     entered = "Ann: A up, @ right\u{200b}\nBob:\u{200e} A u\u{ad}p \u{2060} @ right\n"
       + "Cy: A\u{200b}up, @ right\nDi: A up \u{feff}\n"
     expect run_check(corner, entered) == CommandResult {
-      stdout: """
+      stdout: drawing_on(corner_sheet) + """
         Par is 2 slides.
         1. Ann: scored in 2, on par.
         1. Bob: scored in 2, on par.
@@ -579,9 +596,11 @@ test "check ignores invisible characters among the slides" with scenarios {
 
 test "check succeeds with no entries, or with one that isn't UTF-8" with scenarios {
   with_tool(() => {
-    expect run_check(corner_sheet, "") == CommandResult { stdout: "Par is 2 slides.\n" }
-    expect run_check(corner, ['Z', 'o', 0xeb, ':', 0xff])
-      == CommandResult { stdout: "Par is 2 slides.\n- Zo\u{fffd}: slide 1 can't be read.\n" }
+    expect run_check(corner_sheet, "")
+      == CommandResult { stdout: drawing_on(corner_sheet) + "Par is 2 slides.\n" }
+    expect run_check(corner, ['Z', 'o', 0xeb, ':', 0xff]) == CommandResult {
+      stdout: drawing_on(corner_sheet) + "Par is 2 slides.\n- Zo\u{fffd}: slide 1 can't be read.\n",
+    }
   })
 }
 
@@ -680,7 +699,7 @@ test "however a sheet is damaged, it's judged just if it states its drawing's pa
       if solved.exit_code != 0 {
         expect checked == solved
       } else if par_in(text) is none or par_in(text) == par_in(solved.stdout) {
-        expect checked.exit_code == 0 and par_in("\n{checked.stdout}") == par_in(solved.stdout)
+        expect checked.exit_code == 0 and par_in(checked.stdout) == par_in(solved.stdout)
       } else {
         expect checked == damaged
       }
@@ -759,8 +778,11 @@ test "check prints no results if a search for advice gives up, though par was fo
     with scenarios {
   with_tool(() => {
     rink = "..A.^\n....B\n^C.*.\n....@\n"
-    expect run_check(rink, "Al: @ down", "--max-positions 132")
-      == CommandResult { stdout: "Par is 6 slides.\n- Al: slide 1 doesn't move @.\n" }
+    expect run_check(rink, "Al: @ down", "--max-positions 132") == CommandResult {
+      stdout: drawing_on(run_command("solve", input: rink).stdout)
+        + "Par is 6 slides.\n- Al: slide 1 doesn't move @.\n",
+    }
+
     expect run_check(rink, "Al: @ down\nIvy:", "--max-positions 132") == CommandResult {
       exit_code: 3,
       stderr: "bank: gave up at --max-positions while judging the entries\n",
@@ -772,14 +794,13 @@ test "check judges a sheet that has fewer cones, and doesn't take the option" wi
   with_tool(() => {
     thinner = run_command("solve --fewer-cones --contest", input: week).stdout
     expect thinner.count("^") < week.count("^")
-    expect run_check(thinner, "Ann: A right, C up, B left, A down, @ left")
-      == CommandResult { stdout: "Par is 5 slides.\n1. Ann: scored in 5, on par.\n" }
+    expect run_check(thinner, "Ann: A right, C up, B left, A down, @ left") == CommandResult {
+      stdout: drawing_on(thinner) + "Par is 5 slides.\n1. Ann: scored in 5, on par.\n",
+    }
+
     expect run_check(thinner, "", "--fewer-cones").exit_code == 2
   })
 }
-
-// A sheet's drawing, and the blank line after it.
-fn drawing_on(sheet: Str) -> Text { "{sheet.split_text("\n\n")[1]}\n\n" }
 
 test "the results show whether a sheet with fewer cones was judged, or its twin" with scenarios {
   with_tool(() => {

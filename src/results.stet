@@ -1,14 +1,22 @@
-// A contest's results as they go on the noticeboard: par, and then a line for each entry.
+// A contest's results as they go on the noticeboard: the rink that was judged, its par, and then a
+// line for each entry.
 import unicode
 import ./coach { Loss }
 import ./drawing { puck_name }
 import ./entries { Entry }
+import ./puzzle { Puzzle }
 import ./referee { Ruling }
 import ./rink { Slide }
 import ./standings { Standing }
 
-pub fn results(par: Int, standings: [Standing]) -> Text {
-  var text = "Par is {par.with_noun("slide", "slides")}.\n"
+pub fn results(puzzle: Puzzle, standings: [Standing]) -> Text {
+  // The entries were judged on the rink that's shown.
+  proved require every standing in standings {
+    standing.ruling.is_true_of(standing.entry, puzzle.rink, puzzle.answer.size)
+  }
+
+  par = puzzle.par()
+  var text = "{drawing.draw(puzzle.rink)}\nPar is {par.with_noun("slide", "slides")}.\n"
   for standing in standings {
     text.add(if standing.place is some(place) { "{place}." } else { "-" })
     text.add(" {entrant(standing.entry)}: {remarks(standing.ruling, par)}\n")

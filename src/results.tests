@@ -1,11 +1,12 @@
 import random
 import ./plain
-import ./puzzle { Puzzle }
 import ./rink { Rink }
 import ./samples { Contest, puzzle_of }
 
+// Returns what follows the drawing.
 fn posted(puzzle: Puzzle, text: Str) -> Text {
-  results(puzzle.par(), standings.of(puzzle, entries.parse(text, puzzle.rink), 1_000_000))
+  whole = results(puzzle, standings.of(puzzle, entries.parse(text, puzzle.rink), 1_000_000))
+  whole.strip_prefix("{drawing.draw(puzzle.rink)}\n") else panic("the drawing comes first")
 }
 
 fn posted_for_corner(text: Str) -> Text {

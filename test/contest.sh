@@ -74,14 +74,15 @@ awk '
   }
 ' week > entries
 (ulimit -t 5 && "$PROGRAM" check week entries) > results
-[ "$(head -n 1 results)" = 'Par is 10 slides.' ]
-[ "$(wc -l < results)" -eq 1002 ]
+[ "$(head -n 12 results)" = "$(sed -n 3,13p week && echo 'Par is 10 slides.')" ]
+[ "$(wc -l < results)" -eq 1013 ]
 grep -qx '1. Zed: scored in 10, on par.' results
 
 # The largest rink, with the most pucks. The hint's first slide keeps par on.
 "$PROGRAM" set --seed 1 --width 16 --height 16 --cones 25 --teammates 7 --rinks 20 --count 1 \
   > large 2> /dev/null
 sed -n 's/^Hint .: Begin by sliding \(.*\)\.$/Al: \1/p' large | "$PROGRAM" check large > results
+[ "$(head -n 19 results)" = "$(sed -n 3,21p large)" ]
 grep -q "^- Al: didn't score. Par is still on" results
 
 # Lost output isn't a success.
