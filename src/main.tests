@@ -392,6 +392,26 @@ test "the sheet is still printed, with its cones, if only the searches without t
   })
 }
 
+test "solve keeps the cones that would take more than a tenth of its limit to search without"
+    with scenarios {
+  with_tool(() => {
+    rink = "^^^^^..@..\nA^B...^^.^\n..C..^.^..\n^*^^.....^\n^..^.^^^^.\n..^^.D^^^.\n....^E^^.^\n"
+    rows = """
+       1 | . . . . ^ . . @ . . |
+       2 | A ^ B . . . . ^ . . |
+       3 | . . C . . ^ . . . . |
+       4 | ^ * ^ ^ . . . . . . |
+       5 | . . . . . . . . ^ . |
+       6 | . . . . . D ^ . . . |
+       7 | . . . . ^ E ^ . . . |
+      """
+    thinner = run_command("solve --fewer-cones --contest --max-positions 20000", input: rink)
+    expect run_check(thinner.stdout, "Ivy:", "--max-positions 20000").exit_code == 0
+    expect thinner
+      == CommandResult { stdout: redrawn(run_command("solve --contest", input: rink).stdout, rows) }
+  })
+}
+
 fn run_check(sheet: Str, entered: [u8], options: Str = "") -> CommandResult {
   write_file("week.txt", sheet)
   run_command("check week.txt {options}", input: entered)
