@@ -1,7 +1,7 @@
 // These tests run the real main on a simulated machine.
 import random
 import server/scenarios { CommandResult, run_command, start_command, write_file }
-import ./samples { Contest, with_any_spaces }
+import ./samples { Contest, Recipe, with_any_spaces }
 
 const corner = "@.*.\n....\n...A\n"
 
@@ -409,6 +409,39 @@ test "solve keeps the cones that would take more than a tenth of its limit to se
     expect run_check(thinner.stdout, "Ivy:", "--max-positions 20000").exit_code == 0
     expect thinner
       == CommandResult { stdout: redrawn(run_command("solve --contest", input: rink).stdout, rows) }
+  })
+}
+
+type SomePositions = Int where 1 <= it <= 1000
+
+test "solve only prints a thinner drawing that leaves nine tenths of its limit to spare" (
+  seed: u32,
+  limit: SomePositions,
+) with scenarios {
+  with_tool(() => {
+    for i in 0..8 {
+      rink = Recipe { width: 6, height: 5, pucks: 4, cone_percent: 25, seed: seed +% u32(i) }.rink()
+      command = "solve --max-positions {limit}"
+      usual = run_command(command, input: drawing.draw(rink))
+      thinner = run_command("{command} --fewer-cones", input: drawing.draw(rink))
+      expect thinner.exit_code == usual.exit_code
+      if thinner == usual { continue }
+
+      par = par_in(usual.stdout)?.to_int() else panic("it states a par")
+      limits = Limits { max_par: par - 1, max_positions: (limit + 9) / 10 }
+      expect search.solve(drawing.parse(thinner.stdout), limits) is :over_par | :unsolvable
+    }
+  })
+}
+
+test "that tenth is rounded up, and cones go as soon as it's enough" with scenarios {
+  with_tool(() => {
+    // The search without the cones needs a limit of 53.
+    rink = ".A^^.\n...B.\n^...@\n...*."
+    expect run_command("solve --fewer-cones --max-positions 520", input: rink)
+      == run_command("solve", input: rink)
+    expect run_command("solve --fewer-cones --max-positions 521", input: rink)
+      == run_command("solve --fewer-cones", input: rink)
   })
 }
 

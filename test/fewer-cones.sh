@@ -95,6 +95,10 @@ To enter, write your name and your slides, like this:
 Sam: A up, @ left
 END
 
+# Unlike solve, set gives each search its whole limit, so a seed repeats its drawings.
+"$PROGRAM" set --seed 5 --rinks 300 --count 52 --max-positions 3000 --fewer-cones > season 2>&1
+[ "$(cksum < season)" = '2448142048 65865' ]
+
 # Only cones may differ, and solve has to find each thinner drawing's par and billing as printed.
 expect_same_puzzles() {
   "$PROGRAM" set --seed 1 "$@" > usual 2>&1
