@@ -37,7 +37,7 @@ None.
 - `--contest` ends each sheet after its "Par is" line with how to enter, in place of the hints and the answer. The example there is always `Sam: A up, @ left`, whatever the rink.
 - A cone is spare if no slide of the answer stops with it just ahead. `--fewer-cones` leaves spare cones off only where the rest of the sheet stays true: par is the same, and so is whether @ can score alone, either way. So a spare cone may stay.
 - If all the spare cones can go, they do. Otherwise, with up to 8 of them, as few stay as possible. With more, they go one at a time until 8 are left, of which as few stay as possible, or until no single one can go.
-- `--max-positions` limits each search that `--fewer-cones` makes. If one gives up, the cones that it was trying stay, and the sheet is still printed. So a higher limit may leave fewer cones.
+- Each search that `--fewer-cones` makes is limited to `--max-positions` on `set`, and to a tenth of it, rounded up, on `solve`. The rink as it was given gets the whole limit. If a search without some cones gives up, they stay, and the sheet is still printed. So a higher limit may leave fewer cones.
 - `set --fewer-cones` compares rinks as they were dealt, so two of its sheets may have the same drawing.
 - `check` reads its sheet as `solve` does, and works par out from the drawing. It reports a fault in the sheet first, then entries that it can't open or read, then a rink whose par it can't find, and then a stated par that's wrong.
 - A sheet states a par wherever a line has `Par is N slide`, with any run of spaces or tabs between the words. N is in the digits 0 to 9, and may have leading zeros, or commas as a sheet prints 1,000. `check` refuses a sheet if any par that it states isn't the drawing's, and judges one that states none. `solve` ignores them all.

@@ -59,8 +59,13 @@ whether @ can score alone. About half of default sheets keep one or more for tha
 stay as possible. With more, none stays that could go by itself, though a better choice may exist.
 
 Each drawing that's tried takes a search. A default sheet needs under a millisecond in all, but
-on 16 by 16 with 8 pucks and par 12 to 16, a sheet took 6 to 17 s. If one of those searches reaches
-`--max-positions`, the cones that it was trying stay, and the sheet is still printed.
+on 16 by 16 with 8 pucks and par 12 to 16, a sheet took 6 to 17 s. Crowded rinks with a high par are
+slow to thin: one of 12 by 12, with 50 cones and par 28, takes `solve` 13 s, against 0.1 s without
+the option.
+
+Each of those searches gets `--max-positions` on `set`, and a tenth of it on `solve`, to leave room
+for `check`. If one reaches its limit, the cones that it was trying stay, and the sheet is still
+printed. `check` may still need a higher limit, so try it on a hard sheet before you post it.
 
 Fewer cones may open other ways of making par, so `solve` may give a different answer for the new
 drawing, and may need a higher limit. For a contest, give `check` the sheet that was posted.
@@ -204,6 +209,9 @@ exactly par slides.
   par (src/results.tests).
 - That `--fewer-cones` leaves off all the cones that it should. The plain solver looks for one, or a
   group, that could still go (src/thinning.tests).
+- The limit that those searches get, and that `check` can then judge a crowded rink. At the default
+  limits that's slow/crowded.sh, which you run by hand, in an empty folder, with `PROGRAM` set to
+  the built program.
 - Dealing the rinks, adding up the tally, the choice and order of the best puzzles, and that a seed
   repeats them in whatever order the cores finish.
 - That the built program gives the same output with and without AVX-512. The scripts run on the

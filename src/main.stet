@@ -159,7 +159,10 @@ fn advice(harvest: Harvest) -> LogLine {
 
 fn solve(file: cli.File?, options: SolveOptions) -> u8 {
   given = puzzle_of(drawing.parse(read(file).utf8_lossy()), options.max_positions)
-  puzzle = if options.fewer_cones { thinned(given, options.max_positions) } else { given }
+
+  // `check` has to search the thinner drawing further than this does, so leave it room.
+  thinning_limit = options.max_positions.ceil_div(10)
+  puzzle = if options.fewer_cones { thinned(given, thinning_limit) } else { given }
   print(sheet(title, puzzle, options.contest))
 }
 
