@@ -647,6 +647,26 @@ test "check ignores invisible characters among the slides" with scenarios {
   })
 }
 
+test "a name can't forge a line of the results" with scenarios {
+  with_tool(() => {
+    longest = "é".repeat(30)
+    entered = "X{" ".repeat(77)}1. Mal\u{a789} scored in 2, on par.{" ".repeat(52)}X: @ right\n"
+      + "{longest}  : A up, @ right\n{longest}é: A up, @ right\nMary\t\tAnn: A up\n"
+      + "a\u{2028}b\u{2029}c\u{202e}d\u{2066}e\u{200c}f: A up\n"
+    expect run_check(corner, entered) == CommandResult {
+      stdout: drawing_on(corner_sheet) + """
+        Par is 2 slides.
+        1. {longest}: scored in 2, on par.
+        1. {longest}...: scored in 2, on par.
+        - X{" ".repeat(29)}...: didn't score. Slide 1 lost par; A up would have kept it.
+        - Mary  Ann: didn't score. Par is still on; try @ right next.
+        - a\u{fffd}b\u{fffd}c\u{fffd}d\u{fffd}e\u{200c}f: didn't score. Par is still on; try @ right next.
+
+        """,
+    }
+  })
+}
+
 test "check succeeds with no entries, or with one that isn't UTF-8" with scenarios {
   with_tool(() => {
     expect run_check(corner_sheet, "")
