@@ -27,6 +27,9 @@ pub fn results(puzzle: Puzzle, standings: [Standing]) -> Text {
 
 // Anyone may enter, and a control character in a name could rewrite other lines on a terminal.
 fn entrant(entry: Entry) -> Text {
+  // No name is long enough to wrap into a line of its own.
+  claim result.char_count() <= 33
+
   name = entry.name else return "Line {entry.line}"
   var shown = ""
   for char in name.chars {

@@ -1,7 +1,7 @@
 import random
 import ./plain
 import ./rink { Rink }
-import ./samples { Contest, puzzle_of }
+import ./samples { Contest, puzzle_of, spaces }
 
 // Returns what follows the drawing.
 fn posted(puzzle: Puzzle, text: Str) -> Text {
@@ -29,7 +29,45 @@ test "ties share a place and keep their order, and the next place counts them al
 
 test "a name can't send a terminal its commands" {
   expect posted_for_corner("\u{1b}[2A\u{9b}Eve\tZo\u{eb}\u{200f}: @")
-    == "Par is 2 slides.\n- \u{fffd}[2A\u{fffd}Eve\tZo\u{eb}\u{200f}: slide 1 can't be read.\n"
+    == "Par is 2 slides.\n- \u{fffd}[2A\u{fffd}Eve Zo\u{eb}\u{200f}: slide 1 can't be read.\n"
+}
+
+// What a name's character is printed as. This lists the code points, and asks no Unicode table.
+fn printed(char: Char) -> Char {
+  match Int(char) {
+    9 => ' '
+    0..=0x1f | 0x7f..=0x9f | 0x2028..=0x202e | 0x2066..=0x2069 => '\u{fffd}'
+    else => if spaces.contains("{char}") { ' ' } else { char }
+  }
+}
+
+fn expect_one_short_line(name: Str) {
+  chars = name.char_list()
+  shown = chars.first_items(30).map(char => "{printed(char)}").join("")
+  expect posted_for_corner("{name}: @ r @ d")
+    == "Par is 2 slides.\n1. {shown}{if chars.size > 30 { "..." } else { "" }}: scored in 2, on par.\n"
+}
+
+type Padding = Int where 0 <= it <= 100
+
+test "any name is placed, and printed as at most 30 characters that keep to their line" (
+  words: List<(Text, Padding)>,
+) {
+  name = words.map(((word, padding)) => word + " ".repeat(padding)).join("")
+  expect_one_short_line("X{name.split_in(ascii_set(":\r\n")).join("")}X")
+}
+
+test "a name is cut by its characters, whatever their size" {
+  expect_one_short_line(
+    "X{each("e", "é", "\u{301}", "\t", "\u{202e}", "🏒").repeat(each(27..=30))}X"
+  )
+}
+
+test "no character in a name can break or reorder a line, and the others are kept" {
+  for code in 0..=0x3000 {
+    char = Char.of(u32(code)) else panic("it's a character")
+    if char is not ':' | '\r' | '\n' { expect_one_short_line("X{char}X") }
+  }
 }
 
 // The rest of this file works the results out slowly, from the ticket's words.
