@@ -44,7 +44,8 @@ None.
 - Entries that begin with a UTF-16 byte-order mark, in either order, can't be read, so `check` refuses them all. Any others are read as UTF-8.
 - Each line that isn't blank is its own entry, even if a name repeats. Lines count from 1, blank ones too. Line endings and kinds of space are as in a drawing, and a byte-order mark before the first entry is ignored.
 - An entry's name is what's before its first colon, without the spaces and tabs around it. A line with no colon or an empty name gets "no name", and its slides aren't judged.
-- A name is printed with plain spaces. Any control character but a tab is printed as U+FFFD, so that an entrant can't rewrite the results on a terminal. So are bytes that aren't UTF-8.
+- A name is printed with plain spaces, and a tab as one space. Any other control character is printed as U+FFFD, so that an entrant can't rewrite the results. So are U+2028 to U+202E and U+2066 to U+2069, which break or reorder lines, and bytes that aren't UTF-8.
+- A name of more than 30 code points is printed as its first 30 and then `...`, so two long names may look the same.
 - The rest of an entry is words, parted by spaces, tabs or any of `,.;!?`, and taken in pairs: a puck on this rink, and then a direction or its first letter, in any case. A lone last word is a slide that can't be read.
 - After the name's colon, format characters (category Cf) are ignored. So a zero-width space neither spoils a word nor parts two.
 - Slides are played in order until @ stops in the goal, a slide can't be read or moves nothing, or the words run out. The rest of the line is ignored. An entry that ends at a bad slide gets no advice.

@@ -177,6 +177,9 @@ the code that really runs, for every rink that the program accepts.
 - Each ruling is true: how many slides scored, which one moved nothing, that par is still on, or
   which slide lost it. A suggested slide keeps par on, and is the first that does. That covers the
   searches that are remembered from one entry to the next.
+- The results are written from the same rink that the entries were judged on.
+- A name takes at most 33 code points in the results, counting the `...` after a long one. Replacing
+  the characters that could break or reorder a line is only tested.
 
 To follow the proof of par, start at `Search.run` in src/search.stet. src/layers.stet has the main
 argument, which is about the model in src/board.stet, and src/proofs/ has each module's lemmas. For
@@ -191,8 +194,8 @@ src/thinning.stet.
 - They begin at the rink and the entries as they were read or dealt. So compare the drawing that
   `solve` or `check` prints with your own. Look over any slide that "can't be read", since a stray
   word or symbol in a right answer is enough to cause that.
-- They don't cover turning the puzzle, its plays and the results into text, or the compiler's vector
-  code.
+- But for a name's length, they don't cover turning the puzzle, its plays and the results into text.
+  Nor do they cover the compiler's vector code.
 
 **Checked on every run:** retracing the answer from the search isn't proved. So each answer is
 replayed by the plain rules before it can be printed, and the program stops unless it scores in

@@ -9,6 +9,8 @@ import ./referee { Ruling }
 import ./rink { Slide }
 import ./standings { Standing }
 
+const longest_name = 30  // in code points
+
 pub fn results(puzzle: Puzzle, standings: [Standing]) -> Text {
   // The entries were judged on the rink that's shown.
   proved require every standing in standings {
@@ -25,20 +27,30 @@ pub fn results(puzzle: Puzzle, standings: [Standing]) -> Text {
   text
 }
 
-// Anyone may enter, and a control character in a name could rewrite other lines on a terminal.
+// Anyone may enter, so a name mustn't be able to pass for another line, or rewrite one.
 fn entrant(entry: Entry) -> Text {
   // No name is long enough to wrap into a line of its own.
   claim result.char_count() <= 33
 
   name = entry.name else return "Line {entry.line}"
   var shown = ""
-  for char in name.chars {
-    shown.push_char(
-      if unicode.category(char) == :control and char != '\t' { '\u{fffd}' } else { char }
-    )
+  for done, char in name.first_chars(longest_name).char_list() {
+    invariant shown.char_count() == done
+
+    shown.push_char(made_harmless(char))
   }
 
+  if name.char_count() > longest_name { shown.add("...") }
   shown
+}
+
+fn made_harmless(char: Char) -> Char {
+  match char {
+    '\t' => ' '
+    // These break or reorder lines, though Unicode doesn't class them as control characters.
+    '\u{2028}'..='\u{202e}' | '\u{2066}'..='\u{2069}' => '\u{fffd}'
+    else => if unicode.category(char) == :control { '\u{fffd}' } else { char }
+  }
 }
 
 fn remarks(ruling: Ruling, par: Int) -> Text {
