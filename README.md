@@ -177,9 +177,9 @@ the code that really runs, for every rink that the program accepts.
 - Each ruling is true: how many slides scored, which one moved nothing, that par is still on, or
   which slide lost it. A suggested slide keeps par on, and is the first that does. That covers the
   searches that are remembered from one entry to the next.
-- The results are written from the same rink that the entries were judged on.
-- A name takes at most 33 code points in the results, counting the `...` after a long one. Replacing
-  the characters that could break or reorder a line is only tested.
+- Each ruling is true of the rink that the results are written from. Drawing it is only tested.
+- A name is cut to at most 33 code points, counting the `...` after a long one. What's kept of it,
+  and replacing the characters that could break or reorder a line, are only tested.
 
 To follow the proof of par, start at `Search.run` in src/search.stet. src/layers.stet has the main
 argument, which is about the model in src/board.stet, and src/proofs/ has each module's lemmas. For
@@ -206,7 +206,7 @@ exactly par slides.
   of the same search (src/layered.tests), and whole runs with the first release (test/seasons.sh).
 - Reading the options and a drawing, checking its row numbers, the exit codes, and that the sheet's
   drawing and words are true of the puzzle and its plays.
-- That `check` refuses a sheet that states another par, and that the results draw the rink truly.
+- That `check` refuses a sheet that states another par, and entries in UTF-16.
 - Reading the entries, the words of the results, and that ties and those who didn't score keep the
   order given. Whole results are compared with a plain judge's, which lists every answer that makes
   par (src/results.tests).
