@@ -112,6 +112,9 @@ same title and par, but an answer may score on just one of them.
 `check` works par out from the drawing, and refuses a sheet that states another, since it may be
 damaged. If you've edited a sheet, `solve` prints it again with its new par.
 
+The example entry on a contest sheet is always `Sam: A up, @ left`, whatever the rink. At par 2 it
+may be the answer, so try it before you post a sheet that easy.
+
 The advice gives away parts of an answer, so post the results once entries have closed. NOTES.md has
 the full rules. A thousand entries for a default puzzle take about 0.03 s at most. On large, open
 rinks, the advice may take many times as long as `solve`.
