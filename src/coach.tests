@@ -1,16 +1,13 @@
 import random
-import ./drawing { parse }
 import ./plain
-import ./samples { Contest, puzzle_of }
+import ./samples { Contest, borrowed_goal, corner, slide, solved }
 
 fn coach_for(picture: Str, max_positions: PositionLimit = 10_000) -> Coach {
-  Coach(puzzle_of(parse(picture), 8) else panic("it can be solved"), max_positions)
+  Coach(solved(picture), max_positions)
 }
 
-fn slide(puck: Int, direction: Direction) -> Slide { Slide { puck, direction } }
-
 test "par is lost at the first slide after which it isn't on" {
-  var coach = coach_for("@.*.\n....\n...A")
+  var coach = coach_for(corner)
   expect coach.suggest([]) == slide(1, :up) and coach.find_loss([]) is none
   expect coach.find_loss([slide(1, :left), slide(1, :right), slide(1, :up), slide(0, :right)])
     == Loss { number: 1, instead: slide(1, :up) }
@@ -19,7 +16,7 @@ test "par is lost at the first slide after which it isn't on" {
 }
 
 test "par may be on while a teammate is in the goal" {
-  var coach = coach_for("..^A.\n@*..B\n...^.\n.....")
+  var coach = coach_for(borrowed_goal)
   expect coach.rink.pucks_after([slide(2, :left)])[2] == coach.rink.goal
   expect coach.find_loss([slide(2, :left), slide(1, :down)]) is none
   expect coach.suggest([slide(2, :left)]) == slide(1, :down)
@@ -32,7 +29,7 @@ test "of several slides that keep par on, the first by puck and then direction i
 }
 
 test "a search that gives up is never taken for a lost par" {
-  var coach = coach_for("..^A.\n@*..B\n...^.\n.....", max_positions: 1)
+  var coach = coach_for(borrowed_goal, max_positions: 1)
   for _ in 0..2 { expect coach.find_loss([slide(2, :left)]) fails GaveUp {} }
 }
 

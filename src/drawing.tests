@@ -1,5 +1,5 @@
 import random
-import ./samples { Recipe, spaces, with_any_spaces }
+import ./samples { Recipe, corner, drawn_rows, spaces, with_any_spaces }
 
 test "a rink is drawn with boards, lettered columns and numbered rows" {
   expect draw(parse("@..^\n.*A.\n")) == """
@@ -24,12 +24,12 @@ test "a drawing reads back as the same rink, even with words around it" (recipe:
 }
 
 test "a bar in the words around a drawing doesn't make them a row" {
-  rink = parse("@.*.\n....\n...A")
+  rink = parse(corner)
   expect parse("$ bank set --count 1 | tee week3\n{draw(rink)}") == rink
 }
 
 test "a row that's added between the boards counts, even with no bars" {
-  expect parse("+------+\n| @.*. |\n  ....\n| ...A |\n+------+") == parse("@.*.\n....\n...A")
+  expect parse("+------+\n| @.*. |\n  ....\n| ...A |\n+------+") == parse(corner)
 }
 
 test "rows with bars need no top and bottom boards" {
@@ -61,7 +61,7 @@ test "spaces, blank lines and CR LF are ignored" {
 }
 
 test "rows that end in CR alone aren't joined into one" {
-  expect parse("@.*.\r....\r...A\r") == parse("@.*.\n....\n...A\n")
+  expect parse(corner.replace("\n", "\r")) == parse(corner)
 }
 
 test "a bad drawing is refused" {
@@ -136,7 +136,7 @@ test "two drawings are refused, and neither is picked" (first: Recipe, second: R
 
 test "a grid or a drawing reads the same with any line endings" (recipe: Recipe) {
   rink = recipe.rink()
-  grid = draw(rink).lines().filter_map(line => line.split('|').get(1)).join("\n")
+  grid = drawn_rows(draw(rink)).join("\n")
   for text in [grid, draw(rink)] {
     for ending in ["\n", "\r\n", "\r", "\r\r\n"] {
       expect parse(text.replace("\n", ending)) == rink
@@ -168,9 +168,7 @@ type Row { number: Int?, squares: Text }
 
 fn rows_after(rink: Rink, mishaps: [(u8, Mishap)]) -> List<Row> {
   var rows = List<Row>()
-  for index, squares in draw(rink).lines().filter_map(line => line.split('|').get(1)) {
-    rows.push(Row { number: index + 1, squares })
-  }
+  for index, squares in drawn_rows(draw(rink)) { rows.push(Row { number: index + 1, squares }) }
 
   for (where_to, mishap) in mishaps {
     if rows.is_empty() { break }

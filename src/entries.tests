@@ -1,10 +1,8 @@
 import random
 import unicode
-import ./samples { Recipe, with_any_spaces }
+import ./samples { Recipe, a_up, with_any_spaces }
 
 fn read(text: Str) -> List<Entry> { parse(text, drawing.parse("@.*^.\nABC.D")) }
-
-const a_up = Slide { puck: 1, direction: :up }
 
 test "an entry is a name, and then pairs of a puck and a direction" {
   expect read("Sam: A up, @ left")

@@ -1,9 +1,9 @@
 // These tests run the real main on a simulated machine.
 import random
 import server/scenarios { CommandResult, run_command, start_command, write_file }
-import ./samples { Contest, Recipe, with_any_spaces }
-
-const corner = "@.*.\n....\n...A\n"
+import ./samples {
+  Contest, FewPositions, Recipe, borrowed_goal, corner, drawn_rows, with_any_spaces,
+}
 
 fn with_tool(scene: fn()) {
   scenarios.run(main, autostart: false, files: [("corner.txt", corner)], scene)
@@ -209,7 +209,6 @@ test "set advises a higher limit when it found nothing and gave up on rinks" wit
 }
 
 type FewRinks = Int where 1 <= it <= 6
-type FewPositions = Int where 1 <= it <= 200
 type LowPar = Int where 1 <= it <= 8
 
 test "set's advice names --max-positions just when its tally does, and whenever raising it helps" (
@@ -525,7 +524,7 @@ test "check advises an entry that has left a teammate in the goal" with scenario
       Flo: B left, A down, A left, A right, B right, @ right
 
       """
-    expect run_check("..^A.\n@*..B\n...^.\n.....\n", entered) == CommandResult {
+    expect run_check(borrowed_goal, entered) == CommandResult {
       stdout: """
              a b c d e
            +-----------+
@@ -558,7 +557,7 @@ test "check ignores the rest of a line that has scored" with scenarios {
       Ed: A up, @ right, @ up
 
       """
-    expect run_check("@.*.\n....\n...A\n", entered) == CommandResult {
+    expect run_check(corner, entered) == CommandResult {
       stdout: drawing_on(corner_sheet) + """
         Par is 2 slides.
         1. Bob: scored in 2, on par.
@@ -911,7 +910,7 @@ test "any results begin with the sheet's drawing, however the rink was given" (
   entered: Text,
 ) with scenarios {
   whole = sheet(title, contest.puzzle() else return)
-  rows = whole.lines().filter_map(line => line.split('|').get(1))
+  rows = drawn_rows(whole)
   with_tool(() => {
     given = each(whole, quoted_in_reply(whole), rows.join("\r\n").replace(" ", ""))
     expect run_check(given, entered).stdout.starts_with("{drawing_on(whole)}Par is ")

@@ -1,10 +1,7 @@
 import sim
 import tasks
 import ./drawing { parse }
-
-fn at(row: Int, column: Int) -> Square { Square { row, column } }
-
-fn slide(puck: Puck, direction: Direction) -> Slide { Slide { puck, direction } }
+import ./samples { at, slide }
 
 test "each play says what stopped it" {
   plays = plays_of(parse("...^.\n@.*..\n....B\n...A."), [

@@ -1,14 +1,10 @@
-import ./drawing { parse }
-import ./samples { puzzle_of }
+import ./samples { a_up, borrowed_goal, corner, solved }
 
 fn ruling_on(picture: Str, line: Str, max_positions: Int = 10_000) -> Ruling {
-  rink = parse(picture)
-  var coach = Coach(puzzle_of(rink, 8) else panic("it can be solved"), max_positions)
-  judge(edit coach, entries.parse(line, rink)[0])
+  puzzle = solved(picture)
+  var coach = Coach(puzzle, max_positions)
+  judge(edit coach, entries.parse(line, puzzle.rink)[0])
 }
-
-const corner = "@.*.\n....\n...A"
-const a_up = Slide { puck: 1, direction: :up }
 
 test "an entry ends when it scores, whatever follows" {
   rest = each("", ", @ left", ", @ up", " - is that it?")
@@ -19,8 +15,7 @@ test "an entry ends when it scores, whatever follows" {
 
 test "passing over the goal doesn't score, and nor does a teammate that stops in it" {
   expect ruling_on(corner, "Al: @ right") == :lost(Loss { number: 1, instead: a_up })
-  expect ruling_on("..^A.\n@*..B\n...^.\n.....", "Al: B left")
-    == :still_on(Slide { puck: 1, direction: :down })
+  expect ruling_on(borrowed_goal, "Al: B left") == :still_on(Slide { puck: 1, direction: :down })
 }
 
 test "par is on for an entry with no slides" { expect ruling_on(corner, "Al:") == :still_on(a_up) }
@@ -33,9 +28,8 @@ test "the first bad slide ends an entry, even if the rest would score" {
 test "a line with no name isn't played" { expect ruling_on(corner, ": A up, @ right") == :nameless }
 
 test "only a ruling that has advice takes a search, and so can give up" {
-  rink = "..^A.\n@*..B\n...^.\n....."
-  expect ruling_on(rink, "Al: B l, A d, B r, @ r", max_positions: 1) == :on_par(4)
-  expect ruling_on(rink, "Al: B l, B l", max_positions: 1) == :unmoved(2, 2)
-  expect ruling_on(rink, "Al: B l, B", max_positions: 1) == :unreadable(2)
-  expect ruling_on(rink, "Al: B l", max_positions: 1) fails _
+  expect ruling_on(borrowed_goal, "Al: B l, A d, B r, @ r", max_positions: 1) == :on_par(4)
+  expect ruling_on(borrowed_goal, "Al: B l, B l", max_positions: 1) == :unmoved(2, 2)
+  expect ruling_on(borrowed_goal, "Al: B l, B", max_positions: 1) == :unreadable(2)
+  expect ruling_on(borrowed_goal, "Al: B l", max_positions: 1) fails _
 }

@@ -1,7 +1,7 @@
 import random
 import ./plain
 import ./rink { Rink }
-import ./samples { Contest, puzzle_of, spaces }
+import ./samples { Contest, solved, spaces }
 
 // Returns what follows the drawing.
 fn posted(puzzle: Puzzle, text: Str) -> Text {
@@ -9,13 +9,11 @@ fn posted(puzzle: Puzzle, text: Str) -> Text {
   whole.strip_prefix("{drawing.draw(puzzle.rink)}\n") else panic("the drawing comes first")
 }
 
-fn posted_for_corner(text: Str) -> Text {
-  posted(puzzle_of(drawing.parse("@.\n.*"), 2) else panic("par is 2"), text)
-}
+fn posted_for_two_by_two(text: Str) -> Text { posted(solved("@.\n.*"), text) }
 
 test "ties share a place and keep their order, and the next place counts them all" {
   text = "Zed: @ d\nCy: @ d @ u @ r @ d\nDi: @ r @ d\noops\nBob: @ r @ l @ r @ d\nAl: @ d @ r"
-  expect posted_for_corner(text) == """
+  expect posted_for_two_by_two(text) == """
     Par is 2 slides.
     1. Di: scored in 2, on par.
     1. Al: scored in 2, on par.
@@ -28,7 +26,7 @@ test "ties share a place and keep their order, and the next place counts them al
 }
 
 test "a name can't send a terminal its commands" {
-  expect posted_for_corner("\u{1b}[2A\u{9b}Eve\tZo\u{eb}\u{200f}: @")
+  expect posted_for_two_by_two("\u{1b}[2A\u{9b}Eve\tZo\u{eb}\u{200f}: @")
     == "Par is 2 slides.\n- \u{fffd}[2A\u{fffd}Eve Zo\u{eb}\u{200f}: slide 1 can't be read.\n"
 }
 
@@ -44,7 +42,7 @@ fn printed(char: Char) -> Char {
 fn expect_one_short_line(name: Str) {
   chars = name.char_list()
   shown = chars.first_items(30).map(char => "{printed(char)}").join("")
-  expect posted_for_corner("{name}: @ r @ d")
+  expect posted_for_two_by_two("{name}: @ r @ d")
     == "Par is 2 slides.\n1. {shown}{if chars.size > 30 { "..." } else { "" }}: scored in 2, on par.\n"
 }
 

@@ -1,4 +1,4 @@
-fn at(row: Coordinate, column: Coordinate) -> Square { Square { row, column } }
+import ./samples { at }
 
 // . . . . .
 // @ . * . ^

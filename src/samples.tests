@@ -1,10 +1,25 @@
-// Rinks, games and spaces for generated tests.
+// The rinks, puzzles, games and pasted text that several modules' tests share.
 import random
+import ./drawing
 import ./puzzle { Puzzle }
-import ./rink { Direction, Rink, Side, Slide, Square }
-import ./search { Limits }
+import ./rink { Coordinate, Direction, Puck, Rink, Side, Slide, Square }
+import ./search { Limits, PositionLimit }
+
+// Par is 2: A up, @ right.
+pub const corner = "@.*.\n....\n...A\n"
+
+// Par is 4, and B waits in the goal on the way: B left, A down, B right, @ right.
+pub const borrowed_goal = "..^A.\n@*..B\n...^.\n.....\n"
+
+pub const a_up = Slide { puck: 1, direction: :up }
+
+pub fn at(row: Coordinate, column: Coordinate) -> Square { Square { row, column } }
+
+pub fn slide(puck: Puck, direction: Direction) -> Slide { Slide { puck, direction } }
 
 pub type PuckCount = Int where 1 <= it <= 8
+pub type FewPucks = Int where 1 <= it <= 3
+pub type FewPositions = Int where 1 <= it <= 200
 pub type Percent = Int where 0 <= it <= 100
 
 // Any rink that the program accepts can come from one of these.
@@ -29,10 +44,19 @@ pub fn Recipe.rink(self) -> Rink {
   }
 }
 
-pub fn puzzle_of(rink: Rink, max_par: Int) -> Puzzle? {
-  limits = Limits { max_par, max_positions: 1_000_000 }
-  :solved(answer) = search.solve(rink, limits) else return none
+pub fn puzzle_of(rink: Rink, max_par: Int, max_positions: PositionLimit = 1_000_000) -> Puzzle? {
+  :solved(answer) = search.solve(rink, Limits { max_par, max_positions }) else return none
   Puzzle(rink, answer)
+}
+
+pub fn solved(picture: Str) -> Puzzle {
+  puzzle_of(drawing.parse(picture), 20) else panic("it can be solved")
+}
+
+// Most small rinks are solved in a slide or two, so this takes the hardest of a few.
+pub fn Recipe.hard_puzzle(self, max_par: Int) -> Puzzle? {
+  rinks = List.filled_by(8, i => Recipe { ..self, seed: @seed +% u32(i) }.rink())
+  rinks.filter_map(rink => puzzle_of(rink, max_par)).max_by(puzzle => puzzle.par())
 }
 
 pub type ShortSide = Int where 3 <= it <= 6
@@ -40,14 +64,9 @@ pub type ShortSide = Int where 3 <= it <= 6
 // A puzzle that's small enough for all of its answers to be listed.
 pub data Contest { width: ShortSide, height: ShortSide, pucks: PuckCount, seed: u32 }
 
-// Most rinks this small are solved in a slide or two, so this takes the hardest of a few.
 pub fn Contest.puzzle(self) -> Puzzle? {
-  puzzles = List.filled_by(8, i => @seed +% u32(i)).filter_map(seed => {
-    recipe = Recipe { width: @width, height: @height, pucks: @pucks, cone_percent: 15, seed }
-    puzzle_of(recipe.rink(), if @pucks <= 3 { 5 } else { 4 })
-  })
-
-  puzzles.max_by(puzzle => puzzle.par())
+  recipe = Recipe { width: @width, height: @height, pucks: @pucks, cone_percent: 15, seed: @seed }
+  recipe.hard_puzzle(if @pucks <= 3 { 5 } else { 4 })
 }
 
 // A game that follows an answer for a while, may wander off, and may then go back to the answer.
@@ -60,6 +79,11 @@ pub fn attempt(rink: Rink, answers: [List<Slide>], edit rng: random.Rng) -> List
   })
 
   answer[..kept] + detour + answer[kept..if rng.below(2) == 0 { kept } else { answer.size }]
+}
+
+// Returns what's between the bars of each row that's drawn in this text.
+pub fn drawn_rows(text: Str) -> List<Str> {
+  text.lines().filter_map(line => line.split('|').get(1))
 }
 
 // All of Unicode's category Zs.

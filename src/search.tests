@@ -3,7 +3,7 @@ import tasks
 import ./drawing { parse }
 import ./layered
 import ./plain
-import ./samples { Recipe }
+import ./samples { FewPucks, Recipe, corner }
 
 const no_limits = Limits { max_par: Int.max_value(), max_positions: 4_000_000_000 }
 
@@ -19,7 +19,7 @@ fn expect_plain_par(rink: Rink, max_par: Int) {
 }
 
 test "a teammate is parked as a backstop" {
-  expect solve(parse("@.*.\n....\n...A"), no_limits)
+  expect solve(parse(corner), no_limits)
     == :solved([Slide { puck: 1, direction: :up }, Slide { puck: marked, direction: :right }])
 }
 
@@ -50,7 +50,6 @@ test "short solutions match the plain solver's, on any rink" (recipe: Recipe) {
 }
 
 type SmallSide = Int where 2 <= it <= 5
-type FewPucks = Int where 1 <= it <= 3
 
 test "on a small rink, it finds par or that there's none, with no limit" (
   width: SmallSide,
@@ -121,11 +120,11 @@ test "a searcher that's used again remembers nothing of the last rink" {
 }
 
 test "an answer of another length than par, or to another rink, is never given out" {
-  (picture, par) = each(("@.*.\n....\n...A", 1), ("@.*.\n....\n...A", 3), ("@.*.\n...^\n...A", 2))
+  (picture, par) = each((corner, 1), (corner, 3), ("@.*.\n...^\n...A", 2))
   sim.allow_panics(1)
   expect tasks.isolated(() => {
     var searcher = Searcher.new()
-    _ = searcher.find_par(parse("@.*.\n....\n...A"), no_limits)
+    _ = searcher.find_par(parse(corner), no_limits)
     searcher.answer(parse(picture), par).size
   }) fails _
 }

@@ -1,17 +1,11 @@
 import random
 import ./drawing { parse }
 import ./plain
-import ./rink { Direction, Rink }
-import ./samples { Recipe, with_any_spaces }
-import ./search { Limits }
-
-fn solved(rink: Rink) -> Puzzle? {
-  :solved(answer) = search.solve(rink, Limits { max_par: 8, max_positions: 2000 }) else return none
-  Puzzle(rink, answer)
-}
+import ./rink { Direction }
+import ./samples { Recipe, puzzle_of, solved, with_any_spaces }
 
 fn hints_for(picture: Str) -> List<Text> {
-  puzzle = solved(parse(picture)) else panic("it can be solved")
+  puzzle = solved(picture)
   hints(puzzle.plays(), puzzle.rink.pucks.size)
 }
 
@@ -54,7 +48,7 @@ fn expect_counts(sheet: Str, counts: [Int]) {
 
 // Plays the printed answer on the printed drawing, as a reader would.
 test "the sheet's par, hints and answer are all true of its drawing" (recipe: Recipe) {
-  text = sheet("Title", solved(recipe.rink()) else return)
+  text = sheet("Title", puzzle_of(recipe.rink(), max_par: 8, max_positions: 2000) else return)
   start = parse(text)
   var pucks = copy start.pucks, counts = [0; 8], banks = List<Text>(), slides = List<Text>()
   var ending = ""
@@ -92,7 +86,8 @@ test "the sheet's par, hints and answer are all true of its drawing" (recipe: Re
 
 test "a sheet reads back as the same rink, whatever kinds of space it has" (recipe: Recipe) {
   rink = recipe.rink()
-  text = sheet("Title (seed 1, rink 2)", solved(rink) else return, is_contest: each(false, true))
+  puzzle = puzzle_of(rink, max_par: 8, max_positions: 2000) else return
+  text = sheet("Title (seed 1, rink 2)", puzzle, is_contest: each(false, true))
   var rng = random.new(recipe.seed)
   expect parse(text) == rink and parse(with_any_spaces(text, edit rng)) == rink
 }

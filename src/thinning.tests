@@ -1,10 +1,8 @@
 import ./drawing { parse, square_name }
 import ./plain
-import ./samples { Recipe, ShortSide, puzzle_of }
+import ./samples { FewPositions, FewPucks, Recipe, ShortSide, puzzle_of, solved }
 
 const ample = 1_000_000
-
-fn solved(picture: Str) -> Puzzle { puzzle_of(parse(picture), 20) else panic("it can be solved") }
 
 fn spare_names(picture: Str) -> List<Text> {
   spare_cones(solved(picture)).map(cone => square_name(cone))
@@ -103,18 +101,11 @@ fn expect_thinned_in_full(puzzle: Puzzle) {
   }
 }
 
-type FewPucks = Int where 1 <= it <= 3
 data Course { width: ShortSide, height: ShortSide, pucks: FewPucks, is_crowded: Bool, seed: u32 }
 
-// Most rinks this small are solved in a slide or two, so this takes the hardest of a few.
 fn Course.puzzle(self) -> Puzzle? {
   cone_percent = if @is_crowded { 40 } else { 20 }
-  puzzles = List.filled_by(8, i => @seed +% u32(i)).filter_map(seed => {
-    recipe = Recipe { width: @width, height: @height, pucks: @pucks, cone_percent, seed }
-    puzzle_of(recipe.rink(), 6)
-  })
-
-  puzzles.max_by(puzzle => puzzle.par())
+  Recipe { width: @width, height: @height, pucks: @pucks, cone_percent, seed: @seed }.hard_puzzle(6)
 }
 
 test "the plain solver finds it the same puzzle, with no more cones that could go" (
@@ -162,8 +153,6 @@ test "in a maze, cones that had to stay are tried again once others have gone" {
 
   expect mazes >= 50
 }
-
-type FewPositions = Int where 1 <= it <= 100
 
 test "it's the same puzzle however soon the searches give up" (
   course: Course,
