@@ -1,4 +1,6 @@
 import random
+import server/scenarios { CommandResult, run_command }
+import ./main { corner_sheet, misnumbered, with_tool }
 import ./samples { Recipe, corner, drawn_rows, spaces, with_any_spaces }
 
 test "a rink is drawn with boards, lettered columns and numbered rows" {
@@ -240,4 +242,77 @@ test "any text, good or bad, reads the same whatever kinds of space it has" (
 test "other blank or unseen characters aren't spaces" {
   other = each("\u{b}", "\u{85}", "\u{ad}", "\u{180e}", "\u{200b}", "\u{2028}", "\u{2029}")
   expect parse("@{other}*") fails :unknown_symbol
+}
+
+// The tests from here on go through the whole command.
+
+test "solve refuses a sheet that's cut short, and doesn't take it for a smaller rink"
+    with scenarios {
+  with_tool(() => {
+    expect run_command("solve", input: corner_sheet.cut_text(" 3 |").0) == CommandResult {
+      exit_code: 2,
+      stderr: "bank: the rink's top or bottom boards are missing, so it may be cut short\n",
+    }
+  })
+}
+
+test "solve refuses a sheet that has lost a row, and doesn't take it for a smaller rink"
+    with scenarios {
+  with_tool(() => {
+    sheet = run_command("set --seed 1 --rinks 1754 --count 1").stdout
+    expect sheet.starts_with("BANK IT OFF A TEAMMATE (seed 1, rink 1754)")
+    expect run_command("solve", input: sheet.replace(" 3 | . ^ ^ . . . . . . . |\n", ""))
+      == misnumbered
+  })
+}
+
+test "solve blames the numbers when the lost row had the goal, or the rows are out of order"
+    with scenarios {
+  with_tool(() => {
+    headless = "     a b c d\n   +---------+\n 2 | . . . . |\n 3 | . . . A |\n   +---------+\n"
+    expect run_command("solve", input: headless) == misnumbered
+    expect run_command("solve", input: " 1 | @ . * . |\n 3 | . . . A |\n 2 | . . . . |\n")
+      == misnumbered
+  })
+}
+
+test "solve reads a quoted drawing in which only some rows have numbers" with scenarios {
+  with_tool(() => {
+    quoted = """
+      >    +---------+
+      >  1 | @ . * . |
+      >    | . . . . |
+      >  3 | . . . A |
+      >    | . ^ . . |
+      >    +---------+
+
+      """
+    taller = corner_sheet.replace(" 3 | . . . A |\n", " 3 | . . . A |\n 4 | . ^ . . |\n")
+    expect run_command("solve", input: quoted) == CommandResult {
+      stdout: taller.replace(
+        "@ can score by moving alone, though maybe not in par.",
+        "You need your teammates: @ can't score by moving alone.",
+      ),
+    }
+  })
+}
+
+test "solve reads a pasted sheet or grid that has no-break and other spaces" with scenarios {
+  with_tool(() => {
+    drawn = corner_sheet.cut_text("\n\n").1?.cut_text("\n@ marked").0 else panic("it has a drawing")
+    for pasted in [
+      corner_sheet.replace(" ", "\u{a0}"),
+      drawn.replace(" ", "\u{a0}"),
+      "@\u{a0}.\u{2007}*\u{202f}.\n\u{a0}\u{a0}\n. . . .\n.\u{3000}. . A\n",
+    ] {
+      expect run_command("solve", input: pasted) == CommandResult { stdout: corner_sheet }
+    }
+  })
+}
+
+test "solve sees a lost row through no-break spaces" with scenarios {
+  with_tool(() => {
+    pasted = "     a b c d\n   +---------+\n 1 | @ . * . |\n 3 | . . . A |\n   +---------+\n"
+    expect run_command("solve", input: pasted.replace(" ", "\u{a0}")) == misnumbered
+  })
 }

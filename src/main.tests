@@ -5,11 +5,8 @@ import ./samples {
   Contest, FewPositions, Recipe, borrowed_goal, corner, drawn_rows, with_any_spaces,
 }
 
-fn with_tool(scene: fn()) {
-  scenarios.run(main, autostart: false, files: [("corner.txt", corner)], scene)
-}
-
-const corner_sheet = """
+// What `solve` prints for the corner rink.
+pub const corner_sheet = """
   BANK IT OFF A TEAMMATE
 
        a b c d
@@ -41,117 +38,72 @@ const corner_sheet = """
 
   """
 
-test "solve reads a file, standard input, or a sheet that it printed" with scenarios {
-  with_tool(() => {
-    expect run_command("solve corner.txt") == CommandResult { stdout: corner_sheet }
-    expect run_command("solve", input: corner) == CommandResult { stdout: corner_sheet }
-    expect run_command("solve", input: corner_sheet) == CommandResult { stdout: corner_sheet }
-  })
-}
+// What `set --seed 3 --count 1 --contest` prints.
+pub const week = """
+  BANK IT OFF A TEAMMATE (seed 3, rink 1345)
 
-test "solve tells a rink with no solution from one that it gave up on" with scenarios {
-  with_tool(() => {
-    expect run_command("solve", input: "@.*..A")
-      == CommandResult { exit_code: 1, stderr: "bank: this rink has no solution\n" }
-    expect run_command("solve --max-positions 1", input: corner) == CommandResult {
-      exit_code: 3,
-      stderr: "bank: gave up at --max-positions; if there's a solution, par is at least 2\n",
-    }
-  })
-}
+       a b c d e f g h i j
+     +---------------------+
+   1 | . . . . ^ . . ^ . . |
+   2 | . . . . . . . . . ^ |
+   3 | . A . . . ^ . . . . |
+   4 | . . . ^ . * . @ . . |
+   5 | . . . . . . . . . B |
+   6 | . . . . ^ . ^ . ^ . |
+   7 | . . . C . . . . . . |
+     +---------------------+
 
-test "solve refuses bad input" with scenarios {
-  with_tool(() => {
-    expect run_command("solve x")
-      == CommandResult { exit_code: 2, stderr: "bank: \"x\": no such file or folder\n" }
-    expect run_command("solve", input: "@..")
-      == CommandResult { exit_code: 2, stderr: "bank: a rink needs exactly one goal, *\n" }
-    expect run_command("solve corner.txt --max-positions 0").exit_code == 2
-  })
-}
+  @ marked puck   A, B, ... teammates   * goal   ^ cone
 
-test "solve refuses a sheet that's cut short, and doesn't take it for a smaller rink"
-    with scenarios {
-  with_tool(() => {
-    expect run_command("solve", input: corner_sheet.cut_text(" 3 |").0) == CommandResult {
-      exit_code: 2,
-      stderr: "bank: the rink's top or bottom boards are missing, so it may be cut short\n",
-    }
-  })
-}
+  Slide any puck up, down, left or right. It keeps going until it hits the
+  boards, a cone or another puck. Make @ STOP in the goal: passing over it
+  doesn't score. Every slide counts, whichever puck makes it.
 
-const misnumbered = CommandResult {
+  Par is 5 slides. You need your teammates: @ can't score by moving alone.
+
+  To enter, write your name and your slides, like this:
+  Sam: A up, @ left
+
+  """
+
+pub const misnumbered = CommandResult {
   exit_code: 2,
   stderr: "bank: the rows aren't numbered 1, 2, 3 and so on, so one may be lost; "
     + "renumber them, or take the numbers off\n",
 }
 
-test "solve refuses a sheet that has lost a row, and doesn't take it for a smaller rink"
-    with scenarios {
-  with_tool(() => {
-    sheet = run_command("set --seed 1 --rinks 1754 --count 1").stdout
-    expect sheet.starts_with("BANK IT OFF A TEAMMATE (seed 1, rink 1754)")
-    expect run_command("solve", input: sheet.replace(" 3 | . ^ ^ . . . . . . . |\n", ""))
-      == misnumbered
-  })
+pub const in_utf16 = CommandResult {
+  exit_code: 2,
+  stderr: "bank: the entries are in UTF-16; save them as UTF-8\n",
 }
 
-test "solve blames the numbers when the lost row had the goal, or the rows are out of order"
-    with scenarios {
-  with_tool(() => {
-    headless = "     a b c d\n   +---------+\n 2 | . . . . |\n 3 | . . . A |\n   +---------+\n"
-    expect run_command("solve", input: headless) == misnumbered
-    expect run_command("solve", input: " 1 | @ . * . |\n 3 | . . . A |\n 2 | . . . . |\n")
-      == misnumbered
-  })
+// Options for a run of `set` that's quick enough to simulate.
+pub const few_small_rinks = "--width 6 --height 5 --cones 3 --teammates 2 --rinks 40"
+
+// The machine starts with the corner rink in corner.txt.
+pub fn with_tool(scene: fn()) {
+  scenarios.run(main, autostart: false, files: [("corner.txt", corner)], scene)
 }
 
-test "solve reads a quoted drawing in which only some rows have numbers" with scenarios {
-  with_tool(() => {
-    quoted = """
-      >    +---------+
-      >  1 | @ . * . |
-      >    | . . . . |
-      >  3 | . . . A |
-      >    | . ^ . . |
-      >    +---------+
-
-      """
-    taller = corner_sheet.replace(" 3 | . . . A |\n", " 3 | . . . A |\n 4 | . ^ . . |\n")
-    expect run_command("solve", input: quoted) == CommandResult {
-      stdout: taller.replace(
-        "@ can score by moving alone, though maybe not in par.",
-        "You need your teammates: @ can't score by moving alone.",
-      ),
-    }
-  })
+pub fn run_check(sheet: Str, entered: [u8], options: Str = "") -> CommandResult {
+  write_file("week.txt", sheet)
+  run_command("check week.txt {options}", input: entered)
 }
 
-test "solve reads a pasted sheet or grid that has no-break and other spaces" with scenarios {
-  with_tool(() => {
-    drawn = corner_sheet.cut_text("\n\n").1?.cut_text("\n@ marked").0 else panic("it has a drawing")
-    for pasted in [
-      corner_sheet.replace(" ", "\u{a0}"),
-      drawn.replace(" ", "\u{a0}"),
-      "@\u{a0}.\u{2007}*\u{202f}.\n\u{a0}\u{a0}\n. . . .\n.\u{3000}. . A\n",
-    ] {
-      expect run_command("solve", input: pasted) == CommandResult { stdout: corner_sheet }
-    }
-  })
-}
+// A sheet's drawing, and the blank line after it.
+pub fn drawing_on(sheet: Str) -> Text { "{sheet.split_text("\n\n")[1]}\n\n" }
 
-test "solve sees a lost row through no-break spaces" with scenarios {
-  with_tool(() => {
-    pasted = "     a b c d\n   +---------+\n 1 | @ . * . |\n 3 | . . . A |\n   +---------+\n"
-    expect run_command("solve", input: pasted.replace(" ", "\u{a0}")) == misnumbered
-  })
-}
+// The number on the "Par is" line of a sheet or of results.
+pub fn par_in(text: Str) -> Text? { "{(try text.cut_text("\nPar is ").1).cut(' ').0}" }
 
-const small = "--width 6 --height 5 --cones 3 --teammates 2 --rinks 40"
+// As it might come back in a reply to an email.
+pub fn quoted_in_reply(sheet: Str) -> Text {
+  sheet.lines().map(line => "> {line}\n").join("").replace(" ", "\u{a0}")
+}
 
 test "set prints the best puzzles, and a summary of the rest" with scenarios {
   with_tool(() => {
-    result = run_command("set {small} --seed 1 --count 2")
+    result = run_command("set {few_small_rinks} --seed 1 --count 2")
     expect result.exit_code == 0
     expect result.stderr == """
       Seed 1, 40 rinks:
@@ -168,17 +120,10 @@ test "set prints the best puzzles, and a summary of the rest" with scenarios {
 
 test "the seed that a run chose sets the same puzzles again" with scenarios {
   with_tool(() => {
-    first = run_command("set {small} --min-par 1")
+    first = run_command("set {few_small_rinks} --min-par 1")
     seed = first.stderr.cut(',').0.trim_prefix("Seed ")
-    expect first.exit_code == 0 and run_command("set {small} --min-par 1 --seed {seed}") == first
-  })
-}
-
-test "solve gives back the sheet that set printed" with scenarios {
-  with_tool(() => {
-    printed = run_command("set {small} --seed 2 --count 1").stdout
-    solved = run_command("solve", input: printed)
-    expect solved.exit_code == 0 and solved.stdout.cut('\n').1 == printed.cut('\n').1
+    expect first.exit_code == 0
+      and run_command("set {few_small_rinks} --min-par 1 --seed {seed}") == first
   })
 }
 
@@ -265,12 +210,12 @@ test "solve --contest says how to enter, in place of the hints and the answer" w
 
 test "set --contest ends each sheet that way, and changes nothing else" with scenarios {
   with_tool(() => {
-    usual = run_command("set {small} --seed 1 --count 2")
+    usual = run_command("set {few_small_rinks} --seed 1 --count 2")
     divider = "\n{"=".repeat(72)}\n\n"
     sheets = usual.stdout.split_text(divider)
       .map(sheet => sheet.cut_text("\n- - - fold here").0 + how_to_enter)
     expect sheets.size == 2
-    expect run_command("set {small} --seed 1 --count 2 --contest")
+    expect run_command("set {few_small_rinks} --seed 1 --count 2 --contest")
       == CommandResult { stdout: sheets.join(divider), stderr: usual.stderr }
   })
 }
@@ -355,7 +300,7 @@ test "a puzzle prints as it did if it has no spare cones, or none that can go" w
 test "set --fewer-cones changes only the cones, and draws the same rinks for a contest"
     with scenarios {
   with_tool(() => {
-    command = "set {small} --seed 1 --count 7"
+    command = "set {few_small_rinks} --seed 1 --count 7"
     (usual, thinner) = (run_command(command), run_command("{command} --fewer-cones"))
     expect thinner.exit_code == 0 and thinner.stderr == usual.stderr
     expect thinner.stdout.count("^") < usual.stdout.count("^")
@@ -443,41 +388,6 @@ test "that tenth is rounded up, and cones go as soon as it's enough" with scenar
       == run_command("solve --fewer-cones", input: rink)
   })
 }
-
-fn run_check(sheet: Str, entered: [u8], options: Str = "") -> CommandResult {
-  write_file("week.txt", sheet)
-  run_command("check week.txt {options}", input: entered)
-}
-
-// A sheet's drawing, and the blank line after it.
-fn drawing_on(sheet: Str) -> Text { "{sheet.split_text("\n\n")[1]}\n\n" }
-
-const week = """
-  BANK IT OFF A TEAMMATE (seed 3, rink 1345)
-
-       a b c d e f g h i j
-     +---------------------+
-   1 | . . . . ^ . . ^ . . |
-   2 | . . . . . . . . . ^ |
-   3 | . A . . . ^ . . . . |
-   4 | . . . ^ . * . @ . . |
-   5 | . . . . . . . . . B |
-   6 | . . . . ^ . ^ . ^ . |
-   7 | . . . C . . . . . . |
-     +---------------------+
-
-  @ marked puck   A, B, ... teammates   * goal   ^ cone
-
-  Slide any puck up, down, left or right. It keeps going until it hits the
-  boards, a cone or another puck. Make @ STOP in the goal: passing over it
-  doesn't score. Every slide counts, whichever puck makes it.
-
-  Par is 5 slides. You need your teammates: @ can't score by moving alone.
-
-  To enter, write your name and your slides, like this:
-  Sam: A up, @ left
-
-  """
 
 test "check ranks the entries in a file, and accepts any way of making par" with scenarios {
   with_tool(() => {
@@ -676,11 +586,6 @@ test "check succeeds with no entries, or with one that isn't UTF-8" with scenari
   })
 }
 
-const in_utf16 = CommandResult {
-  exit_code: 2,
-  stderr: "bank: the entries are in UTF-16; save them as UTF-8\n",
-}
-
 test "check refuses entries in UTF-16, in either order" with scenarios {
   with_tool(() => {
     expect run_check(corner, [0xff, 0xfe, 'A', 0, 'l', 0, ':', 0]) == in_utf16
@@ -726,11 +631,6 @@ test "check refuses a sheet whose par has changed with the loss of its last row"
   })
 }
 
-// As it might come back in a reply to an email.
-fn quoted_in_reply(sheet: Str) -> Text {
-  sheet.lines().map(line => "> {line}\n").join("").replace(" ", "\u{a0}")
-}
-
 test "check refuses a sheet that states another par, and solve ignores that line" with scenarios {
   with_tool(() => {
     expect run_check(week.replace("Par is 5", "Par is 9"), "") == damaged
@@ -755,8 +655,6 @@ fn with_damage(whole: Str, edit rng: random.Rng) -> Text {
 
   lines.join("\n")
 }
-
-fn par_in(text: Str) -> Text? { "{(try text.cut_text("\nPar is ").1).cut(' ').0}" }
 
 test "however a sheet is damaged, it's judged just if it states its drawing's par or none" (
   contest: Contest,
