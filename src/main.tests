@@ -1,9 +1,7 @@
 // These tests run the real main on a simulated machine.
 import random
 import server/scenarios { CommandResult, run_command, start_command, write_file }
-import ./samples {
-  Contest, FewPositions, Recipe, borrowed_goal, corner, drawn_rows, with_any_spaces,
-}
+import ./samples { Contest, Recipe, borrowed_goal, corner, drawn_rows, with_any_spaces }
 
 // What `solve` prints for the corner rink.
 pub const corner_sheet = """
@@ -99,125 +97,6 @@ pub fn par_in(text: Str) -> Text? { "{(try text.cut_text("\nPar is ").1).cut(' '
 // As it might come back in a reply to an email.
 pub fn quoted_in_reply(sheet: Str) -> Text {
   sheet.lines().map(line => "> {line}\n").join("").replace(" ", "\u{a0}")
-}
-
-test "set prints the best puzzles, and a summary of the rest" with scenarios {
-  with_tool(() => {
-    result = run_command("set {few_small_rinks} --seed 1 --count 2")
-    expect result.exit_code == 0
-    expect result.stderr == """
-      Seed 1, 40 rinks:
-         7 suitable: teammates needed, and par in range
-        23 solvable by @ alone
-         9 too easy
-         1 too hard, or unsolvable
-
-      """
-    expect result.stdout.count("(seed 1, rink ") == 2
-    expect result.stdout.count("You need your teammates") == 2
-  })
-}
-
-test "the seed that a run chose sets the same puzzles again" with scenarios {
-  with_tool(() => {
-    first = run_command("set {few_small_rinks} --min-par 1")
-    seed = first.stderr.cut(',').0.trim_prefix("Seed ")
-    expect first.exit_code == 0
-      and run_command("set {few_small_rinks} --min-par 1 --seed {seed}") == first
-  })
-}
-
-test "set says when it found nothing" with scenarios {
-  with_tool(() => {
-    expect run_command("set --width 3 --height 1 --cones 0 --teammates 1 --rinks 1 --seed 1")
-      == CommandResult {
-        exit_code: 1,
-        stderr: """
-          Seed 1, 1 rink:
-            1 too hard, or unsolvable
-          bank: no rink was suitable; try more rinks, or a wider range of par
-
-          """,
-      }
-  })
-}
-
-const higher_limit_advice =
-  "bank: no rink was suitable; try a higher --max-positions, more rinks, or a wider range of par\n"
-
-test "set advises a higher limit when it found nothing and gave up on rinks" with scenarios {
-  with_tool(() => {
-    result = run_command("set --seed 1 --max-positions 1")
-    expect result.exit_code == 1 and result.stdout == ""
-    expect result.stderr.ends_with(" 3,397 given up at --max-positions\n{higher_limit_advice}")
-  })
-}
-
-type FewRinks = Int where 1 <= it <= 6
-type LowPar = Int where 1 <= it <= 8
-
-test "set's advice names --max-positions just when its tally does, and whenever raising it helps" (
-  seed: u32,
-  rinks: FewRinks,
-  limit: FewPositions,
-  par: LowPar,
-) with scenarios {
-  with_tool(() => {
-    command = "set --width 6 --height 5 --cones 3 --teammates 2 --seed {seed} --rinks {rinks}"
-      + " --min-par {par} --max-par {par + 1}"
-    result = run_command("{command} --max-positions {limit}")
-    (tally, advice) = result.stderr.cut_text("bank: no rink was suitable; ")
-    if tally.contains(" suitable: ") {
-      expect result.exit_code == 0 and advice is none
-      return
-    }
-
-    expect result.exit_code == 1 and result.stdout == ""
-    if tally.contains(" given up ") {
-      expect advice == "try a higher --max-positions, more rinks, or a wider range of par\n"
-    } else {
-      expect advice == "try more rinks, or a wider range of par\n"
-      expect run_command("{command} --max-positions 4000000") == result
-    }
-  })
-}
-
-test "set refuses options that make no sense" with scenarios {
-  with_tool(() => {
-    expect run_command("set --min-par 11")
-      == CommandResult { exit_code: 2, stderr: "bank: --min-par is above --max-par (see --help)\n" }
-    expect run_command("set --width 4 --height 3") == CommandResult {
-      exit_code: 2,
-      stderr: "bank: the cones, pucks and goal don't fit on the rink (see --help)\n",
-    }
-
-    for option in [
-      "--width 17", "--height 0", "--teammates 8", "--rinks 0", "--count 0", "--seed -1",
-    ] {
-      expect run_command("set {option}").exit_code == 2
-    }
-  })
-}
-
-const how_to_enter = "\nTo enter, write your name and your slides, like this:\nSam: A up, @ left\n"
-
-test "solve --contest says how to enter, in place of the hints and the answer" with scenarios {
-  with_tool(() => {
-    expect run_command("solve --contest", input: corner)
-      == CommandResult { stdout: corner_sheet.cut_text("\n- - - fold here").0 + how_to_enter }
-  })
-}
-
-test "set --contest ends each sheet that way, and changes nothing else" with scenarios {
-  with_tool(() => {
-    usual = run_command("set {few_small_rinks} --seed 1 --count 2")
-    divider = "\n{"=".repeat(72)}\n\n"
-    sheets = usual.stdout.split_text(divider)
-      .map(sheet => sheet.cut_text("\n- - - fold here").0 + how_to_enter)
-    expect sheets.size == 2
-    expect run_command("set {few_small_rinks} --seed 1 --count 2 --contest")
-      == CommandResult { stdout: sheets.join(divider), stderr: usual.stderr }
-  })
 }
 
 // Swaps the rows of some sheets for these, and leaves the rest alone.

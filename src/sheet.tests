@@ -1,8 +1,10 @@
 import random
+import server/scenarios { CommandResult, run_command }
 import ./drawing { parse }
+import ./main { corner_sheet, few_small_rinks, with_tool }
 import ./plain
 import ./rink { Direction }
-import ./samples { Recipe, puzzle_of, solved, with_any_spaces }
+import ./samples { Recipe, corner, puzzle_of, solved, with_any_spaces }
 
 fn hints_for(picture: Str) -> List<Text> {
   puzzle = solved(picture)
@@ -90,4 +92,28 @@ test "a sheet reads back as the same rink, whatever kinds of space it has" (reci
   text = sheet("Title (seed 1, rink 2)", puzzle, is_contest: each(false, true))
   var rng = random.new(recipe.seed)
   expect parse(text) == rink and parse(with_any_spaces(text, edit rng)) == rink
+}
+
+// The tests from here on go through the whole command.
+
+const contest_ending =
+  "\nTo enter, write your name and your slides, like this:\nSam: A up, @ left\n"
+
+test "solve --contest says how to enter, in place of the hints and the answer" with scenarios {
+  with_tool(() => {
+    expect run_command("solve --contest", input: corner)
+      == CommandResult { stdout: corner_sheet.cut_text("\n- - - fold here").0 + contest_ending }
+  })
+}
+
+test "set --contest ends each sheet with how to enter, and changes nothing else" with scenarios {
+  with_tool(() => {
+    usual = run_command("set {few_small_rinks} --seed 1 --count 2")
+    divider = "\n{"=".repeat(72)}\n\n"
+    sheets = usual.stdout.split_text(divider)
+      .map(sheet => sheet.cut_text("\n- - - fold here").0 + contest_ending)
+    expect sheets.size == 2
+    expect run_command("set {few_small_rinks} --seed 1 --count 2 --contest")
+      == CommandResult { stdout: sheets.join(divider), stderr: usual.stderr }
+  })
 }
