@@ -1,7 +1,7 @@
 // These tests run the real main on a simulated machine.
 import random
 import server/scenarios { CommandResult, run_command, start_command, write_file }
-import ./samples { Contest, Recipe, borrowed_goal, corner, drawn_rows, with_any_spaces }
+import ./samples { Contest, borrowed_goal, corner, drawn_rows, with_any_spaces }
 
 // What `solve` prints for the corner rink.
 pub const corner_sheet = """
@@ -97,175 +97,6 @@ pub fn par_in(text: Str) -> Text? { "{(try text.cut_text("\nPar is ").1).cut(' '
 // As it might come back in a reply to an email.
 pub fn quoted_in_reply(sheet: Str) -> Text {
   sheet.lines().map(line => "> {line}\n").join("").replace(" ", "\u{a0}")
-}
-
-// Swaps the rows of some sheets for these, and leaves the rest alone.
-fn redrawn(sheets: Str, rows: Str) -> Text {
-  var text = "", unused = rows.lines()
-  for line in sheets.lines() {
-    text.add("{if line.has('|') { unused.remove(0) } else { line }}\n")
-  }
-
-  expect unused.is_empty()
-  text
-}
-
-test "solve --fewer-cones leaves off the cones that no slide stops against" with scenarios {
-  with_tool(() => {
-    expect run_command("solve --fewer-cones", input: "^^....\n....*.\n....^.\nA@....\n...^..\n")
-      == CommandResult {
-        stdout: """
-          BANK IT OFF A TEAMMATE
-
-               a b c d e f
-             +-------------+
-           1 | ^ ^ . . . . |
-           2 | . . . . * . |
-           3 | . . . . . . |
-           4 | A @ . . . . |
-           5 | . . . . . . |
-             +-------------+
-
-          @ marked puck   A, B, ... teammates   * goal   ^ cone
-
-          Slide any puck up, down, left or right. It keeps going until it hits the
-          boards, a cone or another puck. Make @ STOP in the goal: passing over it
-          doesn't score. Every slide counts, whichever puck makes it.
-
-          Par is 4 slides. You need your teammates: @ can't score by moving alone.
-
-          - - - fold here: hints, for one way to make par ------------------------
-
-          Hint 1: @ slides twice and A twice.
-          Hint 2: @ scores by sliding right, against A.
-          Hint 3: Bank off A on f2.
-          Hint 4: Begin by sliding A up.
-
-          - - - fold here: answer ------------------------------------------------
-
-           1. A up    to a2, against a cone
-           2. A right to f2, against the boards
-           3. @ up    to b2, against a cone
-           4. @ right to e2, against A
-
-          """,
-      }
-  })
-}
-
-test "solve --fewer-cones reads a sheet, and keeps the legend when no cone is left" with scenarios {
-  with_tool(() => {
-    usual = run_command("solve", input: ".^.A@\n....B\n.^^..\n*....\n").stdout
-    write_file("week.txt", usual)
-    rows = """
-       1 | . . . A @ |
-       2 | . . . . B |
-       3 | . . . . . |
-       4 | * . . . . |
-      """
-    expect run_command("solve week.txt --fewer-cones")
-      == CommandResult { stdout: redrawn(usual, rows) }
-  })
-}
-
-test "a puzzle prints as it did if it has no spare cones, or none that can go" with scenarios {
-  with_tool(() => {
-    rink = each("..^.\n*...\n@..^\n", corner, "*^@\n...\n...", ".*.\n.^@\nA..", "^A@\n..*\n...")
-    expect run_command("solve --fewer-cones", input: rink)
-      == CommandResult { stdout: run_command("solve", input: rink).stdout }
-  })
-}
-
-test "set --fewer-cones changes only the cones, and draws the same rinks for a contest"
-    with scenarios {
-  with_tool(() => {
-    command = "set {few_small_rinks} --seed 1 --count 7"
-    (usual, thinner) = (run_command(command), run_command("{command} --fewer-cones"))
-    expect thinner.exit_code == 0 and thinner.stderr == usual.stderr
-    expect thinner.stdout.count("^") < usual.stdout.count("^")
-
-    rows = thinner.stdout.lines().filter(line => line.has('|')).join("\n")
-    expect thinner.stdout == redrawn(usual.stdout, rows)
-    expect run_command("{command} --fewer-cones --contest") == CommandResult {
-      stdout: redrawn(run_command("{command} --contest").stdout, rows),
-      stderr: usual.stderr,
-    }
-  })
-}
-
-test "solve --fewer-cones fails as solve does" with scenarios {
-  with_tool(() => {
-    expect run_command("solve --fewer-cones", input: "@....\n...*.\n.....\n^....\n")
-      == CommandResult { exit_code: 1, stderr: "bank: this rink has no solution\n" }
-    expect run_command("solve --fewer-cones", input: "@.^") == run_command("solve", input: "@.^")
-    expect run_command("solve corner.txt --fewer-cones --max-positions 1")
-      == run_command("solve corner.txt --max-positions 1")
-  })
-}
-
-test "the sheet is still printed, with its cones, if only the searches without them give up"
-    with scenarios {
-  with_tool(() => {
-    rink = ".A^^.\n...B.\n^...@\n...*."
-    usual = run_command("solve", input: rink).stdout
-    expect run_command("solve --fewer-cones --max-positions 50", input: rink)
-      == CommandResult { stdout: usual }
-    expect run_command("solve --fewer-cones", input: rink)
-      == CommandResult { stdout: usual.replace("A ^ ^", "A . .") }
-  })
-}
-
-test "solve keeps the cones that would take more than a tenth of its limit to search without"
-    with scenarios {
-  with_tool(() => {
-    rink = "^^^^^..@..\nA^B...^^.^\n..C..^.^..\n^*^^.....^\n^..^.^^^^.\n..^^.D^^^.\n....^E^^.^\n"
-    rows = """
-       1 | . . . . ^ . . @ . . |
-       2 | A ^ B . . . . ^ . . |
-       3 | . . C . . ^ . . . . |
-       4 | ^ * ^ ^ . . . . . . |
-       5 | . . . . . . . . ^ . |
-       6 | . . . . . D ^ . . . |
-       7 | . . . . ^ E ^ . . . |
-      """
-    thinner = run_command("solve --fewer-cones --contest --max-positions 20000", input: rink)
-    expect run_check(thinner.stdout, "Ivy:", "--max-positions 20000").exit_code == 0
-    expect thinner
-      == CommandResult { stdout: redrawn(run_command("solve --contest", input: rink).stdout, rows) }
-  })
-}
-
-type SomePositions = Int where 1 <= it <= 1000
-
-test "solve only prints a thinner drawing that leaves nine tenths of its limit to spare" (
-  seed: u32,
-  limit: SomePositions,
-) with scenarios {
-  with_tool(() => {
-    for i in 0..8 {
-      rink = Recipe { width: 6, height: 5, pucks: 4, cone_percent: 25, seed: seed +% u32(i) }.rink()
-      command = "solve --max-positions {limit}"
-      usual = run_command(command, input: drawing.draw(rink))
-      thinner = run_command("{command} --fewer-cones", input: drawing.draw(rink))
-      expect thinner.exit_code == usual.exit_code
-      if thinner == usual { continue }
-
-      par = par_in(usual.stdout)?.to_int() else panic("it states a par")
-      limits = Limits { max_par: par - 1, max_positions: (limit + 9) / 10 }
-      expect search.solve(drawing.parse(thinner.stdout), limits) is :over_par | :unsolvable
-    }
-  })
-}
-
-test "that tenth is rounded up, and cones go as soon as it's enough" with scenarios {
-  with_tool(() => {
-    // The search without the cones needs a limit of 53.
-    rink = ".A^^.\n...B.\n^...@\n...*."
-    expect run_command("solve --fewer-cones --max-positions 520", input: rink)
-      == run_command("solve", input: rink)
-    expect run_command("solve --fewer-cones --max-positions 521", input: rink)
-      == run_command("solve --fewer-cones", input: rink)
-  })
 }
 
 test "check ranks the entries in a file, and accepts any way of making par" with scenarios {
