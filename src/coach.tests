@@ -1,4 +1,6 @@
 import random
+import server/scenarios { CommandResult }
+import ./main { run_check, with_tool }
 import ./plain
 import ./samples { Contest, borrowed_goal, corner, slide, solved }
 
@@ -51,4 +53,40 @@ test "its advice agrees with a list of all the answers that make par" (contest: 
         and loss.instead == next
     }
   }
+}
+
+// The tests from here on go through the whole command.
+
+test "check advises an entry that has left a teammate in the goal" with scenarios {
+  with_tool(() => {
+    entered = """
+      Ann: B left
+      Bob: B left, A down
+      Cy: B left, A down, B right, @ right
+      Di: B left, @ right
+      Ed: B left, A down, A up
+      Flo: B left, A down, A left, A right, B right, @ right
+
+      """
+    expect run_check(borrowed_goal, entered) == CommandResult {
+      stdout: """
+             a b c d e
+           +-----------+
+         1 | . . ^ A . |
+         2 | @ * . . B |
+         3 | . . . ^ . |
+         4 | . . . . . |
+           +-----------+
+
+        Par is 4 slides.
+        1. Cy: scored in 4, on par.
+        - Ann: didn't score. Par is still on; try A down next.
+        - Bob: didn't score. Par is still on; try B right next.
+        - Di: slide 2 doesn't move @.
+        - Ed: didn't score. Slide 3 lost par; B right would have kept it.
+        - Flo: didn't score. Slide 3 lost par; B right would have kept it.
+
+        """,
+    }
+  })
 }

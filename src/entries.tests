@@ -1,6 +1,8 @@
 import random
 import unicode
-import ./samples { Recipe, a_up, with_any_spaces }
+import server/scenarios { CommandResult, run_command, write_file }
+import ./main { corner_sheet, drawing_on, in_utf16, run_check, week, with_tool }
+import ./samples { Recipe, a_up, corner, with_any_spaces }
 
 fn read(text: Str) -> List<Entry> { parse(text, drawing.parse("@.*^.\nABC.D")) }
 
@@ -127,4 +129,114 @@ test "any text has an entry for each line that isn't blank" (text: Text) {
   lines = text.replace("\r\n", "\n").replace("\r", "\n").split('\n').list()
   expect read(text).size == lines.count(line => not line.is_blank())
   for entry in read(text) { expect not lines[entry.line - 1].is_blank() }
+}
+
+// The tests from here on go through the whole command.
+
+test "check reads untidy entries, and says which it can't" with scenarios {
+  with_tool(() => {
+    entered = "\r\n\u{a0}Mary\u{a0}Ann \t:d U,,@\u{a0}R\r\nA up @ right\r\n \u{202f}\r\n"
+      + " : @ right\rZo\u{eb}: @ RIGHT\nBob: E up\nCy: d u, @\n"
+      + "Di: @ ri\nEd: d d\nFlo: re: @ right\nGus: @right"
+    expect run_check("@.*^.\nABC.D\n", entered) == CommandResult {
+      stdout: """
+             a b c d e
+           +-----------+
+         1 | @ . * ^ . |
+         2 | A B C . D |
+           +-----------+
+
+        Par is 1 slide.
+        1. Zoë: scored in 1, on par.
+        2. Mary Ann: scored in 2, 1 over par. Slide 1 lost par; @ right would have kept it.
+        - Line 3: no name.
+        - Line 5: no name.
+        - Bob: slide 1 can't be read.
+        - Cy: slide 2 can't be read.
+        - Di: slide 1 can't be read.
+        - Ed: slide 1 doesn't move D.
+        - Flo: slide 1 can't be read.
+        - Gus: slide 1 can't be read.
+
+        """,
+    }
+  })
+}
+
+test "check takes punctuation after the name for commas" with scenarios {
+  with_tool(() => {
+    entered = """
+      Di: b d, b l, @ d, @ l, @ u.
+      Ann: A right; C up; B left; A down; @ left!
+      Dr. Cy?: C up.B left...?
+      Flo: 1. B down
+      Gus: B down. B.
+      Hal: ?
+      Jo: @ down, A right, A down, @ left, @ up
+
+      """
+    expect run_check(week, entered) == CommandResult {
+      stdout: drawing_on(week) + """
+        Par is 5 slides.
+        1. Di: scored in 5, on par.
+        1. Ann: scored in 5, on par.
+        - Dr. Cy?: didn't score. Par is still on; try A right next.
+        - Flo: slide 1 can't be read.
+        - Gus: slide 2 can't be read.
+        - Hal: didn't score. Par is still on; try A right next.
+        - Jo: slide 5 doesn't move @.
+
+        """,
+    }
+  })
+}
+
+test "check ignores invisible characters among the slides" with scenarios {
+  with_tool(() => {
+    entered = "Ann: A up, @ right\u{200b}\nBob:\u{200e} A u\u{ad}p \u{2060} @ right\n"
+      + "Cy: A\u{200b}up, @ right\nDi: A up \u{feff}\n"
+    expect run_check(corner, entered) == CommandResult {
+      stdout: drawing_on(corner_sheet) + """
+        Par is 2 slides.
+        1. Ann: scored in 2, on par.
+        1. Bob: scored in 2, on par.
+        - Cy: slide 1 can't be read.
+        - Di: didn't score. Par is still on; try @ right next.
+
+        """,
+    }
+  })
+}
+
+test "check refuses entries in UTF-16, in either order" with scenarios {
+  with_tool(() => {
+    expect run_check(corner, [0xff, 0xfe, 'A', 0, 'l', 0, ':', 0]) == in_utf16
+    expect run_check(corner, [0xfe, 0xff, 0, 'A', 0, 'l', 0, ':']) == in_utf16
+  })
+}
+
+test "any entries with a byte-order mark are judged if they're UTF-8, and refused if UTF-16" (
+  text: Text,
+) with scenarios {
+  with_tool(() => {
+    marked = "\u{feff}{text}"
+    expect run_check(corner, marked).exit_code == 0
+
+    is_big_endian = each(false, true)
+    var saved = List<u8>()
+    for unit in marked.to_utf16() {
+      if is_big_endian { saved.put_be16(unit) } else { saved.put_le16(unit) }
+    }
+
+    write_file("entries.txt", saved)
+    expect run_command("check corner.txt entries.txt") == in_utf16
+    expect run_check(corner, saved) == in_utf16
+  })
+}
+
+test "other entries that aren't UTF-8 are still judged" (bytes: List<u8>) with scenarios {
+  with_tool(() => {
+    result = run_check(corner, concat([[each(u8(0xfe), 0xff), 'x'], bytes, "\nAl: A up, @ right"]))
+    expect result.exit_code == 0 and result.stdout.contains("\n1. Al: scored in 2, on par.\n")
+  })
 }

@@ -137,139 +137,6 @@ test "check ranks the entries in a file, and accepts any way of making par" with
   })
 }
 
-test "check advises an entry that has left a teammate in the goal" with scenarios {
-  with_tool(() => {
-    entered = """
-      Ann: B left
-      Bob: B left, A down
-      Cy: B left, A down, B right, @ right
-      Di: B left, @ right
-      Ed: B left, A down, A up
-      Flo: B left, A down, A left, A right, B right, @ right
-
-      """
-    expect run_check(borrowed_goal, entered) == CommandResult {
-      stdout: """
-             a b c d e
-           +-----------+
-         1 | . . ^ A . |
-         2 | @ * . . B |
-         3 | . . . ^ . |
-         4 | . . . . . |
-           +-----------+
-
-        Par is 4 slides.
-        1. Cy: scored in 4, on par.
-        - Ann: didn't score. Par is still on; try A down next.
-        - Bob: didn't score. Par is still on; try B right next.
-        - Di: slide 2 doesn't move @.
-        - Ed: didn't score. Slide 3 lost par; B right would have kept it.
-        - Flo: didn't score. Slide 3 lost par; B right would have kept it.
-
-        """,
-    }
-  })
-}
-
-test "check ignores the rest of a line that has scored" with scenarios {
-  with_tool(() => {
-    entered = """
-      Ann: @ right
-      Bob: A up, @ right, @ left
-      Cy: A left, A right, A up, @ right - is that it?
-      Di: @ up
-      Ed: A up, @ right, @ up
-
-      """
-    expect run_check(corner, entered) == CommandResult {
-      stdout: drawing_on(corner_sheet) + """
-        Par is 2 slides.
-        1. Bob: scored in 2, on par.
-        1. Ed: scored in 2, on par.
-        3. Cy: scored in 4, 2 over par. Slide 1 lost par; A up would have kept it.
-        - Ann: didn't score. Slide 1 lost par; A up would have kept it.
-        - Di: slide 1 doesn't move @.
-
-        """,
-    }
-  })
-}
-
-test "check reads untidy entries, and says which it can't" with scenarios {
-  with_tool(() => {
-    entered = "\r\n\u{a0}Mary\u{a0}Ann \t:d U,,@\u{a0}R\r\nA up @ right\r\n \u{202f}\r\n"
-      + " : @ right\rZo\u{eb}: @ RIGHT\nBob: E up\nCy: d u, @\n"
-      + "Di: @ ri\nEd: d d\nFlo: re: @ right\nGus: @right"
-    expect run_check("@.*^.\nABC.D\n", entered) == CommandResult {
-      stdout: """
-             a b c d e
-           +-----------+
-         1 | @ . * ^ . |
-         2 | A B C . D |
-           +-----------+
-
-        Par is 1 slide.
-        1. Zoë: scored in 1, on par.
-        2. Mary Ann: scored in 2, 1 over par. Slide 1 lost par; @ right would have kept it.
-        - Line 3: no name.
-        - Line 5: no name.
-        - Bob: slide 1 can't be read.
-        - Cy: slide 2 can't be read.
-        - Di: slide 1 can't be read.
-        - Ed: slide 1 doesn't move D.
-        - Flo: slide 1 can't be read.
-        - Gus: slide 1 can't be read.
-
-        """,
-    }
-  })
-}
-
-test "check takes punctuation after the name for commas" with scenarios {
-  with_tool(() => {
-    entered = """
-      Di: b d, b l, @ d, @ l, @ u.
-      Ann: A right; C up; B left; A down; @ left!
-      Dr. Cy?: C up.B left...?
-      Flo: 1. B down
-      Gus: B down. B.
-      Hal: ?
-      Jo: @ down, A right, A down, @ left, @ up
-
-      """
-    expect run_check(week, entered) == CommandResult {
-      stdout: drawing_on(week) + """
-        Par is 5 slides.
-        1. Di: scored in 5, on par.
-        1. Ann: scored in 5, on par.
-        - Dr. Cy?: didn't score. Par is still on; try A right next.
-        - Flo: slide 1 can't be read.
-        - Gus: slide 2 can't be read.
-        - Hal: didn't score. Par is still on; try A right next.
-        - Jo: slide 5 doesn't move @.
-
-        """,
-    }
-  })
-}
-
-test "check ignores invisible characters among the slides" with scenarios {
-  with_tool(() => {
-    entered = "Ann: A up, @ right\u{200b}\nBob:\u{200e} A u\u{ad}p \u{2060} @ right\n"
-      + "Cy: A\u{200b}up, @ right\nDi: A up \u{feff}\n"
-    expect run_check(corner, entered) == CommandResult {
-      stdout: drawing_on(corner_sheet) + """
-        Par is 2 slides.
-        1. Ann: scored in 2, on par.
-        1. Bob: scored in 2, on par.
-        - Cy: slide 1 can't be read.
-        - Di: didn't score. Par is still on; try @ right next.
-
-        """,
-    }
-  })
-}
-
 test "a name can't forge a line of the results" with scenarios {
   with_tool(() => {
     longest = "é".repeat(30)
@@ -297,39 +164,6 @@ test "check succeeds with no entries, or with one that isn't UTF-8" with scenari
     expect run_check(corner, ['Z', 'o', 0xeb, ':', 0xff]) == CommandResult {
       stdout: drawing_on(corner_sheet) + "Par is 2 slides.\n- Zo\u{fffd}: slide 1 can't be read.\n",
     }
-  })
-}
-
-test "check refuses entries in UTF-16, in either order" with scenarios {
-  with_tool(() => {
-    expect run_check(corner, [0xff, 0xfe, 'A', 0, 'l', 0, ':', 0]) == in_utf16
-    expect run_check(corner, [0xfe, 0xff, 0, 'A', 0, 'l', 0, ':']) == in_utf16
-  })
-}
-
-test "any entries with a byte-order mark are judged if they're UTF-8, and refused if UTF-16" (
-  text: Text,
-) with scenarios {
-  with_tool(() => {
-    marked = "\u{feff}{text}"
-    expect run_check(corner, marked).exit_code == 0
-
-    is_big_endian = each(false, true)
-    var saved = List<u8>()
-    for unit in marked.to_utf16() {
-      if is_big_endian { saved.put_be16(unit) } else { saved.put_le16(unit) }
-    }
-
-    write_file("entries.txt", saved)
-    expect run_command("check corner.txt entries.txt") == in_utf16
-    expect run_check(corner, saved) == in_utf16
-  })
-}
-
-test "other entries that aren't UTF-8 are still judged" (bytes: List<u8>) with scenarios {
-  with_tool(() => {
-    result = run_check(corner, concat([[each(u8(0xfe), 0xff), 'x'], bytes, "\nAl: A up, @ right"]))
-    expect result.exit_code == 0 and result.stdout.contains("\n1. Al: scored in 2, on par.\n")
   })
 }
 

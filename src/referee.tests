@@ -1,3 +1,5 @@
+import server/scenarios { CommandResult }
+import ./main { corner_sheet, drawing_on, run_check, with_tool }
 import ./samples { a_up, borrowed_goal, corner, solved }
 
 fn ruling_on(picture: Str, line: Str, max_positions: Int = 10_000) -> Ruling {
@@ -32,4 +34,30 @@ test "only a ruling that has advice takes a search, and so can give up" {
   expect ruling_on(borrowed_goal, "Al: B l, B l", max_positions: 1) == :unmoved(2, 2)
   expect ruling_on(borrowed_goal, "Al: B l, B", max_positions: 1) == :unreadable(2)
   expect ruling_on(borrowed_goal, "Al: B l", max_positions: 1) fails _
+}
+
+// The tests from here on go through the whole command.
+
+test "check ignores the rest of a line that has scored" with scenarios {
+  with_tool(() => {
+    entered = """
+      Ann: @ right
+      Bob: A up, @ right, @ left
+      Cy: A left, A right, A up, @ right - is that it?
+      Di: @ up
+      Ed: A up, @ right, @ up
+
+      """
+    expect run_check(corner, entered) == CommandResult {
+      stdout: drawing_on(corner_sheet) + """
+        Par is 2 slides.
+        1. Bob: scored in 2, on par.
+        1. Ed: scored in 2, on par.
+        3. Cy: scored in 4, 2 over par. Slide 1 lost par; A up would have kept it.
+        - Ann: didn't score. Slide 1 lost par; A up would have kept it.
+        - Di: slide 1 doesn't move @.
+
+        """,
+    }
+  })
 }
