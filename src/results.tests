@@ -1,7 +1,10 @@
 import random
+import server/scenarios { CommandResult, run_command }
+import ./main { corner_sheet, drawing_on, quoted_in_reply, run_check, week, with_tool }
 import ./plain
 import ./rink { Rink }
-import ./samples { Contest, solved, spaces }
+import ./samples { Contest, corner, drawn_rows, solved, spaces }
+import ./sheet { sheet }
 
 // Returns what follows the drawing.
 fn posted(puzzle: Puzzle, text: Str) -> Text {
@@ -68,7 +71,7 @@ test "no character in a name can break or reorder a line, and the others are kep
   }
 }
 
-// The rest of this file works the results out slowly, from the ticket's words.
+// This is a plain judge. It works the results out slowly, from the rules in NOTES.md.
 
 fn spelled(slide: Slide) -> Text {
   "{"@ABCDEFG"[slide.puck..=slide.puck]} {slide.direction.name}"
@@ -132,4 +135,69 @@ test "the results of any contest match a plain judge's" (contest: Contest) {
   }
 
   expect posted(puzzle, text) == expected
+}
+
+// The tests from here on go through the whole command.
+
+test "a name can't forge a line of the results" with scenarios {
+  with_tool(() => {
+    longest = "é".repeat(30)
+    entered = "X{" ".repeat(77)}1. Mal\u{a789} scored in 2, on par.{" ".repeat(52)}X: @ right\n"
+      + "{longest}  : A up, @ right\n{longest}é: A up, @ right\nMary\t\tAnn: A up\n"
+      + "a\u{2028}b\u{2029}c\u{202e}d\u{2066}e\u{200c}f: A up\n"
+    expect run_check(corner, entered) == CommandResult {
+      stdout: drawing_on(corner_sheet) + """
+        Par is 2 slides.
+        1. {longest}: scored in 2, on par.
+        1. {longest}...: scored in 2, on par.
+        - X{" ".repeat(29)}...: didn't score. Slide 1 lost par; A up would have kept it.
+        - Mary  Ann: didn't score. Par is still on; try @ right next.
+        - a\u{fffd}b\u{fffd}c\u{fffd}d\u{fffd}e\u{200c}f: didn't score. Par is still on; try @ right next.
+
+        """,
+    }
+  })
+}
+
+test "the results show whether a sheet with fewer cones was judged, or its twin" with scenarios {
+  with_tool(() => {
+    thinner = run_command("solve --fewer-cones --contest", input: week).stdout
+    entered = "Jo: @ down, A right, A down, @ left, @ up\nDi: b d, b l, @ d, @ l, @ u\n"
+    expect run_check(quoted_in_reply(thinner), entered) == CommandResult {
+      stdout: """
+             a b c d e f g h i j
+           +---------------------+
+         1 | . . . . . . . . . . |
+         2 | . . . . . . . . . . |
+         3 | . A . . . ^ . . . . |
+         4 | . . . ^ . * . @ . . |
+         5 | . . . . . . . . . B |
+         6 | . . . . . . . . . . |
+         7 | . . . C . . . . . . |
+           +---------------------+
+
+        Par is 5 slides.
+        1. Jo: scored in 5, on par.
+        1. Di: scored in 5, on par.
+
+        """,
+    }
+
+    expect run_check(week, entered) == CommandResult {
+      stdout: drawing_on(week)
+        + "Par is 5 slides.\n1. Di: scored in 5, on par.\n- Jo: slide 5 doesn't move @.\n",
+    }
+  })
+}
+
+test "any results begin with the sheet's drawing, however the rink was given" (
+  contest: Contest,
+  entered: Text,
+) with scenarios {
+  whole = sheet("Title", contest.puzzle() else return)
+  rows = drawn_rows(whole)
+  with_tool(() => {
+    given = each(whole, quoted_in_reply(whole), rows.join("\r\n").replace(" ", ""))
+    expect run_check(given, entered).stdout.starts_with("{drawing_on(whole)}Par is ")
+  })
 }
