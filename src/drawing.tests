@@ -1,5 +1,5 @@
 import random
-import server/scenarios { CommandResult, run_command }
+import server/scenarios { CommandResult, run_command, write_file }
 import ./main { corner_sheet, misnumbered, with_tool }
 import ./samples { Recipe, corner, drawn_rows, spaces, with_any_spaces }
 
@@ -249,10 +249,13 @@ test "other blank or unseen characters aren't spaces" {
 test "solve refuses a sheet that's cut short, and doesn't take it for a smaller rink"
     with scenarios {
   with_tool(() => {
-    expect run_command("solve", input: corner_sheet.cut_text(" 3 |").0) == CommandResult {
-      exit_code: 2,
-      stderr: "bank: the rink's top or bottom boards are missing, so it may be cut short\n",
-    }
+    cut_short = corner_sheet.cut_text(" 3 |").0
+    write_file("week.txt", cut_short)
+    expect each(run_command("solve", input: cut_short), run_command("solve week.txt"))
+      == CommandResult {
+        exit_code: 2,
+        stderr: "bank: the rink's top or bottom boards are missing, so it may be cut short\n",
+      }
   })
 }
 

@@ -96,6 +96,40 @@ test "a sheet reads back as the same rink, whatever kinds of space it has" (reci
 
 // The tests from here on go through the whole command.
 
+test "a sheet for one slide has two hints, and lists the teammates that stay put" with scenarios {
+  with_tool(() => {
+    expect run_command("solve", input: "@.*A\nB..C\n") == CommandResult {
+      stdout: """
+        BANK IT OFF A TEAMMATE
+
+             a b c d
+           +---------+
+         1 | @ . * A |
+         2 | B . . C |
+           +---------+
+
+        @ marked puck   A, B, ... teammates   * goal   ^ cone
+
+        Slide any puck up, down, left or right. It keeps going until it hits the
+        boards, a cone or another puck. Make @ STOP in the goal: passing over it
+        doesn't score. Every slide counts, whichever puck makes it.
+
+        Par is 1 slide. @ can score by moving alone, though maybe not in par.
+
+        - - - fold here: hints, for one way to make par ------------------------
+
+        Hint 1: @ slides once. A, B and C stay put.
+        Hint 2: @ scores by sliding right, against A.
+
+        - - - fold here: answer ------------------------------------------------
+
+         1. @ right to c1, against A
+
+        """,
+    }
+  })
+}
+
 const contest_ending =
   "\nTo enter, write your name and your slides, like this:\nSam: A up, @ left\n"
 

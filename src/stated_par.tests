@@ -1,7 +1,9 @@
 // The par that a sheet states: how it's read, and that `check` refuses a wrong one.
 import random
 import server/scenarios { CommandResult, run_command }
-import ./main { corner_sheet, par_in, quoted_in_reply, run_check, week, with_tool, wrong_par }
+import ./main {
+  corner_sheet, drawing_on, par_in, quoted_in_reply, run_check, week, with_tool, wrong_par,
+}
 import ./samples { Contest, corner, with_any_spaces }
 import ./sheet { sheet }
 
@@ -41,6 +43,14 @@ test "other words about par don't state one" with scenarios {
     ] {
       expect run_check(corner_sheet.replace("Par is 2 slides", words), "") == run_check(corner, "")
     }
+  })
+}
+
+test "check judges a sheet whose par is right, though it's written oddly" with scenarios {
+  with_tool(() => {
+    drawn = drawing_on(corner_sheet)
+    expect run_check("{drawn.trim_end()}\nPar\tis  002 slides.\nPar is nine slides.\n", "")
+      == CommandResult { stdout: "{drawn}Par is 2 slides.\n" }
   })
 }
 

@@ -220,6 +220,48 @@ test "solve --fewer-cones leaves off the cones that no slide stops against" with
   })
 }
 
+test "solve --fewer-cones keeps a spare cone that the puzzle can't do without" with scenarios {
+  with_tool(() => {
+    expect run_command("solve --fewer-cones", input: ".....\nA.^.@\n^.^^*\n.....\n")
+      == CommandResult {
+        stdout: """
+          BANK IT OFF A TEAMMATE
+
+               a b c d e
+             +-----------+
+           1 | . . . . . |
+           2 | A . ^ . @ |
+           3 | ^ . . . * |
+           4 | . . . . . |
+             +-----------+
+
+          @ marked puck   A, B, ... teammates   * goal   ^ cone
+
+          Slide any puck up, down, left or right. It keeps going until it hits the
+          boards, a cone or another puck. Make @ STOP in the goal: passing over it
+          doesn't score. Every slide counts, whichever puck makes it.
+
+          Par is 4 slides. You need your teammates: @ can't score by moving alone.
+
+          - - - fold here: hints, for one way to make par ------------------------
+
+          Hint 1: @ slides once and A 3 times.
+          Hint 2: @ scores by sliding down, against A.
+          Hint 3: Bank off A on e4.
+          Hint 4: Begin by sliding A right.
+
+          - - - fold here: answer ------------------------------------------------
+
+           1. A right to b2, against a cone
+           2. A down  to b4, against the boards
+           3. A right to e4, against the boards
+           4. @ down  to e3, against A
+
+          """,
+      }
+  })
+}
+
 test "solve --fewer-cones reads a sheet, and keeps the legend when no cone is left" with scenarios {
   with_tool(() => {
     usual = run_command("solve", input: ".^.A@\n....B\n.^^..\n*....\n").stdout
