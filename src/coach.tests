@@ -36,7 +36,7 @@ test "a search that gives up is never taken for a lost par" {
 }
 
 // One coach takes all the games, so that the later ones meet what it has kept.
-test "its advice agrees with a list of all the answers that make par" (contest: Contest) {
+test "a coach's advice agrees with a list of all the answers that make par" (contest: Contest) {
   puzzle = contest.puzzle() else return
   answers = plain.answers(puzzle.rink, puzzle.par())
   var coach = Coach(puzzle, 1_000_000), rng = random.new(contest.seed)

@@ -51,7 +51,7 @@ test "short solutions match the plain solver's, on any rink" (recipe: Recipe) {
 
 type SmallSide = Int where 2 <= it <= 5
 
-test "on a small rink, it finds par or that there's none, with no limit" (
+test "on a small rink, a search finds par or that there's none, with no limit" (
   width: SmallSide,
   height: SmallSide,
   pucks: FewPucks,
@@ -62,12 +62,12 @@ test "on a small rink, it finds par or that there's none, with no limit" (
   expect solve(rink, no_limits) is :solved(_) | :unsolvable
 }
 
-test "it finds par from the middle of a game, with a teammate in the goal" (recipe: Recipe) {
+test "a search finds par from the middle of a game, with a teammate in the goal" (recipe: Recipe) {
   rink = recipe.rink()
   if rink.pucks.size > 1 { expect_plain_par(Rink { ..rink, goal: rink.pucks[1] }, 3) }
 }
 
-test "on a small rink with a teammate in the goal, it finds par or that there's none" {
+test "on a small rink with a teammate in the goal, a search finds par or that there's none" {
   rink = Recipe { width: 4, height: 4, pucks: 3, cone_percent: 20, seed: u32(each(0..20)) }.rink()
   expect_plain_par(Rink { ..rink, goal: rink.pucks[each(1, 2)] }, Int.max_value())
 }
@@ -85,7 +85,7 @@ fn expect_layered_outcome(rink: Rink, limits: Limits) {
   expect solve(rink, limits) == layered.solve(rink, limits)
 }
 
-test "it gives the plain search's answer, and gives up just when that does, on any rink" (
+test "a search gives the plain one's answer, and gives up just when that does, on any rink" (
   recipe: Recipe,
   positions: u8,
   max_par: u8,
@@ -93,7 +93,7 @@ test "it gives the plain search's answer, and gives up just when that does, on a
   expect_layered_outcome(recipe.rink(), Limits { max_par, max_positions: Int(positions) + 1 })
 }
 
-test "so it does in searches of many batches, with each number of pucks" {
+test "a search of many batches matches the plain one, with each number of pucks" {
   (width, height, pucks) =
     each((16, 16, 2), (16, 16, 3), (10, 7, 4), (7, 12, 5), (12, 9, 6), (5, 16, 7), (6, 5, 8))
   rink = Recipe { width, height, pucks, cone_percent: 11, seed: u32(each(0..6)) }.rink()

@@ -18,7 +18,7 @@ fn plain_verdict(rink: Rink) -> Verdict {
   if par < 4 { :under_par } else { :suitable }
 }
 
-test "it keeps just the rinks that the plain solver says need teammates and have par in range" {
+test "set keeps just the rinks that the plain solver says need teammates and have par in range" {
   order = small_order(7, 150, 150)
   harvest = set(order)
   verdicts = List.filled_by(150, index => plain_verdict(deal(order.layout, 7, index + 1)))

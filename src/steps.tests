@@ -85,7 +85,7 @@ test "a batch has just the slides of each rise, in order, or else its first that
   }
 }
 
-test "so does a full batch on an open rink, where the pucks often meet" {
+test "a full batch has the plain steps on an open rink, where the pucks often meet" {
   seed = u32(each(0..12))
   rink = Recipe { width: 7, height: 14, pucks: 6, cone_percent: 6, seed }.rink()
   expect_plain_steps<6>(rink, batch_size, seed)

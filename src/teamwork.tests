@@ -15,7 +15,7 @@ test "a long way round still counts as a solution" {
   expect not needs_teammates(parse("@....\n^^^^.\n...^.\n.^*^.\n.^^^.\n....."))
 }
 
-test "it agrees with the plain solver" (recipe: Recipe) {
+test "both ways of asking agree with the plain solver" (recipe: Recipe) {
   rink = recipe.rink()
   expect can_score_alone(rink) == (plain.fewest_slides(rink, 1, Int.max_value()) is not none)
   expect needs_teammates(rink) == (plain.fewest_slides(rink, 1, Int.max_value()) is none)

@@ -8,7 +8,7 @@ fn Visited.add<W: Word, bucket_size>(edit self, steps: [W]) {
   }
 }
 
-test "it keeps each position once, in the order that they came" (batches: List<List<u8>>) {
+test "a set keeps each position once, in the order that they came" (batches: List<List<u8>>) {
   var visited = Visited<u32, 16>.new(), model = Set<u32>()
   for batch in batches {
     positions = batch.map(byte => u32(byte))
