@@ -6,7 +6,7 @@
 //    2 | . * A . |
 //      +---------+
 import unicode
-import ./pasted
+import ./pasted { Pasted }
 import ./rink { Puck, Rink, Square, max_pucks, max_side }
 
 const ice: u8 = '.'
@@ -55,8 +55,8 @@ fn symbol_at(rink: Rink, square: Square) -> u8 {
   if square == rink.goal { goal } else { ice }
 }
 
-pub fn parse(text: Str) -> Rink {
-  rows = rows_of(pasted.with_plain_spaces(text))
+pub fn parse(saved: [u8]) -> Rink {
+  rows = rows_of(Pasted(saved))
   width = rows.first()?.size else fail Problem.no_rows
   if rows.any(row => row.any(symbol => not is_known(symbol))) { fail Problem.unknown_symbol }
   if rows.any(row => row.size != width) { fail Problem.ragged }
@@ -77,7 +77,7 @@ pub fn parse(text: Str) -> Rink {
 }
 
 // Returns each row's symbols.
-fn rows_of(text: Str) -> List<List<u8>> {
+fn rows_of(text: Pasted) -> List<List<u8>> {
   var rows = List<List<u8>>()
   for index, line in row_lines(text) {
     if not may_be_at(line, index + 1) { fail Problem.misnumbered }
@@ -89,10 +89,14 @@ fn rows_of(text: Str) -> List<List<u8>> {
 
 // If the text has top and bottom boards, each line between them is a row and no other is, so a
 // puzzle can be pasted along with the words around it.
-fn row_lines(text: Str) -> List<Str> {
-  lines = pasted.lines(text).filter(line => not line.is_blank())
+fn row_lines(text: Pasted) -> List<Str> {
+  lines = text.lines().filter(line => not line.is_blank())
   match lines.split_where(line => is_end_boards(line)) {
-    [_] => if text.has('|') { lines.filter(line => line.has('|')) } else { lines }
+    [_] => if lines.any(line => line.has('|')) {
+      lines.filter(line => line.has('|'))
+    } else {
+      lines
+    }
     [_, _] => fail Problem.cut_short
     [_, inside, _] => copy inside
     else => fail Problem.several_rinks

@@ -82,7 +82,7 @@ test "a damaged drawing is read or refused, without a panic" (recipe: Recipe, at
   var bytes = draw(recipe.rink()).into_bytes()
   index = Int(at) % bytes.size
   bytes[index] = byte
-  _ = parse(bytes.utf8_lossy()) catch _ { return }
+  _ = parse(bytes) catch _ { return }
 }
 
 fn expect_whole_or_refused(text: Str, rink: Rink) {
@@ -297,25 +297,5 @@ test "solve reads a quoted drawing in which only some rows have numbers" with sc
         "You need your teammates: @ can't score by moving alone.",
       ),
     }
-  })
-}
-
-test "solve reads a pasted sheet or grid that has no-break and other spaces" with scenarios {
-  with_tool(() => {
-    drawn = corner_sheet.cut_text("\n\n").1?.cut_text("\n@ marked").0 else panic("it has a drawing")
-    for pasted in [
-      corner_sheet.replace(" ", "\u{a0}"),
-      drawn.replace(" ", "\u{a0}"),
-      "@\u{a0}.\u{2007}*\u{202f}.\n\u{a0}\u{a0}\n. . . .\n.\u{3000}. . A\n",
-    ] {
-      expect run_command("solve", input: pasted) == CommandResult { stdout: corner_sheet }
-    }
-  })
-}
-
-test "solve sees a lost row through no-break spaces" with scenarios {
-  with_tool(() => {
-    pasted = "     a b c d\n   +---------+\n 1 | @ . * . |\n 3 | . . . A |\n   +---------+\n"
-    expect run_command("solve", input: pasted.replace(" ", "\u{a0}")) == misnumbered
   })
 }

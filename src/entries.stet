@@ -2,7 +2,7 @@
 //
 //     Sam: A up, @ left
 import ./drawing { puck_name }
-import ./pasted
+import ./pasted { Pasted }
 import ./rink { Direction, Rink, Slide }
 
 const separators = ascii_set(" \t,.;!?")
@@ -16,9 +16,8 @@ pub type InUtf16 {}
 pub fn parse(saved: [u8], rink: Rink) -> List<Entry> {
   if saved is [0xff, 0xfe, ..] | [0xfe, 0xff, ..] { fail InUtf16 {} }
 
-  plain = pasted.with_plain_spaces(saved.utf8_lossy())
   var entries = List<Entry>()
-  for index, line in pasted.lines(plain) {
+  for index, line in Pasted(saved).lines() {
     if not line.is_blank() { entries.push(parse_entry(line, index + 1, rink)) }
   }
 

@@ -158,7 +158,7 @@ fn advice(harvest: Harvest) -> LogLine {
 }
 
 fn solve(file: cli.File?, options: SolveOptions) -> u8 {
-  given = puzzle_of(drawing.parse(read(file).utf8_lossy()), options.max_positions)
+  given = puzzle_of(drawing.parse(read(file)), options.max_positions)
 
   // `check` has to search the thinner drawing further than this does, so leave it room.
   thinning_limit = options.max_positions.ceil_div(10)
@@ -167,7 +167,7 @@ fn solve(file: cli.File?, options: SolveOptions) -> u8 {
 }
 
 fn check(sheet_file: cli.File, entries_file: cli.File?, options: CheckOptions) -> u8 {
-  posted = read(sheet_file).utf8_lossy()
+  posted = read(sheet_file)
   rink = drawing.parse(posted)
   entered = entries.parse(read(entries_file), rink)
   puzzle = puzzle_of(rink, options.max_positions)

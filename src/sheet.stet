@@ -1,7 +1,7 @@
 // A puzzle as it goes on the noticeboard: the rink on top, and the hints and the answer folded
 // under. A contest's sheet says how to enter instead.
 import ./drawing { puck_name, square_name }
-import ./pasted
+import ./pasted { Pasted }
 import ./puzzle { Backstop, Play, Puzzle }
 import ./rink { marked }
 
@@ -37,9 +37,8 @@ pub fn sheet(title: Str, puzzle: Puzzle, is_contest: Bool = false) -> Text {
 }
 
 // Whether a sheet has "Par is N slide" anywhere, with an N that isn't this par.
-pub fn states_another_par(text: Str, par: Int) -> Bool {
-  plain = pasted.with_plain_spaces(text)
-  for line in pasted.lines(plain) {
+pub fn states_another_par(saved: [u8], par: Int) -> Bool {
+  for line in Pasted(saved).lines() {
     words = line.words().list()
     for at in 0..words.size {
       [before, "is", number, after, ..] = words[at..] else continue
