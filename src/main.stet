@@ -13,8 +13,9 @@ import ./results { results }
 import ./rink { Rink, Side }
 import ./search { Limits, PositionLimit }
 import ./setter { Harvest, Layout, Order, TeammateCount, Verdict }
-import ./sheet { sheet, states_another_par }
+import ./sheet { sheet }
 import ./standings
+import ./stated_par { WrongPar }
 import ./thinning { thinned }
 
 const title = "BANK IT OFF A TEAMMATE"
@@ -68,9 +69,6 @@ CheckOptions is cli.Cli
 
 // Why a rink's par wasn't found.
 type NoPar = unsolvable | too_large(at_least: Int)
-
-// A sheet states a par that isn't its drawing's.
-type WrongPar {}
 
 fn main() -> u8 {
   command = cli.read<Command>("bank") catch e { return cli.report(e) }
@@ -171,7 +169,7 @@ fn check(sheet_file: cli.File, entries_file: cli.File?, options: CheckOptions) -
   rink = drawing.parse(posted)
   entered = entries.parse(read(entries_file), rink)
   puzzle = puzzle_of(rink, options.max_positions)
-  if states_another_par(posted, puzzle.par()) { fail WrongPar {} }
+  stated_par.confirm(posted, puzzle.par())
 
   print(results(puzzle, standings.of(puzzle, entered, options.max_positions)))
 }

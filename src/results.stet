@@ -8,6 +8,7 @@ import ./puzzle { Puzzle }
 import ./referee { Ruling }
 import ./rink { Slide }
 import ./standings { Standing }
+import ./stated_par
 
 const longest_name = 30  // in code points
 
@@ -18,7 +19,7 @@ pub fn results(puzzle: Puzzle, standings: [Standing]) -> Text {
   }
 
   par = puzzle.par()
-  var text = "{drawing.draw(puzzle.rink)}\nPar is {par.with_noun("slide", "slides")}.\n"
+  var text = "{drawing.draw(puzzle.rink)}\n{stated_par.sentence(par)}\n"
   for standing in standings {
     text.add(if standing.place is some(place) { "{place}." } else { "-" })
     text.add(" {entrant(standing.entry)}: {remarks(standing.ruling, par)}\n")

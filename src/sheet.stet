@@ -1,9 +1,9 @@
 // A puzzle as it goes on the noticeboard: the rink on top, and the hints and the answer folded
 // under. A contest's sheet says how to enter instead.
 import ./drawing { puck_name, square_name }
-import ./pasted { Pasted }
 import ./puzzle { Backstop, Play, Puzzle }
 import ./rink { marked }
+import ./stated_par
 
 const rules = """
   Slide any puck up, down, left or right. It keeps going until it hits the
@@ -18,7 +18,7 @@ const how_to_enter = """
 
 pub fn sheet(title: Str, puzzle: Puzzle, is_contest: Bool = false) -> Text {
   var text = "{title}\n\n{drawing.draw(puzzle.rink)}\n{drawing.legend}\n\n{rules}\n\n"
-  text.add("Par is {puzzle.par().with_noun("slide", "slides")}. {billing(puzzle)}\n")
+  text.add("{stated_par.sentence(puzzle.par())} {billing(puzzle)}\n")
   if is_contest { return "{text}\n{how_to_enter}\n" }
 
   plays = puzzle.plays()
@@ -34,29 +34,6 @@ pub fn sheet(title: Str, puzzle: Puzzle, is_contest: Bool = false) -> Text {
   }
 
   text
-}
-
-// Whether a sheet has "Par is N slide" anywhere, with an N that isn't this par.
-pub fn states_another_par(saved: [u8], par: Int) -> Bool {
-  for line in Pasted(saved).lines() {
-    words = line.words().list()
-    for at in 0..words.size {
-      [before, "is", number, after, ..] = words[at..] else continue
-      if before.ends_with("Par") and after.starts_with("slide") and is_other_number(number, par) {
-        return true
-      }
-    }
-  }
-
-  false
-}
-
-// A sheet prints a par of 1,000 or more with commas.
-fn is_other_number(word: Str, number: Int) -> Bool {
-  digits = word.replace(",", "")
-  is_number =
-    digits.bytes.all(byte => byte.is_digit()) and (word == digits or word == digits.with_commas())
-  is_number and digits.to_int() != number
 }
 
 fn billing(puzzle: Puzzle) -> Str {

@@ -1,4 +1,3 @@
-// The par that a sheet states: how it's read, and that `check` refuses a wrong one.
 import random
 import server/scenarios { CommandResult, run_command }
 import ./main {
@@ -6,6 +5,37 @@ import ./main {
 }
 import ./samples { Contest, corner, with_any_spaces }
 import ./sheet { sheet }
+
+test sentence {
+  1    => "Par is 1 slide."
+  2    => "Par is 2 slides."
+  1000 => "Par is 1,000 slides."
+}
+
+test "a par that's printed reads back as itself, and as no other" (par: u32, other: u32) {
+  expect confirm(sentence(par), par) succeeds
+  if other != par { expect confirm(sentence(par), other) fails WrongPar {} }
+}
+
+test "a stated par may be of any size, and have commas as a sheet prints it" {
+  par = each("0", "22", "1,002", "18446744073709551618", "9".repeat(100))
+  expect confirm("{corner_sheet}Par is {par} slides", 2) fails WrongPar {}
+}
+
+test "other words about par don't state one" {
+  words = each(
+    "Par is nine slides",
+    "Par is -9 slides",
+    "Par is 9",
+    "Par is 9 points",
+    "Par is slides",
+    "Par is 1,0 slides",
+    "Par is\n9 slides",
+  )
+  expect confirm(corner_sheet.replace("Par is 2 slides", words), 2) succeeds
+}
+
+// The tests from here on go through the whole command.
 
 type NearPar = Int where 1 <= it <= 3
 
@@ -25,24 +55,6 @@ test "every par that a sheet states has to be right, wherever and however it's w
 
     expect run_check(with_any_spaces(lines.join("\n"), edit rng), "")
       == if pars.all(par => par == 2) { run_check(corner, "") } else { wrong_par }
-  })
-}
-
-test "a stated par may be of any size, and have commas as a sheet prints it" with scenarios {
-  with_tool(() => {
-    for par in ["0", "22", "1,002", "18446744073709551618", "9".repeat(100)] {
-      expect run_check("{corner_sheet}Par is {par} slides", "") == wrong_par
-    }
-  })
-}
-
-test "other words about par don't state one" with scenarios {
-  with_tool(() => {
-    for words in [
-      "Par is nine slides", "Par is -9 slides", "Par is 9", "Par is 9 points", "Par is slides",
-    ] {
-      expect run_check(corner_sheet.replace("Par is 2 slides", words), "") == run_check(corner, "")
-    }
   })
 }
 
