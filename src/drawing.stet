@@ -7,7 +7,7 @@
 //      +---------+
 import unicode
 import ./pasted { Pasted }
-import ./rink { Puck, Rink, Square, max_pucks, max_side }
+import ./rink { Puck, Rink, Slide, Square, max_pucks, max_side }
 
 const ice: u8 = '.'
 const cone: u8 = '^'
@@ -30,6 +30,8 @@ pub table Problem | message: LogLine {
 }
 
 pub fn puck_name(puck: Puck) -> Str { puck_symbols[puck..puck + 1] }
+
+pub fn slide_name(slide: Slide) -> Text { "{puck_name(slide.puck)} {slide.direction.name}" }
 
 pub fn square_name(square: Square) -> Text { "{column_name(square.column)}{square.row + 1}" }
 

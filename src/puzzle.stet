@@ -32,6 +32,8 @@ pub type Backstop = boards | cone | standing(Puck, Square) | parked(Puck, Square
 // One slide of the answer, as a spectator would tell it.
 pub data Play { puck: Puck, direction: Direction, to: Square, backstop: Backstop }
 
+pub fn Play.slide(self) -> Slide { Slide { puck: @puck, direction: @direction } }
+
 pub fn Puzzle.plays(self) -> List<Play> {
   claim are_told_truly(@rink, @answer, result)
 

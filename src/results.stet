@@ -2,11 +2,10 @@
 // line for each entry.
 import unicode
 import ./coach { Loss }
-import ./drawing { puck_name }
+import ./drawing { puck_name, slide_name }
 import ./entries { Entry }
 import ./puzzle { Puzzle }
 import ./referee { Ruling }
-import ./rink { Slide }
 import ./standings { Standing }
 import ./stated_par
 
@@ -69,5 +68,3 @@ fn remarks(ruling: Ruling, par: Int) -> Text {
 fn how_lost(loss: Loss) -> Text {
   "Slide {loss.number} lost par; {slide_name(loss.instead)} would have kept it."
 }
-
-fn slide_name(slide: Slide) -> Text { "{puck_name(slide.puck)} {slide.direction.name}" }

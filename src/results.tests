@@ -2,7 +2,7 @@ import random
 import server/scenarios { CommandResult, run_command }
 import ./main { corner_sheet, drawing_on, quoted_in_reply, run_check, week, with_tool }
 import ./plain
-import ./rink { Rink }
+import ./rink { Rink, Slide }
 import ./samples { Contest, corner, drawn_rows, solved, spaces }
 import ./sheet { sheet }
 

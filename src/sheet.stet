@@ -1,6 +1,6 @@
 // A puzzle as it goes on the noticeboard: the rink on top, and the hints and the answer folded
 // under. A contest's sheet says how to enter instead.
-import ./drawing { puck_name, square_name }
+import ./drawing { puck_name, slide_name, square_name }
 import ./puzzle { Backstop, Play, Puzzle }
 import ./rink { marked }
 import ./stated_par
@@ -27,9 +27,7 @@ pub fn sheet(title: Str, puzzle: Puzzle, is_contest: Bool = false) -> Text {
 
   text.add(fold("answer"))
   for index, play in plays {
-    text.add(
-      "{"{index + 1}".pad_start(2)}. {puck_name(play.puck)} {play.direction.name.pad_end(5)}"
-    )
+    text.add("{"{index + 1}".pad_start(2)}. {slide_name(play.slide()).pad_end("@ right".size)}")
     text.add(" to {square_name(play.to)}, against {backstop_name(play.backstop)}\n")
   }
 
@@ -51,7 +49,7 @@ fn hints(plays: [Play], puck_count: Int) -> List<Text> {
   var stages: List<Text> = [who_moves(plays, puck_count), finish(plays[plays.size - 1])]
   if parking(plays) is some(hint) { stages.push(hint) }
   if plays.size > 1 {
-    stages.push("Begin by sliding {puck_name(plays[0].puck)} {plays[0].direction.name}.")
+    stages.push("Begin by sliding {slide_name(plays[0].slide())}.")
   }
 
   stages
