@@ -12,10 +12,11 @@ import ./puzzle { Puzzle }
 import ./results { results }
 import ./rink { Rink, Side }
 import ./search { Limits, PositionLimit }
-import ./setter { Harvest, Layout, Order, TeammateCount, Verdict }
+import ./setter { Layout, Order, TeammateCount }
 import ./sheet { sheet }
 import ./standings
 import ./stated_par { WrongPar }
+import ./tally
 import ./thinning { thinned }
 
 const title = "BANK IT OFF A TEAMMATE"
@@ -116,9 +117,9 @@ fn set(options: SetOptions) -> u8 {
   }
 
   harvest = setter.set(order)
-  io.print_error(summary(order, harvest))
+  io.print_error(tally.summary(order, harvest))
   if harvest.finds.is_empty() {
-    return io.report(no_puzzle, "bank: no rink was suitable; {advice(harvest)}")
+    return io.report(no_puzzle, "bank: no rink was suitable; {tally.advice(harvest)}")
   }
 
   sheets = harvest.finds.map(find => {
@@ -132,27 +133,6 @@ fn set(options: SetOptions) -> u8 {
   })
 
   print(sheets.join("\n{"=".repeat(72)}\n\n"))
-}
-
-fn summary(order: Order, harvest: Harvest) -> Text {
-  total = order.rinks.with_commas()
-  var text = "Seed {order.seed}, {total} {if order.rinks == 1 { "rink" } else { "rinks" }}:"
-  for verdict in Verdict.all {
-    rinks = harvest.count(verdict)
-    if rinks > 0 {
-      text.add("\n  {rinks.with_commas().pad_start(total.size)} {verdict.label}")
-    }
-  }
-
-  text
-}
-
-fn advice(harvest: Harvest) -> LogLine {
-  if harvest.count(:too_large) > 0 {
-    "try a higher --max-positions, more rinks, or a wider range of par"
-  } else {
-    "try more rinks, or a wider range of par"
-  }
 }
 
 fn solve(file: cli.File?, options: SolveOptions) -> u8 {

@@ -1,4 +1,3 @@
-// What `set` says of the rinks that it tried.
 import server/scenarios { CommandResult, run_command }
 import ./main { with_tool }
 import ./samples { FewPositions }
