@@ -8,18 +8,15 @@ import io
 import ./coach { GaveUp }
 import ./drawing
 import ./entries
+import ./posting { Style }
 import ./puzzle { Puzzle }
 import ./results { results }
 import ./rink { Rink, Side }
 import ./search { Limits, PositionLimit }
 import ./setter { Layout, Order, TeammateCount }
-import ./sheet { sheet }
 import ./standings
 import ./stated_par { WrongPar }
 import ./tally
-import ./thinning { thinned }
-
-const title = "BANK IT OFF A TEAMMATE"
 
 const no_puzzle: u8 = 1
 const bad_input: u8 = 2
@@ -122,26 +119,25 @@ fn set(options: SetOptions) -> u8 {
     return io.report(no_puzzle, "bank: no rink was suitable; {tally.advice(harvest)}")
   }
 
-  sheets = harvest.finds.map(find => {
-    puzzle = if options.fewer_cones {
-      thinned(find.puzzle, options.max_positions)
-    } else {
-      find.puzzle
-    }
+  style = Style {
+    is_contest: options.contest,
+    has_fewer_cones: options.fewer_cones,
+    thinning_limit: options.max_positions,
+  }
 
-    sheet("{title} (seed {order.seed}, rink {find.number})", puzzle, options.contest)
-  })
-
-  print(sheets.join("\n{"=".repeat(72)}\n\n"))
+  print(posting.of_finds(harvest.finds, order.seed, style))
 }
 
 fn solve(file: cli.File?, options: SolveOptions) -> u8 {
-  given = puzzle_of(drawing.parse(read(file)), options.max_positions)
+  puzzle = puzzle_of(drawing.parse(read(file)), options.max_positions)
+  style = Style {
+    is_contest: options.contest,
+    has_fewer_cones: options.fewer_cones,
+    // `check` has to search the thinner drawing further than this does, so leave it room.
+    thinning_limit: options.max_positions.ceil_div(10),
+  }
 
-  // `check` has to search the thinner drawing further than this does, so leave it room.
-  thinning_limit = options.max_positions.ceil_div(10)
-  puzzle = if options.fewer_cones { thinned(given, thinning_limit) } else { given }
-  print(sheet(title, puzzle, options.contest))
+  print(posting.of_puzzle(puzzle, style))
 }
 
 fn check(sheet_file: cli.File, entries_file: cli.File?, options: CheckOptions) -> u8 {

@@ -194,7 +194,7 @@ test "any results begin with the sheet's drawing, however the rink was given" (
   contest: Contest,
   entered: Text,
 ) with scenarios {
-  whole = sheet("Title", contest.puzzle() else return)
+  whole = sheet("Title", contest.puzzle() else return, :hints_and_answer)
   rows = drawn_rows(whole)
   with_tool(() => {
     given = each(whole, quoted_in_reply(whole), rows.join("\r\n").replace(" ", ""))

@@ -16,13 +16,23 @@ const how_to_enter = """
   Sam: A up, @ left
   """
 
-pub fn sheet(title: Str, puzzle: Puzzle, is_contest: Bool = false) -> Text {
+// What follows the line that gives par.
+pub type Ending = hints_and_answer | how_to_enter
+
+pub fn sheet(title: Str, puzzle: Puzzle, ending: Ending) -> Text {
   var text = "{title}\n\n{drawing.draw(puzzle.rink)}\n{drawing.legend}\n\n{rules}\n\n"
   text.add("{stated_par.sentence(puzzle.par())} {billing(puzzle)}\n")
-  if is_contest { return "{text}\n{how_to_enter}\n" }
+  text.add(match ending {
+    :hints_and_answer => hints_and_answer(puzzle)
+    :how_to_enter => "\n{how_to_enter}\n"
+  })
 
+  text
+}
+
+fn hints_and_answer(puzzle: Puzzle) -> Text {
   plays = puzzle.plays()
-  text.add(fold("hints, for one way to make par"))
+  var text = fold("hints, for one way to make par")
   for index, hint in hints(plays, puzzle.rink.pucks.size) { text.add("Hint {index + 1}: {hint}\n") }
 
   text.add(fold("answer"))

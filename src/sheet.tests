@@ -50,7 +50,8 @@ fn expect_counts(sheet: Str, counts: [Int]) {
 
 // Plays the printed answer on the printed drawing, as a reader would.
 test "the sheet's par, hints and answer are all true of its drawing" (recipe: Recipe) {
-  text = sheet("Title", puzzle_of(recipe.rink(), max_par: 8, max_positions: 2000) else return)
+  puzzle = puzzle_of(recipe.rink(), max_par: 8, max_positions: 2000) else return
+  text = sheet("Title", puzzle, :hints_and_answer)
   start = parse(text)
   var pucks = copy start.pucks, counts = [0; 8], banks = List<Text>(), slides = List<Text>()
   var ending = ""
@@ -89,7 +90,7 @@ test "the sheet's par, hints and answer are all true of its drawing" (recipe: Re
 test "a sheet reads back as the same rink, whatever kinds of space it has" (recipe: Recipe) {
   rink = recipe.rink()
   puzzle = puzzle_of(rink, max_par: 8, max_positions: 2000) else return
-  text = sheet("Title (seed 1, rink 2)", puzzle, is_contest: each(false, true))
+  text = sheet("Title (seed 1, rink 2)", puzzle, each(Ending.all))
   var rng = random.new(recipe.seed)
   expect parse(text) == rink and parse(with_any_spaces(text, edit rng)) == rink
 }

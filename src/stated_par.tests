@@ -101,7 +101,7 @@ fn with_damage(whole: Str, edit rng: random.Rng) -> Text {
 test "however a sheet is damaged, it's judged just if it states its drawing's par or none" (
   contest: Contest,
 ) with scenarios {
-  whole = sheet("Title", contest.puzzle() else return, is_contest: true)
+  whole = sheet("Title", contest.puzzle() else return, :how_to_enter)
   with_tool(() => {
     var rng = random.new(contest.seed)
     for _ in 0..5 {
