@@ -97,7 +97,7 @@ fn Coach.can_solve(edit self, rink: Rink, most_slides: Int) -> Bool {
   answer = match @searcher.find_par(rink, limits) {
     :par(_) => true
     :unsolvable | :over_par => false
-    :too_large(_) => fail GaveUp {}
+    :gave_up(_) => fail GaveUp {}
   }
 
   @known[(rink, most_slides)] = answer

@@ -23,7 +23,7 @@ pub fn solve(rink: Rink, limits: Limits) -> Outcome {
   for estimate in first_bound..=limits.max_par {
     var unrisen = two_back
     while unfollowed < games.size or unrisen < layer {
-      if games.size > limits.max_positions { return :too_large(estimate) }
+      if games.size > limits.max_positions { return :gave_up(estimate) }
 
       is_following = unfollowed < games.size
       first = if is_following { unfollowed } else { unrisen }

@@ -66,7 +66,7 @@ SolveOptions is cli.Cli
 CheckOptions is cli.Cli
 
 // Why a rink's par wasn't found.
-type NoPar = unsolvable | too_large(at_least: Int)
+type NoPar = unsolvable | gave_up(at_least: Int)
 
 fn main() -> u8 {
   command = cli.read<Command>("bank") catch e { return cli.report(e) }
@@ -77,7 +77,7 @@ fn main() -> u8 {
       entries.InUtf16(_) =>
         io.report(bad_input, "bank: the entries are in UTF-16; save them as UTF-8")
       NoPar(:unsolvable) => io.report(no_puzzle, "bank: this rink has no solution")
-      NoPar(:too_large(at_least)) => io.report(
+      NoPar(:gave_up(at_least)) => io.report(
         gave_up,
         "bank: gave up at --max-positions; if there's a solution, par is at least {at_least}",
       )
@@ -157,7 +157,7 @@ fn puzzle_of(rink: Rink, max_positions: PositionLimit) -> Puzzle {
   match search.solve(rink, Limits { max_par: Int.max_value(), max_positions }) {
     :solved(answer) => Puzzle(rink, answer)
     :unsolvable => fail NoPar.unsolvable
-    :too_large(at_least) => fail NoPar.too_large(at_least)
+    :gave_up(at_least) => fail NoPar.gave_up(at_least)
     :over_par => panic("there was no limit on par")
   }
 }

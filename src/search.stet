@@ -34,10 +34,10 @@ pub type Outcome =
   | unsolvable
   | over_par  // There's no solution within `max_par`, and may be none at all.
   // It reached `max_positions`. Any solution takes at least this many slides.
-  | too_large(at_least: Int)
+  | gave_up(at_least: Int)
 
 // An outcome, before the answer has been worked out.
-pub type Finding = par(Int) | unsolvable | over_par | too_large(at_least: Int)
+pub type Finding = par(Int) | unsolvable | over_par | gave_up(at_least: Int)
 
 // What each finding says of its rink.
 pub spec fn Finding.is_true_of(self, rink: Rink, limits: Limits) -> Bool {
@@ -45,7 +45,7 @@ pub spec fn Finding.is_true_of(self, rink: Rink, limits: Limits) -> Bool {
     :par(par) => is_par(rink, par) and par <= limits.max_par
     :unsolvable => is_unsolvable(rink)
     :over_par => needs_at_least(rink, limits.max_par + 1)
-    :too_large(at_least) => needs_at_least(rink, at_least)
+    :gave_up(at_least) => needs_at_least(rink, at_least)
   }
 }
 
@@ -75,7 +75,7 @@ pub fn solve(rink: Rink, limits: Limits) -> Outcome {
       rink.is_solved_by(slides) and is_par(rink, slides.size) and slides.size <= limits.max_par
     :unsolvable => is_unsolvable(rink)
     :over_par => needs_at_least(rink, limits.max_par + 1)
-    :too_large(at_least) => needs_at_least(rink, at_least)
+    :gave_up(at_least) => needs_at_least(rink, at_least)
   }
 
   var searcher = Searcher.new()
@@ -83,7 +83,7 @@ pub fn solve(rink: Rink, limits: Limits) -> Outcome {
     :par(par) => :solved(searcher.answer(rink, par))
     :unsolvable => :unsolvable
     :over_par => :over_par
-    :too_large(at_least) => :too_large(at_least)
+    :gave_up(at_least) => :gave_up(at_least)
   }
 }
 
@@ -172,7 +172,7 @@ fn Search.run<W: Word, most_pucks>(
         return none
       }
 
-      if @visited.size > limits.max_positions { return :too_large(estimate) }
+      if @visited.size > limits.max_positions { return :gave_up(estimate) }
 
       // Slides of rise 0 go first, since only they can score.
       (first, end, rise) = if unfollowed < @visited.size {

@@ -41,7 +41,7 @@ test "a search says which limit stopped it" {
   par = plain.fewest_slides(rink, 4, 20) else panic("it can be solved")
   expect par_of(rink, Limits { ..no_limits, max_par: par }) == par
   expect solve(rink, Limits { ..no_limits, max_par: par - 1 }) == :over_par
-  expect solve(rink, Limits { ..no_limits, max_positions: 5 }) is :too_large(at_least)
+  expect solve(rink, Limits { ..no_limits, max_positions: 5 }) is :gave_up(at_least)
     and 1 <= at_least <= par
 }
 
@@ -148,7 +148,7 @@ test "forgetting the last layer changes neither the answer nor when the search g
 
     findings.add(finding)
     expect wide_search(rink, Limits { ..limits, max_positions: size }, 0).0 == finding
-    expect wide_search(rink, Limits { ..limits, max_positions: size - 1 }, 0).0 == :too_large(8)
+    expect wide_search(rink, Limits { ..limits, max_positions: size - 1 }, 0).0 == :gave_up(8)
   }
 
   expect findings == Set.of([Finding.par(8), :over_par])

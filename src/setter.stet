@@ -28,7 +28,7 @@ pub table Verdict | label: Str {
   solo            | "solvable by @ alone"
   under_par       | "too easy"
   over_par        | "too hard, or unsolvable"
-  too_large       | "given up at --max-positions"
+  gave_up         | "given up at --max-positions"
 }
 
 spec fn Verdict.is_true_of(self, rink: Rink, order: Order) -> Bool {
@@ -38,7 +38,7 @@ spec fn Verdict.is_true_of(self, rink: Rink, order: Order) -> Bool {
     :suitable => not is_too_easy and not is_too_hard
     :under_par => is_too_easy
     :over_par => is_too_hard
-    :solo | :too_large => true
+    :solo | :gave_up => true
   }
 }
 
@@ -133,7 +133,7 @@ fn Job.judge(edit self, order: Order, number: Int) -> Verdict {
       :suitable
     }
     :unsolvable | :over_par => :over_par
-    :too_large(_) => :too_large
+    :gave_up(_) => :gave_up
   }
 }
 

@@ -24,7 +24,7 @@ test "set keeps just the rinks that the plain solver says need teammates and hav
   verdicts = List.filled_by(150, index => plain_verdict(deal(order.layout, 7, index + 1)))
   for verdict in Verdict.all {
     expect harvest.count(verdict) == verdicts.count(each => each == verdict)
-    expect harvest.count(verdict) > 0 or verdict == :too_large
+    expect harvest.count(verdict) > 0 or verdict == :gave_up
   }
 
   expect harvest.finds.size == harvest.count(:suitable)
@@ -82,7 +82,7 @@ test "the same puzzles are set whatever order the jobs finish in" (
 
 test "a rink that's given up on is counted, and never printed" {
   harvest = set(Order { ..small_order(1, 50, 50), limits: Limits { max_par: 6, max_positions: 1 } })
-  expect harvest.count(:too_large) > 0 and harvest.finds.is_empty()
+  expect harvest.count(:gave_up) > 0 and harvest.finds.is_empty()
 }
 
 test "a rink that's dealt twice is kept once" {

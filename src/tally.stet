@@ -16,7 +16,7 @@ pub fn summary(order: Order, harvest: Harvest) -> Text {
 
 // What to try when no rink was suitable.
 pub fn advice(harvest: Harvest) -> LogLine {
-  if harvest.count(:too_large) > 0 {
+  if harvest.count(:gave_up) > 0 {
     "try a higher --max-positions, more rinks, or a wider range of par"
   } else {
     "try more rinks, or a wider range of par"

@@ -104,7 +104,7 @@ fn without(
   // The answer still scores, so only a shorter one can change par.
   match searcher.find_par(thinner, Limits { max_par: puzzle.par() - 1, max_positions }) {
     :over_par | :unsolvable => Puzzle(thinner, puzzle.answer)
-    :par(_) | :too_large(_) => none
+    :par(_) | :gave_up(_) => none
   }
 }
 
