@@ -1,7 +1,7 @@
 // The search of search.stet, written plainly. It tries the same slides in the same order, so it
 // says which answer has to be printed, and just when a search has to give up.
 import ./rink { Direction, Rink, Slide, Square, marked }
-import ./search { Limits, Outcome }
+import ./search { Finding, Limits }
 
 const batch_size = 32
 const hopeless = 255
@@ -12,10 +12,11 @@ type Finish { run_up: Map<Square, Int>, parking: Map<Square, Int>? }
 
 type Game { pucks: List<Square>, slides: List<Slide> }
 
-pub fn solve(rink: Rink, limits: Limits) -> Outcome {
+// The answer is empty unless par was found.
+pub fn solve(rink: Rink, limits: Limits) -> (Finding, List<Slide>) {
   finishes = finishes_of(rink)
   first_bound = bound(finishes, rink.pucks)
-  if first_bound == hopeless { return :unsolvable }
+  if first_bound == hopeless { return (:unsolvable, []) }
 
   var games: List<Game> = [Game { pucks: rink.pucks, slides: [] }]
   var seen = Set.of([unlettered(rink.pucks)])
@@ -23,7 +24,7 @@ pub fn solve(rink: Rink, limits: Limits) -> Outcome {
   for estimate in first_bound..=limits.max_par {
     var unrisen = two_back
     while unfollowed < games.size or unrisen < layer {
-      if games.size > limits.max_positions { return :gave_up(estimate) }
+      if games.size > limits.max_positions { return (:gave_up(estimate), []) }
 
       is_following = unfollowed < games.size
       first = if is_following { unfollowed } else { unrisen }
@@ -33,7 +34,7 @@ pub fn solve(rink: Rink, limits: Limits) -> Outcome {
 
       for index in first..end {
         for game in next_games(rink, games[index]) {
-          if game.pucks[marked] == rink.goal { return :solved(game.slides) }
+          if game.pucks[marked] == rink.goal { return (:par(game.slides.size), game.slides) }
           if game.slides.size + bound(finishes, game.pucks) == estimate
               and seen.add(unlettered(game.pucks)) {
             games.push(game)
@@ -43,10 +44,10 @@ pub fn solve(rink: Rink, limits: Limits) -> Outcome {
     }
 
     (two_back, one_back, layer) = (one_back, layer, games.size)
-    if two_back == layer { return :unsolvable }
+    if two_back == layer { return (:unsolvable, []) }
   }
 
-  :over_par
+  (:over_par, [])
 }
 
 // The marked puck comes first, and then its teammates in reading order.

@@ -11,8 +11,8 @@ import ./entries
 import ./posting { Style }
 import ./puzzle { Puzzle }
 import ./results { results }
-import ./rink { Rink, Side }
-import ./search { Limits, PositionLimit }
+import ./rink { Rink, Side, is_unsolvable }
+import ./search { Limits, PositionLimit, Searcher }
 import ./setter { Layout, Order, TeammateCount }
 import ./standings
 import ./stated_par { WrongPar }
@@ -65,8 +65,8 @@ SetOptions is cli.Cli
 SolveOptions is cli.Cli
 CheckOptions is cli.Cli
 
-// Why a rink's par wasn't found.
-type NoPar = unsolvable | gave_up(at_least: Int)
+// Ends the command early.
+type Stop { exit_code: u8, message: LogLine }
 
 fn main() -> u8 {
   command = cli.read<Command>("bank") catch e { return cli.report(e) }
@@ -76,11 +76,7 @@ fn main() -> u8 {
       drawing.Problem(problem) => io.report(bad_input, "bank: {problem.message}")
       entries.InUtf16(_) =>
         io.report(bad_input, "bank: the entries are in UTF-16; save them as UTF-8")
-      NoPar(:unsolvable) => io.report(no_puzzle, "bank: this rink has no solution")
-      NoPar(:gave_up(at_least)) => io.report(
-        gave_up,
-        "bank: gave up at --max-positions; if there's a solution, par is at least {at_least}",
-      )
+      Stop(stop) => io.report(stop.exit_code, "bank: {stop.message}")
       WrongPar(_) => io.report(
         bad_input,
         "bank: the sheet's par isn't that of its drawing, so it may be damaged",
@@ -154,11 +150,20 @@ fn check(sheet_file: cli.File, entries_file: cli.File?, options: CheckOptions) -
 fn read(file: cli.File?) -> List<u8> { io.reader_or_stdin(file?.path()).read_all() }
 
 fn puzzle_of(rink: Rink, max_positions: PositionLimit) -> Puzzle {
-  match search.solve(rink, Limits { max_par: Int.max_value(), max_positions }) {
-    :solved(answer) => Puzzle(rink, answer)
-    :unsolvable => fail NoPar.unsolvable
-    :gave_up(at_least) => fail NoPar.gave_up(at_least)
-    :over_par => panic("there was no limit on par")
+  claim if succeeds { result.rink == rink }
+
+  var searcher = Searcher.new()
+  match searcher.find_par(rink, Limits { max_par: Int.max_value(), max_positions }) {
+    :par(par) => Puzzle(rink, searcher.answer(rink, par))
+    :unsolvable | :over_par => {
+      // With no limit on par, a rink is never just over it.
+      prove is_unsolvable(rink)
+      fail Stop { exit_code: no_puzzle, message: "this rink has no solution" }
+    }
+    :gave_up(at_least) => fail Stop {
+      exit_code: gave_up,
+      message: "gave up at --max-positions; if there's a solution, par is at least {at_least}",
+    }
   }
 }
 

@@ -3,7 +3,7 @@ import random
 import ./drawing
 import ./puzzle { Puzzle }
 import ./rink { Coordinate, Direction, Puck, Rink, Side, Slide, Square }
-import ./search { Limits, PositionLimit }
+import ./search { Finding, Limits, PositionLimit, Searcher }
 
 // Par is 2: A up, @ right.
 pub const corner = "@.*.\n....\n...A\n"
@@ -44,8 +44,15 @@ pub fn Recipe.rink(self) -> Rink {
   }
 }
 
+// Returns what a fresh search finds, and its answer, which is empty unless it found par.
+pub fn solve(rink: Rink, limits: Limits) -> (Finding, List<Slide>) {
+  var searcher = Searcher.new()
+  finding = searcher.find_par(rink, limits)
+  (finding, if finding is :par(par) { searcher.answer(rink, par) } else { [] })
+}
+
 pub fn puzzle_of(rink: Rink, max_par: Int, max_positions: PositionLimit = 1_000_000) -> Puzzle? {
-  :solved(answer) = search.solve(rink, Limits { max_par, max_positions }) else return none
+  (:par(_), answer) = solve(rink, Limits { max_par, max_positions }) else return none
   Puzzle(rink, answer)
 }
 

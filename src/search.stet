@@ -29,22 +29,21 @@ pub type PositionLimit = Int where 1 <= it <= 4_000_000_000
 
 pub data Limits { max_par: Int, max_positions: PositionLimit }
 
-pub type Outcome =
-  | solved(List<Slide>)
+// What a search found. Once it has found par, `Searcher.answer` gives the slides.
+pub type Finding =
+  | par(Int)
   | unsolvable
   | over_par  // There's no solution within `max_par`, and may be none at all.
   // It reached `max_positions`. Any solution takes at least this many slides.
   | gave_up(at_least: Int)
 
-// An outcome, before the answer has been worked out.
-pub type Finding = par(Int) | unsolvable | over_par | gave_up(at_least: Int)
-
-// What each finding says of its rink.
+// What each finding says of its rink. The largest `max_par` is no limit at all, so a search that's
+// given it never ends in `over_par`.
 pub spec fn Finding.is_true_of(self, rink: Rink, limits: Limits) -> Bool {
   match self {
     :par(par) => is_par(rink, par) and par <= limits.max_par
     :unsolvable => is_unsolvable(rink)
-    :over_par => needs_at_least(rink, limits.max_par + 1)
+    :over_par => needs_at_least(rink, limits.max_par + 1) and limits.max_par < Int.max_value()
     :gave_up(at_least) => needs_at_least(rink, at_least)
   }
 }
@@ -68,24 +67,6 @@ type Search<W: Word, most_pucks> {
 pub type Searcher { narrow: Search<u32, 4>, wide: Search<u64, 8> }
 
 pub fn Searcher.new() -> Searcher { Searcher { narrow: Search.new(), wide: Search.new() } }
-
-pub fn solve(rink: Rink, limits: Limits) -> Outcome {
-  claim match result {
-    :solved(slides) =>
-      rink.is_solved_by(slides) and is_par(rink, slides.size) and slides.size <= limits.max_par
-    :unsolvable => is_unsolvable(rink)
-    :over_par => needs_at_least(rink, limits.max_par + 1)
-    :gave_up(at_least) => needs_at_least(rink, at_least)
-  }
-
-  var searcher = Searcher.new()
-  match searcher.find_par(rink, limits) {
-    :par(par) => :solved(searcher.answer(rink, par))
-    :unsolvable => :unsolvable
-    :over_par => :over_par
-    :gave_up(at_least) => :gave_up(at_least)
-  }
-}
 
 pub fn Searcher.find_par(edit self, rink: Rink, limits: Limits) -> Finding {
   claim result.is_true_of(rink, limits)
@@ -149,6 +130,9 @@ fn Search.run<W: Word, most_pucks>(
     invariant needs_at_least(rink, estimate) and progress.describes(tables, @visited)
     invariant progress.is_at(estimate, two_back, one_back, layer, two_back, unfollowed, 0)
     invariant forgotten == 0 and (layer == 0 or layer == @visited.size)
+
+    // Two empty layers in a row end the search, so the estimate can't outrun the positions.
+    invariant estimate <= Int(bound) + two_back + one_back + layer
 
     if estimate == limits.max_par and layer > forgets_above { @visited.set_mark() }
     earlier_batches = @batches.size

@@ -3,14 +3,14 @@ import tasks
 import ./drawing { parse }
 import ./layered
 import ./plain
-import ./samples { FewPucks, Recipe, corner }
+import ./samples { FewPucks, Recipe, a_up, corner, slide, solve }
 
 const no_limits = Limits { max_par: Int.max_value(), max_positions: 4_000_000_000 }
 
 fn par_of(rink: Rink, limits: Limits) -> Int? {
-  :solved(slides) = solve(rink, limits) else return none
-  expect rink.is_solved_by(slides)
-  slides.size
+  (:par(par), slides) = solve(rink, limits) else return none
+  expect rink.is_solved_by(slides) and slides.size == par
+  par
 }
 
 fn expect_plain_par(rink: Rink, max_par: Int) {
@@ -19,13 +19,11 @@ fn expect_plain_par(rink: Rink, max_par: Int) {
 }
 
 test "a teammate is parked as a backstop" {
-  expect solve(parse(corner), no_limits)
-    == :solved([Slide { puck: 1, direction: :up }, Slide { puck: marked, direction: :right }])
+  expect solve(parse(corner), no_limits) == (:par(2), [a_up, slide(marked, :right)])
 }
 
 test "teammates keep their letters, though the search sorts them" {
-  expect solve(parse("@.*.\nB^^.\n^^^A"), no_limits)
-    == :solved([Slide { puck: 1, direction: :up }, Slide { puck: marked, direction: :right }])
+  expect solve(parse("@.*.\nB^^.\n^^^A"), no_limits) == (:par(2), [a_up, slide(marked, :right)])
 }
 
 test "a lone puck in the first cell is a position like any other" {
@@ -33,15 +31,15 @@ test "a lone puck in the first cell is a position like any other" {
 }
 
 test "a goal that can only be passed over is unsolvable" {
-  expect solve(parse(each("@.*.", "@.*..A", "@A*")), no_limits) == :unsolvable
+  expect solve(parse(each("@.*.", "@.*..A", "@A*")), no_limits).0 == :unsolvable
 }
 
 test "a search says which limit stopped it" {
   rink = parse("@....\n.....\n..*..\n.....\nA.B.C")
   par = plain.fewest_slides(rink, 4, 20) else panic("it can be solved")
   expect par_of(rink, Limits { ..no_limits, max_par: par }) == par
-  expect solve(rink, Limits { ..no_limits, max_par: par - 1 }) == :over_par
-  expect solve(rink, Limits { ..no_limits, max_positions: 5 }) is :gave_up(at_least)
+  expect solve(rink, Limits { ..no_limits, max_par: par - 1 }).0 == :over_par
+  expect solve(rink, Limits { ..no_limits, max_positions: 5 }).0 is :gave_up(at_least)
     and 1 <= at_least <= par
 }
 
@@ -59,7 +57,7 @@ test "on a small rink, a search finds par or that there's none, with no limit" (
 ) {
   rink = Recipe { width, height, pucks, cone_percent: 20, seed }.rink()
   expect_plain_par(rink, Int.max_value())
-  expect solve(rink, no_limits) is :solved(_) | :unsolvable
+  expect solve(rink, no_limits).0 is :par(_) | :unsolvable
 }
 
 test "a search finds par from the middle of a game, with a teammate in the goal" (recipe: Recipe) {
@@ -81,7 +79,7 @@ test "long solutions match the plain solver's, with each number of pucks" {
   )
 }
 
-fn expect_layered_outcome(rink: Rink, limits: Limits) {
+fn expect_same_as_layered(rink: Rink, limits: Limits) {
   expect solve(rink, limits) == layered.solve(rink, limits)
 }
 
@@ -90,14 +88,14 @@ test "a search gives the plain one's answer, and gives up just when that does, o
   positions: u8,
   max_par: u8,
 ) {
-  expect_layered_outcome(recipe.rink(), Limits { max_par, max_positions: Int(positions) + 1 })
+  expect_same_as_layered(recipe.rink(), Limits { max_par, max_positions: Int(positions) + 1 })
 }
 
 test "a search of many batches matches the plain one, with each number of pucks" {
   (width, height, pucks) =
     each((16, 16, 2), (16, 16, 3), (10, 7, 4), (7, 12, 5), (12, 9, 6), (5, 16, 7), (6, 5, 8))
   rink = Recipe { width, height, pucks, cone_percent: 11, seed: u32(each(0..6)) }.rink()
-  expect_layered_outcome(rink, Limits { max_par: 14, max_positions: 1500 })
+  expect_same_as_layered(rink, Limits { max_par: 14, max_positions: 1500 })
 }
 
 test "a searcher that's used again remembers nothing of the last rink" {

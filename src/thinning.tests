@@ -362,7 +362,7 @@ test "solve only prints a thinner drawing that leaves nine tenths of its limit t
 
       par = par_in(usual.stdout)?.to_int() else panic("it states a par")
       limits = Limits { max_par: par - 1, max_positions: (limit + 9) / 10 }
-      expect search.solve(parse(thinner.stdout), limits) is :over_par | :unsolvable
+      expect samples.solve(parse(thinner.stdout), limits).0 is :over_par | :unsolvable
     }
   })
 }
