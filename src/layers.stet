@@ -12,15 +12,15 @@ import ./rink {
 import ./steps { Tables, Way }
 
 // A position that was visited, how many slides led to it, and the record of the last one.
-pub spec data Entry { board: Board, depth: Int, last: LastSlide }
+pub spec data Visit { board: Board, depth: Int, last: LastSlide }
 
-pub spec fn Entry.estimate(self, tables: Tables) -> Int { @depth + tables.bound_of(@board) }
+pub spec fn Visit.estimate(self, tables: Tables) -> Int { @depth + tables.bound_of(@board) }
 
-pub spec fn reach(entries: [Entry], board: Board, depth: Int) -> Bool {
-  any entry in entries { entry.board == board and entry.depth <= depth }
+pub spec fn reach(visits: [Visit], board: Board, depth: Int) -> Bool {
+  any visit in visits { visit.board == board and visit.depth <= depth }
 }
 
-pub spec fn Entry.is_after(self, tables: Tables, parent: Entry) -> Bool {
+pub spec fn Visit.is_after(self, tables: Tables, parent: Visit) -> Bool {
   opaque
 
   @depth == parent.depth + 1
@@ -30,84 +30,84 @@ pub spec fn Entry.is_after(self, tables: Tables, parent: Entry) -> Bool {
     }
 }
 
-pub spec fn Entry.is_sound(self, tables: Tables, entries: [Entry]) -> Bool {
+pub spec fn Visit.is_sound(self, tables: Tables, visits: [Visit]) -> Bool {
   @depth >= 0
     and @board.is_legal(tables.rink())
-    and (@last == unknown or any parent in entries { @is_after(tables, parent) })
+    and (@last == unknown or any parent in visits { @is_after(tables, parent) })
 }
 
-// Whether every slide that the search makes at this rise leads to one of the entries.
-pub spec fn Entry.is_expanded(self, tables: Tables, rise: Int, entries: [Entry]) -> Bool {
+// Whether every slide that the search makes at this rise leads to one of the visits.
+pub spec fn Visit.is_expanded(self, tables: Tables, rise: Int, visits: [Visit]) -> Bool {
   opaque
 
   every from: Cell {
     every way in 0..4 {
       if @board.has(from) and tables.takes(@board, @last, rise, from, way) {
-        reach(entries, @board.slid(tables.rink(), from, Direction.all[way]), @depth + 1)
+        reach(visits, @board.slid(tables.rink(), from, Direction.all[way]), @depth + 1)
       }
     }
   }
 }
 
 // Whether the layers up to this estimate are finished, and no slide in them scored.
-pub spec fn are_settled(tables: Tables, entries: [Entry], estimate: Int) -> Bool {
-  reach(entries, board_after(tables.rink(), []), 0) and every entry in entries {
-    entry.is_sound(tables, entries)
-      and (if entry.estimate(tables) <= estimate { not tables.can_score(entry.board) })
+pub spec fn are_settled(tables: Tables, visits: [Visit], estimate: Int) -> Bool {
+  reach(visits, board_after(tables.rink(), []), 0) and every visit in visits {
+    visit.is_sound(tables, visits)
+      and (if visit.estimate(tables) <= estimate { not tables.can_score(visit.board) })
       and every rise in 0..3 {
-        if entry.estimate(tables) + rise <= estimate { entry.is_expanded(tables, rise, entries) }
+        if visit.estimate(tables) + rise <= estimate { visit.is_expanded(tables, rise, visits) }
       }
   }
 }
 
-// A slide that stays within those layers leads to an entry, even if it was dropped as a repeat.
+// A slide that stays within those layers leads to a visit, even if it was dropped as a repeat.
 // Then the same position comes of a shorter game, or of one that ends with a later turn. That can't
 // go on forever.
 proof fn reaches_next(
   tables: Tables,
-  entries: [Entry],
+  visits: [Visit],
   estimate: Int,
-  entry: Entry,
+  visit: Visit,
   from: Cell,
   way: Way,
 ) {
-  require are_settled(tables, entries, estimate),
-    entries.has(entry),
-    entry.board.has(from),
-    entry.depth >= 0
+  require are_settled(tables, visits, estimate),
+    visits.has(visit),
+    visit.board.has(from),
+    visit.depth >= 0
 
   spec (rink, direction) = (tables.rink(), Direction.all[way])
-  spec next = entry.board.slid(rink, from, direction)
+  spec next = visit.board.slid(rink, from, direction)
 
-  require entry.depth + 1 + tables.bound_of(next) <= estimate
-  decreases (entry.depth, 256 - turn_of(entry.board, from))
+  require visit.depth + 1 + tables.bound_of(next) <= estimate
+  decreases (visit.depth, 256 - turn_of(visit.board, from))
 
-  claim reach(entries, next, entry.depth + 1)
+  claim reach(visits, next, visit.depth + 1)
 
-  bounds_a_slide(tables.distances, entry.board, from, direction)
-  rise = tables.bound_of(next) + 1 - tables.bound_of(entry.board)
-  prove entry.is_expanded(tables, rise, entries)
-  if tables.takes(entry.board, entry.last, rise, from, way) { return }
-  if entry.board.landing(rink, from, direction) == from { return }
+  bounds_a_slide(tables.distances, visit.board, from, direction)
+  rise = tables.bound_of(next) + 1 - tables.bound_of(visit.board)
+  prove visit.is_expanded(tables, rise, visits)
+  if tables.takes(visit.board, visit.last, rise, from, way) { return }
+  if visit.board.landing(rink, from, direction) == from { return }
 
   // So it was dropped as a repeat, which needs a record of the slide before.
-  prove entry.last != unknown
-  parent = entries.first_where(parent => entry.is_after(tables, parent)) else entry
-  prove entries.has(parent) and entry.is_after(tables, parent) and parent.is_sound(tables, entries)
-  first = first_way(rink, parent.board, entry.last)
-  repeats_a_position(rink, parent.board, Direction.all[first], entry.last, from, direction)
-  if from == end_of(entry.last) {
-    reaches_next(tables, entries, estimate, parent, start_of(entry.last), way)
+  prove visit.last != unknown
+  parent = visits.first_where(parent => visit.is_after(tables, parent)) else visit
+  prove visits.has(parent) and visit.is_after(tables, parent) and parent.is_sound(tables, visits)
+  first = first_way(rink, parent.board, visit.last)
+  repeats_a_position(rink, parent.board, Direction.all[first], visit.last, from, direction)
+  if from == end_of(visit.last) {
+    reaches_next(tables, visits, estimate, parent, start_of(visit.last), way)
     return
   }
 
   between = parent.board.slid(rink, from, direction)
   stays_legal(rink, parent.board, from, direction)
-  bounds_a_slide(tables.distances, between, start_of(entry.last), Direction.all[first])
-  reaches_next(tables, entries, estimate, parent, from, way)
-  other = entry_for(entries, between, entry.depth)
-  prove other.is_sound(tables, entries)
-  reaches_next(tables, entries, estimate, other, start_of(entry.last), first)
+  bounds_a_slide(tables.distances, between, start_of(visit.last), Direction.all[first])
+  reaches_next(tables, visits, estimate, parent, from, way)
+  other = visit_for(visits, between, visit.depth)
+  prove other.is_sound(tables, visits)
+  reaches_next(tables, visits, estimate, other, start_of(visit.last), first)
 }
 
 spec fn first_way(rink: Rink, board: Board, last: LastSlide) -> Way {
@@ -123,13 +123,13 @@ spec fn first_way(rink: Rink, board: Board, last: LastSlide) -> Way {
   3
 }
 
-spec fn entry_for(entries: [Entry], board: Board, depth: Int) -> Entry {
+spec fn visit_for(visits: [Visit], board: Board, depth: Int) -> Visit {
   opaque
 
-  require reach(entries, board, depth)
-  claim entries.has(result) and result.board == board and result.depth <= depth
+  require reach(visits, board, depth)
+  claim visits.has(result) and result.board == board and result.depth <= depth
 
-  entries.first_where(entry => entry.board == board and entry.depth <= depth) else never
+  visits.first_where(visit => visit.board == board and visit.depth <= depth) else never
 }
 
 // The last slide of a game, as it looks on the board.
@@ -168,69 +168,69 @@ proof fn follows_last_slide(tables: Tables, slides: [Slide]) {
   }
 }
 
-proof fn reaches_game(tables: Tables, entries: [Entry], estimate: Int, slides: [Slide]) {
+proof fn reaches_game(tables: Tables, visits: [Visit], estimate: Int, slides: [Slide]) {
   spec rink = tables.rink()
 
-  require are_settled(tables, entries, estimate),
+  require are_settled(tables, visits, estimate),
     slides.size + tables.bound_of(board_after(rink, slides)) <= estimate
 
-  claim reach(entries, board_after(rink, slides), slides.size)
+  claim reach(visits, board_after(rink, slides), slides.size)
 
   if slides.size == 0 { return }
   (earlier, last) = (slides[..slides.size - 1], slides[slides.size - 1])
   follows_last_slide(tables, slides)
-  reaches_game(tables, entries, estimate, earlier)
+  reaches_game(tables, visits, estimate, earlier)
   if last.puck < rink.pucks.size {
-    entry = entry_for(entries, board_after(rink, earlier), earlier.size)
-    prove entry.is_sound(tables, entries) and Direction.all[Int(last.direction)] == last.direction
+    visit = visit_for(visits, board_after(rink, earlier), earlier.size)
+    prove visit.is_sound(tables, visits) and Direction.all[Int(last.direction)] == last.direction
     reaches_next(
       tables,
-      entries,
+      visits,
       estimate,
-      entry,
+      visit,
       cells_of(played(rink, earlier))[last.puck],
       Int(last.direction),
     )
   }
 }
 
-proof fn misses_no_game(tables: Tables, entries: [Entry], estimate: Int, slides: [Slide]) {
-  require are_settled(tables, entries, estimate), slides.size <= estimate
+proof fn misses_no_game(tables: Tables, visits: [Visit], estimate: Int, slides: [Slide]) {
+  require are_settled(tables, visits, estimate), slides.size <= estimate
   claim not scores(tables.rink(), slides)
 
   if slides.size == 0 { return }
   earlier = slides[..slides.size - 1]
-  misses_no_game(tables, entries, estimate, earlier)
+  misses_no_game(tables, visits, estimate, earlier)
   follows_last_slide(tables, slides)
   if scores(tables.rink(), slides) {
-    reaches_game(tables, entries, estimate, earlier)
+    reaches_game(tables, visits, estimate, earlier)
 
     // The position before the last slide was visited, and none that was could score.
     prove not tables.can_score(
-      entry_for(entries, board_after(tables.rink(), earlier), earlier.size).board
+      visit_for(visits, board_after(tables.rink(), earlier), earlier.size).board
     )
   }
 }
 
-pub proof fn needs_more(tables: Tables, entries: [Entry], estimate: Int) {
-  require are_settled(tables, entries, estimate)
+pub proof fn needs_more(tables: Tables, visits: [Visit], estimate: Int) {
+  require are_settled(tables, visits, estimate)
   claim needs_at_least(tables.rink(), estimate + 1)
 
   prove every game: Game {
     if game.slides.size <= estimate { not scores(tables.rink(), game.slides) }
   } by {
-    misses_no_game(tables, entries, estimate, game.slides)
+    misses_no_game(tables, visits, estimate, game.slides)
   }
 }
 
 // With two empty layers in a row, every later one is empty too.
-pub proof fn runs_dry(tables: Tables, entries: [Entry], estimate: Int) {
-  require are_settled(tables, entries, estimate),
-    every entry in entries { entry.estimate(tables) <= estimate - 2 }
+pub proof fn runs_dry(tables: Tables, visits: [Visit], estimate: Int) {
+  require are_settled(tables, visits, estimate),
+    every visit in visits { visit.estimate(tables) <= estimate - 2 }
   claim is_unsolvable(tables.rink())
 
   prove every game: Game { not scores(tables.rink(), game.slides) } by {
-    misses_no_game(tables, entries, game.slides.size, game.slides)
+    misses_no_game(tables, visits, game.slides.size, game.slides)
   }
 }
 
@@ -253,7 +253,7 @@ pub proof fn bounds_the_start(tables: Tables) {
   claim if tables.bound_of(start) == hopeless { is_unsolvable(tables.rink()) }
 
   starts_placed(tables.rink())
-  needs_more(tables, [Entry { board: start, depth: 0, last: unknown }], tables.bound_of(start) - 1)
+  needs_more(tables, [Visit { board: start, depth: 0, last: unknown }], tables.bound_of(start) - 1)
   if tables.bound_of(start) == hopeless {
     prove every game: Game { not scores(tables.rink(), game.slides) } by {
       stays_hopeless(tables, game.slides)

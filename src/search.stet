@@ -15,7 +15,7 @@ import ./board {
 }
 import ./distances { bound_is_positive, hopeless }
 import ./lanes { batch_size }
-import ./layers { Entry, bounds_the_start, needs_more, reach, runs_dry }
+import ./layers { Visit, bounds_the_start, needs_more, reach, runs_dry }
 import ./position { Cell, Position, Word, cell_at, cell_of, cells_in, pack, square_of }
 import ./repeats { LastSlide }
 import ./rink {

@@ -1,10 +1,10 @@
 // What the search's loop keeps true. layers.stet shows why that makes par exact.
 part of search
 
-// The loop's variables, with an entry for every position that has been visited. Those that were
+// The loop's variables, with a visit for every position that has been visited. Those that were
 // forgotten come just after the earlier layers.
 spec data Progress {
-  entries: List<Entry>,
+  visits: List<Visit>,
   estimate: Int,
   two_back: Int,
   one_back: Int,
@@ -30,7 +30,7 @@ spec fn Progress.is_in_its_layer(self, index: Int, estimate: Int) -> Bool {
   }
 }
 
-// Whether the cursors have passed an entry, for the slides of this rise.
+// Whether the cursors have passed a visit, for the slides of this rise.
 spec fn Progress.has_passed(self, index: Int, rise: Int) -> Bool {
   index
     < if rise == 0 {
@@ -42,15 +42,15 @@ spec fn Progress.has_passed(self, index: Int, rise: Int) -> Bool {
     }
 }
 
-spec fn Progress.accounts_for(self, tables: Tables, index: Int, entry: Entry) -> Bool {
+spec fn Progress.accounts_for(self, tables: Tables, index: Int, visit: Visit) -> Bool {
   opaque
 
-  entry.is_sound(tables, @entries)
-    and is_playable(tables.rink(), entry.board, entry.depth)
-    and @is_in_its_layer(index, entry.estimate(tables))
-    and (if @has_passed(index, 0) { not tables.can_score(entry.board) })
+  visit.is_sound(tables, @visits)
+    and is_playable(tables.rink(), visit.board, visit.depth)
+    and @is_in_its_layer(index, visit.estimate(tables))
+    and (if @has_passed(index, 0) { not tables.can_score(visit.board) })
     and every rise in 0..3 {
-      if @has_passed(index, rise) { entry.is_expanded(tables, rise, @entries) }
+      if @has_passed(index, rise) { visit.is_expanded(tables, rise, @visits) }
     }
 }
 
@@ -58,7 +58,7 @@ spec fn Progress.is_in_order(self, size: Int) -> Bool {
   0 <= @two_back <= @one_back <= @layer <= @unfollowed <= size
     and @two_back <= @unrisen <= @layer
     and @forgotten >= 0
-    and @entries.size == size + @forgotten
+    and @visits.size == size + @forgotten
 }
 
 spec fn Progress.holds<W: Word>(self, tables: Tables, words: [W], slides: [LastSlide]) -> Bool {
@@ -68,21 +68,21 @@ spec fn Progress.holds<W: Word>(self, tables: Tables, words: [W], slides: [LastS
 
   words.size == slides.size
     and @is_in_order(words.size)
-    and reach(@entries, board_after(tables.rink(), []), 0)
-    and (every index, entry in @entries { @accounts_for(tables, index, entry) })
+    and reach(@visits, board_after(tables.rink(), []), 0)
+    and (every index, visit in @visits { @accounts_for(tables, index, visit) })
     and every at, word in words {
-      entry = @entries[@index_of(at)]
-      tables.is_live(word) and entry.board == tables.board_at(word) and entry.last == slides[at]
+      visit = @visits[@index_of(at)]
+      tables.is_live(word) and visit.board == tables.board_at(word) and visit.last == slides[at]
     }
 }
 
-// The entries for positions that are added to the layer of this estimate.
-spec fn entries_for<W: Word>(
+// The visits for positions that are added to the layer of this estimate.
+spec fn visits_for<W: Word>(
   tables: Tables,
   words: [W],
   slides: [LastSlide],
   estimate: Int,
-) -> [Entry] {
+) -> [Visit] {
   opaque
 
   require words.size == slides.size
@@ -93,7 +93,7 @@ spec fn entries_for<W: Word>(
       and result[at].estimate(tables) == estimate
   }
 
-  range_list(0, words.size).map(at => Entry {
+  range_list(0, words.size).map(at => Visit {
     board: tables.board_at(words[at]),
     depth: estimate - tables.bound_of(tables.board_at(words[at])),
     last: slides[at],
@@ -148,9 +148,9 @@ spec fn Progress.at_start<W: Word, bucket_size>(
 
   proof placed_is_legal(tables.rink(), cells_in(start.position(), tables.puck_count))
   estimate = tables.bound_of(tables.board_at(start))
-  entries = entries_for(tables, visited.positions(), visited.slides(), estimate)
+  visits = visits_for(tables, visited.positions(), visited.slides(), estimate)
   Progress {
-    entries,
+    visits,
     estimate,
     two_back: 0,
     one_back: 0,
@@ -188,11 +188,11 @@ spec fn Progress.is_next(self, first: Int, end: Int, rise: Int, size: Int) -> Bo
     }
 }
 
-spec fn Progress.after_batch(self, end: Int, rise: Int, entries: [Entry]) -> Progress {
+spec fn Progress.after_batch(self, end: Int, rise: Int, visits: [Visit]) -> Progress {
   if rise == 0 {
-    Progress { ..self, entries, unfollowed: end }
+    Progress { ..self, visits, unfollowed: end }
   } else {
-    Progress { ..self, entries, unrisen: end }
+    Progress { ..self, visits, unrisen: end }
   }
 }
 
@@ -235,58 +235,58 @@ proof fn makes_par<W: Word>(
   require if tables.is_live(words[at]) { tables.can_score(tables.board_at(words[at])) }
   claim is_par(tables.rink(), progress.estimate)
 
-  (rink, entry) = (tables.rink(), progress.entries[progress.index_of(at)])
-  prove progress.accounts_for(tables, progress.index_of(at), entry)
-    and tables.can_score(entry.board)
-  unfold tables.can_score(entry.board)
+  (rink, visit) = (tables.rink(), progress.visits[progress.index_of(at)])
+  prove progress.accounts_for(tables, progress.index_of(at), visit)
+    and tables.can_score(visit.board)
+  unfold tables.can_score(visit.board)
   prove every way in 0..4 {
-    if entry.board.landing(rink, entry.board.marked, Direction.all[way]) == cell_of(rink.goal) {
+    if visit.board.landing(rink, visit.board.marked, Direction.all[way]) == cell_of(rink.goal) {
       is_par(rink, progress.estimate)
     }
   } by {
-    scores_on(tables, entry, Direction.all[way])
+    scores_on(tables, visit, Direction.all[way])
   }
 }
 
-proof fn scores_on(tables: Tables, entry: Entry, direction: Direction) {
+proof fn scores_on(tables: Tables, visit: Visit, direction: Direction) {
   spec rink = tables.rink()
 
-  require entry.board.is_legal(rink),
-    is_playable(rink, entry.board, entry.depth),
-    needs_at_least(rink, entry.estimate(tables))
-  require entry.board.landing(rink, entry.board.marked, direction) == cell_of(rink.goal)
+  require visit.board.is_legal(rink),
+    is_playable(rink, visit.board, visit.depth),
+    needs_at_least(rink, visit.estimate(tables))
+  require visit.board.landing(rink, visit.board.marked, direction) == cell_of(rink.goal)
 
-  claim is_par(rink, entry.estimate(tables))
+  claim is_par(rink, visit.estimate(tables))
 
-  bound_is_positive(tables.distances, entry.board)
-  plays_on(rink, entry.board, entry.depth, entry.board.marked, direction)
+  bound_is_positive(tables.distances, visit.board)
+  plays_on(rink, visit.board, visit.depth, visit.board.marked, direction)
 }
 
-proof fn stays_expanded(tables: Tables, entry: Entry, rise: Int, entries: [Entry], more: [Entry]) {
-  require entries.is_prefix_of(more)
-  claim if entry.is_expanded(tables, rise, entries) { entry.is_expanded(tables, rise, more) }
-  claim if entry.is_sound(tables, entries) { entry.is_sound(tables, more) }
+proof fn stays_expanded(tables: Tables, visit: Visit, rise: Int, visits: [Visit], more: [Visit]) {
+  require visits.is_prefix_of(more)
+  claim if visit.is_expanded(tables, rise, visits) { visit.is_expanded(tables, rise, more) }
+  claim if visit.is_sound(tables, visits) { visit.is_sound(tables, more) }
 
-  unfold entry.is_expanded(tables, rise, entries)
-  unfold entry.is_expanded(tables, rise, more)
+  unfold visit.is_expanded(tables, rise, visits)
+  unfold visit.is_expanded(tables, rise, more)
 }
 
-proof fn adds_an_entry(tables: Tables, parent: Entry, rise: Int, entry: Entry, entries: [Entry]) {
-  require entries.has(parent),
-    parent.is_sound(tables, entries),
+proof fn adds_a_visit(tables: Tables, parent: Visit, rise: Int, visit: Visit, visits: [Visit]) {
+  require visits.has(parent),
+    parent.is_sound(tables, visits),
     is_playable(tables.rink(), parent.board, parent.depth)
-  require tables.is_step(parent.board, parent.last, rise, entry.board, entry.last)
-  require entry.estimate(tables) == parent.estimate(tables) + rise
-  claim entry.is_sound(tables, entries) and is_playable(tables.rink(), entry.board, entry.depth)
+  require tables.is_step(parent.board, parent.last, rise, visit.board, visit.last)
+  require visit.estimate(tables) == parent.estimate(tables) + rise
+  claim visit.is_sound(tables, visits) and is_playable(tables.rink(), visit.board, visit.depth)
 
   prove every from: Cell {
     every way in 0..4 {
       to = parent.board.landing(tables.rink(), from, Direction.all[way])
       if parent.board.has(from)
           and tables.takes(parent.board, parent.last, rise, from, way)
-          and entry.board == parent.board.moved(from, to)
-          and entry.last == if rise == 1 { repeats.last_slide(from, to) } else { repeats.unknown } {
-        entry.is_sound(tables, entries) and is_playable(tables.rink(), entry.board, entry.depth)
+          and visit.board == parent.board.moved(from, to)
+          and visit.last == if rise == 1 { repeats.last_slide(from, to) } else { repeats.unknown } {
+        visit.is_sound(tables, visits) and is_playable(tables.rink(), visit.board, visit.depth)
       }
     }
   } by {
@@ -294,25 +294,25 @@ proof fn adds_an_entry(tables: Tables, parent: Entry, rise: Int, entry: Entry, e
   }
 }
 
-proof fn expands_an_entry<W: Word>(
+proof fn expands_a_visit<W: Word>(
   tables: Tables,
-  entry: Entry,
+  visit: Visit,
   rise: Int,
   steps: [W],
-  entries: [Entry],
+  visits: [Visit],
 ) {
-  require tables.follow(entry.board, entry.last, rise, steps)
+  require tables.follow(visit.board, visit.last, rise, steps)
   require every step in steps {
     reach(
-      entries,
+      visits,
       tables.board_at(step),
-      entry.estimate(tables) + rise - tables.bound_of(tables.board_at(step)),
+      visit.estimate(tables) + rise - tables.bound_of(tables.board_at(step)),
     )
   }
 
-  claim entry.is_expanded(tables, rise, entries)
+  claim visit.is_expanded(tables, rise, visits)
 
-  unfold tables.follow(entry.board, entry.last, rise, steps)
+  unfold tables.follow(visit.board, visit.last, rise, steps)
 }
 
 proof fn takes_a_batch<W: Word>(
@@ -327,7 +327,7 @@ proof fn takes_a_batch<W: Word>(
   more_slides: [LastSlide],
   steps: [W],
   step_slides: [LastSlide],
-  entries: [Entry],
+  visits: [Visit],
 ) {
   require before.holds(tables, words, slides),
     before.is_next(first, end, rise, words.size),
@@ -342,53 +342,53 @@ proof fn takes_a_batch<W: Word>(
   }
 
   spec added =
-    entries_for(tables, more_words[words.size..], more_slides[words.size..], before.estimate)
+    visits_for(tables, more_words[words.size..], more_slides[words.size..], before.estimate)
 
-  require entries == before.entries + added
+  require visits == before.visits + added
 
-  spec after = before.after_batch(end, rise, entries)
+  spec after = before.after_batch(end, rise, visits)
   claim after.holds(tables, more_words, more_slides)
 
   unfold before.holds(tables, words, slides)
   prove every word in words[first..end] { tables.is_live(word) }
-  prove every index, entry in before.entries {
-    entry.estimate(tables) <= before.estimate
-      and before.is_in_its_layer(index, entry.estimate(tables))
-      and entry.is_sound(tables, entries)
-      and is_playable(tables.rink(), entry.board, entry.depth)
+  prove every index, visit in before.visits {
+    visit.estimate(tables) <= before.estimate
+      and before.is_in_its_layer(index, visit.estimate(tables))
+      and visit.is_sound(tables, visits)
+      and is_playable(tables.rink(), visit.board, visit.depth)
   }
 
   prove every at, word in more_words {
-    entry = entries[after.index_of(at)]
+    visit = visits[after.index_of(at)]
     tables.is_live(word)
-      and entry.board == tables.board_at(word)
-      and entry.last == more_slides[at]
-      and entry.estimate(tables) <= before.estimate
+      and visit.board == tables.board_at(word)
+      and visit.last == more_slides[at]
+      and visit.estimate(tables) <= before.estimate
   }
 
   prove every at in first..end {
-    entry = before.entries[before.index_of(at)]
-    entry.estimate(tables) + rise == before.estimate
-      and not tables.can_score(entry.board)
-      and entry.is_expanded(tables, rise, entries)
+    visit = before.visits[before.index_of(at)]
+    visit.estimate(tables) + rise == before.estimate
+      and not tables.can_score(visit.board)
+      and visit.is_expanded(tables, rise, visits)
   } by {
-    expands_an_entry(tables, before.entries[before.index_of(at)], rise, steps, entries)
+    expands_a_visit(tables, before.visits[before.index_of(at)], rise, steps, visits)
   }
 
-  prove every index, entry in before.entries { after.accounts_for(tables, index, entry) } by {
-    stays_expanded(tables, entry, 0, before.entries, entries)
-    stays_expanded(tables, entry, 1, before.entries, entries)
-    stays_expanded(tables, entry, 2, before.entries, entries)
+  prove every index, visit in before.visits { after.accounts_for(tables, index, visit) } by {
+    stays_expanded(tables, visit, 0, before.visits, visits)
+    stays_expanded(tables, visit, 1, before.visits, visits)
+    stays_expanded(tables, visit, 2, before.visits, visits)
     at = if rise == 0 { index - before.forgotten } else { index }
     prove if first <= at < end {
       before.index_of(at) == index
-        and entry.is_expanded(tables, rise, entries)
-        and not tables.can_score(entry.board)
+        and visit.is_expanded(tables, rise, visits)
+        and not tables.can_score(visit.board)
     }
   }
 
-  prove every index, entry in added {
-    after.accounts_for(tables, before.entries.size + index, entry)
+  prove every index, visit in added {
+    after.accounts_for(tables, before.visits.size + index, visit)
   } by {
     prove is_among(
       steps,
@@ -402,13 +402,13 @@ proof fn takes_a_batch<W: Word>(
         tables.board_at(word),
         slides[first..end][place],
         rise,
-        entry.board,
-        entry.last,
+        visit.board,
+        visit.last,
       ) {
-        entry.is_sound(tables, entries) and is_playable(tables.rink(), entry.board, entry.depth)
+        visit.is_sound(tables, visits) and is_playable(tables.rink(), visit.board, visit.depth)
       }
     } by {
-      adds_an_entry(tables, before.entries[before.index_of(first + place)], rise, entry, entries)
+      adds_a_visit(tables, before.visits[before.index_of(first + place)], rise, visit, visits)
     }
   }
 }
@@ -436,8 +436,7 @@ spec fn Progress.after_steps<W: Word, bucket_size>(
   claim result.describes(tables, visited)
 
   (all, all_slides) = (visited.positions(), visited.slides())
-  entries =
-    @entries + entries_for(tables, all[earlier.size..], all_slides[earlier.size..], @estimate)
+  visits = @visits + visits_for(tables, all[earlier.size..], all_slides[earlier.size..], @estimate)
   proof takes_a_batch(
     tables,
     self,
@@ -450,9 +449,9 @@ spec fn Progress.after_steps<W: Word, bucket_size>(
     all_slides,
     steps.positions(),
     steps.last_slides(),
-    entries,
+    visits,
   )
-  @after_batch(end, rise, entries)
+  @after_batch(end, rise, visits)
 }
 
 spec fn Progress.after_layer<W: Word, bucket_size>(
@@ -486,6 +485,6 @@ proof fn ends_a_layer<W: Word, bucket_size>(
   claim needs_at_least(tables.rink(), progress.estimate + 1)
   claim if is_dry { is_unsolvable(tables.rink()) }
 
-  needs_more(tables, progress.entries, progress.estimate)
-  if is_dry { runs_dry(tables, progress.entries, progress.estimate) }
+  needs_more(tables, progress.visits, progress.estimate)
+  if is_dry { runs_dry(tables, progress.visits, progress.estimate) }
 }
