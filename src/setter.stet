@@ -120,7 +120,7 @@ fn Job.judge(edit self, order: Order, number: Int) -> Verdict {
   }
 
   rink = deal(order.layout, order.seed, number)
-  if teamwork.can_score_alone(rink) { return :solo }
+  if not teamwork.needs_teammates_fast(rink) { return :solo }
   match @searcher.find_par(rink, order.limits) {
     :par(par) if par < order.min_par => :under_par
     :par(par) => {

@@ -1,4 +1,9 @@
-// Decides whether the marked puck can score by itself.
+// Decides whether the marked puck needs its teammates to score.
+//
+// There are two versions, which are proved to agree, and both run. The fast one sorts through every
+// rink that's dealt or thinned, since it's much quicker. The plain one decides what a sheet says.
+// It slides by the rules in rink.stet, so that promise doesn't rest on the compiler's vector code,
+// which no proof covers.
 part proofs/teamwork
 
 import ./board { is_ice, starts_placed }
@@ -44,9 +49,9 @@ pub fn needs_teammates(rink: Rink) -> Bool {
   true
 }
 
-// A much faster way to ask, for sorting through rinks.
-pub simd fn can_score_alone(rink: Rink) -> Bool {
-  claim result == has_solo_solution(rink)
+// The same search, with bit masks.
+pub simd fn needs_teammates_fast(rink: Rink) -> Bool {
+  claim result == not has_solo_solution(rink)
 
   var obstacles = Obstacles.new(rink)
   obstacles.add_all(rink.pucks[1..])
@@ -77,7 +82,7 @@ pub simd fn can_score_alone(rink: Rink) -> Bool {
   }
 
   proof settles_solo_game(rink, stops[..count], is_reached)
-  is_reached[cell_of(rink.goal)]
+  not is_reached[cell_of(rink.goal)]
 }
 
 fn solo_slide(rink: Rink, from: Square, direction: Direction) -> Square {

@@ -17,6 +17,6 @@ test "a long way round still counts as a solution" {
 
 test "both ways of asking agree with the plain solver" (recipe: Recipe) {
   rink = recipe.rink()
-  expect can_score_alone(rink) == (plain.fewest_slides(rink, 1, Int.max_value()) is not none)
+  expect needs_teammates_fast(rink) == (plain.fewest_slides(rink, 1, Int.max_value()) is none)
   expect needs_teammates(rink) == (plain.fewest_slides(rink, 1, Int.max_value()) is none)
 }

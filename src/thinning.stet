@@ -99,7 +99,7 @@ fn without(
 
   // allow(slow-guard): checking a rink takes far less time than searching it.
   thinner = Rink { ..puzzle.rink, cones: puzzle.rink.cones.filter(cone => not cones.has(cone)) }
-  if teamwork.can_score_alone(thinner) == puzzle.needs_teammates { return none }
+  if teamwork.needs_teammates_fast(thinner) != puzzle.needs_teammates { return none }
 
   // The answer still scores, so only a shorter one can change par.
   match searcher.find_par(thinner, Limits { max_par: puzzle.par() - 1, max_positions }) {
