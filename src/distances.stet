@@ -66,7 +66,7 @@ pub simd fn Distances.new(rink: Rink, rays: Rays) -> Distances {
       parking[index] = relaxed_distances(ice, run_between(goal, backstop), 0)
       unaided[index] = hopeless
       proof makes_parking(rink, ice, finish, backstop, run_between(goal, backstop), parking[index])
-    } else {}
+    }
   }
 
   Distances {

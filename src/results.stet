@@ -10,6 +10,11 @@ import ./standings { Standing }
 import ./stated_par
 
 const longest_name = 30  // in code points
+const ellipsis = "..."
+const longest_shown = longest_name + ellipsis.size
+
+// README.md promises this number, so a change to either part has to be made there too.
+claim longest_shown == 33
 
 pub fn results(puzzle: Puzzle, standings: [Standing]) -> Text {
   // The entries were judged on the rink that's shown.
@@ -30,7 +35,7 @@ pub fn results(puzzle: Puzzle, standings: [Standing]) -> Text {
 // Anyone may enter, so a name mustn't be able to pass for another line, or rewrite one.
 fn entrant(entry: Entry) -> Text {
   // No name is long enough to wrap into a line of its own.
-  claim result.char_count() <= 33
+  claim result.char_count() <= longest_shown
 
   name = entry.name else return "Line {entry.line}"
   var shown = ""
@@ -40,7 +45,7 @@ fn entrant(entry: Entry) -> Text {
     shown.push_char(made_harmless(char))
   }
 
-  if name.char_count() > longest_name { shown.add("...") }
+  if name.char_count() > longest_name { shown.add(ellipsis) }
   shown
 }
 
