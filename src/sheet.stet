@@ -22,17 +22,17 @@ pub type Ending = hints_and_answer | how_to_enter
 pub fn sheet(title: Str, puzzle: Puzzle, ending: Ending) -> Text {
   var text = "{title}\n\n{drawing.draw(puzzle.rink)}\n{drawing.legend}\n\n{rules}\n\n"
   text.add("{stated_par.sentence(puzzle.par())} {billing(puzzle)}\n")
-  text.add(match ending {
-    :hints_and_answer => hints_and_answer(puzzle)
-    :how_to_enter => "\n{how_to_enter}\n"
-  })
+  match ending {
+    :hints_and_answer => add_hints_and_answer(edit text, puzzle)
+    :how_to_enter => text.add("\n{how_to_enter}\n")
+  }
 
   text
 }
 
-fn hints_and_answer(puzzle: Puzzle) -> Text {
+fn add_hints_and_answer(edit text: Text, puzzle: Puzzle) {
   plays = puzzle.plays()
-  var text = fold("hints, for one way to make par")
+  text.add(fold("hints, for one way to make par"))
   for index, hint in hints(plays, puzzle.rink.pucks.size) { text.add("Hint {index + 1}: {hint}\n") }
 
   text.add(fold("answer"))
@@ -40,8 +40,6 @@ fn hints_and_answer(puzzle: Puzzle) -> Text {
     text.add("{"{index + 1}".pad_start(2)}. {slide_name(play.slide()).pad_end("@ right".size)}")
     text.add(" to {square_name(play.to)}, against {backstop_name(play.backstop)}\n")
   }
-
-  text
 }
 
 fn billing(puzzle: Puzzle) -> Str {
