@@ -182,7 +182,6 @@ proof fn reaches_game(tables: Tables, visits: [Visit], estimate: Int, slides: [S
   reaches_game(tables, visits, estimate, earlier)
   if last.puck < rink.pucks.size {
     visit = visit_for(visits, board_after(rink, earlier), earlier.size)
-    prove visit.is_sound(tables, visits) and Direction.all[Int(last.direction)] == last.direction
     reaches_next(
       tables,
       visits,

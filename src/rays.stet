@@ -286,6 +286,7 @@ inline fn Rays.landings_among(
     }
   } by {
     if own.holds(lane) and row_of(cells[lane]) < rows {
+      // The same holds along the column as along the row.
       prove is_clipped(
         @along_column[cells[lane]],
         row_of(cells[lane]),

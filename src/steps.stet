@@ -185,6 +185,7 @@ inline fn Steps.choose<W, puck_count, rows>(
   prove cell_rows(spots) == pairs
   var scoring: u64 = 0
   for pair in 0..(puck_count + 1) / 2 {
+    // Each earlier pair of pucks has had its slides chosen.
     invariant every done in 0..pair {
       tables.has_chosen(pairs, last_slides, rise, done, @landings[done], @wanted[done])
     }

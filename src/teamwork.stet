@@ -69,6 +69,7 @@ pub simd fn needs_teammates_fast(rink: Rink) -> Bool {
 
     // Whether a stop is new can't be predicted, so each is written, and kept by counting it.
     for way, stop in landings {
+      // The stops that are counted stay just those that have been reached.
       invariant are_solo_stops(rink, stops[..count], is_reached)
       invariant every i in 0..done { leads_among(rink, stops[i], is_reached) }
       invariant stops[done] == from

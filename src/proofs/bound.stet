@@ -119,8 +119,6 @@ proof fn pucks_are_in_range(distances: Distances, board: Board, finish: Int) {
     if board.has(cell) {
       are_close(run_up[cell], run_up[cell]) and are_close(parking[cell], parking[cell])
     }
-  } by {
-    stays_close(distances, cell, cell, finish)
   }
 }
 
@@ -190,8 +188,6 @@ pub proof fn changes_bound(distances: Distances, board: Board, from: Cell, direc
     (next > bound) == (raises(totals, bound, before, after) and distances.depends_on(board, from))
   }
 
-  lands_in_sight(distances.rink, board, from, direction)
-  lands_on_free(distances.rink, board, from, direction)
   changes_total(distances, board, from, to, 0)
   changes_total(distances, board, from, to, 1)
   changes_total(distances, board, from, to, 2)

@@ -156,9 +156,6 @@ proof fn totals_a_lane(
   total = distances.total(board_of(cells), finish)
   prove every slot in 0..cells.size { least <= sum_in_slot(distances, cells, slot, finish) } by {
     own = slot % 2 * batch_size + lane % batch_size
-    prove (own == lane or own == partner(lane))
-      and own % batch_size == lane % batch_size
-      and slot_of(slot / 2, own) == slot
     prove sums[slot / 2][own] == sum_in_slot(distances, cells, slot, finish)
   }
 

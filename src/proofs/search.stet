@@ -390,13 +390,6 @@ proof fn takes_a_batch<W: Word>(
   prove every index, visit in added {
     after.accounts_for(tables, before.visits.size + index, visit)
   } by {
-    prove is_among(
-      steps,
-      step_slides,
-      more_words[words.size + index],
-      more_slides[words.size + index],
-    )
-
     prove every place, word in words[first..end] {
       if tables.is_step(
         tables.board_at(word),

@@ -322,7 +322,6 @@ proof fn makes_a_step<W: Word>(
   moves_one_slot(tables.rink(), cells, mover, direction)
   placed_is_legal(tables.rink(), cells)
   bounds_a_slide(tables.distances, board_of(cells), cells[mover], direction)
-  stays_legal(tables.rink(), board_of(cells), cells[mover], direction)
   prove next == board_of(cells).slid(tables.rink(), cells[mover], direction)
   prove are_placed(tables.rink(), cells_in(steps.results[step].position(), tables.puck_count))
 }
